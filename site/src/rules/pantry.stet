@@ -1,0 +1,45 @@
+// The ingredients that the plant buys in.
+import json { Json }
+
+// The first nineteen are those that a Korean label declares. The rest are asked for abroad.
+pub table Allergen | label: Str {
+  egg              | "egg"
+  milk             | "milk"
+  buckwheat        | "buckwheat"
+  peanut           | "peanut"
+  soy              | "soy"
+  wheat            | "wheat"
+  mackerel         | "mackerel"
+  crab             | "crab"
+  shrimp           | "shrimp"
+  pork             | "pork"
+  peach            | "peach"
+  tomato           | "tomato"
+  sulfites         | "sulfites"
+  walnut           | "walnut"
+  chicken          | "chicken"
+  beef             | "beef"
+  squid            | "squid"
+  shellfish        | "shellfish"
+  pine_nut         | "pine nut"
+  fish             | "fish"
+  sesame           | "sesame"
+  tree_nuts        | "tree nuts"
+  barley           | "barley"
+  celery           | "celery"
+  mustard          | "mustard"
+  lupin            | "lupin"
+}
+
+pub type Hundredths = Decimal(2)
+pub type Percent = Hundredths where 0 <= it <= 100, "Enter a percentage from 0 to 100."
+
+// Whatever isn't water or salt counts as solids.
+pub data Ingredient { name: Text, water: Percent, salt: Percent, allergens: List<Allergen> = [] }
+  where water + salt <= 100
+
+pub Ingredient is Json
+
+pub fn look_up(pantry: [Ingredient], name: Str) -> Ingredient? {
+  pantry.first_where(ingredient => ingredient.name == name)
+}

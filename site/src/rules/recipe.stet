@@ -1,0 +1,68 @@
+// A recipe is a tree of stages. Each stage records one trial of any size, and the stage above it
+// says how many grams of the result it uses.
+import json { Json }
+
+pub type Tenths = Decimal(1)
+
+// A trial is limited to a tonne a line, which keeps its sums in micrograms well inside an Int.
+pub type Grams = Tenths where 0.1 <= it <= 1_000_000, "Enter from 0.1 to 1,000,000 grams."
+pub type GramsOrZero = Tenths where 0 <= it <= 1_000_000, "Enter from 0 to 1,000,000 grams."
+
+// A gain is above zero, and a loss is below.
+pub type Change = Tenths where -1_000_000 <= it <= 1_000_000
+
+pub type Matter = water | salt | solids
+
+// A bath is brine, rinse water or a bag of anchovies: it goes in and is taken out again, less
+// whatever the food has gained from it.
+pub type Role = food | bath
+
+pub type Source = ingredient(name: Text) | stage(Stage)
+pub data Line { source: Source, grams: Grams, role: Role = :food }
+
+pub data Stage {
+  id: Int,
+  name: Text,
+  method: Text = "",
+  lines: List<Line> = [],
+  water: Change = 0,
+  salt: Change = 0,
+  solids: Change = 0,
+  // Whole food that's trimmed off or left in the mixer, after the gains and losses.
+  waste: GramsOrZero = 0,
+  // Whether the bracketed list names this stage, or puts its ingredients in the stage above.
+  is_named: Bool = true,
+}
+
+pub Stage is Json
+
+pub fn Line.name(self) -> Str {
+  match @source {
+    :ingredient(name) => name
+    :stage(stage) => stage.name
+  }
+}
+
+pub fn Stage.change(self, matter: Matter) -> edit Change {
+  match matter {
+    :water => @water
+    :salt => @salt
+    :solids => @solids
+  }
+}
+
+// The stages that go straight into this one.
+pub fn Stage.children(self) -> List<Stage> {
+  @lines.filter_map(line => if line.source is :stage(child) { some(child) } else { none })
+}
+
+// This stage and all those in it, in an order that they can be made in.
+pub fn Stage.stages(self) -> List<Stage> { @children().flat_map(child => child.stages()) + [self] }
+
+// Whether an ingredient goes in anywhere in the tree, as food or in a bath.
+pub fn Stage.uses(self, name: Str) -> Bool {
+  @lines.any(line => match line.source {
+    :ingredient(used) => used == name
+    :stage(child) => child.uses(name)
+  })
+}

@@ -1,0 +1,36 @@
+// Everything that's scaled goes through `apportion`, so that rounding never makes or loses weight.
+
+pub type Amount = Int where it >= 0
+
+// Splits `total` into whole shares that are in proportion to `weights`. What one share loses to
+// rounding is carried into the next.
+pub fn apportion(total: Amount, weights: [Amount]) -> List<Amount> {
+  require total == 0 or weights.sum() > 0
+  claim result.size == weights.size
+  claim result.sum() == total
+  claim every i in 0..weights.size { is_fair_share(result[i], total, weights[i], weights.sum()) }
+
+  whole = weights.sum()
+  if total == 0 { return weights.map(_ => 0) }
+
+  var shares = List<Amount>(), carry: i128 = 0
+  for at, weight in weights {
+    invariant 0 <= carry < whole and shares.sum() * whole + carry == total * weights[..at].sum()
+
+    due = i128(total) * weight + carry
+    shares.push(Int(due / whole))
+    carry = due % whole
+  }
+
+  shares
+}
+
+// A share is less than one unit from its exact value, which is `total * weight / whole`.
+pub spec fn is_fair_share(share: Int, total: Int, weight: Int, whole: Int) -> Bool {
+  if whole == 0 { share == 0 } else { (share * whole - total * weight).abs() < whole }
+}
+
+expect apportion(100, [1, 1, 1]) == [33, 33, 34]
+expect apportion(7, [0, 5, 0, 2]) == [0, 5, 0, 2]
+expect apportion(0, [0, 0]) == [0, 0]
+expect apportion(4_000_000_000_000, [3_000_000_000_000, 9_000_000_000_000])[0] == 1_000_000_000_000
