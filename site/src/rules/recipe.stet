@@ -43,12 +43,28 @@ pub fn Line.name(self) -> Str {
   }
 }
 
+pub fn Line.weight_as(self, role: Role) -> Int {
+  if @role == role { @grams.units } else { 0 }
+}
+
 pub fn Stage.change(self, matter: Matter) -> edit Change {
   match matter {
     :water => @water
     :salt => @salt
     :solids => @solids
   }
+}
+
+// These three are in tenths of a gram. A trial that has been recorded wrongly can make the last two
+// negative, and `balance.follow` refuses it.
+pub fn Stage.weight_of(self, role: Role) -> Int { @lines.sum(line => line.weight_as(role)) }
+
+pub fn Stage.kept(self) -> Int {
+  @weight_of(:food) + @water.units + @salt.units + @solids.units - @waste.units
+}
+
+pub fn Stage.discarded(self) -> Int {
+  @weight_of(:bath) - @water.units - @salt.units - @solids.units + @waste.units
 }
 
 // The stages that go straight into this one.
@@ -60,6 +76,17 @@ pub fn Stage.children(self) -> List<Stage> {
 pub fn Stage.stages(self) -> List<Stage> { @children().flat_map(child => child.stages()) + [self] }
 
 // Whether an ingredient goes in anywhere in the tree, as food or in a bath.
+pub spec fn goes_into(name: Str, stage: Stage) -> Bool {
+  any line in stage.lines { line.brings(name) }
+}
+
+pub spec fn Line.brings(self, name: Str) -> Bool {
+  match @source {
+    :ingredient(used) => used == name
+    :stage(child) => goes_into(name, child)
+  }
+}
+
 pub fn Stage.uses(self, name: Str) -> Bool {
   @lines.any(line => match line.source {
     :ingredient(used) => used == name

@@ -9,6 +9,9 @@ pub fn apportion(total: Amount, weights: [Amount]) -> List<Amount> {
   claim result.size == weights.size
   claim result.sum() == total
   claim every i in 0..weights.size { is_fair_share(result[i], total, weights[i], weights.sum()) }
+  claim if total <= weights.sum() {
+    every i in 0..weights.size { result[i] <= weights[i] }
+  }
 
   whole = weights.sum()
   if total == 0 { return weights.map(_ => 0) }

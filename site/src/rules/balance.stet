@@ -1,0 +1,142 @@
+// Follows the water, salt and solids of each ingredient through a stage's trial.
+import ./food { Food, Portion, mass, mentions, micrograms_per_tenth, resize, weigh }
+import ./pantry { Ingredient, look_up }
+import ./recipe { Change, Line, Matter, Role, Stage, goes_into }
+import ./shares { Amount }
+
+pub type Balance {
+  pub readonly going_in: Food,
+  pub readonly kept: Food,
+  pub readonly discarded: Amount,
+}
+  // The grams going in equal the grams kept plus those discarded.
+  claim @going_in.mass() == @kept.mass() + @discarded
+  claim @kept.mass() > 0
+  // No stage makes water, salt or solids out of nothing.
+  claim @kept.is_part_of(@going_in)
+
+// What makes a recorded trial impossible. `held` is how much there was to lose or to gain.
+pub type Fault =
+  | loses_too_much(matter: Matter, held: Amount)
+  | gains_too_much(matter: Matter, held: Amount)
+  | keeps_nothing
+
+pub data Problem { stage_id: Int, stage_name: Text, fault: Fault }
+
+fn problem_in(stage: Stage, fault: Fault) -> Problem {
+  Problem { stage_id: stage.id, stage_name: stage.name, fault }
+}
+
+spec fn mass_as(lines: [Line], role: Role) -> Int {
+  lines.sum(line => line.weight_as(role)) * micrograms_per_tenth
+}
+
+// Every line goes in, and the food is kept with its gains, less its losses and its waste.
+spec fn is_as_recorded(balance: Balance, stage: Stage) -> Bool {
+  gained = stage.water.units + stage.salt.units + stage.solids.units - stage.waste.units
+  balance.going_in.mass() == mass_as(stage.lines, :food) + mass_as(stage.lines, :bath)
+    and balance.kept.mass() == mass_as(stage.lines, :food) + gained * micrograms_per_tenth
+}
+
+// `shelf` has to have every ingredient that the stage uses.
+pub fn follow(stage: Stage, shelf: [Ingredient]) -> Balance fails Problem {
+  claim if succeeds { is_as_recorded(result, stage) }
+  claim if succeeds {
+    every name: Text {
+      if goes_into(name, stage) { result.kept.has(name) }
+    }
+  }
+
+  settle(stage, gather(stage.lines, :food, shelf), gather(stage.lines, :bath, shelf))
+}
+
+// Mixes the lines that have one role.
+fn gather(lines: [Line], role: Role, shelf: [Ingredient]) -> Food fails Problem {
+  claim if succeeds { result.mass() == mass_as(lines, role) }
+
+  claim if succeeds {
+    every line in lines {
+      every name: Text {
+        if line.role == role and line.brings(name) { result.has(name) }
+      }
+    }
+  }
+
+  var mixture = Food {}
+  for line in lines {
+    if line.role == role { mixture = mixture.mixed_with(weigh_out(line, shelf)) }
+  }
+
+  mixture
+}
+
+fn weigh_out(line: Line, shelf: [Ingredient]) -> Food fails Problem {
+  claim if succeeds { result.mass() == line.grams.units * micrograms_per_tenth }
+  claim if succeeds {
+    every name: Text {
+      if line.brings(name) { result.has(name) }
+    }
+  }
+
+  weight = line.grams.units * micrograms_per_tenth
+  match line.source {
+    :ingredient(name) => Food.of(look_up(shelf, name) else panic("{name} isn't stocked"), weight)
+    :stage(child) => {
+      made = follow(child, shelf).kept.resized(weight)
+      if child.is_named { made.inside(child.name) } else { made }
+    }
+  }
+}
+
+// Applies a stage's gains and losses, and then takes off its waste.
+fn settle(stage: Stage, mixture: Food, bath: Food) -> Balance fails Problem {
+  proved require mixture.mass() == mass_as(stage.lines, :food)
+  proved require bath.mass() == mass_as(stage.lines, :bath)
+  claim if succeeds { is_as_recorded(result, stage) }
+  claim if succeeds {
+    every name: Text {
+      result.kept.has(name) == (mixture.has(name) or bath.has(name))
+    }
+  }
+
+  drained = Food {
+    water: exchange(:water, mixture.water, bath.water, stage.water),
+    salt: exchange(:salt, mixture.salt, bath.salt, stage.salt),
+    solids: exchange(:solids, mixture.solids, bath.solids, stage.solids),
+  } catch fault {
+    fail problem_in(stage, fault)
+  }
+
+  if stage.kept() <= 0 { fail problem_in(stage, :keeps_nothing) }
+
+  Balance {
+    going_in: mixture.mixed_with(bath),
+    kept: drained.resized(stage.kept() * micrograms_per_tenth),
+    discarded: stage.discarded() * micrograms_per_tenth,
+  }
+}
+
+// What's kept of one kind of matter. A gain is shared among the bath's ingredients, and a loss
+// among the food's, by how much of that matter each of them brought.
+fn exchange(
+  matter: Matter,
+  in_food: [Portion],
+  in_bath: [Portion],
+  change: Change,
+) -> List<Portion> {
+  spec moved = change.units * micrograms_per_tenth
+  claim succeeds == (-mass(in_food) <= moved <= mass(in_bath))
+  claim if succeeds { mass(result) == mass(in_food) + moved }
+  claim if succeeds {
+    every name: Text {
+      mentions(result, name) == (mentions(in_food, name) or mentions(in_bath, name))
+    }
+  }
+
+  gain = max(change.units, 0) * micrograms_per_tenth
+  loss = max(-change.units, 0) * micrograms_per_tenth
+  if loss > weigh(in_food) { fail Fault.loses_too_much(matter, weigh(in_food)) }
+  if gain > weigh(in_bath) { fail Fault.gains_too_much(matter, weigh(in_bath)) }
+
+  resize(in_food, weigh(in_food) - loss) + resize(in_bath, gain)
+}
