@@ -43,6 +43,10 @@ pub fn Line.name(self) -> Str {
   }
 }
 
+pub fn Line.stage_id(self) -> Int? {
+  if @source is :stage(stage) { stage.id } else { none }
+}
+
 pub fn Line.weight_as(self, role: Role) -> Int {
   if @role == role { @grams.units } else { 0 }
 }
