@@ -33,7 +33,13 @@ pub fn weigh(portions: [Portion]) -> Amount { portions.sum(portion => portion.we
 
 pub fn Food.weight(self) -> Amount { weigh(@water) + weigh(@salt) + weigh(@solids) }
 
-pub fn Food.portions(self) -> List<Portion> { @water + @salt + @solids }
+pub fn Food.portions(self) -> List<Portion> {
+  claim every name: Text {
+    if @has(name) { mentions(result, name) }
+  }
+
+  @water + @salt + @solids
+}
 
 // The same portions in the same proportions, with a new total.
 pub fn resize(portions: [Portion], total: Amount) -> List<Portion> {

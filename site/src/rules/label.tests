@@ -1,0 +1,46 @@
+import ./bracketed { plain_text }
+import ./fixtures { bath, food, kimchi, nested, paste, salted, shelf }
+
+fn bracketed_text(product: Stage) -> Text { plain_text(draft(product, shelf).bracketed_wording()) }
+
+test "repeats are combined before they're sorted" {
+  // The 10 g and the 6 g of salt would each come after the 14 g of chili.
+  expect draft(kimchi(), shelf).flattened.map(it => "{it.name} {it.weight / 1_000_000}")
+    == ["cabbage 390", "water 60", "fish sauce 20", "salt 16", "chili 14"]
+}
+
+test "each bracket is in weight order, and the brine's water isn't listed" {
+  expect bracketed_text(kimchi())
+    == "salted cabbage (cabbage, salt), paste (water, fish sauce, chili, salt)"
+}
+
+test "a stage that isn't named is combined with the one above it" {
+  lines = [nested(Stage { ..salted(), is_named: false }, 400), food("chili", 14), food("salt", 6)]
+  expect bracketed_text(Stage { ..kimchi(), lines }) == "cabbage, salt, chili"
+}
+
+test "brackets inside brackets change shape" {
+  product = Stage {
+    id: 9,
+    name: "stew",
+    lines: [nested(Stage { ..kimchi(), lines: [nested(salted(), 5)] }, 1)],
+  }
+
+  expect bracketed_text(product) == "kimchi (salted cabbage [cabbage, salt])"
+}
+
+test "an allergen stays listed when all of the liquid that carried it is drained" {
+  var soaked = salted()
+  soaked.lines = [food("cabbage", 1000), bath("soy sauce", 500)]
+  soaked.salt = 0
+  product = Stage { ..kimchi(), lines: [nested(soaked, 400)] }
+  label = draft(product, shelf)
+  expect label.allergens == [:soy, :wheat]
+  expect label.flattened.last() == Entry { name: "soy sauce", weight: 0 }
+  expect plain_text(label.flattened_wording()) == "cabbage, soy sauce"
+  expect bracketed_text(product) == "salted cabbage (cabbage, soy sauce)"
+}
+
+// What's only on the shelf isn't declared.
+expect draft(paste(), shelf).allergens == [:fish]
+expect draft(salted(), shelf).allergens.is_empty()
