@@ -40,6 +40,14 @@ pub data Ingredient { name: Text, water: Percent, salt: Percent, allergens: List
 
 pub Ingredient is Json
 
-pub fn look_up(pantry: [Ingredient], name: Str) -> Ingredient? {
-  pantry.first_where(ingredient => ingredient.name == name)
+pub fn look_up(shelf: [Ingredient], name: Str) -> Ingredient? {
+  shelf.first_where(ingredient => ingredient.name == name)
+}
+
+pub fn allergens_of(shelf: [Ingredient], name: Str) -> List<Allergen> {
+  shelf.filter(ingredient => ingredient.name == name).flat_map(ingredient => ingredient.allergens)
+}
+
+pub fn list_allergens(allergens: [Allergen]) -> Text {
+  allergens.map(it => "{it.label}").join(", ")
 }

@@ -1,0 +1,141 @@
+// Compares the rules with a slow model in floating point, on recipes that are grown at random.
+import random
+import ./balance { follow }
+import ./batch
+import ./fixtures { shelf }
+import ./label
+import ./pantry { Allergen, look_up }
+import ./recipe { Line, Matter, Role, Source, Stage, Tenths }
+import ./saltiness
+import ./tracing
+
+fn grams(amount: Tenths) -> F64 { F64(amount.units) / 10.0 }
+
+type Cell { name: Text, matter: Matter, grams: F64 }
+
+fn total(cells: [Cell], counts: fn(Cell) -> Bool) -> F64 {
+  cells.filter(counts).sum(it => it.grams)
+}
+
+fn scaled(cells: [Cell], factor: fn(Cell) -> F64) -> List<Cell> {
+  cells.map(cell => Cell {
+    ..cell,
+    grams: if cell.grams == 0.0 { 0.0 } else { cell.grams * factor(cell) },
+  })
+}
+
+fn one_gram(source: Source) -> List<Cell> {
+  match source {
+    :ingredient(name) => {
+      found = look_up(shelf, name) else panic("it's stocked")
+      (water, salt) = (F64(found.water.units) / 10_000.0, F64(found.salt.units) / 10_000.0)
+      shares = [water, salt, 1.0 - water - salt]
+      Matter.all.map(matter => Cell { name, matter, grams: shares[Int(matter)] })
+    }
+    :stage(stage) => {
+      cells = drained(stage)
+      scaled(cells, _ => 1.0 / total(cells, _ => true))
+    }
+  }
+}
+
+fn cells_of(stage: Stage, role: Role) -> List<Cell> {
+  stage.lines
+    .filter(line => line.role == role)
+    .flat_map(line => scaled(one_gram(line.source), _ => grams(line.grams)))
+}
+
+fn drained(stage: Stage) -> List<Cell> {
+  (food, bath) = (cells_of(stage, :food), cells_of(stage, :bath))
+  left = scaled(
+    food,
+    cell => 1.0
+      + min(grams(stage.change(cell.matter)), 0.0) / total(food, it => it.matter == cell.matter),
+  )
+  gained = scaled(
+    bath,
+    cell => max(grams(stage.change(cell.matter)), 0.0)
+      / total(bath, it => it.matter == cell.matter),
+  )
+  left + gained
+}
+
+// The grams of an ingredient that it takes to make one gram of a source.
+fn need(source: Source, ingredient: Str) -> F64 {
+  match source {
+    :ingredient(name) => if name == ingredient { 1.0 } else { 0.0 }
+    :stage(stage) => {
+      kept = total(drained(stage), _ => true) - grams(stage.waste)
+      stage.lines.sum(line => grams(line.grams) * need(line.source, ingredient)) / kept
+    }
+  }
+}
+
+// Each gain or loss is at most half of what there is, so the stage is always a possible one.
+fn grow(edit rng: random.Rng, depth: Int) -> Stage {
+  var stage = Stage {
+    id: rng.below(1 << 40),
+    name: "stage {rng.below(3)}",
+    is_named: rng.below(2) == 0,
+  }
+
+  for at in 0..1 + rng.below(4) {
+    source: Source = if depth > 0 and rng.below(2) == 0 {
+      :stage(grow(edit rng, depth - 1))
+    } else {
+      :ingredient(shelf[rng.below(shelf.size)].name)
+    }
+
+    role: Role = if at > 0 and rng.below(3) == 0 { :bath } else { :food }
+    stage.lines.push(Line { source, grams: Tenths.units(1000 + rng.below(9000)), role })
+  }
+
+  for matter in Matter.all {
+    (role, sign) = if rng.below(2) == 0 { (Role.bath, 1) } else { (Role.food, -1) }
+    held = total(cells_of(stage, role), it => it.matter == matter)
+    stage.change(matter) =
+      Tenths.units(sign * rng.below(3) * (held * 2.5).to_int_clamped(0, 10_000))
+  }
+
+  stage.waste = Tenths.units(rng.below(200))
+  stage
+}
+
+fn product_from(seed: u32) -> Stage {
+  var rng = random.new(seed)
+  grow(edit rng, 3)
+}
+
+test "the list's weights and the saltiness match the model" (seed: u32) {
+  product = product_from(seed)
+  cells = one_gram(:stage(product))
+  entries = label.draft(product, shelf).flattened
+  whole = F64(entries.sum(entry => entry.weight))
+  for ingredient in shelf {
+    listed = F64(entries.filter(entry => entry.name == ingredient.name).sum(entry => entry.weight))
+    expect (listed / whole - total(cells, it => it.name == ingredient.name)).abs() < 0.000_001
+  }
+
+  percent = F64(saltiness.estimate(follow(product, shelf).kept).percent.units) / 100.0
+  expect (percent - 100.0 * total(cells, it => it.matter == :salt)).abs() < 0.0051
+}
+
+test "a ten tonne batch buys what the model does, to one part in a thousand" (seed: u32) {
+  product = product_from(seed)
+  made = batch.for_order(product, 10_000_000)
+  for ingredient in shelf {
+    exact = need(:stage(product), ingredient.name) * 10_000_000.0
+    expect (F64(made.need(ingredient.name)) - exact).abs() <= 5.0 + exact / 1000.0
+  }
+}
+
+test "the two lists and the trails agree with each other" (seed: u32) {
+  product = product_from(seed)
+  drafted = label.draft(product, shelf)
+  in_brackets =
+    drafted.bracketed_wording().filter(piece => piece.is_ingredient).map(piece => piece.text)
+  expect Set.of(in_brackets) == Set.of(drafted.flattened.map(entry => entry.name))
+  expect drafted.bracketed.sum(item => item.weight) == drafted.flattened.sum(entry => entry.weight)
+  expect drafted.allergens
+    == Allergen.all.filter(it => not tracing.trails(it, product, shelf).is_empty())
+}

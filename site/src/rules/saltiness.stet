@@ -1,0 +1,43 @@
+// Estimates how salty some food is, and says where its salt came from.
+import ./flattened { Entry, flatten }
+import ./food { Food, weigh }
+import ./pantry { Hundredths, Percent }
+import ./shares { Amount }
+
+pub data Saltiness {
+  percent: Hundredths,
+  // The salt's share of the salt and water alone, which is what the bacteria live in.
+  percent_of_liquid: Hundredths,
+  sodium_mg_per_100g: Int,
+  sources: List<Entry>,
+}
+
+pub type Verdict = under | within | over
+
+// Salt is 39.34% sodium.
+const sodium_mg_per_100g_of_salt = 39_340
+
+pub fn estimate(food: Food) -> Saltiness {
+  salt = weigh(food.salt)
+  Saltiness {
+    percent: percent_of(salt, food.weight()),
+    percent_of_liquid: percent_of(salt, salt + weigh(food.water)),
+    sodium_mg_per_100g: share_of(sodium_mg_per_100g_of_salt, salt, food.weight()),
+    sources: flatten(food.salt, []),
+  }
+}
+
+// It judges the rounded figure, so that the verdict agrees with what's shown.
+pub fn Saltiness.verdict(self, least: Percent, most: Percent) -> Verdict {
+  if @percent < least { :under } else if @percent > most { :over } else { :within }
+}
+
+pub fn percent_of(part: Amount, whole: Amount) -> Hundredths {
+  Hundredths.units(share_of(10_000, part, whole))
+}
+
+fn share_of(amount: Amount, part: Amount, whole: Amount) -> Int {
+  require part <= whole
+
+  if whole == 0 { 0 } else { amount.mul_div(part, whole, :half_up) else never }
+}

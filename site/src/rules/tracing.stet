@@ -1,0 +1,25 @@
+// Traces an allergen to each place where it enters the recipe. No weight is looked at, so draining
+// can't hide a source.
+import ./pantry { Allergen, Ingredient }
+import ./recipe { Role, Stage }
+
+// One stage on the way to the pack, and the role that the allergen's carrier has there.
+pub data Hop { stage_id: Int, stage_name: Text, role: Role }
+
+// The route begins at the stage that the ingredient goes into.
+pub data Trail { ingredient: Text, route: List<Hop> }
+
+pub fn trails(allergen: Allergen, stage: Stage, shelf: [Ingredient]) -> List<Trail> {
+  stage.lines.flat_map(line => {
+    so_far = match line.source {
+      :stage(child) => trails(allergen, child, shelf)
+      :ingredient(name) if pantry.allergens_of(shelf, name).has(allergen) => [
+        Trail { ingredient: name, route: [] },
+      ]
+      :ingredient(_) => []
+    }
+
+    hop = Hop { stage_id: stage.id, stage_name: stage.name, role: line.role }
+    so_far.map(trail => Trail { ..trail, route: trail.route + [hop] })
+  })
+}

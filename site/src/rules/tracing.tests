@@ -1,0 +1,13 @@
+import ./fixtures { bath, kimchi, shelf }
+
+fn describe(trail: Trail) -> Text {
+  "{trail.ingredient}: {trail.route.map(hop => "{hop.role.name} of {hop.stage_name}").join(", ")}"
+}
+
+test "an allergen is traced to each place that it enters" {
+  var product = kimchi()
+  product.lines.push(bath("fish sauce", 1))
+  expect trails(:fish, product, shelf).map(describe)
+    == ["fish sauce: food of paste, food of kimchi", "fish sauce: bath of kimchi"]
+  expect trails(:soy, product, shelf).is_empty()
+}
