@@ -1,6 +1,6 @@
 // Follows the water, salt and solids of each ingredient through a stage's trial.
 import ./food { Food, Portion, mass, mentions, micrograms_per_tenth, resize, weigh }
-import ./pantry { Ingredient, look_up }
+import ./pantry { Ingredient, stocked }
 import ./recipe { Change, Line, Matter, Role, Stage, goes_into }
 import ./shares { Amount }
 
@@ -80,7 +80,7 @@ fn weigh_out(line: Line, shelf: [Ingredient]) -> Food fails Problem {
 
   weight = line.grams.units * micrograms_per_tenth
   match line.source {
-    :ingredient(name) => Food.of(look_up(shelf, name) else panic("{name} isn't stocked"), weight)
+    :ingredient(name) => Food.of(stocked(shelf, name), weight)
     :stage(child) => {
       made = follow(child, shelf).kept.resized(weight)
       if child.is_named { made.inside(child.name) } else { made }

@@ -35,6 +35,10 @@ spec fn net_purchases(steps: [Step]) -> Int {
 
 pub fn Step.going_in(self) -> Amount { @inputs.sum(input => input.grams) }
 
+pub fn Batch.step(self, stage_id: Int) -> read Step {
+  @steps.first_where(step => step.stage_id == stage_id) else panic("each stage has a step")
+}
+
 pub fn Batch.discarded(self) -> Amount { @steps.sum(step => step.discarded) }
 
 pub fn Batch.bought(self) -> List<Input> {

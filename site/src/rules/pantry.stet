@@ -44,6 +44,11 @@ pub fn look_up(shelf: [Ingredient], name: Str) -> Ingredient? {
   shelf.first_where(ingredient => ingredient.name == name)
 }
 
+// For a name that a recipe uses, which a Book always has on its shelf.
+pub fn stocked(shelf: [Ingredient], name: Str) -> Ingredient {
+  look_up(shelf, name) else panic("{name} isn't stocked")
+}
+
 pub fn allergens_of(shelf: [Ingredient], name: Str) -> List<Allergen> {
   shelf.filter(ingredient => ingredient.name == name).flat_map(ingredient => ingredient.allergens)
 }

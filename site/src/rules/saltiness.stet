@@ -1,7 +1,9 @@
 // Estimates how salty some food is, and says where its salt came from.
 import ./flattened { Entry, flatten }
 import ./food { Food, weigh }
-import ./pantry { Hundredths, Percent }
+import ./balance { Problem, follow }
+import ./pantry { Hundredths, Ingredient, Percent, stocked }
+import ./recipe { Source }
 import ./shares { Amount }
 
 pub data Saltiness {
@@ -24,6 +26,13 @@ pub fn estimate(food: Food) -> Saltiness {
     percent_of_liquid: percent_of(salt, salt + weigh(food.water)),
     sodium_mg_per_100g: share_of(sodium_mg_per_100g_of_salt, salt, food.weight()),
     sources: flatten(food.salt, []),
+  }
+}
+
+pub fn of_source(source: Source, shelf: [Ingredient]) -> Hundredths fails Problem {
+  match source {
+    :ingredient(name) => stocked(shelf, name).salt
+    :stage(stage) => estimate(follow(stage, shelf).kept).percent
   }
 }
 

@@ -1,0 +1,88 @@
+// Lays a batch out as a flow diagram, in which each ribbon is as thick as its weight. Every input
+// has a band of the page to itself, so no labels collide. Lengths are in pixels.
+import ./batch { Batch, Input, Step }
+import ./pantry { Allergen, Hundredths, Ingredient }
+import ./recipe { Line, Role, Source, Stage }
+import ./saltiness
+import ./shares { Amount }
+import ./tracing
+
+const thickest = 150.0
+const ingredient_gap = 19.0
+
+// This leaves room for a label above a stage's bar, and another below it.
+const stage_gap = 62.0
+
+// `column` counts back from the product, and `joins_at` is the top of the ribbon's far end.
+pub data Node {
+  name: Text,
+  stage_id: Int?,
+  role: Role,
+  kept: Amount,
+  discarded: Amount,
+  salt: Hundredths,
+  allergens: List<Allergen>,
+  column: Int,
+  top: F64,
+  joins_at: F64,
+}
+
+pub type Diagram {
+  pub readonly nodes: List<Node> = [],
+  pub readonly height: F64 = 0.0,
+  pixels_per_gram: F64,
+}
+
+type Facts { batch: read Batch, shelf: [Ingredient] }
+
+pub fn lay_out(product: Stage, batch: Batch, shelf: [Ingredient]) -> Diagram {
+  heaviest = batch.steps.map(step => step.going_in()).max() else 0
+  var diagram = Diagram { pixels_per_gram: thickest / F64(max(heaviest, 1)) }
+  packed = Input { name: product.name, role: :food, stage_id: product.id, grams: batch.finished }
+  diagram.place(:stage(product), packed, 0, Facts { batch, shelf })
+  diagram
+}
+
+pub fn Diagram.thickness(self, grams: Amount) -> F64 { F64(grams) * @pixels_per_gram }
+
+pub fn Diagram.columns(self) -> Int { 1 + (@nodes.map(node => node.column).max() else 0) }
+
+// Adds a band at the bottom. Its own node goes last, after all those that feed it.
+fn Diagram.place(edit self, source: Source, input: Input, column: Int, facts: Facts) {
+  start = @height
+  var feeders = List<Int>(), discarded = 0, gap = ingredient_gap
+  if source is :stage(stage) {
+    step = facts.batch.step(stage.id)
+    (discarded, gap) = (step.discarded, stage_gap)
+    for at, line in stage.lines {
+      @place(line.source, step.inputs[at], column + 1, facts)
+      feeders.push(@nodes.size - 1)
+    }
+  }
+
+  bar = @thickness(input.grams + discarded)
+  @height = max(@height, start + bar + gap)
+  top = (start + @height - bar) / 2.0
+  @join(feeders, top)
+  @nodes.push(Node {
+    name: input.name,
+    stage_id: input.stage_id,
+    role: input.role,
+    kept: input.grams,
+    discarded,
+    salt: saltiness.of_source(source, facts.shelf),
+    allergens: tracing.allergens_in(source, facts.shelf),
+    column,
+    top,
+    joins_at: top,
+  })
+}
+
+// Stacks some ribbons' far ends down the bar that they feed.
+fn Diagram.join(edit self, feeders: [Int], top: F64) {
+  var next = top
+  for feeder in feeders {
+    @nodes[feeder].joins_at = next
+    next += @thickness(@nodes[feeder].kept)
+  }
+}
