@@ -11,3 +11,11 @@
 }
 
 body { background: var(--paper); }
+.page { max-width: 84rem; margin-inline: auto; padding: 1.25rem clamp(0.75rem, 2vw, 2rem) 4rem; }
+.card { min-width: 0; }
+h2, h3 { overflow-wrap: anywhere; }
+h2 { font-size: 1.3rem; }
+
+.masthead { display: flex; flex-wrap: wrap; align-items: center; gap: 0.5rem 0.75rem; margin-bottom: 0.75rem; }
+.masthead hgroup { flex: 1 1 14rem; }
+.masthead h1 { font-size: clamp(1.3rem, 4vw, 1.75rem); }

@@ -5,8 +5,8 @@ test "ribbons are as thick as their weights, and together fill the bar that they
   diagram = lay_out(fixtures.salted(), batch.for_order(fixtures.salted(), 60), shelf)
   expect diagram.nodes.map(it => "{it.name} {it.kept} g from {it.top} to {it.joins_at}") == [
     "cabbage 75 g from 9.5 to 31",
-    "water 67 g from 103.5 to 106",
-    "salt 8 g from 189.5 to 173",
+    "water 68 g from 103.5 to 106",
+    "salt 7 g from 190.5 to 174",
     "salted cabbage 60 g from 31 to 31",
   ]
   expect diagram.height == 212.0 and diagram.columns() == 2

@@ -16,9 +16,11 @@ pub fn apportion(total: Amount, weights: [Amount]) -> List<Amount> {
   whole = weights.sum()
   if total == 0 { return weights.map(_ => 0) }
 
-  var shares = List<Amount>(), carry: i128 = 0
+  // Starting from a half rounds each running total to the nearest unit, so no line is favored.
+  var shares = List<Amount>(), carry: i128 = whole / 2
   for at, weight in weights {
-    invariant 0 <= carry < whole and shares.sum() * whole + carry == total * weights[..at].sum()
+    invariant 0 <= carry < whole
+    invariant shares.sum() * whole + carry == total * weights[..at].sum() + whole / 2
 
     due = i128(total) * weight + carry
     shares.push(Int(due / whole))
@@ -33,7 +35,7 @@ pub spec fn is_fair_share(share: Int, total: Int, weight: Int, whole: Int) -> Bo
   if whole == 0 { share == 0 } else { (share * whole - total * weight).abs() < whole }
 }
 
-expect apportion(100, [1, 1, 1]) == [33, 33, 34]
+expect apportion(100, [1, 1, 1]) == [33, 34, 33]
 expect apportion(7, [0, 5, 0, 2]) == [0, 5, 0, 2]
 expect apportion(0, [0, 0]) == [0, 0]
 expect apportion(4_000_000_000_000, [3_000_000_000_000, 9_000_000_000_000])[0] == 1_000_000_000_000

@@ -5,7 +5,6 @@ import ./words { rough_weight }
 
 // The picture is stretched to fit the page. These are its own units, across.
 const column_width = 200.0
-const bar_width = 7.0
 const outlet_width = 110.0
 const spill_width = 64.0
 

@@ -1,4 +1,8 @@
-// How figures are written.
+// How figures and refusals are worded.
+import ../rules/balance { Problem }
+import ../rules/book { Flaw, max_levels }
+import ../rules/food { micrograms_per_tenth }
+import ../rules/plan { Snag }
 import ../rules/recipe { Tenths }
 
 type Thousandths = Decimal(3)
@@ -11,6 +15,41 @@ pub fn rough_weight(grams: Int) -> Text {
   if grams < 1000 { return "{grams} g" }
 
   "{Tenths.units((grams + 50) / 100).text().without_trailing_zeros().with_commas()} kg"
+}
+
+pub fn trial_grams(tenths: Int) -> Text {
+  "{Tenths.units(tenths).text().without_trailing_zeros().with_commas()} g"
+}
+
+// A limit is rounded down, so that entering the figure that's quoted puts the problem right.
+pub fn of_problem(problem: Problem) -> Text {
+  reason = match problem.fault {
+    :keeps_nothing => "keeps nothing. It needs some food going in, and less lost than that."
+    :loses_too_much(matter, held) => "loses more {matter.name} than the {trial_grams(held / micrograms_per_tenth)} that its food holds."
+    :gains_too_much(matter, 0) =>
+      "gains {matter.name}, but has no bath with any in it to gain from."
+    :gains_too_much(matter, held) => "gains more {matter.name} than the {trial_grams(held / micrograms_per_tenth)} that its bath holds."
+  }
+
+  "{problem.stage_name} {reason}"
+}
+
+pub fn of_flaw(flaw: Flaw) -> Text {
+  match flaw {
+    :blank_name => "A name can't be blank."
+    :repeated_ingredient(name) => "The pantry already has {name}."
+    :unstocked(name, stage) => "{stage} needs {name} in the pantry."
+    :bad_stage_ids => "The stages' ids are damaged."
+    :too_deep => "Stages can be nested up to {max_levels} deep."
+    :backward_target => "The target can't start above where it ends."
+  }
+}
+
+pub fn of_snag(snag: Snag) -> Text {
+  match snag {
+    :too_large => "That would put over a million tonnes through one stage. Try a smaller order."
+    :not_in_recipe => "The recipe doesn't use that ingredient. Choose one that it does."
+  }
 }
 
 expect kilograms(1_234_500) == "1,234.500 kg" and kilograms(7) == "0.007 kg"

@@ -1,0 +1,75 @@
+// All that a developer has entered. It's what the browser saves, and what a downloaded file holds.
+import json { Json }
+import unicode
+import ./pantry { Ingredient, Percent, look_up }
+import ./plan { Plan }
+import ./recipe { Stage }
+import ./sample
+
+// This is deeper than any real recipe, and shallow enough for its JSON to be read back.
+pub const max_levels = 16
+
+pub data Book {
+  product: Stage,
+  shelf: List<Ingredient>,
+  plan: Plan = Plan {},
+  least_salt: Percent = 1.8,
+  most_salt: Percent = 2.4,
+}
+
+pub Book is Json
+
+pub type Flaw =
+  | blank_name
+  | repeated_ingredient(name: Text)
+  | unstocked(name: Text, stage: Text)
+  | bad_stage_ids
+  | too_deep
+  | backward_target
+
+pub fn Book.sample() -> Book { Book { product: sample.kimchi(), shelf: sample.shelf } }
+
+// What would stop the page from using this book, if anything. A trial that's impossible isn't a
+// flaw, since it may just be half entered.
+pub fn Book.flaw(self) -> Flaw? {
+  if @least_salt > @most_salt { return :backward_target }
+  if levels(@product) > max_levels { return :too_deep }
+
+  var names = Set<Text>()
+  for ingredient in @shelf {
+    if is_blank(ingredient.name) { return :blank_name }
+    if not names.add(name_key(ingredient.name)) { return :repeated_ingredient(ingredient.name) }
+  }
+
+  var ids = Set<Int>()
+  for stage in @product.stages() {
+    if is_blank(stage.name) { return :blank_name }
+    if u32.of(stage.id) is none or not ids.add(stage.id) { return :bad_stage_ids }
+    for line in stage.lines {
+      if line.source is :ingredient(name) and look_up(@shelf, name) is none {
+        return :unstocked(name, stage.name)
+      }
+    }
+  }
+
+  none
+}
+
+pub fn tidy(name: Str) -> Text { unicode.words(name).map(word => "{word}").join(" ") }
+
+// Names that differ only in their capitals or their spaces are the same name.
+pub fn name_key(name: Str) -> Text { unicode.name_key(tidy(name)) }
+
+fn is_blank(name: Str) -> Bool { name_key(name).is_empty() }
+
+fn levels(stage: Stage) -> Int { 1 + (stage.children().map(levels).max() else 0) }
+
+// An unknown field is refused, since a misspelled "allergens" would otherwise read as having none.
+pub fn from_text(text: Str) -> Book? {
+  book = json.decode_strict<Book>(text) catch _ { return none }
+  if book.flaw() is none { book } else { none }
+}
+
+pub fn to_text(book: Book) -> Text {
+  json.encode_deep(book) catch _ { panic("a book has at most {max_levels} levels") }
+}

@@ -1,0 +1,45 @@
+import ./fixtures { food, nested }
+
+fn flaw_after(spoil: fn(edit Book)) -> Flaw? {
+  var book = Book.sample()
+  spoil(edit book)
+  book.flaw()
+}
+
+fn with_levels(count: Int) -> Book {
+  var product = Stage { id: 1, name: "Stage" }
+  for id in 2..=count {
+    product = Stage { id, name: "Stage", lines: [nested(product, 1)] }
+  }
+
+  Book { product, shelf: [] }
+}
+
+expect from_text(to_text(Book.sample())) == Book.sample()
+expect from_text("") is none and from_text("\{}") is none
+
+test "the deepest book that's allowed reads back" {
+  expect from_text(to_text(with_levels(max_levels))) == with_levels(max_levels)
+  expect with_levels(max_levels + 1).flaw() == :too_deep
+}
+
+test "a damaged file is refused" {
+  damage = each(
+    (`"allergens"`, `"alergens"`),
+    (`"shrimp"`, `"prawn"`),
+    (`"id":9`, `"id":8`),
+    (`"water":95.00`, `"water":101`),
+  )
+  expect from_text(to_text(Book.sample()).replace(damage.0, damage.1)) is none
+}
+
+test "two spellings of one ingredient can't both be stocked" {
+  expect flaw_after(it => it.shelf.push(Ingredient { name: "sea  SALT", water: 0, salt: 99 }))
+    == :repeated_ingredient("sea  SALT")
+}
+
+expect flaw_after(it => it.product.lines.push(food("Kale", 1)))
+  == :unstocked("Kale", "Baechu kimchi")
+
+expect flaw_after(it => it.product.name = "\u{3000}") == :blank_name
+expect flaw_after(it => it.least_salt = 2.41) == :backward_target

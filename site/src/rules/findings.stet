@@ -1,0 +1,27 @@
+// Everything that the page works out from a book.
+import ./balance { Problem, follow }
+import ./batch { Batch }
+import ./book { Book }
+import ./flow { Diagram }
+import ./label { Label }
+import ./plan { Snag }
+import ./saltiness { Saltiness }
+
+pub type Scaled = scaled(Batch, Diagram) | snagged(Snag)
+pub data Findings { salt: Saltiness, label: Label, batch: Scaled }
+pub type Outcome = found(Findings) | stuck(Problem)
+
+pub fn work_out(book: Book) -> Outcome {
+  Outcome.found(Findings {
+    salt: saltiness.estimate(follow(book.product, book.shelf).kept),
+    label: label.draft(book.product, book.shelf),
+    batch: scale(book),
+  }) catch problem {
+    :stuck(problem)
+  }
+}
+
+fn scale(book: Book) -> Scaled fails Problem {
+  made = book.plan.scale(book.product) catch snag { return :snagged(snag) }
+  :scaled(made, flow.lay_out(book.product, made, book.shelf))
+}

@@ -1,0 +1,55 @@
+// The book that's open. Every edit goes through `change`, which checks it, saves it and lets it be
+// undone.
+import storage
+import extra/undo
+import widgets/toasts
+import ./rules/book { Book, Flaw, from_text, to_text }
+import ./rules/findings
+import ./views/words
+
+var history = undo.History<Book>.new(max_steps: 200)
+
+// Another tab's change clears the history, or Undo would erase that tab's work.
+live saved = storage.slot(
+  "kimchi-book",
+  Book.sample(),
+  from_text: from_text,
+  to_text: to_text,
+  on.outside_change: @history.clear(),
+)
+
+pub live current = @saved.value
+pub live outcome = findings.work_out(@current)
+pub live is_unreadable = @saved.is_unreadable
+pub live can_undo = @history.can_undo()
+pub live can_redo = @history.can_redo()
+
+// Returns the flaw that the change would have caused, and then doesn't make it.
+pub fn try_change(make_change: fn(edit Book)) -> Flaw? {
+  @saved.read_again()
+  var changed = copy @current
+  make_change(edit changed)
+  if changed.flaw() is some(flaw) { return flaw }
+
+  if changed != @current {
+    @history.record(@current)
+    @saved.set(changed)
+  }
+
+  none
+}
+
+// The same, for a control that has nowhere of its own to say why it was refused.
+pub fn change(make_change: fn(edit Book)) {
+  if try_change(make_change) is some(flaw) { toasts.show(words.of_flaw(flaw), kind: :error) }
+}
+
+pub fn undo_change() {
+  var earlier = copy @current
+  if @history.undo(edit earlier) { @saved.set(earlier) }
+}
+
+pub fn redo_change() {
+  var later = copy @current
+  if @history.redo(edit later) { @saved.set(later) }
+}

@@ -1,0 +1,28 @@
+.plan {
+  display: flex;
+  flex-wrap: wrap;
+  align-items: center;
+  justify-content: space-between;
+  gap: 1rem 2rem;
+}
+.fields { display: flex; flex-wrap: wrap; align-items: end; gap: 0.75rem; }
+input { width: 6rem; }
+select { width: 9.5rem; }
+
+.totals { display: flex; flex-wrap: wrap; gap: 0.75rem 2.25rem; margin: 0; }
+.totals > div { position: relative; }
+[data-sign]::before {
+  content: attr(data-sign);
+  position: absolute;
+  top: 1.25rem;
+  left: -1.5rem;
+  font-size: 1.25rem;
+  color: var(--muted-foreground);
+}
+dd { margin: 0; font: 600 1.6rem/1.3 var(--font-heading); }
+dt, dd.note { font: 0.78rem/1.5 var(--font-sans); color: var(--muted-foreground); }
+.finished { color: var(--primary-text); }
+
+@media screen and (max-width: 44rem) {
+  .totals { flex-direction: column; padding-left: 1.5rem; }
+}

@@ -1,0 +1,37 @@
+import test_tabs { css, open_tab }
+
+with test_tabs
+
+// By hand, and in whole grams at each stage, 40 kg takes 28,426 g of salted cabbage, from 30,137 g
+// brined, from 34,617 g trimmed, from 40,726 g delivered.
+test "an order is scaled to its packs" {
+  tab = open_tab("/")
+  tab.type("Packs", "100")
+  tab.type("Grams a pack", "400")
+  tab.press("enter")
+  expect tab.texts(css(".totals dd"))[..5]
+    == ["132.741 kg", "Napa cabbage: 40.726 kg", "40.000 kg", "100 packs of 400 g", "92.741 kg"]
+}
+
+test "a delivery is used up, and fills whole packs" {
+  tab = open_tab("/")
+  tab.click("From a delivery")
+  tab.type("Kilograms", "1000")
+  tab.press("enter")
+  expect tab.texts(css(".totals dd"))[1..4]
+    == ["Napa cabbage: 1,000.000 kg", "982.186 kg", "1,964 packs of 500 g, 186 g over"]
+
+  // Ginger is 40 g in 9,850 g, so this batch takes 4,000.3 g, which is weighed as 4,000.
+  tab.type("Ingredient delivered", "Ginger")
+  tab.type("Kilograms", "4")
+  tab.press("enter")
+  expect tab.texts(css(".totals dd"))[1..3] == ["Ginger: 4.000 kg", "985.084 kg"]
+}
+
+test "an order that isn't a count changes nothing" {
+  tab = open_tab("/")
+  tab.type("Packs", each("", "0", "-5", "lots", "2.5"))
+  tab.focus("Grams a pack")
+  expect tab.value("Packs") == "2000" and tab.texts(css(".finished")) == ["1,000.000 kg"]
+  expect tab.is_disabled("Undo")
+}
