@@ -1,9 +1,10 @@
 import icons { Icon }
+import widgets/tabs
 import widgets/toasts
 import widgets/tooltips
+import ./place { Screen }
 import ./store
-import ./views/flow_map { FlowMap }
-import ./views/plan_bar { PlanBar }
+import ./views/overview { Overview }
 import ./views/words
 
 view Page() {
@@ -15,17 +16,28 @@ view Page() {
           "The recipe that was saved in this browser couldn't be read, so this is the sample."
         </p>
       }
-      match store.outcome {
-        :found(findings) => {
-          <PlanBar scaled={findings.batch}/>
-          if findings.batch is :scaled(_, diagram) { <FlowMap diagram={diagram} traced={none}/> }
-        }
-        :stuck(problem) => <p role="alert">{words.of_problem(problem)}</p>
-      }
+      <tabs.Tabs
+        id="screens"
+        class="no-print"
+        aria-label="Screens"
+        items={Screen.all}
+        selected={place.screen}
+        on.select={place.show(value)}
+      >
+        view label(screen) { {screen.label} }
+      </tabs.Tabs>
+      <tabs.Panel id="screens" class="stack"><CurrentScreen/></tabs.Panel>
     </main>
     <toasts.ToastList/>
     <tooltips.Tooltips/>
   </div>
+}
+
+view CurrentScreen() {
+  match (place.screen, store.outcome) {
+    (_, :stuck(problem)) => <p role="alert">{words.of_problem(problem)}</p>
+    (:overview, :found(findings)) => <Overview findings={findings}/>
+  }
 }
 
 view Masthead() {

@@ -29,6 +29,15 @@ pub type Flaw =
 
 pub fn Book.sample() -> Book { Book { product: sample.kimchi(), shelf: sample.shelf } }
 
+// Moving one end of the salt target past the other takes that one along.
+pub fn Book.aim_from(edit self, least: Percent) {
+  (@least_salt, @most_salt) = (least, max(least, @most_salt))
+}
+
+pub fn Book.aim_up_to(edit self, most: Percent) {
+  (@least_salt, @most_salt) = (min(most, @least_salt), most)
+}
+
 // What would stop the page from using this book, if anything. A trial that's impossible isn't a
 // flaw, since it may just be half entered.
 pub fn Book.flaw(self) -> Flaw? {

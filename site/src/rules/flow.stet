@@ -9,6 +9,7 @@ import ./tracing
 
 const thickest = 150.0
 const ingredient_gap = 19.0
+const label_height = 25.0
 
 // This leaves room for a label above a stage's bar, and another below it.
 const stage_gap = 62.0
@@ -61,8 +62,9 @@ fn Diagram.place(edit self, source: Source, input: Input, column: Int, facts: Fa
   }
 
   bar = @thickness(input.grams + discarded)
-  @height = max(@height, start + bar + gap)
-  top = (start + @height - bar) / 2.0
+  centered = start + max(@height - start - bar, gap) / 2.0
+  top = @clear_of_labels(feeders, centered)
+  @height = max(@height, top + bar + gap / 2.0)
   @join(feeders, top)
   @nodes.push(Node {
     name: input.name,
@@ -76,6 +78,19 @@ fn Diagram.place(edit self, source: Source, input: Input, column: Int, facts: Fa
     top,
     joins_at: top,
   })
+}
+
+// A stage's label can be wider than a column, so it steps down if it's level with a feeder's.
+fn Diagram.clear_of_labels(self, feeders: [Int], wanted: F64) -> F64 {
+  var top = wanted
+  for feeder in feeders {
+    node = @nodes[feeder]
+    if node.stage_id is not none and (node.top - top).abs() < label_height {
+      top = node.top + label_height
+    }
+  }
+
+  top
 }
 
 // Stacks some ribbons' far ends down the bar that they feed.
