@@ -4,6 +4,7 @@ import widgets/toasts
 import widgets/tooltips
 import ./place { Screen }
 import ./store
+import ./views/label_draft { LabelDraft }
 import ./views/overview { Overview }
 import ./views/words
 
@@ -24,7 +25,7 @@ view Page() {
         selected={place.screen}
         on.select={place.show(value)}
       >
-        view label(screen) { {screen.label} }
+        view label(screen) { {screen.title} }
       </tabs.Tabs>
       <tabs.Panel id="screens" class="stack"><CurrentScreen/></tabs.Panel>
     </main>
@@ -37,6 +38,7 @@ view CurrentScreen() {
   match (place.screen, store.outcome) {
     (_, :stuck(problem)) => <p role="alert">{words.of_problem(problem)}</p>
     (:overview, :found(findings)) => <Overview findings={findings}/>
+    (:label, :found(findings)) => <LabelDraft drafted={findings.label}/>
   }
 }
 

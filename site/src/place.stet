@@ -2,8 +2,9 @@
 import ./rules/pantry { Allergen }
 import ./store
 
-pub table Screen | label: Str {
+pub table Screen | title: Str {
   overview       | "Overview"
+  label          | "Label"
 }
 
 pub var screen = Screen.overview
