@@ -31,3 +31,11 @@ h2 { font-family: var(--font-heading); font-size: 1.4rem; }
 @media (max-width: 62rem) {
   .with-aside { grid-template-columns: minmax(0, 1fr); }
 }
+
+.dense :is(td, th) { height: auto; padding-block: 0.35rem; }
+
+@media print {
+  body { background: none; }
+  .page { padding: 0; }
+  .no-print { display: none !important; }
+}

@@ -4,6 +4,7 @@ import widgets/toasts
 import widgets/tooltips
 import ./place { Screen }
 import ./store
+import ./views/batch_sheet { BatchSheet }
 import ./views/label_draft { LabelDraft }
 import ./views/overview { Overview }
 import ./views/words
@@ -38,6 +39,7 @@ view CurrentScreen() {
   match (place.screen, store.outcome) {
     (_, :stuck(problem)) => <p role="alert">{words.of_problem(problem)}</p>
     (:overview, :found(findings)) => <Overview findings={findings}/>
+    (:batch, :found(findings)) => <BatchSheet scaled={findings.batch}/>
     (:label, :found(findings)) => <LabelDraft drafted={findings.label}/>
   }
 }

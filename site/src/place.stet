@@ -4,6 +4,7 @@ import ./store
 
 pub table Screen | title: Str {
   overview       | "Overview"
+  batch          | "Batch sheet"
   label          | "Label"
 }
 

@@ -10,6 +10,7 @@ import ../rules/label { Label }
 import ../rules/pantry { Allergen, allergens_of, list_allergens }
 import ../rules/saltiness { percent_of }
 import ../store
+import ./tables
 import ./trails { Trails }
 
 pub view LabelDraft(drafted: Label) {
@@ -104,11 +105,11 @@ view Weights(entries: [Entry]) {
     column("allergens", "Allergens", sortable: false, cell_class: "wrap"),
     column("share", "Share", sortable: false, numeric: true),
   ]
-  live table = data_table.table(weight_rows(entries), row => row.name, @columns, is_paged: false)
+  live table = data_table.table(weight_rows(entries), row => row.name, @columns, tables.every_row)
 
   <section class="card stack weights">
     <h2>"What's left in the pack"</h2>
-    <data_table.Table table={@table} label="Ingredients by weight" cards={false}/>
+    <data_table.Table table={@table} label="Ingredients by weight" cards={false} class="dense"/>
   </section>
 }
 

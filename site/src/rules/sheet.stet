@@ -1,0 +1,30 @@
+// A batch as the plant reads it: what to draw from the stores, and each stage as a spreadsheet.
+import csv
+import ./batch { Batch }
+import ./flattened { Entry, flatten }
+import ./food { Portion }
+import ./recipe { Stage }
+
+// Each bought ingredient once, in grams. One that rounds to nothing is still listed.
+pub fn pull_list(made: Batch) -> List<Entry> {
+  bought = made.bought()
+  portions = bought.map(input => Portion { ingredient: input.name, weight: input.grams })
+  flatten(portions, bought.map(input => input.name))
+}
+
+pub fn to_csv(product: Stage, made: Batch) -> Text {
+  var writer = csv.Writer.for_people(',')
+  writer.write_row(["Stage", "Item", "Kind", "Grams"])
+  for stage in product.stages() {
+    step = made.step(stage.id)
+    for input in step.inputs {
+      writer.write_row([stage.name, input.name, input.role.name, "{input.grams}"])
+    }
+
+    writer.write_row([stage.name, "", "kept", "{step.kept}"])
+    writer.write_row([stage.name, "", "discarded", "{step.discarded}"])
+  }
+
+  // Without this mark, Excel garbles Korean names.
+  "\u{feff}{writer.take_text()}"
+}

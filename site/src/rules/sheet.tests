@@ -1,0 +1,18 @@
+import ./fixtures { kimchi, salted }
+
+expect pull_list(batch.for_order(kimchi(), 10_000)).map(it => "{it.name} {it.weight}")
+  == ["water 10200", "cabbage 10000", "salt 1120", "fish sauce 400", "chili 280"]
+
+expect pull_list(batch.for_order(kimchi(), 1)).size == 5
+
+expect to_csv(salted(), batch.for_order(salted(), 400))
+  == [
+    "\u{feff}Stage,Item,Kind,Grams",
+    "salted cabbage,cabbage,food,500",
+    "salted cabbage,water,bath,450",
+    "salted cabbage,salt,bath,50",
+    "salted cabbage,,kept,400",
+    "salted cabbage,,discarded,600",
+  ]
+    .map(row => "{row}\r\n")
+    .join("")

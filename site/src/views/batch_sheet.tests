@@ -1,0 +1,28 @@
+import test_tabs { css, open_tab }
+
+test "the sheet has each stage's weights, and they add up as they're printed" with test_tabs {
+  tab = open_tab("/")
+  tab.click("Batch sheet")
+
+  // At 985 kg, the last stage is a hundred times its trial.
+  tab.type("Packs", "1970")
+  tab.press("enter")
+  expect tab.texts(css(".step:nth-child(4) :is(h3, td, .sum)")) == [
+    "3 Salted cabbage",
+    "Brined cabbage from step 2",
+    "742.120 kg",
+    "Water bath",
+    "902.579 kg",
+    "1,644.699 kg in = 700.000 kg kept + 944.699 kg discarded",
+  ]
+  expect tab.texts(css(".sum")).last() == "1,000.000 kg in = 985.000 kg kept + 15.000 kg discarded"
+
+  // The salt is 120.344 kg for the brine, 8.148 kg for the fish sauce and 2 kg for the paste.
+  expect tab.texts(css(".stores td"))[2..6]
+    == ["Napa cabbage", "1,002.865 kg", "Sea salt", "130.492 kg"]
+
+  tab.click("Download CSV")
+  [file] = tab.downloads() else panic("one file is downloaded")
+  expect file.name == "Baechu kimchi batch.csv"
+  expect file.body.contains("Seasoning paste,Garlic,food,18000")
+}
