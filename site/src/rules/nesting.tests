@@ -1,0 +1,36 @@
+import ./fixtures { kimchi, nested, paste, salted, shelf }
+import ./label
+import ./sample
+
+fn outline(stage: Stage) -> Text { "{stage.id}({stage.children().map(outline).join("")})" }
+
+test "a stage added after another changes neither list, and can be skipped again" {
+  var product = kimchi()
+  add_stage_after(edit product, each(1, 2, 3), "drained")
+  expect label.draft(product, shelf) == label.draft(kimchi(), shelf)
+  expect product.stages().size == 4
+  skip(edit product, 4)
+  expect outline(product) == outline(kimchi())
+}
+
+expect stand_in(kimchi()) is none and stand_in(salted()) is none
+expect outline(duplicate(kimchi(), kimchi())) == "4(5()6())"
+
+test "a moved stage keeps its grams" {
+  var product = kimchi()
+  expect move(edit product, 2, 1, 3) and outline(product) == "1(2()3())"
+  expect move(edit product, 3, 2, none) and outline(product) == "1(2(3()))"
+  expect product.children()[0].lines.last() == nested(paste(), 100)
+}
+
+test "no move loses or repeats a stage, and one that's refused changes nothing" (
+  moves: List<(u8, u8)>,
+) {
+  var product = sample.kimchi()
+  for (id, into) in moves {
+    before = copy product
+    if not move(edit product, id % 11, into % 11, none) { expect product == before }
+  }
+
+  expect product.stages().map(stage => stage.id).sorted() == [1, 2, 3, 4, 5, 6, 7, 8, 9]
+}
