@@ -32,6 +32,11 @@ h2 { font-family: var(--font-heading); font-size: 1.4rem; }
   .with-aside { grid-template-columns: minmax(0, 1fr); }
 }
 
+.matter-water { --matter: var(--brine); }
+.matter-salt { --matter: #e5683a; }
+.matter-solids { --matter: var(--leaf); }
+.matter::before { content: ""; display: inline-block; width: 0.7em; height: 0.7em; margin-right: 0.4em; border-radius: 2px; background: var(--matter); }
+
 .dense :is(td, th) { height: auto; padding-block: 0.35rem; }
 
 @media print {

@@ -7,7 +7,8 @@ import ./store
 import ./views/batch_sheet { BatchSheet }
 import ./views/label_draft { LabelDraft }
 import ./views/overview { Overview }
-import ./views/words
+import ./views/editor { Editor }
+import ./views/problem { ProblemNotice }
 
 view Page() {
   <div class="page">
@@ -37,7 +38,14 @@ view Page() {
 
 view CurrentScreen() {
   match (place.screen, store.outcome) {
-    (_, :stuck(problem)) => <p role="alert">{words.of_problem(problem)}</p>
+    (:recipe, _) => <Editor/>
+    (_, :stuck(found)) => <section class="card stack">
+      <h2>"A stage doesn't add up yet"</h2>
+      <p>
+        "There's no batch or label until it does, so that a wrong figure can't reach the floor."
+      </p>
+      <ProblemNotice problem={found}/>
+    </section>
     (:overview, :found(findings)) => <Overview findings={findings}/>
     (:batch, :found(findings)) => <BatchSheet scaled={findings.batch}/>
     (:label, :found(findings)) => <LabelDraft drafted={findings.label}/>

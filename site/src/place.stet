@@ -1,15 +1,22 @@
 // Where in the page the person is.
+import ./rules/nesting
 import ./rules/pantry { Allergen }
 import ./store
 
 pub table Screen | title: Str {
   overview       | "Overview"
+  recipe         | "Recipe"
   batch          | "Batch sheet"
   label          | "Label"
 }
 
 pub var screen = Screen.overview
 var chosen_allergen: Allergen? = none
+var chosen_stage: Int? = none
+
+// If the chosen stage has been removed, the editor shows the product.
+pub live stage = nesting.find(store.current.product, @chosen_stage else store.current.product.id)
+  else store.current.product
 
 // An allergen isn't traced while the recipe has none of it.
 pub live traced: Allergen? = match store.outcome {
@@ -20,3 +27,5 @@ pub live traced: Allergen? = match store.outcome {
 pub fn show(wanted: Screen) { @screen = wanted }
 
 pub fn trace(allergen: Allergen?) { (@chosen_allergen, @screen) = (allergen, :overview) }
+
+pub fn open_stage(id: Int) { (@chosen_stage, @screen) = (id, :recipe) }

@@ -5,6 +5,8 @@ import extra/undo
 import widgets/toasts
 import ./rules/book { Book, Flaw, from_text, to_text }
 import ./rules/findings
+import ./rules/nesting
+import ./rules/recipe { Stage }
 import ./views/words
 
 var history = undo.History<Book>.new(max_steps: 200)
@@ -42,6 +44,10 @@ pub fn try_change(make_change: fn(edit Book)) -> Flaw? {
 // The same, for a control that has nowhere of its own to say why it was refused.
 pub fn change(make_change: fn(edit Book)) {
   if try_change(make_change) is some(flaw) { toasts.show(words.of_flaw(flaw), kind: :error) }
+}
+
+pub fn change_stage(id: Int, make_change: fn(edit Stage)) {
+  change(it => nesting.change_stage(edit it.product, id, make_change))
 }
 
 pub fn undo_change() {

@@ -17,7 +17,7 @@ pub view Overview(findings: Findings) {
         <p>"Each ribbon is as thick as its weight. Click a stage to change its recipe."</p>
       </hgroup>
       if findings.batch is :scaled(_, diagram) {
-        <FlowMap diagram={diagram} traced={place.traced}/>
+        <FlowMap diagram={diagram} traced={place.traced} on.open={place.open_stage(value)}/>
       } else {
         <p class="empty">"The map is drawn once the batch has a size."</p>
       }

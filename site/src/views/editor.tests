@@ -1,0 +1,102 @@
+import test_tabs { css }
+import ./steps { editing, enter, sums }
+
+with test_tabs
+
+test "a stage shows its balance, and follows what's recorded" {
+  tab = editing("Brined cabbage")
+  expect sums(tab) == ["18,500 g", "7,400 g", "11,100 g"]
+
+  // Of 16,995 g of water and 1,032 g of salt, the cabbage keeps 6,775 g and 230 g.
+  expect tab.texts(css(".makeup"))
+    == ["91.86% water, 5.58% salt", "91.55% water, 3.11% salt", "92.07% water, 7.23% salt"]
+
+  enter(tab, "Salt in grams", "330")
+  enter(tab, "Water in grams", "1400")
+  enter(tab, "Grams of Water", "9000.5")
+  expect sums(tab) == ["18,700.5 g", "7,400 g", "11,300.5 g"]
+  expect tab.texts(css(".salt-figure, .verdict")) == ["3.17%", "Over target"]
+}
+
+test "a direction that's chosen before its amount is remembered" {
+  tab = editing("Salted cabbage")
+  enter(tab, "Water in grams", "0")
+  tab.type("Water gained or lost", "Gains")
+  enter(tab, "Water in grams", "100")
+  enter(tab, "Grams trimmed or left behind", "5")
+  expect sums(tab) == ["16,400 g", "7,375 g", "9,025 g"]
+}
+
+test "an impossible trial is explained, and holds back the label until it's mended" {
+  tab = editing("Salted cabbage")
+  enter(tab, "Salt in grams", "231")
+  tab.click("Goes into Baechu kimchi")
+  tab.click("Label")
+  expect tab.is_visible("Salted cabbage loses more salt than the 230 g that its food holds.")
+  expect tab.count(css(".sticker")) == 0
+
+  tab.click("Go to that stage")
+  enter(tab, "Salt in grams", "230")
+  tab.click("Label")
+  expect tab.texts(css(".ingredients"))[0]
+    .starts_with("Ingredients: Salted cabbage (Napa cabbage), ")
+}
+
+test "soy and wheat stay on the label when the radish takes up none of the soy sauce" {
+  tab = editing("Soaked radish")
+  enter(tab, "Salt in grams", "0")
+  enter(tab, "Solids in grams", "0")
+  tab.click("Label")
+  expect tab.texts(css(".weights tr:last-child td")) == ["Soy sauce", "soy, wheat", "trace"]
+  expect tab.texts(css(".contains"))[1] == "Contains: soy, wheat, shrimp, shellfish, fish."
+
+  tab.click("Recipe")
+  tab.click("Remove Soy sauce")
+  tab.click("Label")
+  expect tab.texts(css(".contains"))[1] == "Contains: shrimp, shellfish, fish."
+}
+
+test "a line can become a bath" {
+  tab = editing("Seasoning paste")
+  tab.type("Use of Ginger", "Bath")
+  expect sums(tab) == ["3,000 g", "2,960 g", "40 g"]
+}
+
+test "a double click removes one line" {
+  tab = editing("Seasoning paste")
+  tab.double_click("Remove Onion")
+  expect sums(tab)[0] == "2,800 g"
+}
+
+test "an entry that's left half done goes to the stage that it was typed in" {
+  tab = editing("Rice porridge")
+  tab.type("Grams of Water", "950")
+  tab.click(css("[role=treeitem]", text: "Kelp stock"))
+  expect sums(tab)[0] == "2,100 g"
+  tab.click(css("[role=treeitem]", text: "Rice porridge"))
+  expect sums(tab)[0] == "1,050 g"
+}
+
+test "a stage can be renamed or left unnamed on the label, but can't be blank" {
+  tab = editing("Salted cabbage")
+  enter(tab, "Stage name", " ")
+  expect tab.value("Stage name") == "Salted cabbage" and tab.is_visible("A name can't be blank.")
+  enter(tab, "Stage name", "절임배추")
+  tab.click("Label")
+  expect tab.texts(css(".ingredients"))[0]
+    .starts_with("Ingredients: 절임배추 (Napa cabbage, Sea salt)")
+
+  tab.click("Recipe")
+  tab.click("Name it in the bracketed list")
+  tab.click("Label")
+  expect tab.texts(css(".ingredients"))[0].ends_with("Sea salt, Soy sauce), Sea salt.")
+}
+
+test "a stage that's dragged into another takes its grams there" {
+  tab = editing("Rice porridge")
+  tab.drag(
+    css("[role=treeitem]", text: "Kelp stock"),
+    css("[role=treeitem]", text: "Rice porridge"),
+  )
+  expect tab.value("Grams of Kelp stock") == "350.0" and sums(tab)[0] == "1,350 g"
+}

@@ -1,0 +1,72 @@
+// The fields for what a stage gains and loses.
+import ../rules/recipe { GramsOrZero, Matter, Stage }
+import ../store
+
+type Direction = loses | gains
+
+table title(matter: Matter) -> Str {
+  :water  => "Water"
+  :salt   => "Salt"
+  :solids => "Solids"
+}
+
+pub view Exchanges(stage: Stage) {
+  <div class="exchanges">
+    for matter in Matter.all { <Exchange stage={stage} matter={matter}/> }
+    <div class="exchange">
+      <b>"Trimmed or left behind"</b>
+      <span class="input">
+        <input
+          aria-label="Grams trimmed or left behind"
+          inputmode="decimal"
+          value={stage.waste}
+          on.change={store.change_stage(stage.id, it => it.waste = value)}
+        />
+        <span>"g"</span>
+      </span>
+    </div>
+  </div>
+}
+
+view Exchange(stage: Stage, matter: Matter) {
+  // Zero has no sign, so this remembers the direction until there's an amount.
+  var chosen = Direction.loses
+  live change = stage.change(matter)
+  live amount: GramsOrZero = @change.abs()
+  live direction: Direction = if @change == 0 {
+    @chosen
+  } else if @change > 0 {
+    :gains
+  } else {
+    :loses
+  }
+
+  fn record(way: Direction, grams: GramsOrZero) {
+    @chosen = way
+    store.change_stage(
+      stage.id,
+      it => it.change(matter) = if way == :gains { grams } else { -grams },
+    )
+  }
+
+  <div class="exchange">
+    <b class="matter matter-{matter.name}">{title(matter)}</b>
+    <select
+      aria-label="{title(matter)} gained or lost"
+      value={@direction}
+      on.change={record(value, @amount)}
+    >
+      <option value="loses">"Loses"</option>
+      <option value="gains">"Gains"</option>
+    </select>
+    <span class="input">
+      <input
+        aria-label="{title(matter)} in grams"
+        inputmode="decimal"
+        value={@amount}
+        on.change={record(@direction, value)}
+      />
+      <span>"g"</span>
+    </span>
+  </div>
+}

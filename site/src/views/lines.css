@@ -1,0 +1,11 @@
+.lines :global(td:first-child) { width: 100%; min-width: 0; }
+.name { display: flex; flex-wrap: wrap; align-items: center; gap: 0.15rem 0.5rem; }
+.name > * { white-space: normal; text-align: start; }
+.name .badge { height: auto; }
+select { width: 5.5rem; }
+input { width: 6rem; text-align: right; }
+
+@media (max-width: 30rem) {
+  .lines :global(:is(td, th)) { padding-inline: 0.15rem; }
+  select, input { width: 5rem; padding-inline-start: 0.35rem; }
+}

@@ -1,0 +1,93 @@
+// The lines of one stage, to edit in place.
+import fields
+import icons { Icon }
+import extra/data_table { column }
+import ../place
+import ../rules/recipe { Grams, Role, Stage }
+import ../rules/pantry { list_allergens }
+import ../rules/tracing
+import ../store
+import ./tables
+
+data Row { at: Int, name: Text, stage_id: Int?, allergens: Text, role: Role, grams: Grams }
+Row is fields.Fields
+
+fn row_for(stage: Stage, at: Int) -> Row {
+  line = stage.lines[at]
+  allergens = list_allergens(tracing.allergens_in(line.source, store.current.shelf))
+  Row {
+    at,
+    name: line.name(),
+    stage_id: line.stage_id(),
+    allergens,
+    role: line.role,
+    grams: line.grams,
+  }
+}
+
+pub view Lines(stage: Stage) {
+  live columns = [
+    column("name", "Ingredient or stage", sortable: false, cell_class: "wrap"),
+    column("role", "Used as", sortable: false),
+    column("grams", "Grams", sortable: false),
+    data_table.actions_column("Remove", width: 48),
+  ]
+  live rows = List.filled_by(stage.lines.size, at => row_for(stage, at))
+  live table = data_table.table(@rows, row => "{row.at}", @columns, tables.every_row)
+
+  <data_table.Table
+    table={@table}
+    label="What goes in"
+    empty="Nothing goes in yet."
+    cards={false}
+    class="dense lines"
+  >
+    view cell(row, field) { <Cell id={stage.id} row={row} field={field}/> }
+  </data_table.Table>
+}
+
+view Cell(id: Int, row: Row, field: Str) {
+  // The next line slides under the pointer, so a double click would otherwise remove that too.
+  fn remove(click_count: Int) {
+    if click_count <= 1 { store.change_stage(id, it => it.lines.remove(row.at)) }
+  }
+
+  match field {
+    "name" => <Name row={row}/>
+    "role" => <select
+      aria-label="Use of {row.name}"
+      value={row.role}
+      on.change={store.change_stage(id, it => it.lines[row.at].role = value)}
+    >
+      <option value="food">"Food"</option>
+      <option value="bath">"Bath"</option>
+    </select>
+    "grams" => <input
+      id="grams-{row.at}"
+      aria-label="Grams of {row.name}"
+      inputmode="decimal"
+      value={row.grams}
+      on.change={store.change_stage(id, it => it.lines[row.at].grams = value)}
+    />
+    else => <button
+      class="ghost icon small"
+      aria-label="Remove {row.name}"
+      on.click={remove(event.click_count)}
+    >
+      <Icon name={icons.x}/>
+    </button>
+  }
+}
+
+view Name(row: Row) {
+  <span class="name">
+    if row.stage_id is some(id) {
+      <button class="link" aria-label="Edit {row.name}" on.click={place.open_stage(id)}>
+        <Icon name={icons.layers}/>{row.name}
+      </button>
+    } else {
+      <span>{row.name}</span>
+    }
+    if not row.allergens.is_empty() { <span class="badge warning">{row.allergens}</span> }
+  </span>
+}
