@@ -4,6 +4,7 @@ import widgets/toasts
 import widgets/tooltips
 import ./place { Screen }
 import ./store
+import ./views/shelf { Shelf }
 import ./views/batch_sheet { BatchSheet }
 import ./views/label_draft { LabelDraft }
 import ./views/overview { Overview }
@@ -39,6 +40,7 @@ view Page() {
 view CurrentScreen() {
   match (place.screen, store.outcome) {
     (:recipe, _) => <Editor/>
+    (:pantry, _) => <Shelf/>
     (_, :stuck(found)) => <section class="card stack">
       <h2>"A stage doesn't add up yet"</h2>
       <p>

@@ -8,6 +8,7 @@ pub table Screen | title: Str {
   recipe         | "Recipe"
   batch          | "Batch sheet"
   label          | "Label"
+  pantry         | "Pantry"
 }
 
 pub var screen = Screen.overview

@@ -1,0 +1,61 @@
+// The dialog that adds an ingredient to the pantry, or edits one.
+import widgets/dialog
+import ../rules/book { tidy }
+import ../rules/pantry { Allergen, Ingredient, Percent }
+import ../rules/stocking
+import ../store
+import ./words
+
+// `original` is none for a new ingredient. `on.save` is given the name that was saved.
+pub view IngredientForm(original: Ingredient?, suggested_name: Str = "", on.save: Text, on.close) {
+  var name: Text = original?.name else suggested_name
+  var water: Percent? = original?.water
+  var salt: Percent? = original?.salt
+  var ticked: List<Bool> =
+    Allergen.all.map(it => original is some(saved) and saved.allergens.has(it))
+  var refusal: Text? = none
+  live title = if original is none { "New ingredient" } else { "Edit ingredient" }
+
+  // Returns why it can't be saved, if it can't.
+  fn save() -> Text? {
+    (some(wet), some(salty)) =
+      (@water, @salt) else return "Enter its water and its salt, even if they're 0."
+    if wet + salty > 100 { return "Water and salt can't add up to more than 100%." }
+
+    allergens = Allergen.all.filter(it => @ticked[Int(it)])
+    ingredient = Ingredient { name: tidy(@name), water: wet, salt: salty, allergens }
+    flaw = store.try_change(it => stocking.stock(edit it, ingredient, original?.name))
+    flaw.map(it => words.of_flaw(it))
+  }
+
+  fn submit() {
+    @refusal = save()
+    if @refusal is none { on.save(tidy(@name)) }
+  }
+
+  <dialog.AlertDialog aria-label={@title} on.close={on.close()}>
+    <form on.submit={submit()}>
+      <h2>{@title}</h2>
+      <label>"Name" <input autofocus value={edit @name}/></label>
+      <div class="makeup">
+        <label>"Water, %" <input inputmode="decimal" value={edit @water}/></label>
+        <label>"Salt, %" <input inputmode="decimal" value={edit @salt}/></label>
+      </div>
+      <fieldset>
+        <legend>"Allergens"</legend>
+        <div class="checklist">
+          for allergen in Allergen.all {
+            <label>
+              <input type="checkbox" checked={edit @ticked[Int(allergen)]}/>{allergen.label}
+            </label>
+          }
+        </div>
+      </fieldset>
+      if @refusal is some(reason) { <p class="alert danger" role="alert">{reason}</p> }
+      <footer>
+        <button type="button" on.click={on.close()}>"Cancel"</button>
+        <button class="primary">"Save"</button>
+      </footer>
+    </form>
+  </dialog.AlertDialog>
+}

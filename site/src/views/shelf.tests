@@ -1,0 +1,62 @@
+import test_tabs { BrowserTab, css, open_tab }
+
+with test_tabs
+
+fn in_pantry() -> BrowserTab {
+  tab = open_tab("/")
+  tab.click("Pantry")
+  tab
+}
+
+test "an edited ingredient changes the plan, the saltiness and the allergens" {
+  tab = in_pantry()
+  tab.click("Edit Napa cabbage")
+  tab.type("Name", " Winter  cabbage")
+  tab.type("Salt, %", "1")
+  tab.click("sulfites")
+  tab.click("Save")
+  tab.click("Overview")
+  expect tab.is_visible("Winter cabbage: 1,018.138 kg")
+
+  // The 8,500 g that are brined bring 85 g more salt, which is 85.24 g in 10 kg.
+  expect tab.texts(css(".salt-figure")) == ["3.02%"]
+  expect tab.texts(css(".allergen-buttons button")).has("sulfites")
+}
+
+test "saving an ingredient keeps the allergens that it had" {
+  tab = in_pantry()
+  tab.type("Search the pantry", "wheat")
+  tab.click("Edit Soy sauce")
+  tab.click("barley")
+  tab.click("Save")
+  expect tab.texts(css("td")).filter(it => not it.is_empty())
+    == ["Soy sauce", "70.00%", "16.00%", "soy, wheat, barley", "Soaked radish"]
+}
+
+test "a new ingredient is refused until it's complete, possible and not a repeat" {
+  tab = in_pantry()
+  tab.click("Add an ingredient")
+  for (field, typed, refusal) in [
+    ("Water, %", "60", "Enter its water and its salt, even if they're 0."),
+    ("Salt, %", "40.01", "Water and salt can't add up to more than 100%."),
+    ("Salt, %", "40", "A name can't be blank."),
+    ("Name", "garlic", "The pantry already has garlic."),
+  ] {
+    tab.type(field, typed)
+    tab.click("Save")
+    expect tab.texts(css("dialog .alert")) == [refusal]
+  }
+
+  tab.click("Cancel")
+  expect tab.is_disabled("Undo")
+  tab.click("Add an ingredient")
+  expect tab.value("Name") == ""
+}
+
+test "only an ingredient that no stage uses can be deleted" {
+  tab = in_pantry()
+  tab.click("Delete Dried mussel")
+  expect tab.is_visible("Kelp stock needs Dried mussel in the pantry.")
+  tab.click("Delete Korean pear")
+  expect tab.is_visible("Delete Dried mussel") and not tab.is_visible("Delete Korean pear")
+}
