@@ -1,4 +1,5 @@
 // Where in the page the person is.
+import browser
 import ./rules/nesting
 import ./rules/pantry { Allergen }
 import ./store
@@ -30,3 +31,18 @@ pub fn show(wanted: Screen) { @screen = wanted }
 pub fn trace(allergen: Allergen?) { (@chosen_allergen, @screen) = (allergen, :overview) }
 
 pub fn open_stage(id: Int) { (@chosen_stage, @screen) = (id, :recipe) }
+
+// Opens a stage that has just been made, ready for its name to be typed.
+pub fn name_stage(id: Int) {
+  open_stage(id)
+  type_over("stage-name")
+}
+
+// Gives a field the focus with its text selected, so that typing replaces what it starts with.
+pub action type_over(field_id: Text) {
+  restart if running
+
+  Window.focus(field_id)
+  await next_draw()
+  if document.query_selector("input:focus") is some(field) { field.select() }
+}

@@ -42,11 +42,13 @@ pub fn try_change(make_change: fn(edit Book)) -> Flaw? {
 }
 
 // The same, for a control that has nowhere of its own to say why it was refused.
-pub fn change(make_change: fn(edit Book)) {
-  if try_change(make_change) is some(flaw) { toasts.show(words.of_flaw(flaw), kind: :error) }
+pub fn change(make_change: fn(edit Book)) -> ignorable Bool {
+  flaw = try_change(make_change) else return true
+  toasts.show(words.of_flaw(flaw), kind: :error)
+  false
 }
 
-pub fn change_stage(id: Int, make_change: fn(edit Stage)) {
+pub fn change_stage(id: Int, make_change: fn(edit Stage)) -> ignorable Bool {
   change(it => nesting.change_stage(edit it.product, id, make_change))
 }
 

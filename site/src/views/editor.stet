@@ -8,6 +8,8 @@ import ../rules/book { tidy }
 import ../rules/nesting
 import ../rules/recipe { Stage }
 import ../store
+import ./add_line { AddLine }
+import ./stage_menu { StageMenu }
 import ./exchanges { Exchanges }
 import ./lines { Lines }
 import ./salt { SaltGauge }
@@ -77,6 +79,7 @@ view StageForm(stage: Stage) {
         value={stage.name}
         on.change={store.change_stage(stage.id, it => it.name = tidy(value))}
       />
+      <StageMenu stage={stage}/>
     </header>
     <Destination stage={stage}/>
     <textarea
@@ -91,6 +94,7 @@ view StageForm(stage: Stage) {
       "A trial can be any size. Food stays in. A bath, such as brine or a bag of kelp, is taken out again."
     </p>
     <Lines stage={stage}/>
+    <AddLine stage_id={stage.id}/>
     <h3>"What the food gains or loses"</h3>
     <p class="hint">"A gain comes out of the bath. A loss is drained, rinsed or boiled away."</p>
     <Exchanges stage={stage}/>

@@ -1,0 +1,1 @@
+.add-line > :global(:first-child) { flex: 1 1 16rem; width: auto; }

@@ -1,0 +1,92 @@
+// The controls that add an ingredient or a stage to a stage.
+import icons { Icon }
+import text_search
+import widgets/combobox
+import ../place
+import ../rules/book { Book, name_key, tidy }
+import ../rules/nesting
+import ../rules/recipe { Line, Source, Stage }
+import ../store
+import ./ingredient_form { IngredientForm }
+
+type Choice = stocked(name: Text) | stage_copy(id: Int, name: Text) | unstocked(name: Text)
+
+// An exact match comes first, since that's the one that Enter picks.
+fn choices_for(book: Book, typed: Str) -> List<Choice> {
+  names = book.shelf
+    .map(it => it.name)
+    .filter(name => text_search.contains(name, typed))
+    .sorted_by(name => name_key(name) != name_key(typed))
+  var choices = names.map(name => Choice.stocked(name))
+  for stage in book.product.stages() {
+    if stage.id != book.product.id and text_search.contains(stage.name, typed) {
+      choices.push(:stage_copy(stage.id, stage.name))
+    }
+  }
+
+  is_stocked = names.any(name => name_key(name) == name_key(typed))
+  if not typed.is_empty() and not is_stocked { choices.push(:unstocked(typed)) }
+
+  choices
+}
+
+pub view AddLine(stage_id: Int) {
+  var typed = ""
+  var to_stock: Text? = none
+
+  fn add(take source: Source) -> ignorable Bool {
+    (@typed, @to_stock) = ("", none)
+    line = Line { source, grams: nesting.starting_grams }
+    store.change_stage(stage_id, it => it.lines.push(line))
+  }
+
+  fn add_and_weigh(take source: Source) {
+    if add(source) { place.type_over("grams-{place.stage.lines.size - 1}") }
+  }
+
+  fn pick(choice: Choice) {
+    product = copy store.current.product
+    match choice {
+      :stocked(name) => add_and_weigh(:ingredient(name))
+      :unstocked(name) => @to_stock = name
+      :stage_copy(id, _) => {
+        original = nesting.find(product, id) else return
+        add_and_weigh(:stage(nesting.duplicate(product, original)))
+      }
+    }
+  }
+
+  fn nest_new_stage() {
+    id = nesting.unused_id(store.current.product)
+    if add(:stage(Stage { id, name: "New stage" })) { place.name_stage(id) }
+  }
+
+  <div class="row add-line">
+    <combobox.Combobox
+      aria-label="Add an ingredient or a stage"
+      placeholder="Add an ingredient, or copy a stage…"
+      mode={:auto_highlight}
+      text={@typed}
+      options={choices_for(store.current, tidy(@typed))}
+      on.input={@typed = value}
+      on.pick={pick(value)}
+    >
+      view row(choice) {
+        match choice {
+          :stocked(name) => "{name}"
+          :stage_copy(_, name) => "A copy of the stage {name}"
+          :unstocked(name) => "Add “{name}” to the pantry…"
+        }
+      }
+    </combobox.Combobox>
+    <button on.click={nest_new_stage()}><Icon name={icons.layers}/>"Nest a new stage"</button>
+  </div>
+  if @to_stock is some(name) {
+    <IngredientForm
+      original={none}
+      suggested_name={name}
+      on.save={add_and_weigh(:ingredient(value))}
+      on.close={@to_stock = none}
+    />
+  }
+}

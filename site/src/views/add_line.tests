@@ -1,0 +1,51 @@
+import test_tabs { css }
+import ./steps { editing, enter, sums }
+
+test "a picked ingredient is ready to be weighed" with test_tabs {
+  tab = editing("Rice porridge")
+  enter(tab, "Add an ingredient or a stage", "sesa")
+  expect tab.is_focused("Grams of Sesame seeds")
+  for key in ["2", "5", "enter"] { tab.press(key) }
+  expect sums(tab) == ["1,025 g", "945 g", "80 g"]
+}
+
+test "an ingredient that isn't stocked is asked about first" with test_tabs {
+  tab = editing("Rice porridge")
+  enter(tab, "Add an ingredient or a stage", "Pine nuts")
+  tab.click("Cancel")
+  expect sums(tab)[0] == "1,000 g"
+
+  enter(tab, "Add an ingredient or a stage", "Pine nuts")
+  tab.click("pine nut")
+  tab.type("Water, %", "2")
+  enter(tab, "Salt, %", "0")
+  expect tab.is_focused("Grams of Pine nuts") and sums(tab)[0] == "1,100 g"
+  expect tab.texts(css(".lines .badge")) == ["pine nut"]
+}
+
+test "a copy of a stage is edited apart from the original" with test_tabs {
+  tab = editing("Rice porridge")
+  enter(tab, "Add an ingredient or a stage", "stock")
+  tab.click("Edit Kelp stock")
+  enter(tab, "Grams of Water", "3000")
+  expect sums(tab)[0] == "3,100 g"
+  tab.click("Goes into Rice porridge")
+  tab.click("Goes into Seasoning paste")
+  tab.click("Edit Kelp stock")
+  expect sums(tab)[0] == "2,100 g"
+}
+
+test "a new stage says what it needs, and Undo takes it away" with test_tabs {
+  tab = editing("Rice porridge")
+  tab.click("Nest a new stage")
+  expect tab.is_focused("Stage name") and tab.is_visible("Goes into Rice porridge")
+  expect tab.has_text(css(".alert"), "New stage keeps nothing.")
+  tab.click("Undo")
+  expect tab.value("Stage name") == "Baechu kimchi" and tab.is_visible("On target")
+}
+
+test "an exact name is offered before those that only contain it" {
+  var sample = Book.sample()
+  sample.shelf.reverse()
+  expect choices_for(sample, "onion") == [:stocked("Onion"), :stocked("Spring onion")]
+}

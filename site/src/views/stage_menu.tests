@@ -1,0 +1,34 @@
+import test_tabs { css }
+import ./steps { editing, enter, sums }
+
+with test_tabs
+
+test "a second rinse can be added after the first" {
+  tab = editing("Salted cabbage")
+  tab.click("Stage actions")
+  tab.click("Add a stage after this one")
+  expect tab.is_focused("Stage name") and sums(tab) == ["6,980 g", "6,980 g", "0 g"]
+  enter(tab, "Salt in grams", "55")
+
+  // The 55 g that are left in 6,925 g become 55.6 g in 7,000 g, and the paste brings 106 g.
+  expect tab.texts(css(".salt-figure")) == ["1.62%"]
+}
+
+test "without its rinse, the brined cabbage goes straight in" {
+  tab = editing("Salted cabbage")
+  tab.click("Stage actions")
+  tab.click("Remove it, but keep Brined cabbage")
+  expect tab.value("Stage name") == "Brined cabbage" and tab.is_visible("Goes into Baechu kimchi")
+  expect tab.texts(css(".salt-figure")) == ["3.24%"]
+}
+
+test "removing the paste removes its allergens" {
+  tab = editing("Seasoning paste")
+  tab.click("Stage actions")
+  tab.click("Remove it and all that's in it")
+  tab.click("Label")
+  expect tab.texts(css(".sticker p")) == [
+    "Ingredients: Salted cabbage (Napa cabbage, Sea salt).",
+    "Ingredients: Napa cabbage, Sea salt.",
+  ]
+}
