@@ -1,9 +1,11 @@
-import icons { Icon }
+import widgets/dialog
+import widgets/shortcuts { Command }
 import widgets/tabs
 import widgets/toasts
 import widgets/tooltips
 import ./place { Screen }
 import ./store
+import ./views/masthead { Masthead }
 import ./views/shelf { Shelf }
 import ./views/batch_sheet { BatchSheet }
 import ./views/label_draft { LabelDraft }
@@ -11,8 +13,25 @@ import ./views/overview { Overview }
 import ./views/editor { Editor }
 import ./views/problem { ProblemNotice }
 
+type Shortcut = undo | redo
+
+const commands: List<Command<Shortcut>> = [
+  Command { id: Shortcut.undo, label: "Undo", keys: "mod+z" },
+  Command { id: Shortcut.redo, label: "Redo", keys: "mod+shift+z" },
+]
+
 view Page() {
-  <div class="page">
+  var listener = shortcuts.Listener()
+
+  fn press(key: KeyEvent) {
+    shortcut = @listener.press(key, commands) else return
+    match shortcut {
+      :undo => store.undo_change()
+      :redo => store.redo_change()
+    }
+  }
+
+  <div class="page" on.keydown={press(event)}>
     <Masthead/>
     <main class="stack">
       if store.is_unreadable {
@@ -32,6 +51,7 @@ view Page() {
       </tabs.Tabs>
       <tabs.Panel id="screens" class="stack"><CurrentScreen/></tabs.Panel>
     </main>
+    <dialog.ConfirmDialog/>
     <toasts.ToastList/>
     <tooltips.Tooltips/>
   </div>
@@ -52,34 +72,4 @@ view CurrentScreen() {
     (:batch, :found(findings)) => <BatchSheet scaled={findings.batch}/>
     (:label, :found(findings)) => <LabelDraft drafted={findings.label}/>
   }
-}
-
-view Masthead() {
-  <header class="masthead no-print">
-    <img src="/jar.svg" alt="" width="44" height="44"/>
-    <hgroup>
-      <h1>"Recipes Within Kimchi Recipes"</h1>
-      <p>"Follow every gram from the cabbage truck to the label."</p>
-    </hgroup>
-    <div class="row end">
-      <button
-        class="ghost icon"
-        aria-label="Undo"
-        data-tip="Undo"
-        disabled={not store.can_undo}
-        on.click={store.undo_change()}
-      >
-        <Icon name={icons.undo_2}/>
-      </button>
-      <button
-        class="ghost icon"
-        aria-label="Redo"
-        data-tip="Redo"
-        disabled={not store.can_redo}
-        on.click={store.redo_change()}
-      >
-        <Icon name={icons.redo_2}/>
-      </button>
-    </div>
-  </header>
 }

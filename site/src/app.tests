@@ -1,6 +1,53 @@
 import test_tabs { css, open_tab }
+import ./views/steps { enter }
 
-test "the page opens on a map of the sample" with test_tabs {
+with test_tabs
+
+test "the page opens on a map of the sample" {
   tab = open_tab("/")
   expect tab.texts(css(".map .stage")).last() == "Baechu kimchi 1,000 kg"
+}
+
+test "a change can be undone and redone by the keys, and outlasts a reload" {
+  tab = open_tab("/")
+  enter(tab, "Packs", "30")
+  tab.focus("Download")
+  tab.press("ctrl+z")
+  expect tab.value("Packs") == "2000"
+  tab.press("ctrl+shift+z")
+  tab.reload()
+  expect tab.value("Packs") == "30"
+}
+
+test "two tabs keep each other's changes, and can't undo them" {
+  (first, second) = (open_tab("/"), open_tab("/"))
+  second.type("Grams a pack", "200")
+  enter(first, "Packs", "30")
+  second.press("enter")
+  expect first.texts(css(".finished")) == ["6.000 kg"] and first.is_disabled("Undo")
+  second.click("Undo")
+  expect first.texts(css(".finished")) == ["15.000 kg"]
+}
+
+test "the page says so when what's saved can't be read" {
+  tab = open_tab("/")
+  tab.store(:local, "kimchi-book", "\{")
+  tab.reload()
+  expect tab.has_text(css(".alert"), "couldn't be read, so this is the sample")
+}
+
+test "every screen fits a phone" {
+  tab = open_tab("/")
+  tab.resize(360, 740)
+  for screen in Screen.all {
+    tab.click(screen.title)
+    expect not tab.overflows_horizontally(css("html"))
+  }
+}
+
+test "random use of any screen doesn't panic" {
+  set_time_limit(5m)
+  tab = open_tab("/")
+  tab.click(Screen.all[each(0..Screen.all.size)].title)
+  tab.run_random_steps(40)
 }

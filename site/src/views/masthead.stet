@@ -1,0 +1,98 @@
+// The page's title, and the buttons that act on the whole book.
+import browser
+import icons { Icon }
+import uploads
+import widgets/dialog
+import widgets/menus { Menu, MenuItem }
+import widgets/toasts
+import ../place
+import ../rules/book { Book, from_text, to_text }
+import ../rules/recipe { Stage }
+import ../store
+
+fn download() {
+  Files.download(File([to_text(store.current)], "{store.current.product.name}.json"))
+}
+
+action open_file(file: File) {
+  queue if running
+
+  if await Files.read_text(file) is some(text) and from_text(text) is some(opened) {
+    replace_book(opened)
+  } else {
+    toasts.show("That file isn't a recipe from this page, or it's damaged.", kind: :error)
+  }
+}
+
+// Undo doesn't outlast a reload, so this asks before it replaces someone's own work.
+action replace_book(next: Book) {
+  queue if running
+
+  if store.current != Book.sample() {
+    question = "Replace {store.current.product.name}?"
+    detail =
+      "This browser keeps one recipe at a time. Download this one first if you want to keep it."
+    if not await dialog.confirm(question, detail: detail, accept: "Replace", is_destructive: true) {
+      return
+    }
+  }
+
+  store.change(it => it = next)
+  place.open_stage(next.product.id)
+  if not next.product.lines.is_empty() { place.show(:overview) }
+}
+
+pub view Masthead() {
+  <header class="masthead no-print">
+    <img src="/jar.svg" alt="" width="44" height="44"/>
+    <hgroup>
+      <h1>"Recipes Within Kimchi Recipes"</h1>
+      <p>"Follow every gram from the cabbage truck to the label."</p>
+    </hgroup>
+    <div class="row end">
+      <button
+        class="ghost icon"
+        aria-label="Undo"
+        data-tip="Undo"
+        disabled={not store.can_undo}
+        on.click={store.undo_change()}
+      >
+        <Icon name={icons.undo_2}/>
+      </button>
+      <button
+        class="ghost icon"
+        aria-label="Redo"
+        data-tip="Redo"
+        disabled={not store.can_redo}
+        on.click={store.redo_change()}
+      >
+        <Icon name={icons.redo_2}/>
+      </button>
+      <uploads.FileButton
+        class="ghost"
+        accept=".json"
+        multiple={false}
+        on.files={for file in value { open_file(file) }}
+      >
+        <Icon name={icons.folder_open}/>"Open"
+      </uploads.FileButton>
+      <button class="ghost" on.click={download()}><Icon name={icons.download}/>"Download"</button>
+      <NewMenu/>
+    </div>
+  </header>
+}
+
+view NewMenu() {
+  <Menu class="ghost">
+    view label() { <Icon name={icons.file_plus}/>"New" }
+    <MenuItem
+      on.click={replace_book(Book {
+        ..store.current,
+        product: Stage { id: 1, name: "New kimchi" },
+      })}
+    >
+      "An empty recipe, with this pantry"
+    </MenuItem>
+    <MenuItem on.click={replace_book(Book.sample())}>"The sample, with its own pantry"</MenuItem>
+  </Menu>
+}

@@ -1,0 +1,50 @@
+import test_tabs { BrowserTab, css, open_tab }
+import ./steps { enter }
+
+with test_tabs
+
+fn open(tab: BrowserTab, contents: [u8]) {
+  tab.add_file("recipe.json", "application/json", contents)
+  tab.type(css("input[type=file]"), "recipe.json")
+}
+
+test "a downloaded recipe opens in another browser" {
+  tab = open_tab("/")
+  enter(tab, "Packs", "30")
+  tab.click("Download")
+
+  other = open_tab("/", browser: "colleague")
+  open(other, tab.downloads()[0].body)
+  expect other.texts(css(".finished")) == ["15.000 kg"]
+}
+
+test "a file that isn't a recipe changes nothing" {
+  tab = open_tab("/")
+  open(tab, `{"product": "kimchi"}`)
+  expect tab.is_visible("That file isn't a recipe from this page, or it's damaged.")
+  expect tab.is_disabled("Undo")
+}
+
+test "someone's own work is only replaced if they agree" {
+  tab = open_tab("/")
+  enter(tab, "Packs", "30")
+  for (answer, packs) in [("Cancel", "30"), ("Replace", "2000")] {
+    tab.click("New")
+    tab.click("The sample, with its own pantry")
+    tab.click(answer)
+    expect tab.value("Packs") == packs
+  }
+}
+
+test "a recipe can be built from nothing, and scaled to a delivery of something else" {
+  tab = open_tab("/")
+  tab.click("New")
+  tab.click("An empty recipe, with this pantry")
+  enter(tab, "Add an ingredient or a stage", "radish")
+  enter(tab, "Water in grams", "20")
+  tab.click("Overview")
+  tab.click("From a delivery")
+  expect tab.is_visible("The recipe doesn't use that ingredient. Choose one that it does.")
+  tab.type("Ingredient delivered", "Radish")
+  expect tab.texts(css(".finished, .salt-figure")) == ["1,200.000 kg", "0.00%"]
+}
