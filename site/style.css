@@ -10,7 +10,7 @@
   --brine: light-dark(#8fc1dc, #4f87a6);
 }
 
-body { background: var(--paper); }
+html, body { background: var(--paper); }
 .page { max-width: 84rem; margin-inline: auto; padding: 1.25rem clamp(0.75rem, 2vw, 2rem) 4rem; }
 .card { min-width: 0; padding: clamp(0.85rem, 2vw, 1.25rem); border: 1px solid var(--border); --gap: 0.85rem; }
 h2, h3 { overflow-wrap: anywhere; }
@@ -23,6 +23,8 @@ h2 { font-family: var(--font-heading); font-size: 1.4rem; }
 [role="tabpanel"] { padding: 0; }
 .hint { font-size: 0.82rem; color: var(--muted-foreground); }
 .with-aside { display: grid; grid-template-columns: minmax(0, 1fr) 19.5rem; align-items: start; gap: 1rem; }
+
+#map { scroll-margin-top: 1rem; }
 
 .allergen-buttons { display: flex; flex-wrap: wrap; gap: 0.35rem; }
 .allergen-buttons button { border-radius: 1rem; }
@@ -40,7 +42,7 @@ h2 { font-family: var(--font-heading); font-size: 1.4rem; }
 .dense :is(td, th) { height: auto; padding-block: 0.35rem; }
 
 @media print {
-  body { background: none; }
+  html, body { background: none; }
   .page { padding: 0; }
   .no-print { display: none !important; }
 }

@@ -28,9 +28,15 @@ pub live traced: Allergen? = match store.outcome {
 
 pub fn show(wanted: Screen) { @screen = wanted }
 
-pub fn trace(allergen: Allergen?) { (@chosen_allergen, @screen) = (allergen, :overview) }
+pub fn trace(allergen: Allergen?) {
+  (@chosen_allergen, @screen) = (allergen, :overview)
+  if allergen is not none { Window.scroll_to("map") }
+}
 
-pub fn open_stage(id: Int) { (@chosen_stage, @screen) = (id, :recipe) }
+pub fn open_stage(id: Int) {
+  (@chosen_stage, @screen) = (id, :recipe)
+  Window.scroll_into_view("stage-name")
+}
 
 // Opens a stage that has just been made, ready for its name to be typed.
 pub fn name_stage(id: Int) {

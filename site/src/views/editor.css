@@ -8,6 +8,7 @@ textarea { min-height: 0; }
 .title {
   flex: 1;
   min-width: 0;
+  scroll-margin-block: 12rem 40vh;
   height: auto;
   padding: 0 0 0.15rem;
   border: 0;
@@ -20,4 +21,9 @@ textarea { min-height: 0; }
 @media (min-width: 56rem) {
   .editor { grid-template-columns: 19.5rem minmax(0, 1fr); }
   .beside { position: sticky; top: 1rem; }
+}
+
+@media (width < 56rem) {
+  .beside { display: contents; }
+  .beside > :last-child { order: 1; }
 }

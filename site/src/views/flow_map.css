@@ -1,9 +1,10 @@
-.scroller { overflow-x: auto; }
-.map { position: relative; font-size: 0.75rem; line-height: 1.25; }
+/* A map that's wider than the page starts at its right, where the product is. */
+.scroller { overflow-x: auto; direction: rtl; }
+.map { position: relative; direction: ltr; font-size: 0.75rem; line-height: 1.25; }
 svg { position: absolute; inset: 0; width: 100%; height: 100%; }
 path { fill: var(--tone); fill-opacity: 0.8; }
 g, .node { transition: opacity 0.2s; }
-.faded { opacity: 0.18; }
+.faded { opacity: 0.22; }
 
 .tone-fresh { --tone: var(--leaf); }
 .tone-salted { --tone: #eeb04a; }

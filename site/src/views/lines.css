@@ -1,6 +1,7 @@
 .lines :global(td:first-child) { width: 100%; min-width: 0; }
 .name { display: flex; flex-wrap: wrap; align-items: center; gap: 0.15rem 0.5rem; }
 .name > * { white-space: normal; text-align: start; }
+.name :global(svg) { margin-right: 0.35em; }
 .name .badge { height: auto; }
 select { width: 5.5rem; }
 input { width: 6rem; text-align: right; }

@@ -10,11 +10,14 @@ import ./trails { Trails }
 
 pub view Overview(findings: Findings) {
   <PlanBar scaled={findings.batch}/>
-  <div class="with-aside">
+  <div id="map" class="with-aside">
     <section class="card stack">
       <hgroup>
         <h2>"How {store.current.product.name} comes together"</h2>
-        <p>"Each ribbon is as thick as its weight. Click a stage to change its recipe."</p>
+        <p>
+          "Each ribbon is as thick as its weight. Click a stage to change its recipe."
+          <span class="narrow-only">" Swipe sideways for the rest."</span>
+        </p>
       </hgroup>
       if findings.batch is :scaled(_, diagram) {
         <FlowMap diagram={diagram} traced={place.traced} on.open={place.open_stage(value)}/>

@@ -83,18 +83,20 @@ view Buttons(row: Row) {
     }
   }
 
-  <button
-    class="ghost icon small"
-    aria-label="Edit {row.name}"
-    on.click={@form = :open(stocked(store.current.shelf, row.name))}
-  >
-    <Icon name={icons.pencil}/>
-  </button>
-  <button
-    class="ghost icon small"
-    aria-label="Delete {row.name}"
-    on.click={delete(event.click_count)}
-  >
-    <Icon name={icons.trash}/>
-  </button>
+  <span class="row-buttons">
+    <button
+      class="ghost icon small"
+      aria-label="Edit {row.name}"
+      on.click={@form = :open(stocked(store.current.shelf, row.name))}
+    >
+      <Icon name={icons.pencil}/>
+    </button>
+    <button
+      class="ghost icon small"
+      aria-label="Delete {row.name}"
+      on.click={delete(event.click_count)}
+    >
+      <Icon name={icons.trash}/>
+    </button>
+  </span>
 }
