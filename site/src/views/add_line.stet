@@ -11,12 +11,16 @@ import ./ingredient_form { IngredientForm }
 
 type Choice = stocked(name: Text) | stage_copy(id: Int, name: Text) | unstocked(name: Text)
 
-// An exact match comes first, since that's the one that Enter picks.
+// The likeliest match has to come first, since that's the one that Enter picks.
+fn rank(name: Str, typed: Str) -> Int {
+  if name == typed { 0 } else if name.starts_with(typed) { 1 } else { 2 }
+}
+
 fn choices_for(book: Book, typed: Str) -> List<Choice> {
   names = book.shelf
     .map(it => it.name)
     .filter(name => text_search.contains(name, typed))
-    .sorted_by(name => name_key(name) != name_key(typed))
+    .sorted_by(name => rank(name_key(name), name_key(typed)))
   var choices = names.map(name => Choice.stocked(name))
   for stage in book.product.stages() {
     if stage.id != book.product.id and text_search.contains(stage.name, typed) {

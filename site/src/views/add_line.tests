@@ -49,3 +49,6 @@ test "an exact name is offered before those that only contain it" {
   sample.shelf.reverse()
   expect choices_for(sample, "onion") == [:stocked("Onion"), :stocked("Spring onion")]
 }
+
+expect choices_for(Book.sample(), "se")[..3]
+  == [:stocked("Sea salt"), :stocked("Sesame seeds"), :stocked("Dried mussel")]

@@ -18,6 +18,11 @@ pub view IngredientForm(original: Ingredient?, suggested_name: Str = "", on.save
 
   // Returns why it can't be saved, if it can't.
   fn save() -> Text? {
+    // Saving over another tab's edit could drop an allergen that it had just added.
+    if original is some(opened) and not store.current.shelf.has(opened) {
+      return "{opened.name} was changed in another tab. Cancel, and open it again."
+    }
+
     (some(wet), some(salty)) =
       (@water, @salt) else return "Enter its water and its salt, even if they're 0."
     if wet + salty > 100 { return "Water and salt can't add up to more than 100%." }

@@ -60,3 +60,14 @@ test "only an ingredient that no stage uses can be deleted" {
   tab.click("Delete Korean pear")
   expect tab.is_visible("Delete Dried mussel") and not tab.is_visible("Delete Korean pear")
 }
+
+test "a form that was left open can't drop an allergen that another tab has added" {
+  (first, second) = (in_pantry(), in_pantry())
+  first.click("Edit Garlic")
+  second.click("Edit Garlic")
+  second.click("sulfites")
+  second.click("Save")
+  first.click("Save")
+  expect first.is_visible("Garlic was changed in another tab. Cancel, and open it again.")
+  expect second.texts(css("td .badge")).has("sulfites")
+}
