@@ -31,6 +31,9 @@ pub view BatchSheet(scaled: Scaled) {
       </div>
     </header>
     <div class="sheet">
+      for at, stage in @product.stages() key stage.id {
+        <StepCard number={at + 1} stage={stage} step={made.step(stage.id)} made={made}/>
+      }
       <section class="card stores">
         <h3>"From the stores"</h3>
         <Weighings
@@ -39,9 +42,6 @@ pub view BatchSheet(scaled: Scaled) {
             .map(it => Weighing { id: it.name, name: it.name, weight: kilograms(it.weight) })}
         />
       </section>
-      for at, stage in @product.stages() key stage.id {
-        <StepCard number={at + 1} stage={stage} step={made.step(stage.id)} made={made}/>
-      }
     </div>
   }
 }

@@ -7,7 +7,7 @@ test "the sheet has each stage's weights, and they add up as they're printed" wi
   // At 985 kg, the last stage is a hundred times its trial.
   tab.type("Packs", "1970")
   tab.press("enter")
-  expect tab.texts(css(".step:nth-child(4) :is(h3, td, .sum)")) == [
+  expect tab.texts(css(".step:nth-child(3) :is(h3, td, .sum)")) == [
     "3 Salted cabbage",
     "Brined cabbage from step 2",
     "742.120 kg",
