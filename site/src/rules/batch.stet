@@ -95,6 +95,9 @@ fn steps_for(stage: Stage, kept: Amount) -> List<Step> fails TooLarge {
 
 fn step_for(stage: Stage, kept: Amount) -> Step fails TooLarge {
   claim if succeeds { result.kept == kept and keeps_proportions(result, stage) }
+  claim if succeeds and stage.kept() > 0 {
+    is_fair_share(result.discarded, kept, stage.discarded(), stage.kept())
+  }
 
   discarded = kept.mul_div(stage.discarded(), stage.kept(), :half_up) else fail TooLarge {}
   if discarded > max_grams - kept { fail TooLarge {} }

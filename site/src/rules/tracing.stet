@@ -4,7 +4,7 @@ import ./pantry { Allergen, Ingredient }
 import ./recipe { Role, Source, Stage }
 
 // One stage on the way to the pack, and the role that the allergen's carrier has there.
-pub data Hop { stage_id: Int, stage_name: Text, role: Role }
+pub data Hop { stage_name: Text, role: Role }
 
 // The route begins at the stage that the ingredient goes into.
 pub data Trail { ingredient: Text, route: List<Hop> }
@@ -19,7 +19,7 @@ pub fn trails(allergen: Allergen, stage: Stage, shelf: [Ingredient]) -> List<Tra
       :ingredient(_) => []
     }
 
-    hop = Hop { stage_id: stage.id, stage_name: stage.name, role: line.role }
+    hop = Hop { stage_name: stage.name, role: line.role }
     so_far.map(trail => Trail { ..trail, route: trail.route + [hop] })
   })
 }
