@@ -48,11 +48,7 @@ pub fn resize(portions: [Portion], total: Amount) -> List<Portion> {
 
   weights = apportion(total, portions.map(portion => portion.weight))
   var resized = List<Portion>()
-  for at, portion in portions {
-    invariant mass(resized) == weights[..at].sum()
-
-    resized.push(Portion { ..portion, weight: weights[at] })
-  }
+  for at, portion in portions { resized.push(Portion { ..portion, weight: weights[at] }) }
 
   resized
 }

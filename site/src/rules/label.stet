@@ -20,6 +20,8 @@ pub fn draft(product: Stage, shelf: [Ingredient]) -> Label fails Problem {
   portions = follow(product, shelf).kept.portions()
   carriers = shelf.filter(it => not it.allergens.is_empty()).map(it => it.name)
   entries = flatten(portions, carriers)
+
+  // A carrier that has been drained away still has a portion, and so still has an entry.
   prove every name in carriers {
     if goes_into(name, product) { lists(entries, name) }
   }
