@@ -18,6 +18,23 @@ test "a stage shows its balance, and follows what's recorded" {
   expect tab.texts(css(".salt-figure, .verdict")) == ["3.17%", "Over target"]
 }
 
+test "the balance's bars share one scale" {
+  tab = editing("Trimmed cabbage")
+
+  // The cabbage is 95% water, and 85% of it is kept.
+  for (heap, width) in [(1, "95%"), (3, "80.75%"), (5, "14.25%")] {
+    expect tab.attribute(css(".heap:nth-child({heap}) .matter-water"), "style") == "width: {width};"
+  }
+}
+
+test "a loss can be turned into a gain, if the bath has it to give" {
+  tab = editing("Salted cabbage")
+  tab.type("Water gained or lost", "Gains")
+  expect sums(tab) == ["16,400 g", "7,580 g", "8,820 g"]
+  tab.type("Salt gained or lost", "Gains")
+  expect tab.is_visible("Salted cabbage gains salt, but has no bath with any in it to gain from.")
+}
+
 test "a direction that's chosen before its amount is remembered" {
   tab = editing("Salted cabbage")
   enter(tab, "Water in grams", "0")

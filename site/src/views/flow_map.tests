@@ -24,6 +24,12 @@ test "a ribbon is drawn as thick as its weight, in the color of its saltiness" {
   expect tab.count(css("path.tone-bath")) == 2
 }
 
+test "an order that's too large has no map, and says why" {
+  plan = Plan { packs: 1_000_000, pack_grams: 1_000_000 }
+  tab = showing(Book { product: salted(), shelf, plan })
+  expect tab.has_text(css(".alert"), "over a million tonnes") and tab.count(css(".map")) == 0
+}
+
 test "a recipe of a hundred stages is scaled to the largest delivery" {
   var large = Book.sample()
   for _ in 0..11 {

@@ -18,12 +18,21 @@ test "the map has what each stage keeps and discards" {
   ]
 }
 
+test "the map picks out what's saltiest" {
+  tab = open_tab("/")
+
+  // The brined cabbage and the paste are over 3%. Fish sauce, shrimp and two salts are over 10%.
+  expect tab.count(css("path.tone-salty")) == 2 and tab.count(css("path.tone-cured")) == 4
+}
+
 // By hand, 10 kg has 110.32 g of salt from the cabbage and 106.00 g from the paste. Sea salt
 // brings all of the first, and 17.20 g and 53.95 g (in the fish sauce) of the second.
 test "the saltiness is judged against the target" {
   tab = open_tab("/")
   expect tab.texts(css(".salt-figure, .verdict")) == ["2.16%", "On target"]
-  expect tab.texts(css(".facts dd"))[0] == "851 mg"
+  expect tab.texts(css(".facts dd"))[..2] == ["851 mg", "2.42%"]
+  expect tab.attribute(css(".band"), "style")?.contains("left: 45") == true
+  expect tab.attribute(css(".band"), "style")?.contains("width: 15") == true
   expect tab.texts(css(".sources div > *"))[..4]
     == ["Sea salt", "83.89%", "Salted shrimp", "12.20%"]
   expect tab.attribute(css(".needle"), "style")?.contains("left: 54") == true
