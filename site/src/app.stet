@@ -5,13 +5,13 @@ import widgets/toasts
 import widgets/tooltips
 import ./place { Screen }
 import ./store
-import ./views/masthead { Masthead }
-import ./views/shelf { Shelf }
 import ./views/batch_sheet { BatchSheet }
-import ./views/label_draft { LabelDraft }
-import ./views/overview { Overview }
 import ./views/editor { Editor }
+import ./views/label_draft { LabelDraft }
+import ./views/masthead { Masthead }
+import ./views/overview { Overview }
 import ./views/problem { ProblemNotice }
+import ./views/shelf { Shelf }
 
 type Shortcut = undo | redo
 

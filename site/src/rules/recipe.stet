@@ -91,6 +91,7 @@ pub spec fn Line.brings(self, name: Str) -> Bool {
   }
 }
 
+// What `goes_into` says in a claim, for code to ask.
 pub fn Stage.uses(self, name: Str) -> Bool {
   @lines.any(line => match line.source {
     :ingredient(used) => used == name

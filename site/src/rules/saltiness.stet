@@ -1,7 +1,7 @@
 // Estimates how salty some food is, and says where its salt came from.
+import ./balance { Problem, follow }
 import ./flattened { Entry, flatten }
 import ./food { Food, weigh }
-import ./balance { Problem, follow }
 import ./pantry { Hundredths, Ingredient, Percent, stocked }
 import ./recipe { Source }
 import ./shares { Amount }

@@ -1,5 +1,11 @@
 .sheet { columns: 20rem; column-gap: 1rem; }
-section { display: flex; flex-direction: column; gap: 0.5rem; margin-bottom: 1rem; break-inside: avoid; }
+section {
+  display: flex;
+  flex-direction: column;
+  gap: 0.5rem;
+  margin-bottom: 1rem;
+  break-inside: avoid;
+}
 h3 { font: 600 1.2rem var(--font-heading); }
 hgroup p { white-space: pre-line; overflow-wrap: anywhere; }
 

@@ -8,8 +8,8 @@ import ../rules/findings { Scaled }
 import ../rules/recipe { Stage }
 import ../rules/sheet
 import ../store
-import ./tables
 import ./plan_bar { PlanBar }
+import ./tables
 import ./words { kilograms }
 
 live product = store.current.product

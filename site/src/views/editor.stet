@@ -9,10 +9,10 @@ import ../rules/nesting
 import ../rules/recipe { Stage }
 import ../store
 import ./add_line { AddLine }
-import ./stage_menu { StageMenu }
 import ./exchanges { Exchanges }
 import ./lines { Lines }
 import ./salt { SaltGauge }
+import ./stage_menu { StageMenu }
 import ./trial { TrialBalance }
 
 live product = store.current.product
@@ -91,7 +91,8 @@ view StageForm(stage: Stage) {
     ></textarea>
     <h3>"What goes into a trial"</h3>
     <p class="hint">
-      "A trial can be any size. Food stays in. A bath, such as brine or a bag of kelp, is taken out again."
+      "A trial can be any size. Food stays in. "
+      "A bath, such as brine or a bag of kelp, is taken out again."
     </p>
     <Lines stage={stage}/>
     <AddLine stage_id={stage.id}/>

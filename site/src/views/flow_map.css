@@ -23,7 +23,13 @@ g, .node { transition: opacity 0.2s; }
   background: var(--muted-foreground);
 }
 .node:has(.stage) { width: 6px; background: var(--foreground); }
-.node > * { position: absolute; display: flex; gap: 0.4em; width: max-content; white-space: nowrap; }
+.node > * {
+  position: absolute;
+  display: flex;
+  gap: 0.4em;
+  width: max-content;
+  white-space: nowrap;
+}
 .node b { overflow: hidden; text-overflow: ellipsis; }
 .node b + span { color: var(--muted-foreground); }
 
@@ -56,4 +62,10 @@ g, .node { transition: opacity 0.2s; }
   color: var(--muted-foreground);
 }
 .legend li { display: flex; align-items: center; gap: 0.4em; margin: 0; }
-.legend li::before { content: ""; width: 1.4em; height: 0.7em; border-radius: 2px; background: var(--tone); }
+.legend li::before {
+  content: "";
+  width: 1.4em;
+  height: 0.7em;
+  border-radius: 2px;
+  background: var(--tone);
+}

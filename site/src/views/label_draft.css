@@ -1,4 +1,8 @@
-.pair { display: grid; grid-template-columns: repeat(auto-fit, minmax(min(28rem, 100%), 1fr)); gap: 1rem; }
+.pair {
+  display: grid;
+  grid-template-columns: repeat(auto-fit, minmax(min(28rem, 100%), 1fr));
+  gap: 1rem;
+}
 section { display: flex; flex-direction: column; }
 header { display: flex; align-items: start; justify-content: space-between; gap: 1rem; }
 
@@ -16,7 +20,12 @@ header { display: flex; align-items: start; justify-content: space-between; gap:
   print-color-adjust: exact;
 }
 .sticker > * { margin: 0; padding: 0.65rem 1rem; }
-.sticker h3 { background: #a92e18; color: #fffcf4; font: 600 1.25rem var(--font-heading); letter-spacing: 0.02em; }
+.sticker h3 {
+  background: #a92e18;
+  color: #fffcf4;
+  font: 600 1.25rem var(--font-heading);
+  letter-spacing: 0.02em;
+}
 .ingredients { flex: 1; font-size: 1rem; line-height: 1.6; }
 .contains { border-top: 1px solid #a92e18; background: #fbe7a8; font-weight: bold; }
 

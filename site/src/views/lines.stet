@@ -3,8 +3,8 @@ import fields
 import icons { Icon }
 import extra/data_table { column }
 import ../place
-import ../rules/recipe { Grams, Role, Stage }
 import ../rules/pantry { list_allergens }
+import ../rules/recipe { Grams, Role, Stage }
 import ../rules/tracing
 import ../store
 import ./tables

@@ -1,6 +1,12 @@
 .salt-figure { font: 600 2.6rem/1 var(--font-heading); }
 
-.gauge { position: relative; height: 0.6rem; margin-bottom: 0.9rem; border-radius: 1rem; background: var(--border); }
+.gauge {
+  position: relative;
+  height: 0.6rem;
+  margin-bottom: 0.9rem;
+  border-radius: 1rem;
+  background: var(--border);
+}
 .gauge > * { position: absolute; }
 .gauge span { top: 0.85rem; font-size: 0.7rem; color: var(--muted-foreground); }
 .gauge span:last-child { right: 0; }
@@ -20,4 +26,7 @@
 .facts { display: grid; gap: 0.3rem; margin: 0; font-size: 0.85rem; }
 .facts div { display: flex; justify-content: space-between; gap: 1rem; }
 .facts dd { margin: 0; font-variant-numeric: tabular-nums; }
-.sources div { padding-bottom: 0.3rem; background: linear-gradient(#e5683a 0 0) no-repeat bottom left; }
+.sources div {
+  padding-bottom: 0.3rem;
+  background: linear-gradient(#e5683a 0 0) no-repeat bottom left;
+}

@@ -22,13 +22,17 @@ pub fn trial_grams(tenths: Int) -> Text {
 }
 
 // A limit is rounded down, so that entering the figure that's quoted puts the problem right.
+fn limit(micrograms: Int) -> Text { trial_grams(micrograms / micrograms_per_tenth) }
+
 pub fn of_problem(problem: Problem) -> Text {
   reason = match problem.fault {
     :keeps_nothing => "keeps nothing. It needs some food going in, and less lost than that."
-    :loses_too_much(matter, held) => "loses more {matter.name} than the {trial_grams(held / micrograms_per_tenth)} that its food holds."
+    :loses_too_much(matter, held) =>
+      "loses more {matter.name} than the {limit(held)} that its food holds."
     :gains_too_much(matter, 0) =>
       "gains {matter.name}, but has no bath with any in it to gain from."
-    :gains_too_much(matter, held) => "gains more {matter.name} than the {trial_grams(held / micrograms_per_tenth)} that its bath holds."
+    :gains_too_much(matter, held) =>
+      "gains more {matter.name} than the {limit(held)} that its bath holds."
   }
 
   "{problem.stage_name} {reason}"
