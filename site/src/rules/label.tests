@@ -41,6 +41,34 @@ test "an allergen stays listed when all of the liquid that carried it is drained
   expect bracketed_text(product) == "salted cabbage (cabbage, soy sauce)"
 }
 
+test "a drained allergen stays in its own bracket, however deep that is" {
+  var product = Stage { id: 1, name: "a", lines: [food("cabbage", 10), bath("soy sauce", 5)] }
+  for (name, wording) in [
+    ("b", "a (cabbage, soy sauce)"),
+    ("c", "b (a [cabbage, soy sauce])"),
+    ("d", "c (b [a (cabbage, soy sauce)])"),
+    ("e", "d (c [b (a [cabbage, soy sauce])])"),
+  ] {
+    product = Stage { id: product.id + 1, name, lines: [nested(product, 10)] }
+    expect bracketed_text(product) == wording
+  }
+}
+
+test "stages of one name share a bracket, and a bought ingredient of that name stays apart" {
+  first = Stage { id: 2, name: "chili", lines: [food("chili", 3), food("salt", 1)] }
+  second = Stage { id: 3, name: "chili", lines: [food("salt", 3), food("water", 1)] }
+  lines = [food("chili", 5), nested(first, 4), nested(second, 4)]
+  expect bracketed_text(Stage { ..kimchi(), lines }) == "chili (salt, chili, water), chili"
+}
+
+test "equal weights are both listed, in either order, between the heavier and the lighter" {
+  lines = [food("chili", 4), food("salt", 5), food("water", 5), food("cabbage", 6)]
+  label = draft(Stage { ..kimchi(), lines }, shelf)
+  for wording in [label.bracketed_wording(), label.flattened_wording()] {
+    expect plain_text(wording) is "cabbage, salt, water, chili" | "cabbage, water, salt, chili"
+  }
+}
+
 // What's only on the shelf isn't declared.
 expect draft(paste(), shelf).allergens == [:fish]
 expect draft(salted(), shelf).allergens.is_empty()
