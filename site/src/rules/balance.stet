@@ -42,9 +42,7 @@ spec fn is_as_recorded(balance: Balance, stage: Stage) -> Bool {
 pub fn follow(stage: Stage, shelf: [Ingredient]) -> Balance fails Problem {
   claim if succeeds { is_as_recorded(result, stage) }
   claim if succeeds {
-    every name: Text {
-      if goes_into(name, stage) { result.kept.has(name) }
-    }
+    every name: Text { result.kept.has(name) == goes_into(name, stage) }
   }
 
   settle(stage, gather(stage.lines, :food, shelf), gather(stage.lines, :bath, shelf))
@@ -55,10 +53,8 @@ fn gather(lines: [Line], role: Role, shelf: [Ingredient]) -> Food fails Problem 
   claim if succeeds { result.mass() == mass_as(lines, role) }
 
   claim if succeeds {
-    every line in lines {
-      every name: Text {
-        if line.role == role and line.brings(name) { result.has(name) }
-      }
+    every name: Text {
+      result.has(name) == any line in lines { line.role == role and line.brings(name) }
     }
   }
 
@@ -73,9 +69,7 @@ fn gather(lines: [Line], role: Role, shelf: [Ingredient]) -> Food fails Problem 
 fn weigh_out(line: Line, shelf: [Ingredient]) -> Food fails Problem {
   claim if succeeds { result.mass() == line.grams.units * micrograms_per_tenth }
   claim if succeeds {
-    every name: Text {
-      if line.brings(name) { result.has(name) }
-    }
+    every name: Text { result.has(name) == line.brings(name) }
   }
 
   weight = line.grams.units * micrograms_per_tenth

@@ -1,5 +1,5 @@
 // The flattened ingredient list, which has each ingredient once, heaviest first.
-import ./food { Portion }
+import ./food { Portion, mass, mentions }
 import ./shares { Amount }
 
 pub data Entry { name: Text, weight: Amount }
@@ -34,6 +34,20 @@ pub fn flatten(portions: [Portion], always_listed: [Text]) -> List<Entry> {
     }
   }
 
+  claim every name: Text { total_of(portions, name) == 0 or lists(result, name) }
+  claim every entry in result { entry.weight > 0 or always_listed.has(entry.name) }
+  claim every entry in result {
+    any it in portions {
+      it.ingredient == entry.name and (it.weight > 0 or always_listed.has(it.ingredient))
+    }
+  }
+
+  claim result.sum(entry => entry.weight) == mass(portions)
+
+  prove every name: Text {
+    total_of(portions, name) == 0 or any it in portions { it.ingredient == name and it.weight > 0 }
+  }
+
   combine(portions)
     .filter(entry => entry.weight > 0 or always_listed.has(entry.name))
     .sorted_by(entry => -entry.weight)
@@ -47,6 +61,9 @@ fn combine(portions: [Portion]) -> List<Entry> {
       entry.name == portion.ingredient and entry.weight >= portion.weight
     }
   }
+
+  claim every entry in result { mentions(portions, entry.name) }
+  claim result.sum(entry => entry.weight) == mass(portions)
 
   var totals = Map<Text, Amount>()
   for at, portion in portions {

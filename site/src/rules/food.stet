@@ -26,17 +26,17 @@ pub spec fn mentions(portions: [Portion], name: Str) -> Bool {
   any portion in portions { portion.ingredient == name }
 }
 
-// Each ingredient has a portion in all three lists, so any one of them would do here.
-pub spec fn Food.has(self, name: Str) -> Bool { mentions(@solids, name) }
+pub spec fn Food.has(self, name: Str) -> Bool {
+  mentions(@water, name) or mentions(@salt, name) or mentions(@solids, name)
+}
 
 pub fn weigh(portions: [Portion]) -> Amount { portions.sum(portion => portion.weight) }
 
 pub fn Food.weight(self) -> Amount { weigh(@water) + weigh(@salt) + weigh(@solids) }
 
 pub fn Food.portions(self) -> List<Portion> {
-  claim every name: Text {
-    if @has(name) { mentions(result, name) }
-  }
+  claim identical(result, @water + @salt + @solids)
+  claim every name: Text { mentions(result, name) == @has(name) }
 
   @water + @salt + @solids
 }
@@ -55,7 +55,7 @@ pub fn resize(portions: [Portion], total: Amount) -> List<Portion> {
 
 pub fn Food.of(ingredient: Ingredient, weight: Amount) -> Food {
   claim result.mass() == weight
-  claim result.has(ingredient.name)
+  claim every name: Text { result.has(name) == (name == ingredient.name) }
 
   solids = 100 - ingredient.water - ingredient.salt
   weights = apportion(weight, [ingredient.water.units, ingredient.salt.units, solids.units])

@@ -1,7 +1,8 @@
 // Drafts what goes on the pack. Weights are those that are left in the finished product.
 import ./balance { Problem, follow }
-import ./bracketed { Item, Piece, bracket, write }
-import ./flattened { Entry, flatten, is_ranked, lists }
+import ./bracketed { Item, Piece, accounts_for, bracket, shows, write }
+import ./flattened { Entry, flatten, is_ranked, lists, total_of }
+import ./food { Food }
 import ./pantry { Allergen, Ingredient }
 import ./recipe { Stage, goes_into }
 
@@ -10,6 +11,31 @@ pub data Label { bracketed: List<Item>, flattened: List<Entry>, allergens: List<
 pub fn draft(product: Stage, shelf: [Ingredient]) -> Label fails Problem {
   claim if succeeds { is_ranked(result.flattened) }
 
+  // Every possible recipe gets a label, whose lists are of what's left in the pack.
+  claim succeeds == (follow(product, shelf) succeeds)
+  claim if follow(product, shelf) returns trial {
+    succeeds and adds_up(result.flattened, trial.kept)
+  }
+
+  claim if follow(product, shelf) returns trial {
+    all = trial.kept.water + trial.kept.salt + trial.kept.solids
+    listed = all.filter(it => it.weight > 0 or is_carrier(it.ingredient, shelf))
+    succeeds and accounts_for(result.bracketed, listed, 0)
+  }
+
+  // The two lists have the same ingredients, and none that isn't in the recipe.
+  claim if succeeds {
+    every name: Text {
+      shows(result.bracketed, name) == lists(result.flattened, name)
+    }
+  }
+
+  claim if succeeds {
+    every entry in result.flattened {
+      goes_into(entry.name, product) and (entry.weight > 0 or is_carrier(entry.name, shelf))
+    }
+  }
+
   // Nobody eats an allergen unwarned, whatever was drained, rinsed or trimmed on the way.
   claim if succeeds {
     every ingredient in shelf {
@@ -17,9 +43,23 @@ pub fn draft(product: Stage, shelf: [Ingredient]) -> Label fails Problem {
     }
   }
 
-  portions = follow(product, shelf).kept.portions()
-  carriers = shelf.filter(it => not it.allergens.is_empty()).map(it => it.name)
+  // Nor is anyone warned off by an allergen that's only in the pantry.
+  claim if succeeds {
+    every allergen in result.allergens {
+      any it in shelf { goes_into(it.name, product) and it.allergens.has(allergen) }
+    }
+  }
+
+  left = follow(product, shelf).kept
+  (portions, carriers) = (left.portions(), carriers_on(shelf))
   entries = flatten(portions, carriers)
+
+  prove every name: Text { total_of(portions, name) == weight_in(left, name) }
+  prove adds_up(entries, left)
+  prove identical(
+    portions.filter(it => it.weight > 0 or carriers.has(it.ingredient)),
+    portions.filter(it => it.weight > 0 or is_carrier(it.ingredient, shelf)),
+  )
 
   // A carrier that has been drained away still has a portion, and so still has an entry.
   prove every name in carriers {
@@ -35,10 +75,35 @@ pub fn draft(product: Stage, shelf: [Ingredient]) -> Label fails Problem {
   }
 }
 
+// All that's left is listed, and each weight is its ingredient's water, salt and solids together.
+spec fn adds_up(entries: [Entry], left: Food) -> Bool {
+  entries.sum(entry => entry.weight) == left.mass()
+    and every entry in entries { entry.weight == weight_in(left, entry.name) }
+    and every name: Text { weight_in(left, name) == 0 or lists(entries, name) }
+}
+
+spec fn weight_in(left: Food, name: Str) -> Int {
+  total_of(left.water, name) + total_of(left.salt, name) + total_of(left.solids, name)
+}
+
+spec fn is_carrier(name: Str, shelf: [Ingredient]) -> Bool {
+  any ingredient in shelf {
+    ingredient.name == name and not ingredient.allergens.is_empty()
+  }
+}
+
 spec fn warns_of(label: Label, ingredient: Ingredient) -> Bool {
   every allergen in ingredient.allergens {
-    label.allergens.has(allergen) and lists(label.flattened, ingredient.name)
+    label.allergens.has(allergen)
+      and lists(label.flattened, ingredient.name)
+      and shows(label.bracketed, ingredient.name)
   }
+}
+
+fn carriers_on(shelf: [Ingredient]) -> List<Text> {
+  claim every name: Text { result.has(name) == is_carrier(name, shelf) }
+
+  shelf.filter(it => not it.allergens.is_empty()).map(it => it.name)
 }
 
 fn allergens_in(entries: [Entry], shelf: [Ingredient]) -> List<Allergen> {
