@@ -119,10 +119,40 @@ fn heading_at(depth: Int, portion: Portion) -> (Text, Bool) {
   if portion.within.get(depth) is some(stage) { (stage, true) } else { (portion.ingredient, false) }
 }
 
+// The ingredients in some wording, in the order that they're read.
+pub spec fn ingredients_in(pieces: [Piece]) -> [Text] {
+  pieces.filter(piece => piece.is_ingredient).map(piece => piece.text)
+}
+
+pub spec fn Item.ingredients(self) -> [Text] {
+  if @parts.is_empty() { [@name] } else { @parts.flat_map(part => part.ingredients()) }
+}
+
+proof fn shows_its_ingredients(item: Item) {
+  claim every name: Text { item.ingredients().has(name) == item.shows(name) }
+
+  prove every part in item.parts {
+    every name: Text { part.ingredients().has(name) == part.shows(name) }
+  } by {
+    shows_its_ingredients(part)
+  }
+}
+
 pub fn write(items: [Item], depth: Int = 0) -> List<Piece> {
+  claim ingredients_in(result) == items.flat_map(item => item.ingredients())
+  claim every name: Text { ingredients_in(result).has(name) == shows(items, name) }
+
+  prove every item in items {
+    every name: Text { item.ingredients().has(name) == item.shows(name) }
+  } by {
+    shows_its_ingredients(item)
+  }
+
   (open, close) = if depth % 2 == 0 { (" (", ")") } else { (" [", "]") }
   var pieces = List<Piece>()
   for at, item in items {
+    invariant ingredients_in(pieces) == items[..at].flat_map(it => it.ingredients())
+
     if at > 0 { pieces.push(Piece { text: ", " }) }
     pieces.push(Piece { text: item.name, is_ingredient: item.parts.is_empty() })
     if item.parts.is_empty() { continue }

@@ -1,6 +1,6 @@
 // Drafts what goes on the pack. Weights are those that are left in the finished product.
 import ./balance { Problem, follow }
-import ./bracketed { Item, Piece, accounts_for, bracket, shows, write }
+import ./bracketed { Item, Piece, accounts_for, bracket, ingredients_in, shows, write }
 import ./flattened { Entry, flatten, is_ranked, lists, total_of }
 import ./food { Food }
 import ./pantry { Allergen, Ingredient }
@@ -117,8 +117,15 @@ fn allergens_in(entries: [Entry], shelf: [Ingredient]) -> List<Allergen> {
   Allergen.all.filter(allergen => listed.any(ingredient => ingredient.allergens.has(allergen)))
 }
 
-pub fn Label.bracketed_wording(self) -> List<Piece> { write(@bracketed) }
+pub fn Label.bracketed_wording(self) -> List<Piece> {
+  claim ingredients_in(result) == @bracketed.flat_map(item => item.ingredients())
+  claim every name: Text { ingredients_in(result).has(name) == shows(@bracketed, name) }
+
+  write(@bracketed)
+}
 
 pub fn Label.flattened_wording(self) -> List<Piece> {
+  claim ingredients_in(result) == @flattened.map(entry => entry.name)
+
   write(@flattened.map(entry => Item { name: entry.name, weight: entry.weight, parts: [] }))
 }
