@@ -1,6 +1,6 @@
 // Scales the whole tree to a production batch. It's worked out in whole grams, so the figures on a
 // batch sheet add up just as they're printed.
-import ./recipe { Role, Stage }
+import ./recipe { Line, Role, Stage, making_order, trial_input, trial_yield }
 import ./shares { Amount, apportion, is_fair_share }
 
 // A million tonnes. Stages that keep almost nothing, one inside another, can ask for any amount.
@@ -36,6 +36,8 @@ spec fn net_purchases(steps: [Step]) -> Int {
 pub fn Step.going_in(self) -> Amount { @inputs.sum(input => input.grams) }
 
 pub fn Batch.step(self, stage_id: Int) -> read Step {
+  claim result.stage_id == stage_id and @steps.has(result)
+
   @steps.first_where(step => step.stage_id == stage_id) else panic("each stage has a step")
 }
 
@@ -52,7 +54,7 @@ pub fn Batch.need(self, ingredient: Str) -> Amount {
 
 // `product` has to be one that `balance.follow` accepts.
 pub fn for_order(product: Stage, finished: Amount) -> Batch fails TooLarge {
-  claim if succeeds { result.finished == finished }
+  claim if succeeds { result.finished == finished and result.is_of(product) }
 
   Batch { finished, steps: steps_for(product, finished) }
 }
@@ -80,14 +82,32 @@ pub fn for_delivery(product: Stage, ingredient: Str, delivered: Amount) -> Batch
 
 fn steps_for(stage: Stage, kept: Amount) -> List<Step> fails TooLarge {
   claim if succeeds { net_purchases(result) == kept }
+  claim if succeeds { result.map(step => step.stage_id) == making_order(stage) }
+  claim if succeeds { makes(result, stage, kept) }
 
   own = step_for(stage, kept)
   var steps = List<Step>()
   for at, line in stage.lines {
     invariant net_purchases(steps) + purchases(own.inputs[..at])
       == own.inputs[..at].sum(input => input.grams)
+    invariant steps.map(step => step.stage_id) == stage.lines[..at].flat_map(it => it.made_first())
+    invariant every i in 0..at { supplies(steps, stage.lines[i], own.inputs[i].grams) }
 
-    if line.source is :stage(child) { steps.append(steps_for(child, own.inputs[at].grams)) }
+    if line.source is :stage(child) {
+      earlier = steps_for(child, own.inputs[at].grams)
+      proof still_supplies(earlier, steps + earlier, line, own.inputs[at].grams)
+      prove every i in 0..at {
+        supplies(steps + earlier, stage.lines[i], own.inputs[i].grams)
+      } by {
+        still_supplies(steps, steps + earlier, stage.lines[i], own.inputs[i].grams)
+      }
+
+      steps.append(earlier)
+    }
+  }
+
+  prove every i, line in stage.lines { supplies(steps + [own], line, own.inputs[i].grams) } by {
+    still_supplies(steps, steps + [own], line, own.inputs[i].grams)
   }
 
   steps + [own]
@@ -95,9 +115,6 @@ fn steps_for(stage: Stage, kept: Amount) -> List<Step> fails TooLarge {
 
 fn step_for(stage: Stage, kept: Amount) -> Step fails TooLarge {
   claim if succeeds { result.kept == kept and keeps_proportions(result, stage) }
-  claim if succeeds and stage.kept() > 0 {
-    is_fair_share(result.discarded, kept, stage.discarded(), stage.kept())
-  }
 
   discarded = kept.mul_div(stage.discarded(), stage.kept(), :half_up) else fail TooLarge {}
   if discarded > max_grams - kept { fail TooLarge {} }
@@ -106,6 +123,10 @@ fn step_for(stage: Stage, kept: Amount) -> Step fails TooLarge {
   var inputs = List<Input>()
   for at, line in stage.lines {
     invariant inputs.sum(input => input.grams) == grams[..at].sum()
+    invariant inputs.size == at
+    invariant every i in 0..at {
+      stands_for(inputs[i], stage.lines[i]) and inputs[i].grams == grams[i]
+    }
 
     inputs.push(Input {
       name: line.name(),
@@ -118,12 +139,64 @@ fn step_for(stage: Stage, kept: Amount) -> Step fails TooLarge {
   Step { stage_id: stage.id, inputs, kept, discarded }
 }
 
-// Each line has the share of what goes in that it had in the trial, to within a gram.
+// There's one step for each stage, and together they make what's finished.
+pub spec fn Batch.is_of(self, product: Stage) -> Bool {
+  @steps.map(step => step.stage_id) == making_order(product) and makes(@steps, product, @finished)
+}
+
+// One of the steps keeps these grams of the stage, and each stage that goes into it is made in just
+// the grams that it takes.
+spec fn makes(steps: [Step], stage: Stage, grams: Int) -> Bool {
+  any step in steps {
+    step.kept == grams
+      and keeps_proportions(step, stage)
+      and every i, line in stage.lines { supplies(steps, line, step.inputs[i].grams) }
+  }
+}
+
+spec fn supplies(steps: [Step], line: Line, grams: Int) -> Bool {
+  if line.source is :stage(child) { makes(steps, child, grams) } else { true }
+}
+
+// Each line's share of what goes in, and what's discarded for the weight that's kept, are within a
+// gram of the trial's. A trial that keeps nothing has no such ratio, and `follow` refuses it.
 spec fn keeps_proportions(step: Step, stage: Stage) -> Bool {
-  trial = stage.lines.sum(line => line.grams.units)
-  step.inputs.size == stage.lines.size and every i in 0..stage.lines.size {
-    (input, line) = (step.inputs[i], stage.lines[i])
-    input.stage_id == line.stage_id()
-      and is_fair_share(input.grams, step.kept + step.discarded, line.grams.units, trial)
+  (going_in, kept) = (trial_input(stage), trial_yield(stage))
+  step.stage_id == stage.id
+    and (kept <= 0 or is_fair_share(step.discarded, step.kept, going_in - kept, kept))
+    and step.inputs.size == stage.lines.size
+    and every i, line in stage.lines {
+      stands_for(step.inputs[i], line)
+        and is_fair_share(
+          step.inputs[i].grams,
+          step.kept + step.discarded,
+          line.grams.units,
+          going_in,
+        )
+    }
+}
+
+// A bath stays a bath, whether it's bought in or made beforehand.
+spec fn stands_for(input: Input, line: Line) -> Bool {
+  input.role == line.role and match line.source {
+    :ingredient(name) => input.name == name and input.stage_id is none
+    :stage(child) => input.name == child.name and input.stage_id == child.id
+  }
+}
+
+proof fn still_supplies(steps: [Step], more: [Step], line: Line, grams: Int) {
+  require every step in steps { more.has(step) }
+  claim if supplies(steps, line, grams) { supplies(more, line, grams) }
+
+  if line.source is :stage(child) {
+    prove every step in steps {
+      every i, inner in child.lines {
+        if i < step.inputs.size and supplies(steps, inner, step.inputs[i].grams) {
+          supplies(more, inner, step.inputs[i].grams)
+        }
+      }
+    } by {
+      still_supplies(steps, more, inner, step.inputs[i].grams)
+    }
   }
 }

@@ -1,4 +1,4 @@
-import ./fixtures { food, kimchi, nested }
+import ./fixtures { food, kimchi, nested, soaked_in_brine }
 import ./recipe { Line }
 
 fn figures(step: Step) -> Text {
@@ -14,6 +14,12 @@ test "an order is scaled down through every stage" {
   ]
   expect batch.need("salt") == 1120 and batch.need("paste") == 0
   expect batch.discarded() == 12_000
+}
+
+test "a brine that's made beforehand is made in full, and is still a bath" {
+  batch = for_order(soaked_in_brine(), 2000)
+  expect batch.steps.map(figures) == ["800 + 200 = 1000 + 0", "2000 + 1000 = 2000 + 1000"]
+  expect batch.step(1).inputs[1] == Input { name: "brine", role: :bath, stage_id: 2, grams: 1000 }
 }
 
 test "a delivery is shared among all the stages that use it" {

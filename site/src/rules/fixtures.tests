@@ -34,3 +34,10 @@ pub fn paste() -> Stage {
 pub fn kimchi() -> Stage {
   Stage { id: 1, name: "kimchi", lines: [nested(paste(), 100), nested(salted(), 400)] }
 }
+
+// Its bath is a stage of its own, and is all drained off.
+pub fn soaked_in_brine() -> Stage {
+  brine = Stage { id: 2, name: "brine", lines: [food("water", 80), food("soy sauce", 20)] }
+  lines: List<Line> = [food("cabbage", 1000), Line { ..nested(brine, 500), role: :bath }]
+  Stage { id: 1, name: "soaked cabbage", lines }
+}

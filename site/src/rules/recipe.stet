@@ -64,11 +64,24 @@ pub fn Stage.change(self, matter: Matter) -> edit Change {
 pub fn Stage.weight_of(self, role: Role) -> Int { @lines.sum(line => line.weight_as(role)) }
 
 pub fn Stage.kept(self) -> Int {
+  claim result == trial_yield(self)
+
   @weight_of(:food) + @water.units + @salt.units + @solids.units - @waste.units
 }
 
 pub fn Stage.discarded(self) -> Int {
+  claim result == trial_input(self) - trial_yield(self)
+
   @weight_of(:bath) - @water.units - @salt.units - @solids.units + @waste.units
+}
+
+// What a trial takes in and keeps, in tenths of a gram. Claims use these and not the code above, so
+// that a slip there can't change both.
+pub spec fn trial_input(stage: Stage) -> Int { stage.lines.sum(line => line.grams.units) }
+
+pub spec fn trial_yield(stage: Stage) -> Int {
+  food = stage.lines.sum(line => if line.role == :food { line.grams.units } else { 0 })
+  food + stage.water.units + stage.salt.units + stage.solids.units - stage.waste.units
 }
 
 // The stages that go straight into this one.
@@ -78,6 +91,15 @@ pub fn Stage.children(self) -> List<Stage> {
 
 // This stage and all those in it, in an order that they can be made in.
 pub fn Stage.stages(self) -> List<Stage> { @children().flat_map(child => child.stages()) + [self] }
+
+// The ids of the whole tree, with each stage after all those that go into it.
+pub spec fn making_order(stage: Stage) -> [Int] {
+  stage.lines.flat_map(line => line.made_first()) + [stage.id]
+}
+
+pub spec fn Line.made_first(self) -> [Int] {
+  if @source is :stage(child) { making_order(child) } else { [] }
+}
 
 // Whether an ingredient goes in anywhere in the tree, as food or in a bath.
 pub spec fn goes_into(name: Str, stage: Stage) -> Bool {
