@@ -1,6 +1,6 @@
 // Scales the whole tree to a production batch. It's worked out in whole grams, so the figures on a
 // batch sheet add up just as they're printed.
-import ./recipe { Line, Role, Stage, making_order, trial_input, trial_yield }
+import ./recipe { Line, Role, Stage, goes_into, has_yields, making_order, trial_input, trial_yield }
 import ./shares { Amount, apportion, is_fair_share }
 
 // A million tonnes. Stages that keep almost nothing, one inside another, can ask for any amount.
@@ -33,6 +33,14 @@ spec fn net_purchases(steps: [Step]) -> Int {
   steps.sum(step => purchases(step.inputs) - step.discarded)
 }
 
+pub spec fn purchases_of(steps: [Step], ingredient: Str) -> Int {
+  steps.sum(step => step.inputs.sum(it => if it.stage_id is none and it.name == ingredient {
+    it.grams
+  } else {
+    0
+  }))
+}
+
 pub fn Step.going_in(self) -> Amount { @inputs.sum(input => input.grams) }
 
 pub fn Batch.step(self, stage_id: Int) -> read Step {
@@ -49,12 +57,15 @@ pub fn Batch.bought(self) -> List<Input> {
 
 // How much of one ingredient the batch takes, over all its stages.
 pub fn Batch.need(self, ingredient: Str) -> Amount {
+  claim result == purchases_of(@steps, ingredient)
+
   @bought().sum(input => if input.name == ingredient { input.grams } else { 0 })
 }
 
 // `product` has to be one that `balance.follow` accepts.
 pub fn for_order(product: Stage, finished: Amount) -> Batch fails TooLarge {
   claim if succeeds { result.finished == finished and result.is_of(product) }
+  claim if finished == 0 and has_yields(product) { succeeds and are_empty(result.steps) }
 
   Batch { finished, steps: steps_for(product, finished) }
 }
@@ -62,12 +73,20 @@ pub fn for_order(product: Stage, finished: Amount) -> Batch fails TooLarge {
 // The batch that uses up a delivery. Each stage rounds its own grams, so a plain ratio could ask
 // for a few more than there are, and this searches instead.
 pub fn for_delivery(product: Stage, ingredient: Str, delivered: Amount) -> Batch? {
-  claim if result is some(batch) { batch.need(ingredient) <= delivered }
+  claim if result is some(batch) { batch.is_of(product) }
+  claim if result is some(batch) { purchases_of(batch.steps, ingredient) <= delivered }
+  claim if result is some(batch) { cannot_grow(product, batch.finished, ingredient, delivered) }
+  claim if has_yields(product) { (result is none) == not goes_into(ingredient, product) }
 
   if not product.uses(ingredient) { return none }
 
   var best: Batch? = none, fits = -1, too_much = max_grams + 1
   while too_much - fits > 1 {
+    invariant -1 <= fits < too_much <= max_grams + 1
+    invariant (best?.finished else -1) == fits
+    invariant if too_much > 0 { cannot_grow(product, too_much - 1, ingredient, delivered) }
+    invariant if has_yields(product) { too_much > 0 }
+
     middle = (fits + too_much) / 2
     batch = some(for_order(product, middle)) catch _ { none }
     if batch is some(found) and found.need(ingredient) <= delivered {
@@ -80,10 +99,26 @@ pub fn for_delivery(product: Stage, ingredient: Str, delivered: Amount) -> Batch
   best
 }
 
+// One gram more would take more than was delivered, or be refused as too large.
+pub spec fn cannot_grow(product: Stage, finished: Amount, ingredient: Str, delivered: Int) -> Bool {
+  if finished < max_grams and for_order(product, finished + 1) returns larger {
+    purchases_of(larger.steps, ingredient) > delivered
+  } else {
+    true
+  }
+}
+
+spec fn are_empty(steps: [Step]) -> Bool {
+  every step in steps {
+    every input in step.inputs { input.grams == 0 }
+  }
+}
+
 fn steps_for(stage: Stage, kept: Amount) -> List<Step> fails TooLarge {
   claim if succeeds { net_purchases(result) == kept }
   claim if succeeds { result.map(step => step.stage_id) == making_order(stage) }
   claim if succeeds { makes(result, stage, kept) }
+  claim if kept == 0 and has_yields(stage) { succeeds and are_empty(result) }
 
   own = step_for(stage, kept)
   var steps = List<Step>()
@@ -115,6 +150,7 @@ fn steps_for(stage: Stage, kept: Amount) -> List<Step> fails TooLarge {
 
 fn step_for(stage: Stage, kept: Amount) -> Step fails TooLarge {
   claim if succeeds { result.kept == kept and keeps_proportions(result, stage) }
+  claim if kept == 0 and trial_yield(stage) > 0 { succeeds and are_empty([result]) }
 
   discarded = kept.mul_div(stage.discarded(), stage.kept(), :half_up) else fail TooLarge {}
   if discarded > max_grams - kept { fail TooLarge {} }

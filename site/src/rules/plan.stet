@@ -1,7 +1,7 @@
 // How much to make: enough for an order, or as much as a delivery allows.
 import json { Json }
-import ./batch { Batch }
-import ./recipe { Stage, Tenths }
+import ./batch { Batch, cannot_grow, purchases_of }
+import ./recipe { Stage, Tenths, goes_into, has_yields }
 
 pub type Basis = order | delivery
 pub type Packs = Int where 1 <= it <= 1_000_000, "Enter from 1 to 1,000,000 packs."
@@ -23,6 +23,24 @@ pub type Snag = too_large | not_in_recipe
 pub fn Plan.delivered_grams(self) -> Int { @delivered.units * 100 }
 
 pub fn Plan.scale(self, product: Stage) -> Batch fails Snag {
+  // A kilogram is 1,000 grams, and a delivery is entered in tenths of one.
+  spec in_store = @delivered.units * 1000 / 10
+  claim if succeeds { result.is_of(product) }
+  claim if succeeds and @basis == :order { result.finished == @packs * @pack_grams }
+  claim if @basis == :order and fails {
+    fails :too_large and batch.for_order(product, @packs * @pack_grams) fails _
+  }
+
+  // The delivery is enough for the batch, and wouldn't be for one gram more.
+  claim if succeeds and @basis == :delivery {
+    purchases_of(result.steps, @ingredient) <= in_store
+      and cannot_grow(product, result.finished, @ingredient, in_store)
+  }
+
+  claim if @basis == :delivery and has_yields(product) {
+    if goes_into(@ingredient, product) { succeeds } else { fails :not_in_recipe }
+  }
+
   match @basis {
     :order => batch.for_order(product, @packs * @pack_grams) catch _ { fail Snag.too_large }
     :delivery =>

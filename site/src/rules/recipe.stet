@@ -84,6 +84,13 @@ pub spec fn trial_yield(stage: Stage) -> Int {
   food + stage.water.units + stage.salt.units + stage.solids.units - stage.waste.units
 }
 
+// Every trial in the tree keeps something.
+pub spec fn has_yields(stage: Stage) -> Bool {
+  trial_yield(stage) > 0 and every line in stage.lines {
+    if line.source is :stage(child) { has_yields(child) }
+  }
+}
+
 // The stages that go straight into this one.
 pub fn Stage.children(self) -> List<Stage> {
   @lines.filter_map(line => if line.source is :stage(child) { some(child) } else { none })
@@ -115,6 +122,8 @@ pub spec fn Line.brings(self, name: Str) -> Bool {
 
 // What `goes_into` says in a claim, for code to ask.
 pub fn Stage.uses(self, name: Str) -> Bool {
+  claim result == goes_into(name, self)
+
   @lines.any(line => match line.source {
     :ingredient(used) => used == name
     :stage(child) => child.uses(name)

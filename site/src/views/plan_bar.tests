@@ -28,6 +28,14 @@ test "a delivery is used up, and fills whole packs" {
   expect tab.texts(css(".totals dd"))[1..3] == ["Ginger: 4.000 kg", "985.084 kg"]
 }
 
+test "a delivery is entered to a tenth of a kilogram" {
+  tab = open_tab("/")
+  tab.click("From a delivery")
+  tab.type("Kilograms", "12.5")
+  tab.press("enter")
+  expect tab.is_visible("Napa cabbage: 12.500 kg")
+}
+
 test "an order that isn't a count changes nothing" {
   tab = open_tab("/")
   tab.type("Packs", each("", "0", "-5", "lots", "2.5"))
