@@ -49,7 +49,15 @@ pub fn stocked(shelf: [Ingredient], name: Str) -> Ingredient {
   look_up(shelf, name) else panic("{name} isn't stocked")
 }
 
+pub spec fn carries(shelf: [Ingredient], name: Str, allergen: Allergen) -> Bool {
+  any ingredient in shelf {
+    ingredient.name == name and ingredient.allergens.has(allergen)
+  }
+}
+
 pub fn allergens_of(shelf: [Ingredient], name: Str) -> List<Allergen> {
+  claim every allergen: Allergen { result.has(allergen) == carries(shelf, name, allergen) }
+
   shelf.filter(ingredient => ingredient.name == name).flat_map(ingredient => ingredient.allergens)
 }
 

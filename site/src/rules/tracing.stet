@@ -1,7 +1,7 @@
 // Traces an allergen to each place where it enters the recipe. No weight is looked at, so draining
 // can't hide a source.
-import ./pantry { Allergen, Ingredient }
-import ./recipe { Role, Source, Stage }
+import ./pantry { Allergen, Ingredient, carries }
+import ./recipe { Line, Role, Source, Stage, goes_into }
 
 // One stage on the way to the pack, and the role that the allergen's carrier has there.
 pub data Hop { stage_name: Text, role: Role }
@@ -9,27 +9,93 @@ pub data Hop { stage_name: Text, role: Role }
 // The route begins at the stage that the ingredient goes into.
 pub data Trail { ingredient: Text, route: List<Hop> }
 
-pub fn trails(allergen: Allergen, stage: Stage, shelf: [Ingredient]) -> List<Trail> {
-  stage.lines.flat_map(line => {
-    so_far = match line.source {
-      :stage(child) => trails(allergen, child, shelf)
-      :ingredient(name) if pantry.allergens_of(shelf, name).has(allergen) => [
-        Trail { ingredient: name, route: [] },
-      ]
-      :ingredient(_) => []
-    }
+// Whether an ingredient reaches a stage by just these hops, with these roles.
+spec fn travels(name: Str, route: [Hop], stage: Stage) -> Bool {
+  any line in stage.lines { enters_by(line, name, route, stage.name) }
+}
 
-    hop = Hop { stage_name: stage.name, role: line.role }
-    so_far.map(trail => Trail { ..trail, route: trail.route + [hop] })
-  })
+spec fn enters_by(line: Line, name: Str, route: [Hop], stage_name: Str) -> Bool {
+  last = route.last() else return false
+  last.stage_name == stage_name and last.role == line.role and match line.source {
+    :ingredient(used) => used == name and route.size == 1
+    :stage(child) => travels(name, route[..route.size - 1], child)
+  }
+}
+
+pub fn trails(allergen: Allergen, stage: Stage, shelf: [Ingredient]) -> List<Trail> {
+  claim every it: Trail {
+    result.has(it)
+      == (carries(shelf, it.ingredient, allergen) and travels(it.ingredient, it.route, stage))
+  }
+
+  // No source of the allergen is missed.
+  claim every name: Text {
+    if carries(shelf, name, allergen) and goes_into(name, stage) {
+      any trail in result { trail.ingredient == name }
+    }
+  }
+
+  stage.lines.flat_map(line => trails_by(line, allergen, stage.name, shelf))
+}
+
+fn trails_by(line: Line, allergen: Allergen, stage_name: Str, shelf: [Ingredient]) -> List<Trail> {
+  claim every it: Trail {
+    result.has(it)
+      == (carries(shelf, it.ingredient, allergen)
+        and enters_by(line, it.ingredient, it.route, stage_name))
+  }
+
+  claim every name: Text {
+    if carries(shelf, name, allergen) and line.brings(name) {
+      any trail in result { trail.ingredient == name }
+    }
+  }
+
+  so_far = match line.source {
+    :stage(child) => trails(allergen, child, shelf)
+    :ingredient(name) if pantry.allergens_of(shelf, name).has(allergen) => [
+      Trail { ingredient: name, route: [] },
+    ]
+    :ingredient(_) => []
+  }
+
+  hop = Hop { stage_name, role: line.role }
+
+  prove every it: Trail {
+    if carries(shelf, it.ingredient, allergen)
+        and enters_by(line, it.ingredient, it.route, stage_name) {
+      earlier = it.route[..it.route.size - 1]
+      so_far.has(Trail { ..it, route: earlier }) and it.route == earlier + [hop]
+    }
+  }
+
+  so_far.map(trail => Trail { ..trail, route: trail.route + [hop] })
 }
 
 pub fn allergens_in(source: Source, shelf: [Ingredient]) -> List<Allergen> {
+  claim every allergen: Allergen { result.has(allergen) == brings(source, allergen, shelf) }
+
   match source {
     :ingredient(name) => pantry.allergens_of(shelf, name)
     :stage(stage) => {
       found = stage.lines.flat_map(line => allergens_in(line.source, shelf))
+      prove every allergen: Allergen {
+        found.has(allergen) == any line in stage.lines { brings(line.source, allergen, shelf) }
+      }
+
+      prove every allergen: Allergen {
+        brings(source, allergen, shelf)
+          == any line in stage.lines { brings(line.source, allergen, shelf) }
+      }
+
       Allergen.all.filter(allergen => found.has(allergen))
     }
+  }
+}
+
+spec fn brings(source: Source, allergen: Allergen, shelf: [Ingredient]) -> Bool {
+  match source {
+    :ingredient(name) => carries(shelf, name, allergen)
+    :stage(stage) => any it in shelf { goes_into(it.name, stage) and it.allergens.has(allergen) }
   }
 }

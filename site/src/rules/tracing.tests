@@ -1,4 +1,4 @@
-import ./fixtures { bath, kimchi, shelf }
+import ./fixtures { bath, kimchi, shelf, soaked_in_brine }
 
 fn describe(trail: Trail) -> Text {
   "{trail.ingredient}: {trail.route.map(hop => "{hop.role.name} of {hop.stage_name}").join(", ")}"
@@ -10,4 +10,9 @@ test "an allergen is traced to each place that it enters" {
   expect trails(:fish, product, shelf).map(describe)
     == ["fish sauce: food of paste, food of kimchi", "fish sauce: bath of kimchi"]
   expect trails(:soy, product, shelf).is_empty()
+}
+
+test "a trail says where a whole stage is drained off" {
+  expect trails(:wheat, soaked_in_brine(), shelf).map(describe)
+    == ["soy sauce: food of brine, bath of soaked cabbage"]
 }
