@@ -1,11 +1,39 @@
 import test_tabs { css, open_tab }
-import ./views/steps { enter }
+import ./rules/book { Book }
+import ./rules/fixtures { soaked_in_brine }
+import ./views/steps { enter, showing, sums }
 
 with test_tabs
 
 test "the page opens on a map of the sample" {
   tab = open_tab("/")
   expect tab.texts(css(".map .stage")).last() == "Baechu kimchi 1,000 kg"
+}
+
+test "a brine that's made beforehand is a bath on every screen" {
+  tab = showing(Book { product: soaked_in_brine(), shelf: fixtures.shelf })
+  expect tab.count(css("path.tone-bath")) == 1
+  tab.click("wheat")
+  expect tab.texts(css(".node:not(.faded) b")) == ["soy sauce", "brine", "soaked cabbage"]
+
+  tab.click("Batch sheet")
+  expect tab.texts(css(".step:nth-child(2) td"))
+    == ["cabbage", "1,000.000 kg", "brine from step 1, bath", "500.000 kg"]
+  tab.click("Download CSV")
+  expect tab.downloads()[0].body.contains("soaked cabbage,brine,bath,500000\r\n")
+
+  tab.click("Label")
+  expect tab.texts(css(".sticker p")) == [
+    "Ingredients: cabbage, brine (soy sauce).",
+    "Contains: soy, wheat.",
+    "Ingredients: cabbage, soy sauce.",
+    "Contains: soy, wheat.",
+  ]
+  expect tab.texts(css(".allergen:last-child li > *"))
+    == ["soy sauce → brine → soaked cabbage", "Drained off at soaked cabbage, and still declared."]
+
+  tab.click("Recipe")
+  expect tab.value("Use of brine") == "bath" and sums(tab) == ["1,500 g", "1,000 g", "500 g"]
 }
 
 test "a change can be undone and redone by the keys, and outlasts a reload" {

@@ -1,4 +1,4 @@
-import ./fixtures { kimchi, nested, paste, salted, shelf }
+import ./fixtures { kimchi, nested, paste, salted, shelf, soaked_in_brine }
 import ./label
 import ./sample
 
@@ -21,6 +21,16 @@ test "a moved stage keeps its grams" {
   expect move(edit product, 2, 1, 3) and outline(product) == "1(2()3())"
   expect move(edit product, 3, 2, none) and outline(product) == "1(2(3()))"
   expect product.children()[0].lines.last() == nested(paste(), 100)
+}
+
+test "a stage that's a bath is still one after it's copied, moved, followed or skipped" {
+  var product = soaked_in_brine()
+  expect duplicate(product, product).lines[1].role == :bath
+  expect move(edit product, 2, 1, none) and product == soaked_in_brine()
+  add_stage_after(edit product, 2, "chilled")
+  expect product.lines[1].name() == "chilled" and product.lines[1].role == :bath
+  skip(edit product, 3)
+  expect product == soaked_in_brine()
 }
 
 test "no move loses or repeats a stage, and one that's refused changes nothing" (

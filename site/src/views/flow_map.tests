@@ -1,17 +1,11 @@
-import test_tabs { css, open_blank_tab }
-import ../rules/book { Book, to_text }
+import test_tabs { css }
+import ../rules/book { Book }
 import ../rules/fixtures { nested, salted, shelf }
 import ../rules/nesting
 import ../rules/plan { Plan }
+import ./steps { showing }
 
 with test_tabs
-
-fn showing(saved: Book) -> test_tabs.BrowserTab {
-  tab = open_blank_tab()
-  tab.store(:local, "kimchi-book", to_text(saved))
-  tab.visit("/")
-  tab
-}
 
 test "a ribbon is drawn as thick as its weight, in the color of its saltiness" {
   // 150 g go in, so a gram is a pixel.

@@ -1,5 +1,13 @@
 // Steps that several page tests take.
-import test_tabs { BrowserTab, css, open_tab }
+import test_tabs { BrowserTab, css, open_blank_tab, open_tab }
+import ../rules/book { Book, to_text }
+
+pub fn showing(saved: Book) -> test_tabs.BrowserTab {
+  tab = open_blank_tab()
+  tab.store(:local, "kimchi-book", to_text(saved))
+  tab.visit("/")
+  tab
+}
 
 pub fn editing(stage: Str) -> BrowserTab {
   tab = open_tab("/")
