@@ -1,7 +1,7 @@
 // Follows the water, salt and solids of each ingredient through a stage's trial.
 import ./food { Food, Portion, mass, mentions, micrograms_per_tenth, resize, weigh }
 import ./pantry { Ingredient, stocked }
-import ./recipe { Change, Line, Matter, Role, Stage, goes_into }
+import ./recipe { Change, Line, Matter, Role, Stage, goes_into, has_yields }
 import ./shares { Amount }
 
 pub type Balance {
@@ -41,6 +41,7 @@ spec fn is_as_recorded(balance: Balance, stage: Stage) -> Bool {
 // `shelf` has to have every ingredient that the stage uses.
 pub fn follow(stage: Stage, shelf: [Ingredient]) -> Balance fails Problem {
   claim if succeeds { is_as_recorded(result, stage) }
+  claim if succeeds { has_yields(stage) }
   claim if succeeds {
     every name: Text { result.kept.has(name) == goes_into(name, stage) }
   }
@@ -51,6 +52,9 @@ pub fn follow(stage: Stage, shelf: [Ingredient]) -> Balance fails Problem {
 // Mixes the lines that have one role.
 fn gather(lines: [Line], role: Role, shelf: [Ingredient]) -> Food fails Problem {
   claim if succeeds { result.mass() == mass_as(lines, role) }
+  claim if succeeds {
+    every line in lines { line.role != role or line.has_yields() }
+  }
 
   claim if succeeds {
     every name: Text {
@@ -68,6 +72,7 @@ fn gather(lines: [Line], role: Role, shelf: [Ingredient]) -> Food fails Problem 
 
 fn weigh_out(line: Line, shelf: [Ingredient]) -> Food fails Problem {
   claim if succeeds { result.mass() == line.grams.units * micrograms_per_tenth }
+  claim if succeeds { line.has_yields() }
   claim if succeeds {
     every name: Text { result.has(name) == line.brings(name) }
   }

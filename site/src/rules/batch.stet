@@ -41,7 +41,11 @@ pub spec fn purchases_of(steps: [Step], ingredient: Str) -> Int {
   }))
 }
 
-pub fn Step.going_in(self) -> Amount { @inputs.sum(input => input.grams) }
+pub fn Step.going_in(self) -> Amount {
+  claim result == @kept + @discarded
+
+  @inputs.sum(input => input.grams)
+}
 
 pub fn Batch.step(self, stage_id: Int) -> read Step {
   claim result.stage_id == stage_id and @steps.has(result)
@@ -49,9 +53,19 @@ pub fn Batch.step(self, stage_id: Int) -> read Step {
   @steps.first_where(step => step.stage_id == stage_id) else panic("each stage has a step")
 }
 
-pub fn Batch.discarded(self) -> Amount { @steps.sum(step => step.discarded) }
+pub fn Batch.discarded(self) -> Amount {
+  claim @steps.sum(step => purchases(step.inputs)) == @finished + result
+
+  @steps.sum(step => step.discarded)
+}
 
 pub fn Batch.bought(self) -> List<Input> {
+  claim result.sum(input => input.grams) == @steps.sum(step => purchases(step.inputs))
+  claim every name: Text {
+    result.sum(input => if input.name == name { input.grams } else { 0 })
+      == purchases_of(@steps, name)
+  }
+
   @steps.flat_map(step => step.inputs.filter(input => input.stage_id is none))
 }
 

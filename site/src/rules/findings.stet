@@ -5,6 +5,7 @@ import ./book { Book }
 import ./flow { Diagram }
 import ./label { Label }
 import ./plan { Snag }
+import ./recipe { has_yields }
 import ./saltiness { Saltiness }
 
 pub type Scaled = scaled(Batch, Diagram) | snagged(Snag)
@@ -12,6 +13,15 @@ pub data Findings { salt: Saltiness, label: Label, batch: Scaled }
 pub type Outcome = found(Findings) | stuck(Problem)
 
 pub fn work_out(book: Book) -> Outcome {
+  // The claims of `draft` and `Plan.scale` hold of what the page is given.
+  claim if result is :found(found) {
+    has_yields(book.product) and identical(found.label, label.draft(book.product, book.shelf))
+  }
+
+  claim if result is :found(found) and found.batch is :scaled(made, _) {
+    identical(made, book.plan.scale(book.product))
+  }
+
   Outcome.found(Findings {
     salt: saltiness.estimate(follow(book.product, book.shelf).kept),
     label: label.draft(book.product, book.shelf),

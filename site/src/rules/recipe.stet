@@ -86,9 +86,11 @@ pub spec fn trial_yield(stage: Stage) -> Int {
 
 // Every trial in the tree keeps something.
 pub spec fn has_yields(stage: Stage) -> Bool {
-  trial_yield(stage) > 0 and every line in stage.lines {
-    if line.source is :stage(child) { has_yields(child) }
-  }
+  trial_yield(stage) > 0 and every line in stage.lines { line.has_yields() }
+}
+
+pub spec fn Line.has_yields(self) -> Bool {
+  if @source is :stage(child) { has_yields(child) } else { true }
 }
 
 // The stages that go straight into this one.

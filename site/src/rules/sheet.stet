@@ -1,14 +1,20 @@
 // A batch as the plant reads it: what to draw from the stores, and each stage as a spreadsheet.
 import csv
-import ./batch { Batch }
-import ./flattened { Entry, flatten }
+import ./batch { Batch, purchases_of }
+import ./flattened { Entry, flatten, is_ranked, lists, total_of }
 import ./food { Portion }
 import ./recipe { Stage }
 
 // Each bought ingredient once, in grams. One that rounds to nothing is still listed.
 pub fn pull_list(made: Batch) -> List<Entry> {
+  claim is_ranked(result)
+  claim every entry in result { entry.weight == purchases_of(made.steps, entry.name) }
+  claim every name: Text { purchases_of(made.steps, name) == 0 or lists(result, name) }
+
   bought = made.bought()
   portions = bought.map(input => Portion { ingredient: input.name, weight: input.grams })
+  prove every name: Text { total_of(portions, name) == purchases_of(made.steps, name) }
+
   flatten(portions, bought.map(input => input.name))
 }
 
