@@ -2,16 +2,21 @@
 import random
 import ./balance { follow }
 import ./batch
-import ./fixtures { shelf }
+import ./book { Book, max_levels }
+import ./bracketed { Item }
+import ./findings
+import ./fixtures { food, shelf }
 import ./label
 import ./pantry { Allergen, look_up }
-import ./recipe { Line, Matter, Role, Source, Stage, Tenths }
+import ./plan { Plan }
+import ./recipe { Grams, Line, Matter, Role, Source, Stage, Tenths }
 import ./saltiness
 import ./tracing
 
 fn grams(amount: Tenths) -> F64 { F64(amount.units) / 10.0 }
 
-type Cell { name: Text, matter: Matter, grams: F64 }
+// `brackets` has the named stages that it's in, as in "paste/stock/".
+type Cell { name: Text, matter: Matter, grams: F64, brackets: Text = "" }
 
 fn total(cells: [Cell], counts: fn(Cell) -> Bool) -> F64 {
   cells.filter(counts).sum(it => it.grams)
@@ -40,9 +45,11 @@ fn one_gram(source: Source) -> List<Cell> {
 }
 
 fn cells_of(stage: Stage, role: Role) -> List<Cell> {
-  stage.lines
-    .filter(line => line.role == role)
-    .flat_map(line => scaled(one_gram(line.source), _ => grams(line.grams)))
+  stage.lines.filter(line => line.role == role).flat_map(line => {
+    bracket = if line.source is :stage(child) and child.is_named { "{child.name}/" } else { "" }
+    scaled(one_gram(line.source), _ => grams(line.grams))
+      .map(cell => Cell { ..cell, brackets: bracket + cell.brackets })
+  })
 }
 
 fn drained(stage: Stage) -> List<Cell> {
@@ -120,6 +127,29 @@ test "the list's weights and the saltiness match the model" (seed: u32) {
   expect (percent - 100.0 * total(cells, it => it.matter == :salt)).abs() < 0.0051
 }
 
+// Each ingredient's place in a bracketed list, such as "paste/stock/water", with its weight there.
+fn places(items: [Item], brackets: Str) -> List<(Text, Int)> {
+  items.flat_map(item => if item.parts.is_empty() {
+    [("{brackets}{item.name}", Int(item.weight))]
+  } else {
+    places(item.parts, "{brackets}{item.name}/")
+  })
+}
+
+test "each ingredient is in the model's brackets, with the model's weight" (seed: u32) {
+  product = product_from(seed)
+  cells = one_gram(:stage(product))
+  listed = Map.of(places(label.draft(product, shelf).bracketed, ""), it => it)
+  whole = F64(listed.values().sum())
+  expect listed.all((place, _) => cells.any(cell => cell.brackets + cell.name == place))
+  for cell in cells {
+    weight = listed.get(cell.brackets + cell.name)
+    share = total(cells, it => it.brackets == cell.brackets and it.name == cell.name)
+    expect (F64(weight else 0) / whole - share).abs() < 0.000_001
+    if cell.name is "fish sauce" | "soy sauce" { expect weight is not none }
+  }
+}
+
 test "a ten tonne batch buys what the model does, to one part in a thousand" (seed: u32) {
   product = product_from(seed)
   made = batch.for_order(product, 10_000_000)
@@ -138,4 +168,31 @@ test "the two lists and the trails agree with each other" (seed: u32) {
   expect drafted.bracketed.sum(item => item.weight) == drafted.flattened.sum(entry => entry.weight)
   expect drafted.allergens
     == Allergen.all.filter(it => not tracing.trails(it, product, shelf).is_empty())
+}
+
+// The recipes above are moderate. Here each stage's figures run to the ends of their ranges.
+type Extreme { used: Grams, added: Grams, role: Role, ingredient: u8, is_mostly_waste: Bool }
+type Extremes = List<Extreme> where it.size < max_levels
+
+test "an allergen is declared at any depth and dilution, and nothing overflows" (
+  layers: Extremes,
+  plan: Plan,
+) {
+  var product = Stage { id: 0, name: "first", lines: [food("soy sauce", 0.1)] }
+  for at, layer in layers {
+    lines: List<Line> = [
+      Line { source: :stage(product), grams: layer.used, role: layer.role },
+      food(shelf[Int(layer.ingredient) % shelf.size].name, layer.added),
+    ]
+    product = Stage { id: at + 1, name: "next", lines }
+    if layer.is_mostly_waste { product.waste = layer.added - 0.1 }
+  }
+
+  book = Book { product, shelf, plan: Plan { ..plan, ingredient: "soy sauce" } }
+  expect book.flaw() is none
+  :found(found) = findings.work_out(book) else panic("every stage is a possible one")
+  expect found.label.allergens.has(:soy) and found.batch is not :snagged(:not_in_recipe)
+  for wording in [found.label.bracketed_wording(), found.label.flattened_wording()] {
+    expect bracketed.plain_text(wording).contains("soy sauce")
+  }
 }
