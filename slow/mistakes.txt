@@ -99,3 +99,51 @@ site/src/rules/label.stet
 + flatten(left.solids, carriers)
 stet test site/src/rules/label.tests
 stet prove site/src/rules/label.stet
+
+Milk is printed as egg
+site/src/rules/pantry.stet
+- | "milk"
++ | "egg"
+stet test site/src/rules/pantry.tests
+
+Only five allergens are printed
+site/src/rules/pantry.stet
+- allergens.map(
++ allergens[..min(5, allergens.size)].map(
+stet test site/src/rules/pantry.tests
+
+A lone allergen has no warning
+site/src/views/label_draft.stet
+- if allergens.is_empty() { "" }
++ if allergens.size <= 1 { "" }
+stet test site/src/views/label_draft.tests
+
+A stage is in bold if it's named like an allergen's carrier
+site/src/views/label_draft.stet
+- if piece.is_ingredient and not
++ if not
+stet test site/src/views/label_draft.tests
+
+A trail names its last draining, and not its first
+site/src/views/trails.stet
+- first_where
++ last_where
+stet test site/src/views/label_draft.tests
+
+The editor doesn't mark a bath's allergens
+site/src/views/lines.stet
+- store.current.shelf))
++ store.current.shelf).filter(_ => line.role == :food))
+stet test site/src/views/editor.tests
+
+A change of name doesn't reach the baths
+site/src/rules/stocking.stet
+- if name == from {
++ if name == from and line.role == :food {
+stet test site/src/rules/stocking.tests
+
+The pantry isn't kept in order
+site/src/rules/stocking.stet
+- name_key(it.name))
++ name_key(it.name).size)
+stet test site/src/rules/stocking.tests

@@ -73,6 +73,10 @@ test "soy and wheat stay on the label when the radish takes up none of the soy s
   expect tab.texts(css(".contains"))[1] == "Contains: shrimp, shellfish, fish."
 }
 
+test "a bath's allergens are marked on its line" {
+  expect editing("Kelp stock").texts(css(".lines .badge")) == ["fish", "shellfish"]
+}
+
 test "a line can become a bath" {
   tab = editing("Seasoning paste")
   tab.type("Use of Ginger", "Bath")

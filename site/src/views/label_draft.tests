@@ -1,4 +1,8 @@
 import test_tabs { css, open_tab }
+import ../rules/book { Book }
+import ../rules/fixtures { bath, food, nested, shelf }
+import ../rules/recipe { Line, Stage }
+import ./steps { showing }
 
 const in_brackets =
   "Ingredients: Salted cabbage (Napa cabbage, Sea salt), Seasoning paste (Radish, "
@@ -38,6 +42,20 @@ test "each allergen is traced to every source, and on the map" with test_tabs {
   tab.click("Show shrimp on the map")
   expect tab.texts(css(".node:not(.faded) b"))
     == ["Salted shrimp", "Seasoning paste", "Baechu kimchi"]
+}
+
+test "a lone allergen is declared, though it's drained off twice" with test_tabs {
+  // The stage is named like an ingredient that has allergens, but that one doesn't go in.
+  broth = Stage { id: 2, name: "soy sauce", lines: [food("water", 9), bath("fish sauce", 1)] }
+  lines: List<Line> = [food("cabbage", 10), Line { ..nested(broth, 5), role: :bath }]
+  tab = showing(Book { product: Stage { id: 1, name: "pickle", lines }, shelf })
+  tab.click("Label")
+  expect tab.texts(css(".contains")) == ["Contains: fish.", "Contains: fish."]
+  expect tab.texts(css(".ingredients b")) == ["fish sauce", "fish sauce"]
+  expect tab.texts(css(".trails small")) == ["Drained off at soy sauce, and still declared."]
+
+  tab.click("Copy the bracketed list")
+  expect tab.copied() == "Ingredients: cabbage, soy sauce (fish sauce).\nContains: fish."
 }
 
 expect [0, 4, 5].map(weight => share_text(weight, 100_000)) == ["trace", "under 0.01%", "0.01%"]
