@@ -147,3 +147,69 @@ site/src/rules/stocking.stet
 - name_key(it.name))
 + name_key(it.name).size)
 stet test site/src/rules/stocking.tests
+
+The CSV has its stages backward
+site/src/rules/sheet.stet
+- product.stages()
++ product.stages().reversed()
+stet test site/src/rules/sheet.tests
+
+The CSV gives every stage the last one's weights
+site/src/rules/sheet.stet
+- made.step(stage.id)
++ made.step(product.id)
+stet test site/src/rules/sheet.tests
+
+The CSV leaves out a line that rounds to nothing
+site/src/rules/sheet.stet
+- in step.inputs {
++ in step.inputs.filter(it => it.grams > 0) {
+stet test site/src/rules/sheet.tests
+
+The stores leave out what's under a kilogram
+site/src/views/batch_sheet.stet
+- sheet.pull_list(made)
++ sheet.pull_list(made).filter(it => it.weight >= 1000)
+stet test site/src/views/batch_sheet.tests
+
+The saltiness counts the last stage's bath
+site/src/rules/findings.stet
+- book.shelf).kept)
++ book.shelf).going_in)
+stet test site/src/rules/findings.tests
+
+A delivery can be of anything in the pantry
+site/src/views/plan_bar.stet
+- or store.current.product.uses(name)
++ or true
+stet test site/src/views/plan_bar.tests
+
+A limit is rounded up
+site/src/views/words.stet
+- micrograms / micrograms_per_tenth
++ micrograms.ceil_div(micrograms_per_tenth)
+stet test site/src/views/words.stet
+
+A bath's limit is in the wrong unit
+site/src/views/words.stet
+- {limit(held)} that its bath
++ {trial_grams(held)} that its bath
+stet test site/src/views/words.stet
+
+A file's stage ids can be of any size
+site/src/rules/book.stet
+- u32.of(stage.id) is none or not
++ not
+stet test site/src/rules/book.tests
+
+A bath can take the place of the stage that it's in
+site/src/rules/nesting.stet
+- it.role == :food
++ it.stage_id() is not none
+stet test site/src/rules/nesting.tests
+
+Adding a stage after an empty one panics
+site/src/rules/nesting.stet
+- else starting_grams
++ else panic("it keeps something")
+stet test site/src/rules/nesting.tests

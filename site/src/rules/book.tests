@@ -28,6 +28,7 @@ test "a damaged file is refused" {
     (`"allergens"`, `"alergens"`),
     (`"shrimp"`, `"prawn"`),
     (`"id":9`, `"id":8`),
+    (`"id":9`, `"id":4294967296`),
     (`"water":95.00`, `"water":101`),
   )
   expect from_text(to_text(Book.sample()).replace(damage.0, damage.1)) is none

@@ -13,7 +13,14 @@ test "a stage added after another changes neither list, and can be skipped again
   expect outline(product) == outline(kimchi())
 }
 
+test "a stage can be added after one that's still empty" {
+  var product = Stage { id: 1, name: "empty" }
+  add_stage_after(edit product, 1, "drained")
+  expect product.lines.map(line => line.grams) == [starting_grams]
+}
+
 expect stand_in(kimchi()) is none and stand_in(salted()) is none
+expect stand_in(soaked_in_brine()) is none
 expect outline(duplicate(kimchi(), kimchi())) == "4(5()6())"
 
 test "a moved stage keeps its grams" {

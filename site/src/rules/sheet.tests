@@ -16,3 +16,23 @@ expect to_csv(salted(), batch.for_order(salted(), 400))
   ]
     .map(row => "{row}\r\n")
     .join("")
+
+test "the spreadsheet has every line of every stage in order, even one that rounds to nothing" {
+  expect to_csv(kimchi(), batch.for_order(kimchi(), 5)).lines()[1..] == [
+    "paste,salt,food,0",
+    "paste,chili,food,0",
+    "paste,fish sauce,food,0",
+    "paste,water,food,1",
+    "paste,,kept,1",
+    "paste,,discarded,0",
+    "salted cabbage,cabbage,food,5",
+    "salted cabbage,water,bath,5",
+    "salted cabbage,salt,bath,0",
+    "salted cabbage,,kept,4",
+    "salted cabbage,,discarded,6",
+    "kimchi,paste,food,1",
+    "kimchi,salted cabbage,food,4",
+    "kimchi,,kept,5",
+    "kimchi,,discarded,0",
+  ]
+}

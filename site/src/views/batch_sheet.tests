@@ -21,6 +21,9 @@ test "the sheet has each stage's weights, and they add up as they're printed" wi
   expect tab.texts(css(".stores td"))[2..6]
     == ["Napa cabbage", "1,002.865 kg", "Sea salt", "130.492 kg"]
 
+  // The lightest is 15 g in a stock of 1,720 g, of which 35 kg are made.
+  expect tab.texts(css(".stores td")).last_items(2) == ["Dried mussel", "0.305 kg"]
+
   tab.click("Download CSV")
   [file] = tab.downloads() else panic("one file is downloaded")
   expect file.name == "Baechu kimchi batch.csv"

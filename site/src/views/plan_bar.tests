@@ -36,6 +36,13 @@ test "a delivery is entered to a tenth of a kilogram" {
   expect tab.is_visible("Napa cabbage: 12.500 kg")
 }
 
+test "only an ingredient that the recipe uses is offered for a delivery" {
+  tab = open_tab("/")
+  tab.click("From a delivery")
+  offered = tab.texts(css(".plan option"))
+  expect offered.size == 17 and offered.has("Soy sauce") and not offered.has("Oyster")
+}
+
 test "an order that isn't a count changes nothing" {
   tab = open_tab("/")
   tab.type("Packs", each("", "0", "-5", "lots", "2.5"))

@@ -58,3 +58,8 @@ pub fn of_snag(snag: Snag) -> Text {
 
 expect kilograms(1_234_500) == "1,234.500 kg" and kilograms(7) == "0.007 kg"
 expect [999, 1000, 1250, 1_000_000].map(rough_weight) == ["999 g", "1 kg", "1.3 kg", "1,000 kg"]
+
+test "a limit is quoted in grams, rounded down" {
+  problem = Problem { stage_id: 1, stage_name: "Soak", fault: :gains_too_much(:salt, 1_299_999) }
+  expect of_problem(problem) == "Soak gains more salt than the 1.2 g that its bath holds."
+}
