@@ -79,6 +79,8 @@ pub fn Batch.need(self, ingredient: Str) -> Amount {
 // `product` has to be one that `balance.follow` accepts.
 pub fn for_order(product: Stage, finished: Amount) -> Batch fails TooLarge {
   claim if succeeds { result.finished == finished and result.is_of(product) }
+
+  // Making nothing takes nothing, so a delivery's search always finds a batch that fits.
   claim if finished == 0 and has_yields(product) { succeeds and are_empty(result.steps) }
 
   Batch { finished, steps: steps_for(product, finished) }
@@ -172,11 +174,10 @@ fn step_for(stage: Stage, kept: Amount) -> Step fails TooLarge {
   grams = apportion(kept + discarded, stage.lines.map(line => line.grams.units))
   var inputs = List<Input>()
   for at, line in stage.lines {
-    invariant inputs.sum(input => input.grams) == grams[..at].sum()
     invariant inputs.size == at
-    invariant every i in 0..at {
-      stands_for(inputs[i], stage.lines[i]) and inputs[i].grams == grams[i]
-    }
+
+    // No gram that was apportioned is lost, which is why the step balances.
+    invariant inputs.sum(input => input.grams) == grams[..at].sum()
 
     inputs.push(Input {
       name: line.name(),
@@ -234,6 +235,7 @@ spec fn stands_for(input: Input, line: Line) -> Bool {
   }
 }
 
+// Adding other steps to a batch takes nothing from a line that it supplies.
 proof fn still_supplies(steps: [Step], more: [Step], line: Line, grams: Int) {
   require every step in steps { more.has(step) }
   claim if supplies(steps, line, grams) { supplies(more, line, grams) }

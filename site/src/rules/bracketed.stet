@@ -76,11 +76,13 @@ fn items_at(depth: Int, portions: [Portion]) -> List<Item> {
   groups = portions.group_by(portion => heading_at(depth, portion))
   items = groups.map((heading, group) => item_for(heading, group, depth))
 
+  // Each group becomes one item, so no heading comes twice.
   prove every i in 0..items.size { items[i].heading() == groups.entry_list()[i].key }
   prove every later in 0..items.size {
     every earlier in 0..later { items[earlier].heading() != items[later].heading() }
   }
 
+  // An item covers just the portions of its group.
   prove every portion in portions {
     any item in items { item.covers(portion, depth) }
   }

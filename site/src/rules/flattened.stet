@@ -44,10 +44,6 @@ pub fn flatten(portions: [Portion], always_listed: [Text]) -> List<Entry> {
 
   claim result.sum(entry => entry.weight) == mass(portions)
 
-  prove every name: Text {
-    total_of(portions, name) == 0 or any it in portions { it.ingredient == name and it.weight > 0 }
-  }
-
   combine(portions)
     .filter(entry => entry.weight > 0 or always_listed.has(entry.name))
     .sorted_by(entry => -entry.weight)
@@ -68,9 +64,6 @@ fn combine(portions: [Portion]) -> List<Entry> {
   var totals = Map<Text, Amount>()
   for at, portion in portions {
     invariant every name: Text { (totals.get(name) else 0) == total_of(portions[..at], name) }
-    invariant every done in portions[..at] {
-      totals.get(done.ingredient) is some(total) and total >= done.weight
-    }
 
     totals.get_or_insert(portion.ingredient, 0) += portion.weight
   }

@@ -11,7 +11,7 @@ pub data Label { bracketed: List<Item>, flattened: List<Entry>, allergens: List<
 pub fn draft(product: Stage, shelf: [Ingredient]) -> Label fails Problem {
   claim if succeeds { is_ranked(result.flattened) }
 
-  // Every possible recipe gets a label, whose lists are of what's left in the pack.
+  // Any recipe that `follow` accepts gets a label, whose lists are of what's left in the pack.
   claim succeeds == (follow(product, shelf) succeeds)
   claim if follow(product, shelf) returns trial {
     succeeds and adds_up(result.flattened, trial.kept)
@@ -55,7 +55,6 @@ pub fn draft(product: Stage, shelf: [Ingredient]) -> Label fails Problem {
   entries = flatten(portions, carriers)
 
   prove every name: Text { total_of(portions, name) == weight_in(left, name) }
-  prove adds_up(entries, left)
   prove identical(
     portions.filter(it => it.weight > 0 or carriers.has(it.ingredient)),
     portions.filter(it => it.weight > 0 or is_carrier(it.ingredient, shelf)),

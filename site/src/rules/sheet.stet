@@ -1,7 +1,7 @@
 // A batch as the plant reads it: what to draw from the stores, and each stage as a spreadsheet.
 import csv
 import ./batch { Batch, purchases_of }
-import ./flattened { Entry, flatten, is_ranked, lists, total_of }
+import ./flattened { Entry, flatten, is_ranked, lists }
 import ./food { Portion }
 import ./recipe { Stage }
 
@@ -13,8 +13,6 @@ pub fn pull_list(made: Batch) -> List<Entry> {
 
   bought = made.bought()
   portions = bought.map(input => Portion { ingredient: input.name, weight: input.grams })
-  prove every name: Text { total_of(portions, name) == purchases_of(made.steps, name) }
-
   flatten(portions, bought.map(input => input.name))
 }
 
