@@ -26,35 +26,62 @@ The browser keeps one recipe, and saves each change. Use Download and Open to ke
 
 ## The rules it keeps
 
-These are proved of the code in site/src/rules, for any recipe that it accepts.
+These are proved of the code in site/src/rules, for any recipe that it accepts. They're claimed of
+`draft`, `Plan.scale`, `follow`, `pull_list` and `trails`, whose answers are what the page shows.
 
 - **At every stage, the grams going in equal the grams kept plus those discarded,** both in a trial
   and in a scaled batch. No trial keeps more water, salt or solids than went into it. Over a whole
   batch, all that's bought in is either finished or discarded.
 - **The flattened list combines repeated ingredients before it sorts them.** No name comes twice,
   nothing comes before something heavier, and each weight is the sum of that ingredient's portions.
-  How much of each ingredient is left in those portions is only tested.
+  All that's left in the pack is listed, and nothing else is but a drained ingredient with an
+  allergen. How much of each ingredient is left in those portions is only tested.
+- **The bracketed list has the same ingredients, and is combined and sorted at every depth.** Each
+  item weighs what its portions do. Which bracket a portion belongs in is only tested.
+- **A list's wording has all of its ingredients, in order.** The commas, the brackets and the
+  stages' names in it are only tested.
 - **An allergen stays listed even when its liquid is drained.** If an ingredient goes in anywhere,
-  its allergens are among those declared, and if it has any, it's on the flattened list.
-- **Scaling keeps a stage's proportions.** Each line's share of what goes in, and what's discarded
-  for the weight that's kept, are within a gram of the trial's.
-- **A batch never needs more of an ingredient than was delivered.** Adding up what it needs, and
-  that the delivery is used up, are only tested.
+  its allergens are declared, and if it has any, it's on both lists. No other allergen is declared.
+- **An allergen is traced along every route that it takes, and no other.** Each hop has its stage's
+  name, and says whether the line there is food or a bath.
+- **Scaling keeps every stage's proportions.** A batch has one step for each stage, after those that
+  go into it, and each makes just what the next one takes. A line keeps its name, and a bath stays a
+  bath. Each line's share of what goes in, and what's discarded for the weight that's kept, are
+  within a gram of the trial's.
+- **An order makes exactly its packs,** unless it's refused as too large. That only an order which
+  puts over a million tonnes through a stage is refused is tested, and not proved.
+- **A batch never needs more of an ingredient than was delivered,** and one gram more of the product
+  would need more than that, or be refused as too large. A delivery is refused only if the recipe
+  doesn't use it.
+- **The list for the stores has each ingredient that the batch needs once,** with its total over all
+  the stages.
 
-The rest is only tested: that possible recipes are accepted, the saltiness, the bracketed list, the
-allergens' trails, the map, editing, saving, and all that the page shows. The list's weights, the
-saltiness and a batch's purchases are compared with a slow model on random recipes. Page tests read
-back figures that were worked out by hand. Printing hasn't been tested.
+The proofs stop short of the views, and say nothing of a call that panics or never ends.
+
+**Checked at run time,** on each edit and each recipe that's loaded: that the pantry has all that the
+recipe uses, that no two stages share an id, and how deep they nest. The batch sheet and the map rely
+on those ids to find each stage's step. Sums are checked for overflow as they're made.
+
+**Only tested:** that possible recipes are accepted, the saltiness, the CSV, the map, editing, saving,
+and all that the page shows. Both lists' weights, the brackets, the saltiness and a batch's purchases
+are compared with a slow model on random recipes. Recipes at the ends of their ranges are tried for
+panics. Page tests read back figures that were worked out by hand. Printing hasn't been tested.
+
+To check the checks, run `slow/plant_mistakes.py`, which takes a few minutes. It plants each mistake
+of slow/mistakes.txt in a copy of the project, and fails if a test or a proof lets one past.
 
 ## Where the brief was silent
 
 - **The lists go by the weight that's left in the pack.** Many markets go by the weight that went
   in, so check a draft against your own rules. An ingredient that's all drained away, such as rinse
   water, isn't listed unless it has an allergen.
+- Equal weights can come in either order, and the two lists may not choose the same one.
+- Named stages that have one name, at one level of the bracketed list, share a bracket.
 - A gain is shared among the bath's ingredients, and a loss among the food's, by how much of that
   water, salt or solids each one brought. Steam counts as discarded.
 - While a stage is impossible, as when it loses more salt than it has, there's no batch or label.
 - A batch is weighed in whole grams at each stage, so it can differ slightly from a plain ratio.
+- A delivery that would put over a million tonnes through a stage is only used up to that limit.
 - The recipe is a tree. To use a stock in two places, add a copy, which is then edited by itself.
 - The allergens are Korea's nineteen, and seven more for export. Stages nest up to 16 deep.
 
