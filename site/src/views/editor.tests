@@ -98,6 +98,14 @@ test "an entry that's left half done goes to the stage that it was typed in" {
   expect sums(tab)[0] == "1,050 g"
 }
 
+test "a method that's still being typed outlasts a reload" {
+  tab = editing("Rice porridge")
+  tab.type("Method", "Soak the flour overnight.")
+  tab.reload()
+  tab.click("Edit Rice porridge")
+  expect tab.value("Method") == "Soak the flour overnight."
+}
+
 test "a stage can be renamed or left unnamed on the label, but can't be blank" {
   tab = editing("Salted cabbage")
   enter(tab, "Stage name", " ")
