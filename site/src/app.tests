@@ -47,6 +47,30 @@ test "a change can be undone and redone by the keys, and outlasts a reload" {
   expect tab.value("Packs") == "30"
 }
 
+test "leaving the page saves an entry just as leaving its field does" {
+  (screen, field) = each(
+    ("Recipe", "Stage name"),
+    ("Recipe", "Method"),
+    ("Recipe", "Grams of Salted cabbage"),
+    ("Recipe", "Water in grams"),
+    ("Recipe", "Grams trimmed or left behind"),
+    ("Recipe", "Most salt, percent"),
+    ("Overview", "Packs"),
+  )
+  typed = each("7", "")
+  (staying, leaving) = (open_tab("/"), open_tab("/", browser: "other"))
+  for tab in [staying, leaving] {
+    tab.click(screen)
+    tab.type(field, typed)
+  }
+
+  staying.focus("Download")
+  if each(true, false) { leaving.reload() } else { leaving.close() }
+  saved = open_tab("/", browser: "other").stored(:local, "kimchi-book")
+  expect saved == staying.stored(:local, "kimchi-book")
+  if typed == "7" { expect saved is not none }
+}
+
 test "two tabs keep each other's changes, and can't undo them" {
   (first, second) = (open_tab("/"), open_tab("/"))
   second.type("Grams a pack", "200")
