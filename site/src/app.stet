@@ -1,3 +1,4 @@
+import browser
 import widgets/dialog
 import widgets/shortcuts { Command }
 import widgets/tabs
@@ -19,6 +20,14 @@ const commands: List<Command<Shortcut>> = [
   Command { id: Shortcut.undo, label: "Undo", keys: "mod+z" },
   Command { id: Shortcut.redo, label: "Redo", keys: "mod+shift+z" },
 ]
+
+// A field saves its entry when it loses the focus, which a reload or a closing tab doesn't take.
+task save_the_last_entry {
+  loop {
+    await Window.wait_for(["beforeunload", "pagehide"])
+    if document.active_element is some(field) { field.blur() }
+  }
+}
 
 view Page() {
   var listener = shortcuts.Listener()

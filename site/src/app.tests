@@ -48,7 +48,11 @@ test "a change can be undone and redone by the keys, and outlasts a reload" {
 }
 
 test "leaving the page saves an entry just as leaving its field does" {
-  (screen, field) = each(
+  set_time_limit(2m)
+  is_closed = each(false, true)
+  staying = open_tab("/")
+  var leaving = open_tab("/", browser: "other")
+  for (screen, field) in [
     ("Recipe", "Stage name"),
     ("Recipe", "Method"),
     ("Recipe", "Grams of Salted cabbage"),
@@ -56,19 +60,27 @@ test "leaving the page saves an entry just as leaving its field does" {
     ("Recipe", "Grams trimmed or left behind"),
     ("Recipe", "Most salt, percent"),
     ("Overview", "Packs"),
-  )
-  typed = each("7", "")
-  (staying, leaving) = (open_tab("/"), open_tab("/", browser: "other"))
-  for tab in [staying, leaving] {
-    tab.click(screen)
-    tab.type(field, typed)
-  }
+  ] {
+    for typed in ["7", ""] {
+      earlier = leaving.stored(:local, "kimchi-book")
+      for tab in [staying, leaving] {
+        tab.click(screen)
+        tab.type(field, typed)
+      }
 
-  staying.focus("Download")
-  if each(true, false) { leaving.reload() } else { leaving.close() }
-  saved = open_tab("/", browser: "other").stored(:local, "kimchi-book")
-  expect saved == staying.stored(:local, "kimchi-book")
-  if typed == "7" { expect saved is not none }
+      staying.focus("Download")
+      if is_closed {
+        leaving.close()
+        leaving = open_tab("/", browser: "other")
+      } else {
+        leaving.reload()
+      }
+
+      saved = leaving.stored(:local, "kimchi-book")
+      expect saved == staying.stored(:local, "kimchi-book")
+      if typed == "7" { expect saved != earlier }
+    }
+  }
 }
 
 test "two tabs keep each other's changes, and can't undo them" {
