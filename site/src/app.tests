@@ -1,5 +1,5 @@
 import test_tabs { css, open_tab }
-import ./rules/book { Book }
+import ./rules/book { Book, to_text }
 import ./rules/fixtures { soaked_in_brine }
 import ./views/steps { enter, showing, sums }
 
@@ -91,6 +91,26 @@ test "two tabs keep each other's changes, and can't undo them" {
   expect first.texts(css(".finished")) == ["6.000 kg"] and first.is_disabled("Undo")
   second.click("Undo")
   expect first.texts(css(".finished")) == ["15.000 kg"]
+}
+
+test "Undo in a tab that was asleep doesn't erase the recipe that another has made since" {
+  tab = open_tab("/")
+  enter(tab, "Packs", "30")
+  theirs = to_text(Book { product: soaked_in_brine(), shelf: fixtures.shelf })
+  tab.store(:local, "kimchi-book", theirs, is_heard: false)
+  tab.click("Undo")
+  expect tab.stored(:local, "kimchi-book") == theirs
+}
+
+test "a tab that wakes declares the allergen that was added while it slept" {
+  tab = open_tab("/")
+  tab.click("Label")
+  tab.hide()
+  theirs = to_text(Book.sample()).replace(`["shrimp"]`, `["shrimp","sulfites"]`)
+  tab.store(:local, "kimchi-book", theirs, is_heard: false)
+  tab.show()
+  expect tab.texts(css(".contains"))[0]
+    == "Contains: soy, wheat, shrimp, sulfites, shellfish, fish."
 }
 
 test "the page says so when what's saved can't be read" {

@@ -48,3 +48,13 @@ test "a recipe can be built from nothing, and scaled to a delivery of something 
   tab.type("Ingredient delivered", "Radish")
   expect tab.texts(css(".finished, .salt-figure")) == ["1,200.000 kg", "0.00%"]
 }
+
+test "a new recipe keeps an allergen that another tab added while it was asking" {
+  (first, second) = (open_tab("/"), open_tab("/"))
+  enter(first, "Packs", "30")
+  for control in ["New", "An empty recipe, with this pantry"] { first.click(control) }
+  for control in ["Pantry", "Edit Garlic", "sulfites", "Save"] { second.click(control) }
+  first.click("Replace")
+  expect first.value("Stage name") == "New kimchi"
+  expect second.texts(css("td .badge")).has("sulfites")
+}
