@@ -113,6 +113,27 @@ test "a tab that wakes declares the allergen that was added while it slept" {
     == "Contains: soy, wheat, shrimp, sulfites, shellfish, fish."
 }
 
+test "no control erases an allergen that another tab added, whether or not this one heard" {
+  (first_clicks, last_click) = each(
+    ("From a delivery", "Undo"),
+    ("From a delivery; Undo", "Redo"),
+    ("Overview", "From a delivery"),
+    ("Recipe", "Remove Salted cabbage"),
+    ("Pantry", "Delete Oyster"),
+    ("Pantry; Edit Salted shrimp", "Save"),
+    ("New", "The sample, with its own pantry"),
+    ("New", "An empty recipe, with this pantry"),
+    ("From a delivery; New; An empty recipe, with this pantry", "Replace"),
+  )
+  tab = open_tab("/")
+  for control in first_clicks.split_text("; ") { tab.click(control) }
+
+  theirs = to_text(Book.sample()).replace(`["shrimp"]`, `["shrimp","sulfites"]`)
+  tab.store(:local, "kimchi-book", theirs, is_heard: each(true, false))
+  if tab.is_enabled(last_click) { tab.click(last_click) }
+  expect tab.stored(:local, "kimchi-book")?.contains("sulfites") == true
+}
+
 test "the page says so when what's saved can't be read" {
   tab = open_tab("/")
   tab.store(:local, "kimchi-book", "\{")
