@@ -134,6 +134,20 @@ test "no control erases an allergen that another tab added, whether or not this 
   expect tab.stored(:local, "kimchi-book")?.contains("sulfites") == true
 }
 
+test "changes that there's no room to save aren't taken for another tab's" {
+  tab = open_tab("/")
+  enter(tab, "Packs", "20")
+  tab.set_storage_full(true)
+  enter(tab, "Packs", "30")
+  tab.hide()
+  tab.show()
+  enter(tab, "Grams a pack", "100")
+  expect tab.texts(css(".finished")) == ["3.000 kg"]
+  expect tab.screen().contains("Your changes couldn't be saved")
+  tab.click("Undo")
+  expect tab.texts(css(".finished")) == ["15.000 kg"]
+}
+
 test "the page says so when what's saved can't be read" {
   tab = open_tab("/")
   tab.store(:local, "kimchi-book", "\{")

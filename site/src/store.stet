@@ -3,7 +3,7 @@
 import storage
 import extra/undo
 import widgets/toasts
-import ./rules/book { Book, Flaw, from_text, to_text }
+import ./rules/book { Book, from_text, to_text }
 import ./rules/findings
 import ./rules/nesting
 import ./rules/recipe { Stage }
@@ -26,12 +26,30 @@ pub live is_unreadable = @saved.is_unreadable
 pub live can_undo = @history.can_undo()
 pub live can_redo = @history.can_redo()
 
-// Returns the flaw that the change would have caused, and then doesn't make it.
-pub fn try_change(make_change: fn(edit Book)) -> Flaw? {
+// A tab isn't told of another's saves while it's frozen, or in the back/forward cache.
+task catch_up_on_waking {
+  loop {
+    await Window.wait_for(["visibilitychange", "pageshow"])
+    @saved.read_again()
+  }
+}
+
+// Returns true if this tab had missed a save, so that the person was looking at an older book.
+fn catch_up() -> Bool {
+  shown = copy @current
   @saved.read_again()
+  @current != shown
+}
+
+// Returns why the change wasn't made, if it wasn't.
+pub fn try_change(make_change: fn(edit Book)) -> Text? {
+  if catch_up() {
+    return "The recipe was changed in another tab. Check it, and try again."
+  }
+
   var changed = copy @current
   make_change(edit changed)
-  if changed.flaw() is some(flaw) { return flaw }
+  if changed.flaw() is some(flaw) { return words.of_flaw(flaw) }
 
   if changed != @current {
     @history.record(@current)
@@ -43,8 +61,8 @@ pub fn try_change(make_change: fn(edit Book)) -> Flaw? {
 
 // The same, for a control that has nowhere of its own to say why it was refused.
 pub fn change(make_change: fn(edit Book)) -> ignorable Bool {
-  flaw = try_change(make_change) else return true
-  toasts.show(words.of_flaw(flaw), kind: :error)
+  refusal = try_change(make_change) else return true
+  toasts.show(refusal, kind: :error)
   false
 }
 
@@ -53,11 +71,15 @@ pub fn change_stage(id: Int, make_change: fn(edit Stage)) -> ignorable Bool {
 }
 
 pub fn undo_change() {
+  if catch_up() { return }
+
   var earlier = copy @current
   if @history.undo(edit earlier) { @saved.set(earlier) }
 }
 
 pub fn redo_change() {
+  if catch_up() { return }
+
   var later = copy @current
   if @history.redo(edit later) { @saved.set(later) }
 }

@@ -4,7 +4,6 @@ import ../rules/book { tidy }
 import ../rules/pantry { Allergen, Ingredient, Percent }
 import ../rules/stocking
 import ../store
-import ./words
 
 // `original` is none for a new ingredient. `on.save` is given the name that was saved.
 pub view IngredientForm(original: Ingredient?, suggested_name: Str = "", on.save: Text, on.close) {
@@ -29,8 +28,7 @@ pub view IngredientForm(original: Ingredient?, suggested_name: Str = "", on.save
 
     allergens = Allergen.all.filter(it => @ticked[Int(it)])
     ingredient = Ingredient { name: tidy(@name), water: wet, salt: salty, allergens }
-    flaw = store.try_change(it => stocking.stock(edit it, ingredient, original?.name))
-    flaw.map(it => words.of_flaw(it))
+    store.try_change(it => stocking.stock(edit it, ingredient, original?.name))
   }
 
   fn submit() {

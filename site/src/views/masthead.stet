@@ -24,22 +24,30 @@ action open_file(file: File) {
   }
 }
 
-// Undo doesn't outlast a reload, so this asks before it replaces someone's own work.
+// Undo doesn't outlast a reload, so this asks before someone's own work is replaced.
+fn may_replace() -> Bool {
+  if store.current == Book.sample() { return true }
+
+  question = "Replace {store.current.product.name}?"
+  detail =
+    "This browser keeps one recipe at a time. Download this one first if you want to keep it."
+  await dialog.confirm(question, detail: detail, accept: "Replace", is_destructive: true)
+}
+
 action replace_book(next: Book) {
   queue if running
 
-  if store.current != Book.sample() {
-    question = "Replace {store.current.product.name}?"
-    detail =
-      "This browser keeps one recipe at a time. Download this one first if you want to keep it."
-    if not await dialog.confirm(question, detail: detail, accept: "Replace", is_destructive: true) {
-      return
-    }
+  if await may_replace() and store.change(it => it = next) {
+    place.open_stage(next.product.id)
+    if not next.product.lines.is_empty() { place.show(:overview) }
   }
+}
 
-  store.change(it => it = next)
-  place.open_stage(next.product.id)
-  if not next.product.lines.is_empty() { place.show(:overview) }
+action start_empty_recipe() {
+  queue if running
+
+  empty = Stage { id: 1, name: "New kimchi" }
+  if await may_replace() and store.change(it => it.product = empty) { place.open_stage(empty.id) }
 }
 
 pub view Masthead() {
@@ -85,14 +93,7 @@ pub view Masthead() {
 view NewMenu() {
   <Menu class="ghost">
     view label() { <Icon name={icons.file_plus}/>"New" }
-    <MenuItem
-      on.click={replace_book(Book {
-        ..store.current,
-        product: Stage { id: 1, name: "New kimchi" },
-      })}
-    >
-      "An empty recipe, with this pantry"
-    </MenuItem>
+    <MenuItem on.click={start_empty_recipe()}>"An empty recipe, with this pantry"</MenuItem>
     <MenuItem on.click={replace_book(Book.sample())}>"The sample, with its own pantry"</MenuItem>
   </Menu>
 }
