@@ -98,6 +98,15 @@ test "an entry that's left half done goes to the stage that it was typed in" {
   expect sums(tab)[0] == "1,050 g"
 }
 
+test "a weight goes to the line that it was typed in, though another tab removes one above it" {
+  (first, second) = (editing("Seasoning paste"), editing("Seasoning paste"))
+  first.type("Grams of Garlic", "999")
+  second.click("Remove Onion")
+  first.press("enter")
+  expect second.value("Grams of Spring onion") == "170.0"
+  expect second.value("Grams of Garlic") == "999.0"
+}
+
 test "a method that's still being typed outlasts a reload" {
   tab = editing("Rice porridge")
   tab.type("Method", "Soak the flour overnight.")
