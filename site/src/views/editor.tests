@@ -1,5 +1,8 @@
 import test_tabs { css }
-import ./steps { editing, enter, sums }
+import ../rules/book { Book, to_text }
+import ../rules/fixtures { bath, food, nested, paste, shelf }
+import ../rules/recipe { Line }
+import ./steps { editing, enter, showing, sums }
 
 with test_tabs
 
@@ -105,6 +108,38 @@ test "a weight goes to the line that it was typed in, though another tab removes
   first.press("enter")
   expect second.value("Grams of Spring onion") == "170.0"
   expect second.value("Grams of Garlic") == "999.0"
+}
+
+fn book_of(lines: [Line]) -> Text {
+  to_text(Book { product: Stage { id: 1, name: "mixture", lines }, shelf })
+}
+
+test "whichever line another tab removes, an entry changes its own line or none" {
+  set_time_limit(2m)
+  all: List<Line> = [food("water", 1), bath("water", 2), nested(paste(), 3), food("salt", 4)]
+  tab = showing(Book.sample())
+  tab.click("Recipe")
+  for typed_at, typed_in in all {
+    for removed in all {
+      tab.store(:local, "kimchi-book", book_of(all))
+      tab.type(css("#grams-{typed_at}"), "999")
+      left = all.filter(line => line != removed)
+      tab.store(:local, "kimchi-book", book_of(left))
+      tab.focus("Method")
+
+      // The entry may be dropped only if a line of the same thing has gone.
+      entered = left.map(line => if line == typed_in { Line { ..line, grams: 999 } } else { line })
+      saved = tab.stored(:local, "kimchi-book")
+      expect saved == book_of(entered)
+        or (saved == book_of(left) and removed.source == typed_in.source)
+    }
+  }
+}
+
+test "removing a line by the keys leaves the focus on the next" {
+  tab = editing("Seasoning paste")
+  tab.press_in("Remove Onion", "enter")
+  expect tab.is_focused("Remove Garlic") and sums(tab)[0] == "2,800 g"
 }
 
 test "a method that's still being typed outlasts a reload" {
