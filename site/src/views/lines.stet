@@ -9,13 +9,33 @@ import ../rules/tracing
 import ../store
 import ./tables
 
-data Row { at: Int, name: Text, stage_id: Int?, allergens: Text, role: Role, grams: Grams }
+data Row {
+  id: Text,
+  at: Int,
+  name: Text,
+  stage_id: Int?,
+  allergens: Text,
+  role: Role,
+  grams: Grams,
+}
+
 Row is fields.Fields
+
+// A row's fields follow its id, so a half-typed weight stays with its line when another one goes.
+// Lines of one ingredient can't be told apart, so they all get new ids when their number changes.
+fn row_id(stage: Stage, at: Int) -> Text {
+  line = stage.lines[at]
+  if line.stage_id() is some(id) { return "stage {id}" }
+
+  number = stage.lines[..=at].count(it => it.source == line.source)
+  "{number} of {stage.lines.count(it => it.source == line.source)} {line.name()}"
+}
 
 fn row_for(stage: Stage, at: Int) -> Row {
   line = stage.lines[at]
   allergens = list_allergens(tracing.allergens_in(line.source, store.current.shelf))
   Row {
+    id: row_id(stage, at),
     at,
     name: line.name(),
     stage_id: line.stage_id(),
@@ -33,7 +53,7 @@ pub view Lines(stage: Stage) {
     data_table.actions_column("Remove", width: 48),
   ]
   live rows = List.filled_by(stage.lines.size, at => row_for(stage, at))
-  live table = data_table.table(@rows, row => "{row.at}", @columns, tables.every_row)
+  live table = data_table.table(@rows, row => row.id, @columns, tables.every_row)
 
   <data_table.Table
     table={@table}
@@ -49,7 +69,9 @@ pub view Lines(stage: Stage) {
 view Cell(id: Int, row: Row, field: Str) {
   // The next line slides under the pointer, so a double click would otherwise remove that too.
   fn remove(click_count: Int) {
-    if click_count <= 1 { store.change_stage(id, it => it.lines.remove(row.at)) }
+    if click_count <= 1 and store.change_stage(id, it => it.lines.remove(row.at)) {
+      Window.focus("remove-{row.at}")
+    }
   }
 
   match field {
@@ -70,6 +92,7 @@ view Cell(id: Int, row: Row, field: Str) {
       on.change={store.change_stage(id, it => it.lines[row.at].grams = value)}
     />
     else => <button
+      id="remove-{row.at}"
       class="ghost icon small"
       aria-label="Remove {row.name}"
       on.click={remove(event.click_count)}
