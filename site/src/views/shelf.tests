@@ -53,6 +53,17 @@ test "a new ingredient is refused until it's complete, possible and not a repeat
   expect tab.value("Name") == ""
 }
 
+test "a name that's pasted with a zero-width space is still a repeat" {
+  tab = in_pantry()
+  tab.click("Add an ingredient")
+  for (field, typed) in [("Name", "Sea salt\u{200b}"), ("Water, %", "10"), ("Salt, %", "86")] {
+    tab.type(field, typed)
+  }
+
+  tab.click("Save")
+  expect tab.texts(css("dialog .alert")) == ["The pantry already has Sea salt."]
+}
+
 test "only an ingredient that no stage uses can be deleted" {
   tab = in_pantry()
   tab.click("Delete Dried mussel")
