@@ -64,10 +64,16 @@ pub fn Book.flaw(self) -> Flaw? {
   none
 }
 
-pub fn tidy(name: Str) -> Text { unicode.words(name).map(word => "{word}").join(" ") }
+// A name as it's entered. A pasted one can hold characters that can't be seen, which would make two
+// ingredients of what reads as one.
+pub fn tidy(name: Str) -> Text {
+  single_spaced(unicode.split_where(name, unicode.is_default_ignorable).join(""))
+}
+
+fn single_spaced(name: Str) -> Text { unicode.words(name).map(word => "{word}").join(" ") }
 
 // Names that differ only in their capitals or their spaces are the same name.
-pub fn name_key(name: Str) -> Text { unicode.name_key(tidy(name)) }
+pub fn name_key(name: Str) -> Text { unicode.name_key(single_spaced(name)) }
 
 fn is_blank(name: Str) -> Bool { name_key(name).is_empty() }
 
