@@ -36,6 +36,16 @@ test "a delivery is entered to a tenth of a kilogram" {
   expect tab.is_visible("Napa cabbage: 12.500 kg")
 }
 
+test "a delivery that's too large to use up gets no batch, and the page says why" {
+  tab = open_tab("/")
+  tab.click("From a delivery")
+  tab.type("Ingredient delivered", "Dried mussel")
+  tab.type("Kilograms", "1000000")
+  tab.press("enter")
+  expect tab.texts(css(".totals .note")) == []
+  expect tab.has_text(css(".alert"), "over a million tonnes")
+}
+
 test "only an ingredient that the recipe uses is offered for a delivery" {
   tab = open_tab("/")
   tab.click("From a delivery")
