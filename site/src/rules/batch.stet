@@ -91,7 +91,7 @@ pub fn for_order(product: Stage, finished: Amount) -> Batch fails TooLarge {
 pub fn for_delivery(product: Stage, ingredient: Str, delivered: Amount) -> Batch? {
   claim if result is some(batch) { batch.is_of(product) }
   claim if result is some(batch) { purchases_of(batch.steps, ingredient) <= delivered }
-  claim if result is some(batch) { cannot_grow(product, batch.finished, ingredient, delivered) }
+  claim if result is some(batch) { uses_up(product, batch.finished, ingredient, delivered) }
   claim if has_yields(product) { (result is none) == not goes_into(ingredient, product) }
 
   if not product.uses(ingredient) { return none }
@@ -115,8 +115,15 @@ pub fn for_delivery(product: Stage, ingredient: Str, delivered: Amount) -> Batch
   best
 }
 
+// One gram more would take more than was delivered.
+pub spec fn uses_up(product: Stage, finished: Amount, ingredient: Str, delivered: Int) -> Bool {
+  finished < max_grams
+    and for_order(product, finished + 1) returns larger
+    and purchases_of(larger.steps, ingredient) > delivered
+}
+
 // One gram more would take more than was delivered, or be refused as too large.
-pub spec fn cannot_grow(product: Stage, finished: Amount, ingredient: Str, delivered: Int) -> Bool {
+spec fn cannot_grow(product: Stage, finished: Amount, ingredient: Str, delivered: Int) -> Bool {
   if finished < max_grams and for_order(product, finished + 1) returns larger {
     purchases_of(larger.steps, ingredient) > delivered
   } else {

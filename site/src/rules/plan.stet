@@ -1,6 +1,6 @@
 // How much to make: enough for an order, or as much as a delivery allows.
 import json { Json }
-import ./batch { Batch, cannot_grow, purchases_of }
+import ./batch { Batch, purchases_of, uses_up }
 import ./recipe { Stage, Tenths, goes_into, has_yields }
 
 pub type Basis = order | delivery
@@ -34,7 +34,7 @@ pub fn Plan.scale(self, product: Stage) -> Batch fails Snag {
   // The delivery is enough for the batch, and wouldn't be for one gram more.
   claim if succeeds and @basis == :delivery {
     purchases_of(result.steps, @ingredient) <= in_store
-      and cannot_grow(product, result.finished, @ingredient, in_store)
+      and uses_up(product, result.finished, @ingredient, in_store)
   }
 
   claim if @basis == :delivery and has_yields(product) {
