@@ -88,11 +88,18 @@ pub fn for_order(product: Stage, finished: Amount) -> Batch fails TooLarge {
 
 // The batch that uses up a delivery. Each stage rounds its own grams, so a plain ratio could ask
 // for a few more than there are, and this searches instead.
-pub fn for_delivery(product: Stage, ingredient: Str, delivered: Amount) -> Batch? {
-  claim if result is some(batch) { batch.is_of(product) }
-  claim if result is some(batch) { purchases_of(batch.steps, ingredient) <= delivered }
-  claim if result is some(batch) { uses_up(product, batch.finished, ingredient, delivered) }
-  claim if has_yields(product) { (result is none) == not goes_into(ingredient, product) }
+pub fn for_delivery(product: Stage, ingredient: Str, delivered: Amount) -> Batch? fails TooLarge {
+  claim if succeeds and result is some(batch) { batch.is_of(product) }
+  claim if succeeds and result is some(batch) { purchases_of(batch.steps, ingredient) <= delivered }
+  claim if succeeds and result is some(batch) {
+    uses_up(product, batch.finished, ingredient, delivered)
+  }
+
+  claim if has_yields(product) {
+    (succeeds and result is none) == not goes_into(ingredient, product)
+  }
+
+  claim if fails { outgrows_the_limit(product, ingredient, delivered) }
 
   if not product.uses(ingredient) { return none }
 
@@ -112,7 +119,20 @@ pub fn for_delivery(product: Stage, ingredient: Str, delivered: Amount) -> Batch
     }
   }
 
+  // If the limit on a stage's size ended the search, some of the delivery would be left over.
+  if fits == max_grams { fail TooLarge {} }
+  if best is not none { _ = for_order(product, fits + 1) }
+
   best
+}
+
+// The delivery is enough for a batch that can't be a gram larger without being refused.
+pub spec fn outgrows_the_limit(product: Stage, ingredient: Str, delivered: Int) -> Bool {
+  any finished: Amount {
+    for_order(product, finished) returns largest
+      and purchases_of(largest.steps, ingredient) <= delivered
+      and (finished >= max_grams or for_order(product, finished + 1) fails _)
+  }
 }
 
 // One gram more would take more than was delivered.

@@ -1,6 +1,6 @@
 // How much to make: enough for an order, or as much as a delivery allows.
 import json { Json }
-import ./batch { Batch, purchases_of, uses_up }
+import ./batch { Batch, outgrows_the_limit, purchases_of, uses_up }
 import ./recipe { Stage, Tenths, goes_into, has_yields }
 
 pub type Basis = order | delivery
@@ -38,12 +38,21 @@ pub fn Plan.scale(self, product: Stage) -> Batch fails Snag {
   }
 
   claim if @basis == :delivery and has_yields(product) {
-    if goes_into(@ingredient, product) { succeeds } else { fails :not_in_recipe }
+    (fails :not_in_recipe) == not goes_into(@ingredient, product)
+  }
+
+  claim if @basis == :delivery and fails :too_large {
+    outgrows_the_limit(product, @ingredient, in_store)
   }
 
   match @basis {
     :order => batch.for_order(product, @packs * @pack_grams) catch _ { fail Snag.too_large }
-    :delivery =>
-      batch.for_delivery(product, @ingredient, @delivered_grams()) else fail Snag.not_in_recipe
+    :delivery => {
+      made = batch.for_delivery(product, @ingredient, @delivered_grams()) catch _ {
+        fail Snag.too_large
+      }
+
+      made else fail Snag.not_in_recipe
+    }
   }
 }

@@ -21,8 +21,9 @@ test "an order may put a million tonnes through a stage, but no more" {
   expect largest.scale(Stage { ..product, waste: 0.1 }) fails Snag.too_large
 }
 
-test "a delivery that would make over a million tonnes is only partly used" {
+test "a delivery that would make over a million tonnes is refused" {
   product = Stage { id: 1, name: "mild", lines: [food("cabbage", 9999), food("chili", 1)] }
-  made = from_delivery("chili", 1_000_000).scale(product)
-  expect made.finished == 1_000_000_000_000 and made.need("chili") == 100_000_000
+  trimmed = Stage { ..product, waste: each(0, 5000) }
+  expect from_delivery("chili", 99_999.9).scale(trimmed).need("chili") == 99_999_900
+  expect from_delivery("chili", each(100_000.1, 1_000_000)).scale(trimmed) fails Snag.too_large
 }

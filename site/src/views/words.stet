@@ -51,7 +51,7 @@ pub fn of_flaw(flaw: Flaw) -> Text {
 
 pub fn of_snag(snag: Snag) -> Text {
   match snag {
-    :too_large => "That would put over a million tonnes through one stage. Try a smaller order."
+    :too_large => "That would put over a million tonnes through one stage. Try a smaller amount."
     :not_in_recipe => "The recipe doesn't use that ingredient. Choose one that it does."
   }
 }
