@@ -54,6 +54,15 @@ test "a drained allergen stays in its own bracket, however deep that is" {
   }
 }
 
+test "a much diluted ingredient is listed, whatever the size of the last trial" {
+  starter = Stage { id: 3, name: "starter", lines: [food("water", 1000), food("chili", 0.1)] }
+  sauce = Stage { id: 2, name: "sauce", lines: [food("salt", 3000), nested(starter, 1)] }
+  grams: recipe.Grams = each(3000, 3)
+  product = Stage { ..kimchi(), lines: [food("cabbage", grams * 2), nested(sauce, grams)] }
+  expect plain_text(draft(product, shelf).flattened_wording()) == "cabbage, salt, water, chili"
+  expect bracketed_text(product) == "cabbage, sauce (salt, starter [water, chili])"
+}
+
 test "stages of one name share a bracket, and a bought ingredient of that name stays apart" {
   first = Stage { id: 2, name: "chili", lines: [food("chili", 3), food("salt", 1)] }
   second = Stage { id: 3, name: "chili", lines: [food("salt", 3), food("water", 1)] }
