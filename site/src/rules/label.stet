@@ -4,7 +4,7 @@ import ./bracketed { Item, Piece, accounts_for, bracket, ingredients_in, shows, 
 import ./flattened { Entry, flatten, is_ranked, lists, total_of }
 import ./food { Food }
 import ./pantry { Allergen, Ingredient }
-import ./recipe { Stage, goes_into }
+import ./recipe { Stage, goes_into, must_stay }
 
 pub data Label { bracketed: List<Item>, flattened: List<Entry>, allergens: List<Allergen> }
 
@@ -33,6 +33,13 @@ pub fn draft(product: Stage, shelf: [Ingredient]) -> Label fails Problem {
   claim if succeeds {
     every entry in result.flattened {
       goes_into(entry.name, product) and (entry.weight > 0 or is_carrier(entry.name, shelf))
+    }
+  }
+
+  // Food that's never drained is listed, however little of it there is.
+  claim if succeeds {
+    every name: Text {
+      not must_stay(name, product) or lists(result.flattened, name)
     }
   }
 

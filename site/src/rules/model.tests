@@ -150,6 +150,25 @@ test "each ingredient is in the model's brackets, with the model's weight" (seed
   }
 }
 
+test "the same ingredients are in the same brackets, however far a recipe is diluted" (seed: u32) {
+  product = product_from(seed)
+  var diluted = copy product
+  for id in 1..=3 {
+    lines: List<Line> = [
+      fixtures.nested(Stage { ..diluted, is_named: false }, 0.1),
+      food("filler", 1_000_000),
+    ]
+    diluted = Stage { id, name: "diluted", lines, water: -1, salt: -1, solids: -1, waste: 1 }
+  }
+
+  with_filler = shelf + [pantry.Ingredient { name: "filler", water: 50, salt: 25 }]
+  (strong, weak) = (label.draft(product, shelf), label.draft(diluted, with_filler))
+  expect Set.of(weak.flattened[1..].map(it => it.name))
+    == Set.of(strong.flattened.map(it => it.name))
+  expect Set.of(places(weak.bracketed[1..], "").map(it => it.0))
+    == Set.of(places(strong.bracketed, "").map(it => it.0))
+}
+
 test "a ten tonne batch buys what the model does, to one part in a thousand" (seed: u32) {
   product = product_from(seed)
   made = batch.for_order(product, 10_000_000)

@@ -122,6 +122,21 @@ pub spec fn Line.brings(self, name: Str) -> Bool {
   }
 }
 
+// Whether an ingredient is food all the way up, through stages that may trim but drain nothing.
+pub spec fn must_stay(name: Str, stage: Stage) -> Bool {
+  stage.water >= 0
+    and stage.salt >= 0
+    and stage.solids >= 0
+    and any line in stage.lines { line.role == :food and line.must_hold(name) }
+}
+
+pub spec fn Line.must_hold(self, name: Str) -> Bool {
+  match @source {
+    :ingredient(used) => used == name
+    :stage(child) => must_stay(name, child)
+  }
+}
+
 // What `goes_into` says in a claim, for code to ask.
 pub fn Stage.uses(self, name: Str) -> Bool {
   claim result == goes_into(name, self)
