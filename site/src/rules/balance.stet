@@ -1,7 +1,7 @@
 // Follows the water, salt and solids of each ingredient through a stage's trial.
-import ./food { Food, Portion, mass, mentions, micrograms_per_tenth, resize, weigh }
+import ./food { Food, Portion, drain_to, holds, mass, mentions, micrograms_per_tenth, weigh }
 import ./pantry { Ingredient, stocked }
-import ./recipe { Change, Line, Matter, Role, Stage, goes_into, has_yields }
+import ./recipe { Change, Line, Matter, Role, Stage, goes_into, has_yields, may_stay, must_stay }
 import ./shares { Amount }
 
 pub type Balance {
@@ -46,6 +46,14 @@ pub fn follow(stage: Stage, shelf: [Ingredient]) -> Balance fails Problem {
     every name: Text { result.kept.has(name) == goes_into(name, stage) }
   }
 
+  claim if succeeds {
+    every name: Text { not must_stay(name, stage) or result.kept.holds(name) }
+  }
+
+  claim if succeeds {
+    every name: Text { may_stay(name, stage) or not result.kept.holds(name) }
+  }
+
   settle(stage, gather(stage.lines, :food, shelf), gather(stage.lines, :bath, shelf))
 }
 
@@ -62,6 +70,20 @@ fn gather(lines: [Line], role: Role, shelf: [Ingredient]) -> Food fails Problem 
     }
   }
 
+  claim if succeeds {
+    every name: Text {
+      if any line in lines { line.role == role and line.must_hold(name) } { result.holds(name) }
+    }
+  }
+
+  claim if succeeds {
+    every name: Text {
+      if result.holds(name) {
+        any line in lines { line.role == role and line.may_hold(name) }
+      }
+    }
+  }
+
   var mixture = Food {}
   for line in lines {
     if line.role == role { mixture = mixture.mixed_with(weigh_out(line, shelf)) }
@@ -75,6 +97,14 @@ fn weigh_out(line: Line, shelf: [Ingredient]) -> Food fails Problem {
   claim if succeeds { line.has_yields() }
   claim if succeeds {
     every name: Text { result.has(name) == line.brings(name) }
+  }
+
+  claim if succeeds {
+    every name: Text { not line.must_hold(name) or result.holds(name) }
+  }
+
+  claim if succeeds {
+    every name: Text { line.may_hold(name) or not result.holds(name) }
   }
 
   weight = line.grams.units * micrograms_per_tenth
@@ -95,6 +125,18 @@ fn settle(stage: Stage, mixture: Food, bath: Food) -> Balance fails Problem {
   claim if succeeds {
     every name: Text {
       result.kept.has(name) == (mixture.has(name) or bath.has(name))
+    }
+  }
+
+  claim if succeeds and not stage.has_losses() {
+    every name: Text { not mixture.holds(name) or result.kept.holds(name) }
+  }
+
+  claim if succeeds {
+    every name: Text {
+      if result.kept.holds(name) {
+        mixture.holds(name) or (stage.has_gains() and bath.holds(name))
+      }
     }
   }
 
@@ -132,10 +174,20 @@ fn exchange(
     }
   }
 
+  // Only a loss of everything takes an ingredient out of the food, and only a gain brings one in.
+  claim if succeeds {
+    is_all_lost = moved < 0 and mass(in_food) + moved == 0
+    every name: Text {
+      holds(result, name)
+        == ((holds(in_food, name) and not is_all_lost) or (holds(in_bath, name) and moved > 0))
+    }
+  }
+
   gain = max(change.units, 0) * micrograms_per_tenth
   loss = max(-change.units, 0) * micrograms_per_tenth
   if loss > weigh(in_food) { fail Fault.loses_too_much(matter, weigh(in_food)) }
   if gain > weigh(in_bath) { fail Fault.gains_too_much(matter, weigh(in_bath)) }
 
-  resize(in_food, weigh(in_food) - loss) + resize(in_bath, gain)
+  left: List<Portion> = if loss > 0 { drain_to(in_food, weigh(in_food) - loss) } else { in_food }
+  left + drain_to(in_bath, gain)
 }

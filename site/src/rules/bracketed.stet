@@ -61,11 +61,11 @@ spec fn Item.sums_up(self, portions: [Portion], depth: Int) -> Bool {
 
 // Each level is combined and sorted as the flattened list is, and leaves out the same ingredients.
 pub fn bracket(portions: [Portion], always_listed: [Text]) -> List<Item> {
-  spec listed = portions.filter(it => it.weight > 0 or always_listed.has(it.ingredient))
+  spec listed = portions.filter(it => it.is_left() or always_listed.has(it.ingredient))
   claim accounts_for(result, listed, 0)
   claim every name: Text { shows(result, name) == mentions(listed, name) }
 
-  items_at(0, portions.filter(it => it.weight > 0 or always_listed.has(it.ingredient)))
+  items_at(0, portions.filter(it => it.is_left() or always_listed.has(it.ingredient)))
 }
 
 fn items_at(depth: Int, portions: [Portion]) -> List<Item> {

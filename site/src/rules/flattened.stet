@@ -1,5 +1,5 @@
 // The flattened ingredient list, which has each ingredient once, heaviest first.
-import ./food { Portion, mass, mentions }
+import ./food { Portion, holds, mass, mentions }
 import ./shares { Amount }
 
 pub data Entry { name: Text, weight: Amount }
@@ -29,23 +29,24 @@ pub fn flatten(portions: [Portion], always_listed: [Text]) -> List<Entry> {
   claim is_ranked(result)
   claim every entry in result { entry.weight == total_of(portions, entry.name) }
   claim every portion in portions {
-    if portion.weight > 0 or always_listed.has(portion.ingredient) {
+    if portion.is_left() or always_listed.has(portion.ingredient) {
       lists(result, portion.ingredient)
     }
   }
 
   claim every name: Text { total_of(portions, name) == 0 or lists(result, name) }
-  claim every entry in result { entry.weight > 0 or always_listed.has(entry.name) }
+  claim every entry in result { holds(portions, entry.name) or always_listed.has(entry.name) }
   claim every entry in result {
     any it in portions {
-      it.ingredient == entry.name and (it.weight > 0 or always_listed.has(it.ingredient))
+      it.ingredient == entry.name and (it.is_left() or always_listed.has(it.ingredient))
     }
   }
 
   claim result.sum(entry => entry.weight) == mass(portions)
 
+  traces = portions.filter(portion => portion.is_trace).map(portion => portion.ingredient)
   combine(portions)
-    .filter(entry => entry.weight > 0 or always_listed.has(entry.name))
+    .filter(entry => entry.weight > 0 or traces.has(entry.name) or always_listed.has(entry.name))
     .sorted_by(entry => -entry.weight)
 }
 

@@ -4,7 +4,7 @@ import ./bracketed { Item, Piece, accounts_for, bracket, ingredients_in, shows, 
 import ./flattened { Entry, flatten, is_ranked, lists, total_of }
 import ./food { Food }
 import ./pantry { Allergen, Ingredient }
-import ./recipe { Stage, goes_into, must_stay }
+import ./recipe { Stage, goes_into, may_stay, must_stay }
 
 pub data Label { bracketed: List<Item>, flattened: List<Entry>, allergens: List<Allergen> }
 
@@ -19,7 +19,7 @@ pub fn draft(product: Stage, shelf: [Ingredient]) -> Label fails Problem {
 
   claim if follow(product, shelf) returns trial {
     all = trial.kept.water + trial.kept.salt + trial.kept.solids
-    listed = all.filter(it => it.weight > 0 or is_carrier(it.ingredient, shelf))
+    listed = all.filter(it => it.is_left() or is_carrier(it.ingredient, shelf))
     succeeds and accounts_for(result.bracketed, listed, 0)
   }
 
@@ -30,9 +30,10 @@ pub fn draft(product: Stage, shelf: [Ingredient]) -> Label fails Problem {
     }
   }
 
-  claim if succeeds {
-    every entry in result.flattened {
-      goes_into(entry.name, product) and (entry.weight > 0 or is_carrier(entry.name, shelf))
+  claim if follow(product, shelf) returns trial {
+    succeeds and every entry in result.flattened {
+      goes_into(entry.name, product)
+        and (trial.kept.holds(entry.name) or is_carrier(entry.name, shelf))
     }
   }
 
@@ -40,6 +41,13 @@ pub fn draft(product: Stage, shelf: [Ingredient]) -> Label fails Problem {
   claim if succeeds {
     every name: Text {
       not must_stay(name, product) or lists(result.flattened, name)
+    }
+  }
+
+  // A bath that the food gains nothing from, such as a rinse, adds only its allergens' carriers.
+  claim if succeeds {
+    every entry in result.flattened {
+      may_stay(entry.name, product) or is_carrier(entry.name, shelf)
     }
   }
 
@@ -63,8 +71,8 @@ pub fn draft(product: Stage, shelf: [Ingredient]) -> Label fails Problem {
 
   prove every name: Text { total_of(portions, name) == weight_in(left, name) }
   prove identical(
-    portions.filter(it => it.weight > 0 or carriers.has(it.ingredient)),
-    portions.filter(it => it.weight > 0 or is_carrier(it.ingredient, shelf)),
+    portions.filter(it => it.is_left() or carriers.has(it.ingredient)),
+    portions.filter(it => it.is_left() or is_carrier(it.ingredient, shelf)),
   )
 
   // A carrier that has been drained away still has a portion, and so still has an entry.

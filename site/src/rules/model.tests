@@ -146,7 +146,7 @@ test "each ingredient is in the model's brackets, with the model's weight" (seed
     weight = listed.get(cell.brackets + cell.name)
     share = total(cells, it => it.brackets == cell.brackets and it.name == cell.name)
     expect (F64(weight else 0) / whole - share).abs() < 0.000_001
-    if cell.name is "fish sauce" | "soy sauce" { expect weight is not none }
+    expect (weight is not none) == (share > 0.0 or cell.name is "fish sauce" | "soy sauce")
   }
 }
 

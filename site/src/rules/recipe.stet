@@ -124,10 +124,7 @@ pub spec fn Line.brings(self, name: Str) -> Bool {
 
 // Whether an ingredient is food all the way up, through stages that may trim but drain nothing.
 pub spec fn must_stay(name: Str, stage: Stage) -> Bool {
-  stage.water >= 0
-    and stage.salt >= 0
-    and stage.solids >= 0
-    and any line in stage.lines { line.role == :food and line.must_hold(name) }
+  not stage.has_losses() and any line in stage.lines { line.role == :food and line.must_hold(name) }
 }
 
 pub spec fn Line.must_hold(self, name: Str) -> Bool {
@@ -136,6 +133,24 @@ pub spec fn Line.must_hold(self, name: Str) -> Bool {
     :stage(child) => must_stay(name, child)
   }
 }
+
+// Whether an ingredient has a way up on which the food gains something from each bath.
+pub spec fn may_stay(name: Str, stage: Stage) -> Bool {
+  any line in stage.lines {
+    (line.role == :food or stage.has_gains()) and line.may_hold(name)
+  }
+}
+
+pub spec fn Line.may_hold(self, name: Str) -> Bool {
+  match @source {
+    :ingredient(used) => used == name
+    :stage(child) => may_stay(name, child)
+  }
+}
+
+pub spec fn Stage.has_gains(self) -> Bool { @water > 0 or @salt > 0 or @solids > 0 }
+
+pub spec fn Stage.has_losses(self) -> Bool { @water < 0 or @salt < 0 or @solids < 0 }
 
 // What `goes_into` says in a claim, for code to ask.
 pub fn Stage.uses(self, name: Str) -> Bool {
