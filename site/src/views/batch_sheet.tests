@@ -29,3 +29,16 @@ test "the sheet has each stage's weights, and they add up as they're printed" wi
   expect file.name == "Baechu kimchi batch.csv"
   expect file.body.contains("Seasoning paste,Garlic,food,18000")
 }
+
+test "a long name doesn't push a printed step's weights out of its box" with test_tabs {
+  tab = open_tab("/")
+  for control in ["Pantry", "Edit Red pepper powder"] { tab.click(control) }
+  tab.type("Name", "Gochugaru/Yeongyang/coarse/grade1/lot20270108")
+  for control in ["Save", "Batch sheet"] { tab.click(control) }
+
+  // This is the width of A4, inside its margins.
+  tab.resize(718, 1000)
+  tab.set_printing(true)
+  card = tab.bounding_box(css(".step:nth-child(8)"))
+  expect tab.bounding_box(css(".step:nth-child(8) table")).width <= card.width
+}
