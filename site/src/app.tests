@@ -1,6 +1,10 @@
 import test_tabs { css, open_tab }
 import ./rules/book { Book, to_text }
 import ./rules/fixtures { soaked_in_brine }
+import ./rules/nesting { change_stage }
+import ./rules/pantry { Ingredient }
+import ./rules/plan { Plan }
+import ./rules/stocking { stock }
 import ./views/steps { enter, showing, sums }
 
 with test_tabs
@@ -161,6 +165,34 @@ test "every screen fits a phone" {
   for screen in Screen.all {
     tab.click(screen.title)
     expect not tab.overflows_horizontally(css("html"))
+  }
+}
+
+test "all that's printed stays in its own box, however long the names and the weights are" {
+  var long = Book { ..Book.sample(), plan: Plan { packs: 1_000_000, pack_grams: 10_000 } }
+  tail = "W".repeat(each(0, 80))
+  for ingredient in Book.sample().shelf {
+    stock(edit long, Ingredient { ..ingredient, name: ingredient.name + tail }, ingredient.name)
+  }
+
+  for stage in Book.sample().product.stages() {
+    change_stage(edit long.product, stage.id, it => (it.name, it.method) = (it.name + tail, tail))
+  }
+
+  tab = showing(long)
+  tab.resize(718, 1000)
+  for (screen, cards) in [("Batch sheet", 11), ("Label", 4)] {
+    tab.click(screen)
+    tab.set_printing(true)
+    boxes = tab.bounding_boxes(css(".card"))
+    expect boxes.size == cards and not tab.overflows_horizontally(css("html"))
+    for part in tab.bounding_boxes(css(".card :is(td, dd, b, p, h3, li > *)")) {
+      expect boxes.any(
+        it => it.overlaps(part) and it.x <= part.x and part.x + part.width <= it.x + it.width
+      )
+    }
+
+    tab.set_printing(false)
   }
 }
 
