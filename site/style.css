@@ -72,4 +72,7 @@ h2 { font-family: var(--font-heading); font-size: 1.4rem; }
   html, body { background: none; }
   .page { padding: 0; }
   .no-print { display: none !important; }
+
+  /* A table can't scroll on paper, so a long name has to break. */
+  .dense td.wrap { overflow-wrap: anywhere; }
 }

@@ -21,6 +21,7 @@ select { width: 9rem; }
 }
 dd { margin: 0; font: 600 1.6rem/1.3 var(--font-heading); }
 dt, dd.note { font: 0.78rem/1.5 var(--font-sans); color: var(--muted-foreground); }
+dd.note { overflow-wrap: anywhere; }
 .finished { color: var(--primary-text); }
 
 @media screen and (max-width: 44rem) {
