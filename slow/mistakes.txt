@@ -15,8 +15,8 @@ stet test site/src/views/editor.tests
 
 An order that's too large is blamed on an ingredient
 site/src/rules/plan.stet
-- fail Snag.too_large
-+ fail Snag.not_in_recipe
+- { fail Snag.too_large }
++ { fail Snag.not_in_recipe }
 stet test site/src/views/flow_map.tests
 stet prove site/src/rules/plan.stet
 

@@ -142,7 +142,7 @@ pub spec fn uses_up(product: Stage, finished: Amount, ingredient: Str, delivered
     and purchases_of(larger.steps, ingredient) > delivered
 }
 
-// One gram more would take more than was delivered, or be refused as too large.
+// What the search knows of its upper end: one gram more takes too much, or is too large.
 spec fn cannot_grow(product: Stage, finished: Amount, ingredient: Str, delivered: Int) -> Bool {
   if finished < max_grams and for_order(product, finished + 1) returns larger {
     purchases_of(larger.steps, ingredient) > delivered

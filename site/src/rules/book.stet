@@ -72,7 +72,8 @@ pub fn tidy(name: Str) -> Text {
 
 fn single_spaced(name: Str) -> Text { unicode.words(name).map(word => "{word}").join(" ") }
 
-// Names that differ only in their capitals or their spaces are the same name.
+// Names that differ only in their capitals or their spaces are the same name. This judges saved
+// books too, so making it stricter could stop one from opening.
 pub fn name_key(name: Str) -> Text { unicode.name_key(single_spaced(name)) }
 
 fn is_blank(name: Str) -> Bool { name_key(name).is_empty() }
