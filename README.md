@@ -22,7 +22,10 @@ It opens on a sample, whose figures are plausible but made up.
 - **Label** drafts the bracketed and flattened lists, and gives each allergen's sources.
 - **Pantry** has each bought ingredient's water, salt and allergens.
 
-The browser keeps one recipe, and saves each change. Use Download and Open to keep others.
+The browser keeps one recipe, and saves each change. That includes an entry that's still being typed
+when the page is closed, except in the pantry's dialog, which waits for Save. Tabs share the recipe,
+and one that has missed another's save shows it before it takes an edit. Use Download and Open to
+keep other recipes.
 
 ## The rules it keeps
 
@@ -35,7 +38,11 @@ These are proved of the code in site/src/rules, for any recipe that it accepts. 
 - **The flattened list combines repeated ingredients before it sorts them.** No name comes twice,
   nothing comes before something heavier, and each weight is the sum of that ingredient's portions.
   All that's left in the pack is listed, and nothing else is but a drained ingredient with an
-  allergen. How much of each ingredient is left in those portions is only tested.
+  allergen. How much of each ingredient is left in those portions is only tested. So is refusing a
+  second name that differs only in its capitals, its spaces or characters that can't be seen.
+- **Food is listed however diluted it is,** if it's never in a bath and no stage on its way loses
+  water, salt or solids. A bath in a stage that gains nothing adds only the ingredients that have
+  allergens. Which ingredients outlast other gains and losses, over a whole recipe, is only tested.
 - **The bracketed list has the same ingredients, and is combined and sorted at every depth.** Each
   item weighs what its portions do. Which bracket a portion belongs in is only tested.
 - **A list's wording has all of its ingredients, in order.** The commas, the brackets and the
@@ -51,8 +58,8 @@ These are proved of the code in site/src/rules, for any recipe that it accepts. 
 - **An order makes exactly its packs,** unless it's refused as too large. That only an order which
   puts over a million tonnes through a stage is refused is tested, and not proved.
 - **A batch never needs more of an ingredient than was delivered,** and one gram more of the product
-  would need more than that, or be refused as too large. A delivery is refused only if the recipe
-  doesn't use it.
+  would need more than that. A delivery is refused only if the recipe doesn't use it, or if it's
+  enough for a batch that would be too large with one gram more.
 - **The list for the stores has each ingredient that the batch needs once,** with its total over all
   the stages.
 
@@ -65,7 +72,8 @@ on those ids to find each stage's step. Sums are checked for overflow as they're
 **Only tested:** that possible recipes are accepted, the saltiness, the CSV, the map, editing, saving,
 and all that the page shows. Both lists' weights, the brackets, the saltiness and a batch's purchases
 are compared with a slow model on random recipes. Recipes at the ends of their ranges are tried for
-panics. Page tests read back figures that were worked out by hand. Printing hasn't been tested.
+panics. Page tests read back figures that were worked out by hand. The printed batch sheet and label
+are measured at the width of A4, but their page breaks aren't tested.
 
 To check the checks, run `slow/plant_mistakes.py`, which takes a few minutes. It plants each mistake
 of slow/mistakes.txt in a copy of the project, and fails if a test or a proof lets one past.
@@ -80,8 +88,17 @@ of slow/mistakes.txt in a copy of the project, and fails if a test or a proof le
 - A gain is shared among the bath's ingredients, and a loss among the food's, by how much of that
   water, salt or solids each one brought. Steam counts as discarded.
 - While a stage is impossible, as when it loses more salt than it has, there's no batch or label.
-- A batch is weighed in whole grams at each stage, so it can differ slightly from a plain ratio.
-- A delivery that would put over a million tonnes through a stage is only used up to that limit.
+- A batch is weighed in whole grams at each stage, so it can differ from a plain ratio. In a very small
+  one, a line can round to nothing: one pack of the sample takes no kelp or mussel.
+- A trial is followed in micrograms. A loss of exactly all that nested stages bring can be a microgram
+  too much, and then be refused until it's lowered by 0.1 g.
+- An order or a delivery that would put over a million tonnes through a stage is refused.
+- The product has its last stage's name, so adding a stage after that one renames the label.
+- A name loses any invisible characters as it's entered. A file is trusted: its names are kept as they
+  are, and an ingredient with no "allergens" field has none.
+- A saved recipe that can't be read is set aside in the browser's storage at the next edit, under
+  "kimchi-book.unread", and the page has no way to fetch it. A browser that's killed can lose its
+  last minute of saves.
 - The recipe is a tree. To use a stock in two places, add a copy, which is then edited by itself.
 - The allergens are Korea's nineteen, and seven more for export. Stages nest up to 16 deep.
 
