@@ -25,6 +25,27 @@ test "a file that isn't a recipe changes nothing" {
   expect tab.is_disabled("Undo")
 }
 
+test "a file is refused if an ingredient has no allergens field, whether or not it's used" {
+  (name, ending) = each(
+    ("Salted shrimp", `"salt":22.00,"allergens":["shrimp"]`),
+    ("Oyster", `"salt":1.20,"allergens":["shellfish"]`),
+  )
+  tab = open_tab("/")
+  enter(tab, "Packs", "30")
+  open(tab, to_text(Book.sample()).replace(ending, ending.cut(',').0))
+  expect tab.texts(css(".toast")).any(it => it.contains("no \"allergens\" field for {name}."))
+  expect tab.value("Packs") == "30"
+  tab.click("Label")
+  expect tab.texts(css(".contains"))[0] == "Contains: soy, wheat, shrimp, shellfish, fish."
+}
+
+test "a file's empty list of allergens means none" {
+  tab = open_tab("/")
+  open(tab, to_text(Book.sample()).replace(`["shrimp"]`, "[]"))
+  tab.click("Label")
+  expect tab.texts(css(".contains"))[0] == "Contains: soy, wheat, shellfish, fish."
+}
+
 test "someone's own work is only replaced if they agree" {
   tab = open_tab("/")
   enter(tab, "Packs", "30")
