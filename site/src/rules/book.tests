@@ -1,3 +1,5 @@
+import json { Tree }
+import ./findings
 import ./fixtures { food, nested }
 
 fn flaw_after(spoil: fn(edit Book)) -> Flaw? {
@@ -32,6 +34,40 @@ test "a damaged file is refused" {
     (`"water":95.00`, `"water":101`),
   )
   expect from_text(to_text(Book.sample()).replace(damage.0, damage.1)) is none
+}
+
+// Each way to leave out one field, at any depth, or to make it null.
+fn with_a_gap(whole: Tree) -> List<Tree> {
+  var damaged = List<Tree>()
+  if whole is :list(items) {
+    for at, item in items {
+      for part in with_a_gap(item) { damaged.push(:list(items[..at] + [part] + items[at + 1..])) }
+    }
+  }
+
+  for field in whole.root().as_object() else return damaged {
+    var changed = copy whole
+    value = changed.remove(field.name) else panic("it has that field")
+    damaged.push(changed)
+    for part in with_a_gap(value) + [Tree.null] {
+      _ = changed.put(field.name, part)
+      damaged.push(changed)
+    }
+  }
+
+  damaged
+}
+
+test "whichever field a file has lost, it's refused or it keeps every allergen" {
+  whole = json.decode<Tree>(to_text(Book.sample()))
+  opened = with_a_gap(whole).filter_map(it => from_text(it.json()))
+  expect not opened.is_empty()
+  for book in opened {
+    expect book.shelf.map(it => it.allergens) == sample.shelf.map(it => it.allergens)
+    if findings.work_out(book) is :found(found) {
+      expect found.label.allergens == [:soy, :wheat, :shrimp, :shellfish, :fish]
+    }
+  }
 }
 
 test "two spellings of one ingredient can't both be stocked" {
