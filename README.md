@@ -94,8 +94,9 @@ of slow/mistakes.txt in a copy of the project, and fails if a test or a proof le
   too much, and then be refused until it's lowered by 0.1 g.
 - An order or a delivery that would put over a million tonnes through a stage is refused.
 - The product has its last stage's name, so adding a stage after that one renames the label.
-- A name loses any invisible characters as it's entered. A file is trusted: its names are kept as they
-  are, and an ingredient with no "allergens" field has none.
+- A name loses any invisible characters as it's entered. A file's names are kept as they are.
+- A file is refused if any ingredient of its pantry has no "allergens" field. The message names it,
+  and the open recipe stays as it was. An empty list means none.
 - A saved recipe that can't be read is set aside in the browser's storage at the next edit, under
   "kimchi-book.unread", and the page has no way to fetch it. A browser that's killed can lose its
   last minute of saves.

@@ -27,6 +27,8 @@ pub type Flaw =
   | too_deep
   | backward_target
 
+pub type BadFile = damaged | lacks_allergens(ingredients: List<Text>)
+
 pub fn Book.sample() -> Book { Book { product: sample.kimchi(), shelf: sample.shelf } }
 
 // Moving one end of the salt target past the other takes that one along.
@@ -80,10 +82,31 @@ fn is_blank(name: Str) -> Bool { name_key(name).is_empty() }
 
 fn levels(stage: Stage) -> Int { 1 + (stage.children().map(levels).max() else 0) }
 
-// An unknown field is refused, since a misspelled "allergens" would otherwise read as having none.
+// An unknown field is refused, since a misspelled one would otherwise read as its default.
+pub fn parse(text: Str) -> Book fails BadFile {
+  {
+    written = json.parse(text)
+    lacking = without_allergens(written.at("shelf"))
+    if not lacking.is_empty() { fail BadFile.lacks_allergens(lacking) }
+
+    book = json.decode_strict<Book>(text)
+    if book.flaw() is none { book } else { fail BadFile.damaged }
+  } catch json.Error(_) {
+    fail BadFile.damaged
+  }
+}
+
+// The page has always written each ingredient's "allergens". A file that lacks one has been edited,
+// and reading that as none could take an allergen off the label.
+fn without_allergens(shelf: json.Node) -> List<Text> {
+  shelf.items()
+    .list()
+    .filter(it => not it.at("allergens").has_value())
+    .map(it => it.at("name").text())
+}
+
 pub fn from_text(text: Str) -> Book? {
-  book = json.decode_strict<Book>(text) catch _ { return none }
-  if book.flaw() is none { book } else { none }
+  some(parse(text)) catch _ { none }
 }
 
 pub fn to_text(book: Book) -> Text {

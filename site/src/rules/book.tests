@@ -36,6 +36,11 @@ test "a damaged file is refused" {
   expect from_text(to_text(Book.sample()).replace(damage.0, damage.1)) is none
 }
 
+test "each ingredient that has no allergens field is named" {
+  text = to_text(Book.sample()).replace(`,"allergens":["shellfish"]`, "")
+  expect parse(text) fails :lacks_allergens(["Dried mussel", "Oyster"])
+}
+
 // Each way to leave out one field, at any depth, or to make it null.
 fn with_a_gap(whole: Tree) -> List<Tree> {
   var damaged = List<Tree>()

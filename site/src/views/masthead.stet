@@ -6,9 +6,10 @@ import widgets/dialog
 import widgets/menus { Menu, MenuItem }
 import widgets/toasts
 import ../place
-import ../rules/book { Book, from_text, to_text }
+import ../rules/book { BadFile, Book, parse, to_text }
 import ../rules/recipe { Stage }
 import ../store
+import ./words
 
 fn download() {
   Files.download(File([to_text(store.current)], "{store.current.product.name}.json"))
@@ -17,12 +18,12 @@ fn download() {
 action open_file(file: File) {
   queue if running
 
-  if await Files.read_text(file) is some(text) and from_text(text) is some(opened) {
-    replace_book(opened)
-  } else {
-    toasts.show("That file isn't a recipe from this page, or it's damaged.", kind: :error)
-  }
+  text = await Files.read_text(file) else return refuse(:damaged)
+  opened = parse(text) catch fault { return refuse(fault) }
+  replace_book(opened)
 }
+
+fn refuse(fault: BadFile) { toasts.show(words.of_bad_file(fault), kind: :error) }
 
 // Undo doesn't outlast a reload, so this asks before someone's own work is replaced.
 fn may_replace() -> Bool {

@@ -1,6 +1,6 @@
 // How figures and refusals are worded.
 import ../rules/balance { Problem }
-import ../rules/book { Flaw, max_levels }
+import ../rules/book { BadFile, Flaw, max_levels }
 import ../rules/food { micrograms_per_tenth }
 import ../rules/plan { Snag }
 import ../rules/recipe { Tenths }
@@ -46,6 +46,14 @@ pub fn of_flaw(flaw: Flaw) -> Text {
     :bad_stage_ids => "The stages' ids are damaged."
     :too_deep => "Stages can be nested up to {max_levels} deep."
     :backward_target => "The target can't start above where it ends."
+  }
+}
+
+pub fn of_bad_file(fault: BadFile) -> Text {
+  match fault {
+    :damaged => "That file isn't a recipe from this page, or it's damaged."
+    :lacks_allergens(ingredients) =>
+      "That file wasn't opened, since it has no \"allergens\" field for {ingredients.join(", ")}."
   }
 }
 
