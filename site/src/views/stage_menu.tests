@@ -32,3 +32,15 @@ test "removing the paste removes its allergens" {
     "Ingredients: Napa cabbage, Sea salt.",
   ]
 }
+
+test "a stage that's added after the last doesn't rename the product" {
+  tab = editing("Baechu kimchi")
+  tab.click("Stage actions")
+  tab.click("Add a stage after this one")
+  enter(tab, "Stage name", "Fermenting")
+  tab.click("Label")
+  expect tab.texts(css(".sticker h3")) == ["Baechu kimchi", "Baechu kimchi"]
+  tab.click("Batch sheet")
+  expect tab.is_visible("Batch sheet for Baechu kimchi")
+  expect tab.texts(css(".step h3")).last() == "10 Fermenting"
+}
