@@ -1,5 +1,5 @@
 import test_tabs { css }
-import ./steps { editing, enter, sums }
+import ./steps { editing, enter, expect_product, sums }
 
 with test_tabs
 
@@ -43,4 +43,22 @@ test "a stage that's added after the last doesn't rename the product" {
   tab.click("Batch sheet")
   expect tab.is_visible("Batch sheet for Baechu kimchi")
   expect tab.texts(css(".step h3")).last() == "10 Fermenting"
+}
+
+test "no edit to the stages changes the product's name, anywhere that it's shown" {
+  set_time_limit(2m)
+  tab = editing("Baechu kimchi")
+  for (new_name, clicks) in [
+    ("Packing", "Stage name"),
+    ("Packing", "Remove Seasoning paste"),
+    ("Fermenting", "Stage actions; Add a stage after this one"),
+    ("Filling", "Stage actions; Remove it, but keep Packing"),
+    ("Draining", "Stage actions; Remove it, but keep Salted cabbage"),
+    ("Rinsing", "Edit Brined cabbage; Stage actions; Add a stage after this one"),
+  ] {
+    for control in clicks.split_text("; ") { tab.click(control) }
+    enter(tab, "Stage name", new_name)
+    expect_product(tab, "Baechu kimchi")
+    tab.click("Recipe")
+  }
 }

@@ -20,5 +20,20 @@ pub fn enter(tab: BrowserTab, field: Str, text: Str) {
   tab.press("enter")
 }
 
+// Checks each place that names the product. Its recipe mustn't be the untouched sample.
+pub fn expect_product(tab: BrowserTab, name: Str) {
+  tab.click("Overview")
+  expect tab.texts(css("#map h2"))[0] == "How {name} comes together"
+  tab.click("Label")
+  expect tab.texts(css(".sticker h3")) == [name, name]
+  tab.click("Batch sheet")
+  expect tab.is_visible("Batch sheet for {name}")
+  for control in ["Download CSV", "Download"] { tab.click(control) }
+  expect tab.downloads().last_items(2).map(it => it.name) == ["{name} batch.csv", "{name}.json"]
+  for control in ["New", "An empty recipe, with this pantry"] { tab.click(control) }
+  expect tab.is_visible("Replace {name}?")
+  tab.click("Cancel")
+}
+
 // What goes into the open stage, what it keeps and what it discards.
 pub fn sums(tab: BrowserTab) -> List<Text> { tab.texts(css(".heap strong")) }
