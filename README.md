@@ -15,9 +15,9 @@ It opens on a sample, whose figures are plausible but made up.
 
 - **Overview** scales the tree to an order or a delivery, and draws it. Pick an allergen to light up
   its route, or click a stage to edit it.
-- **Recipe** records each stage as a trial of any size. A line is *food*, which stays in, or a
-  *bath*, such as brine, which is taken out again. Then say how much water, salt and solids the food
-  gains or loses, and how much is trimmed off.
+- **Recipe** names the product, and records each stage as a trial of any size. A line is *food*,
+  which stays in, or a *bath*, such as brine, which is taken out again. Then say how much water, salt
+  and solids the food gains or loses, and how much is trimmed off.
 - **Batch sheet** has what to weigh out at each stage, to print or to download as CSV.
 - **Label** drafts the bracketed and flattened lists, and gives each allergen's sources.
 - **Pantry** has each bought ingredient's water, salt and allergens.
@@ -93,7 +93,9 @@ of slow/mistakes.txt in a copy of the project, and fails if a test or a proof le
 - A trial is followed in micrograms. A loss of exactly all that nested stages bring can be a microgram
   too much, and then be refused until it's lowered by 0.1 g.
 - An order or a delivery that would put over a million tonnes through a stage is refused.
-- The product has its last stage's name, so adding a stage after that one renames the label.
+- The product has a name of its own, which can't be blank, and which no edit to the stages changes.
+  It heads the labels, the batch sheet and the map's card, and names the downloads. A recipe that was
+  saved without one takes its last stage's name, and an empty recipe starts as "New kimchi".
 - A name loses any invisible characters as it's entered. A file's names are kept as they are.
 - A file is refused if any ingredient of its pantry has no "allergens" field. The message names it,
   and the open recipe stays as it was. An empty list means none.

@@ -57,6 +57,7 @@ test "leaving the page saves an entry just as leaving its field does" {
   staying = open_tab("/")
   var leaving = open_tab("/", browser: "other")
   for (screen, field) in [
+    ("Recipe", "Product name"),
     ("Recipe", "Stage name"),
     ("Recipe", "Method"),
     ("Recipe", "Grams of Salted cabbage"),
@@ -171,6 +172,7 @@ test "every screen fits a phone" {
 test "all that's printed stays in its own box, however long the names and the weights are" {
   var long = Book { ..Book.sample(), plan: Plan { packs: 1_000_000, pack_grams: 10_000 } }
   tail = "W".repeat(each(0, 80))
+  long.name += tail
   for ingredient in Book.sample().shelf {
     stock(edit long, Ingredient { ..ingredient, name: ingredient.name + tail }, ingredient.name)
   }

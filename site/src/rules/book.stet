@@ -9,7 +9,12 @@ import ./sample
 // This is deeper than any real recipe, and shallow enough for its JSON to be read back.
 pub const max_levels = 16
 
+pub const starting_name = "New kimchi"
+
 pub data Book {
+  // The product's name, which is kept apart from its stages'. `parse` supplies it for a file that
+  // has none.
+  name: Text = starting_name,
   product: Stage,
   shelf: List<Ingredient>,
   plan: Plan = Plan {},
@@ -29,7 +34,9 @@ pub type Flaw =
 
 pub type BadFile = damaged | lacks_allergens(ingredients: List<Text>)
 
-pub fn Book.sample() -> Book { Book { product: sample.kimchi(), shelf: sample.shelf } }
+pub fn Book.sample() -> Book {
+  Book { name: "Baechu kimchi", product: sample.kimchi(), shelf: sample.shelf }
+}
 
 // Moving one end of the salt target past the other takes that one along.
 pub fn Book.aim_from(edit self, least: Percent) {
@@ -44,6 +51,7 @@ pub fn Book.aim_up_to(edit self, most: Percent) {
 // flaw, since it may just be half entered.
 pub fn Book.flaw(self) -> Flaw? {
   if @least_salt > @most_salt { return :backward_target }
+  if is_blank(@name) { return :blank_name }
   if levels(@product) > max_levels { return :too_deep }
 
   var names = Set<Text>()
@@ -89,7 +97,8 @@ pub fn parse(text: Str) -> Book fails BadFile {
     lacking = without_allergens(written.at("shelf"))
     if not lacking.is_empty() { fail BadFile.lacks_allergens(lacking) }
 
-    book = json.decode_strict<Book>(text)
+    var book = json.decode_strict<Book>(text)
+    if not written.at("name").has_value() { book.name = book.product.name }
     if book.flaw() is none { book } else { fail BadFile.damaged }
   } catch json.Error(_) {
     fail BadFile.damaged

@@ -1,6 +1,7 @@
 import json { Tree }
 import ./findings
 import ./fixtures { food, nested }
+import ./nesting
 
 fn flaw_after(spoil: fn(edit Book)) -> Flaw? {
   var book = Book.sample()
@@ -25,10 +26,19 @@ test "the deepest book that's allowed reads back" {
   expect with_levels(max_levels + 1).flaw() == :too_deep
 }
 
+test "a book that was saved with no name takes its last stage's, and is otherwise the same" {
+  var book = Book.sample()
+  nesting.add_stage_after(edit book.product, 1, "Fermenting")
+  expect from_text(to_text(book)) == book
+  expect from_text(to_text(book).replace(`{"name":"Baechu kimchi",`, "\{"))
+    == Book { ..book, name: "Fermenting" }
+}
+
 test "a damaged file is refused" {
   damage = each(
     (`"allergens"`, `"alergens"`),
     (`"shrimp"`, `"prawn"`),
+    (`{"name":"Baechu kimchi"`, `{"name":""`),
     (`"id":9`, `"id":8`),
     (`"id":9`, `"id":4294967296`),
     (`"water":95.00`, `"water":101`),
@@ -84,6 +94,7 @@ expect flaw_after(it => it.product.lines.push(food("Kale", 1)))
   == :unstocked("Kale", "Baechu kimchi")
 
 expect flaw_after(it => it.product.name = "\u{3000}") == :blank_name
+expect flaw_after(it => it.name = "\u{3000}") == :blank_name
 expect flaw_after(it => it.least_salt = 2.41) == :backward_target
 
 test "no character that can't be seen makes a new name, wherever it's entered" {

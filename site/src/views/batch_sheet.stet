@@ -18,11 +18,11 @@ pub view BatchSheet(scaled: Scaled) {
   <PlanBar scaled={scaled}/>
   if scaled is :scaled(made, _) {
     <header class="row">
-      <h2>"Batch sheet for {@product.name}"</h2>
+      <h2>"Batch sheet for {store.current.name}"</h2>
       <div class="row end no-print">
         <button
           on.click={Files.download(
-            File([sheet.to_csv(@product, made)], "{@product.name} batch.csv")
+            File([sheet.to_csv(@product, made)], "{store.current.name} batch.csv")
           )}
         >
           <Icon name={icons.download}/>"Download CSV"

@@ -20,6 +20,10 @@ live product = store.current.product
 pub view Editor() {
   <div class="editor">
     <div class="stack beside">
+      <label class="card">
+        "Product name"
+        <input value={store.current.name} on.change={store.change(it => it.name = tidy(value))}/>
+      </label>
       <StageTree/>
       <section class="card stack">
         match store.outcome {

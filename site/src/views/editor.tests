@@ -165,6 +165,16 @@ test "a stage can be renamed or left unnamed on the label, but can't be blank" {
   expect tab.texts(css(".ingredients"))[0].ends_with("Sea salt, Soy sauce), Sea salt.")
 }
 
+test "the product's name is tidied and can be undone, but can't be blank" {
+  tab = editing("Baechu kimchi")
+  enter(tab, "Product name", each("   ", "\u{200b}"))
+  expect tab.value("Product name") == "Baechu kimchi" and tab.is_visible("A name can't be blank.")
+  enter(tab, "Product name", " Mat \u{200b} kimchi ")
+  expect tab.value("Product name") == "Mat kimchi" and tab.value("Stage name") == "Baechu kimchi"
+  tab.click("Undo")
+  expect tab.value("Product name") == "Baechu kimchi" and tab.is_disabled("Undo")
+}
+
 test "a stage that's dragged into another takes its grams there" {
   tab = editing("Rice porridge")
   tab.drag(

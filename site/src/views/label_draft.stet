@@ -63,7 +63,7 @@ view Sticker(title: Str, pieces: [Piece], allergens: [Allergen], children: view(
       </button>
     </header>
     <div class="sticker">
-      <h3>{store.current.product.name}</h3>
+      <h3>{store.current.name}</h3>
       <p class="ingredients">
         "Ingredients: "
         for i, piece in pieces key i {

@@ -6,13 +6,13 @@ import widgets/dialog
 import widgets/menus { Menu, MenuItem }
 import widgets/toasts
 import ../place
-import ../rules/book { BadFile, Book, parse, to_text }
+import ../rules/book { BadFile, Book, parse, starting_name, to_text }
 import ../rules/recipe { Stage }
 import ../store
 import ./words
 
 fn download() {
-  Files.download(File([to_text(store.current)], "{store.current.product.name}.json"))
+  Files.download(File([to_text(store.current)], "{store.current.name}.json"))
 }
 
 action open_file(file: File) {
@@ -29,7 +29,7 @@ fn refuse(fault: BadFile) { toasts.show(words.of_bad_file(fault), kind: :error) 
 fn may_replace() -> Bool {
   if store.current == Book.sample() { return true }
 
-  question = "Replace {store.current.product.name}?"
+  question = "Replace {store.current.name}?"
   detail =
     "This browser keeps one recipe at a time. Download this one first if you want to keep it."
   await dialog.confirm(question, detail: detail, accept: "Replace", is_destructive: true)
@@ -47,8 +47,10 @@ action replace_book(next: Book) {
 action start_empty_recipe() {
   queue if running
 
-  empty = Stage { id: 1, name: "New kimchi" }
-  if await may_replace() and store.change(it => it.product = empty) { place.open_stage(empty.id) }
+  empty = Stage { id: 1, name: starting_name }
+  if await may_replace() and store.change(it => (it.name, it.product) = (starting_name, empty)) {
+    place.open_stage(empty.id)
+  }
 }
 
 pub view Masthead() {

@@ -1,7 +1,10 @@
 import test_tabs { BrowserTab, css, open_tab }
-import ./steps { enter }
+import ./steps { enter, expect_product }
 
 with test_tabs
+
+// The sample, as the page wrote it before a product had a name of its own.
+const old_download: Str = embed "old_download.json"
 
 fn open(tab: BrowserTab, contents: [u8]) {
   tab.add_file("recipe.json", "application/json", contents)
@@ -16,6 +19,30 @@ test "a downloaded recipe opens in another browser" {
   other = open_tab("/", browser: "colleague")
   open(other, tab.downloads()[0].body)
   expect other.texts(css(".finished")) == ["15.000 kg"]
+}
+
+test "an older download or save keeps its figures, and takes its last stage's name for good" {
+  (tab, fresh) = (open_tab("/"), open_tab("/", browser: "fresh"))
+  if each(true, false) {
+    tab.click("New")
+    tab.click("An empty recipe, with this pantry")
+    open(tab, old_download)
+    tab.click("Replace")
+  } else {
+    tab.store(:local, "kimchi-book", old_download)
+    tab.reload()
+  }
+
+  expect tab.texts(css(".salt-figure")) == ["2.16%"]
+  for screen in ["Batch sheet", "Label", "Overview"] {
+    for either in [tab, fresh] { either.click(screen) }
+    expect tab.texts(css("main")) == fresh.texts(css("main"))
+  }
+
+  tab.click("Recipe")
+  enter(tab, "Stage name", "Packing")
+  tab.reload()
+  expect_product(tab, "Baechu kimchi")
 }
 
 test "a file that isn't a recipe changes nothing" {
@@ -61,6 +88,7 @@ test "a recipe can be built from nothing, and scaled to a delivery of something 
   tab = open_tab("/")
   tab.click("New")
   tab.click("An empty recipe, with this pantry")
+  expect tab.value("Product name") == "New kimchi"
   enter(tab, "Add an ingredient or a stage", "radish")
   enter(tab, "Water in grams", "20")
   tab.click("Overview")

@@ -13,7 +13,7 @@ pub view Overview(findings: Findings) {
   <div id="map" class="with-aside">
     <section class="card stack">
       <hgroup>
-        <h2>"How {store.current.product.name} comes together"</h2>
+        <h2>"How {store.current.name} comes together"</h2>
         <p>
           "Each ribbon is as thick as its weight. Click a stage to change its recipe."
           <span class="narrow-only">" Swipe sideways for the rest."</span>

@@ -43,6 +43,15 @@ test "a stage that's added after the last doesn't rename the product" {
   tab.click("Batch sheet")
   expect tab.is_visible("Batch sheet for Baechu kimchi")
   expect tab.texts(css(".step h3")).last() == "10 Fermenting"
+
+  tab.click("Recipe")
+  enter(tab, "Product name", "Mat kimchi")
+  tab.reload()
+  expect_product(tab, "Mat kimchi")
+  tab.click("Overview")
+  tab.click("shrimp")
+  expect tab.texts(css(".trails li"))
+    == ["Salted shrimp → Seasoning paste → Baechu kimchi → Fermenting"]
 }
 
 test "no edit to the stages changes the product's name, anywhere that it's shown" {
