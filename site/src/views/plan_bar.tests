@@ -1,4 +1,5 @@
 import test_tabs { css, open_tab }
+import ./steps { enter }
 
 with test_tabs
 
@@ -59,4 +60,22 @@ test "an order that isn't a count changes nothing" {
   tab.focus("Grams a pack")
   expect tab.value("Packs") == "2000" and tab.texts(css(".finished")) == ["1,000.000 kg"]
   expect tab.is_disabled("Undo")
+}
+
+test "a batch that's too small to weigh a line says so, on the screen and on paper" {
+  tab = open_tab("/")
+  tab.click(each("Overview", "Batch sheet"))
+  for (packs, warning) in [
+    ("1", "Dried kelp in Kelp stock; Dried mussel in Kelp stock"),
+    ("2", "Dried mussel in Kelp stock"),
+    ("4", ""),
+    ("2000", ""),
+  ] {
+    enter(tab, "Packs", packs)
+    for is_printing in [true, false] {
+      tab.set_printing(is_printing)
+      expect tab.texts(css(".alert li")).join("; ") == warning
+      expect tab.screen().contains("This batch is too small to weigh") == not warning.is_empty()
+    }
+  }
 }
