@@ -1,5 +1,8 @@
 import test_tabs { css, open_tab }
-import ./steps { enter }
+import ../rules/book { Book }
+import ../rules/fixtures { kimchi, shelf, soaked_in_brine }
+import ../rules/plan { Plan }
+import ./steps { enter, showing }
 
 with test_tabs
 
@@ -77,5 +80,29 @@ test "a batch that's too small to weigh a line says so, on the screen and on pap
       expect tab.texts(css(".alert li")).join("; ") == warning
       expect tab.screen().contains("This batch is too small to weigh") == not warning.is_empty()
     }
+  }
+}
+
+test "the warning names just the lines that the CSV gives no weight, whatever kind they are" {
+  set_time_limit(2m)
+  book = each(
+    Book.sample(),
+    Book { product: kimchi(), shelf },
+    Book { product: soaked_in_brine(), shelf },
+  )
+  tab = showing(Book { ..book, plan: Plan { packs: 1 } })
+  tab.click("Batch sheet")
+  for grams in [1, 2, 5, 30, 200, 1500, 2000] {
+    enter(tab, "Grams a pack", "{grams}")
+    tab.click("Download CSV")
+    var weightless = List<Text>()
+    for row in tab.downloads().last_items(1)[0].text().lines() {
+      if row.split(',').list() is [stage, line, "food" | "bath", "0"] {
+        weightless.push("{line} in {stage}")
+      }
+    }
+
+    expect tab.texts(css(".alert li")) == weightless
+    expect (tab.count(css(".alert")) == 0) == weightless.is_empty()
   }
 }
