@@ -30,7 +30,8 @@ keep other recipes.
 ## The rules it keeps
 
 These are proved of the code in site/src/rules, for any recipe that it accepts. They're claimed of
-`draft`, `Plan.scale`, `follow`, `pull_list` and `trails`, whose answers are what the page shows.
+`draft`, `Plan.scale`, `follow`, `pull_list`, `unweighed` and `trails`, whose answers are what the
+page shows.
 
 - **At every stage, the grams going in equal the grams kept plus those discarded,** both in a trial
   and in a scaled batch. No trial keeps more water, salt or solids than went into it. Over a whole
@@ -62,6 +63,8 @@ These are proved of the code in site/src/rules, for any recipe that it accepts. 
   enough for a batch that would be too large with one gram more.
 - **The list for the stores has each ingredient that the batch needs once,** with its total over all
   the stages.
+- **A batch has a line to warn of exactly when one of its lines weighs nothing.** Each such line is
+  named with its stage, and no other is. That the page shows the warning is only tested.
 
 The proofs stop short of the views, and say nothing of a call that panics or never ends.
 
@@ -89,7 +92,8 @@ of slow/mistakes.txt in a copy of the project, and fails if a test or a proof le
   water, salt or solids each one brought. Steam counts as discarded.
 - While a stage is impossible, as when it loses more salt than it has, there's no batch or label.
 - A batch is weighed in whole grams at each stage, so it can differ from a plain ratio. In a very small
-  one, a line can round to nothing: one pack of the sample takes no kelp or mussel.
+  one, a line can round to nothing: one pack of the sample takes no kelp or mussel. The Overview and
+  the batch sheet then name each such line in a warning, on paper too. The CSV has it as 0.
 - A trial is followed in micrograms. A loss of exactly all that nested stages bring can be a microgram
   too much, and then be refused until it's lowered by 0.1 g.
 - An order or a delivery that would put over a million tonnes through a stage is refused.

@@ -13,6 +13,7 @@ pub data Input { name: Text, role: Role, stage_id: Int?, grams: Amount }
 
 pub type Step {
   pub readonly stage_id: Int,
+  pub readonly stage_name: Text,
   pub readonly inputs: List<Input>,
   pub readonly kept: Amount,
   pub readonly discarded: Amount,
@@ -214,7 +215,7 @@ fn step_for(stage: Stage, kept: Amount) -> Step fails TooLarge {
     })
   }
 
-  Step { stage_id: stage.id, inputs, kept, discarded }
+  Step { stage_id: stage.id, stage_name: stage.name, inputs, kept, discarded }
 }
 
 // There's one step for each stage, and together they make what's finished.
@@ -241,6 +242,7 @@ spec fn supplies(steps: [Step], line: Line, grams: Int) -> Bool {
 spec fn keeps_proportions(step: Step, stage: Stage) -> Bool {
   (going_in, kept) = (trial_input(stage), trial_yield(stage))
   step.stage_id == stage.id
+    and step.stage_name == stage.name
     and (kept <= 0 or is_fair_share(step.discarded, step.kept, going_in - kept, kept))
     and step.inputs.size == stage.lines.size
     and every i, line in stage.lines {

@@ -16,6 +16,26 @@ pub fn pull_list(made: Batch) -> List<Entry> {
   flatten(portions, bought.map(input => input.name))
 }
 
+pub data Unweighed { line: Text, stage: Text }
+
+// The lines that round to nothing, in the order of the sheet.
+pub fn unweighed(made: Batch) -> List<Unweighed> {
+  claim result.is_empty() == every step in made.steps {
+    every input in step.inputs { input.grams > 0 }
+  }
+
+  claim every named: Unweighed {
+    result.has(named) == any step in made.steps {
+      step.stage_name == named.stage
+        and any input in step.inputs { input.name == named.line and input.grams == 0 }
+    }
+  }
+
+  made.steps.flat_map(step => step.inputs
+    .filter(input => input.grams == 0)
+    .map(input => Unweighed { line: input.name, stage: step.stage_name }))
+}
+
 pub fn to_csv(product: Stage, made: Batch) -> Text {
   var writer = csv.Writer.for_people(',')
   writer.write_row(["Stage", "Item", "Kind", "Grams"])

@@ -5,6 +5,9 @@ expect pull_list(batch.for_order(kimchi(), 10_000)).map(it => "{it.name} {it.wei
 
 expect pull_list(batch.for_order(kimchi(), 1)).size == 5
 
+expect unweighed(batch.for_order(kimchi(), 5)).map(it => "{it.stage}: {it.line}")
+  == ["paste: salt", "paste: chili", "paste: fish sauce", "salted cabbage: salt"]
+
 expect to_csv(salted(), batch.for_order(salted(), 400))
   == [
     "\u{feff}Stage,Item,Kind,Grams",

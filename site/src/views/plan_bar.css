@@ -24,6 +24,9 @@ dt, dd.note { font: 0.78rem/1.5 var(--font-sans); color: var(--muted-foreground)
 dd.note { overflow-wrap: anywhere; }
 .finished { color: var(--primary-text); }
 
+.unweighed { display: block; overflow-wrap: anywhere; }
+.unweighed ul { columns: 18rem; margin: 0.35rem 0 0; }
+
 @media screen and (max-width: 44rem) {
   .segmented { display: flex; width: 100%; }
   .segmented > * { flex: 1; }

@@ -1,7 +1,8 @@
-// The fields that size the batch, and its totals.
+// The fields that size the batch, its totals and its warning.
 import ../rules/batch { Batch }
 import ../rules/findings { Scaled }
 import ../rules/plan { Basis }
+import ../rules/sheet
 import ../store
 import ./words { kilograms }
 
@@ -39,6 +40,20 @@ pub view PlanBar(scaled: Scaled) {
       :snagged(snag) => <p class="alert warning" role="alert">{words.of_snag(snag)}</p>
     }
   </section>
+  if scaled is :scaled(made, _) { <SmallBatchWarning made={made}/> }
+}
+
+view SmallBatchWarning(made: Batch) {
+  live lines = sheet.unweighed(made)
+
+  if not @lines.is_empty() {
+    <div class="alert warning unweighed" role="alert">
+      <p>"This batch is too small to weigh what's listed here, which rounds to nothing:"</p>
+      <ul>
+        for i, it in @lines key i { <li>"{it.line} in {it.stage}"</li> }
+      </ul>
+    </div>
+  }
 }
 
 view BasisButton(basis: Basis, label: Str) {
