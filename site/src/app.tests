@@ -160,6 +160,23 @@ test "the page says so when what's saved can't be read" {
   expect tab.has_text(css(".alert"), "couldn't be read, so this is the sample")
 }
 
+test "a save that can't be read is offered through edits and reloads, until it's discarded" {
+  tab = open_tab("/")
+  tab.store(:local, "kimchi-book", "\{")
+  tab.reload()
+  tab.click("Download it")
+  enter(tab, "Packs", "30")
+  tab.reload()
+  expect tab.has_text(css(".alert"), "couldn't be read")
+  expect not tab.has_text(css(".alert"), "sample")
+  for control in ["Discard it", "Cancel", "Download it"] { tab.click(control) }
+  expect tab.downloads().map(it => it.text()) == ["\{", "\{"]
+
+  for control in ["Discard it", "Discard"] { tab.click(control) }
+  tab.reload()
+  expect tab.count(css(".alert")) == 0 and tab.value("Packs") == "30"
+}
+
 test "every screen fits a phone" {
   tab = open_tab("/")
   tab.resize(360, 740)
