@@ -29,9 +29,9 @@ keep other recipes.
 
 ## The rules it keeps
 
-These are proved of the code in site/src/rules, for any recipe that it accepts. They're claimed of
-`draft`, `Plan.scale`, `follow`, `pull_list`, `unweighed` and `trails`, whose answers are what the
-page shows.
+All but the last are proved of the code in site/src/rules, for any recipe that it accepts. They're
+claimed of `draft`, `Plan.scale`, `follow`, `pull_list`, `unweighed` and `trails`, whose answers are
+what the page shows.
 
 - **At every stage, the grams going in equal the grams kept plus those discarded,** both in a trial
   and in a scaled batch. No trial keeps more water, salt or solids than went into it. Over a whole
@@ -65,8 +65,10 @@ page shows.
   the stages.
 - **A batch has a line to warn of exactly when one of its lines weighs nothing.** Each such line is
   named with its stage, and no other is. That the page shows the warning is only tested.
+- **An unreadable save is discarded only after a yes.** That's proved of every control on the page.
+  That it's kept and offered until then is only tested.
 
-The proofs stop short of the views, and say nothing of a call that panics or never ends.
+The proofs otherwise stop short of the views, and say nothing of a call that panics or never ends.
 
 **Checked at run time,** on each edit and each recipe that's loaded: that the pantry has all that the
 recipe uses, that no two stages share an id, and how deep they nest. The batch sheet and the map rely
@@ -103,9 +105,10 @@ of slow/mistakes.txt in a copy of the project, and fails if a test or a proof le
 - A name loses any invisible characters as it's entered. A file's names are kept as they are.
 - A file is refused if any ingredient of its pantry has no "allergens" field. The message names it,
   and the open recipe stays as it was. An empty list means none.
-- A saved recipe that can't be read is set aside in the browser's storage at the next edit, under
-  "kimchi-book.unread", and the page has no way to fetch it. A browser that's killed can lose its
-  last minute of saves.
+- A saved recipe that can't be read gets a notice, which offers its exact text as a download. That
+  stays through edits and reloads, until you discard it and confirm. If there are several, each has
+  its own notice.
+- A browser that's killed can lose its last minute of saves.
 - The recipe is a tree. To use a stock in two places, add a copy, which is then edited by itself.
 - The allergens are Korea's nineteen, and seven more for export. Stages nest up to 16 deep.
 

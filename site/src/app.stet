@@ -13,6 +13,9 @@ import ./views/masthead { Masthead }
 import ./views/overview { Overview }
 import ./views/problem { ProblemNotice }
 import ./views/shelf { Shelf }
+import ./views/unread_saves { UnreadSaves }
+
+claim before store.discard_unread(_) { dialog.confirm returned true }
 
 type Shortcut = undo | redo
 
@@ -43,11 +46,7 @@ view Page() {
   <div class="page" on.keydown={press(event)}>
     <Masthead/>
     <main class="stack">
-      if store.is_unreadable {
-        <p class="alert warning" role="alert">
-          "The recipe that was saved in this browser couldn't be read, so this is the sample."
-        </p>
-      }
+      <UnreadSaves/>
       <tabs.Tabs
         id="screens"
         class="no-print"

@@ -9,11 +9,13 @@ import ./rules/nesting
 import ./rules/recipe { Stage }
 import ./views/words
 
+const book_key = "kimchi-book"
+
 var history = undo.History<Book>.new(max_steps: 200)
 
 // Another tab's change clears the history, or Undo would erase that tab's work.
 live saved = storage.slot(
-  "kimchi-book",
+  book_key,
   Book.sample(),
   from_text: from_text,
   to_text: to_text,
@@ -22,22 +24,59 @@ live saved = storage.slot(
 
 pub live current = @saved.value
 pub live outcome = findings.work_out(@current)
-pub live is_unreadable = @saved.is_unreadable
+pub live is_sample_standing_in = @saved.is_unreadable and @current == Book.sample()
 pub live can_undo = @history.can_undo()
 pub live can_redo = @history.can_redo()
+
+// The text of each save that couldn't be read. If the slot still holds one, that comes first.
+pub var unread: List<Text> = []
+
+live other_tabs = storage.watch(book_key, on.outside_change: read_again())
 
 // A tab isn't told of another's saves while it's frozen, or in the back/forward cache.
 task catch_up_on_waking {
   loop {
+    read_again()
     await Window.wait_for(["visibilitychange", "pageshow"])
-    @saved.read_again()
   }
+}
+
+fn read_again() {
+  @saved.read_again()
+  @unread.clear()
+  for text in unread_keys().filter_map(key => Storage.get(:local, key)) {
+    _ = @unread.push_unique(text)
+  }
+}
+
+// Before the slot saves over text that it can't read, it copies that to a key of its own, which is
+// "kimchi-book.unread", or else that with a number.
+fn unread_keys() -> List<Text> {
+  Storage.keys(:local).filter(
+    key => key.starts_with("{book_key}.unread") or (key == book_key and @saved.is_unreadable)
+  )
+}
+
+// It goes by the text, since another tab may have moved or replaced that since it was shown.
+pub fn discard_unread(text: Str) {
+  read_again()
+  shown = copy @current
+  for key in unread_keys() {
+    if Storage.get(:local, key) != text { continue }
+
+    _ = Storage.set(:local, key, none)
+
+    // An empty slot would fall back to the sample, and lose any recipe that this tab has open.
+    if key == book_key { @saved.set(shown) }
+  }
+
+  read_again()
 }
 
 // Returns true if this tab had missed a save, so that the person was looking at an older book.
 fn catch_up() -> Bool {
   shown = copy @current
-  @saved.read_again()
+  read_again()
   @current != shown
 }
 
