@@ -1,4 +1,4 @@
-import test_tabs { css }
+import test_tabs { BrowserTab, css, open_tab }
 import ../rules/book { Book }
 import ../rules/fixtures { nested, salted, shelf }
 import ../rules/nesting
@@ -33,4 +33,23 @@ test "a recipe of a hundred stages is scaled to the largest delivery" {
   tab = showing(Book { ..large, plan: Plan { basis: :delivery, delivered: 1_000_000 } })
   expect tab.count(css(".map .stage")) == 108
   expect tab.is_visible("Napa cabbage: 1,000,000.000 kg")
+}
+
+// Prints at the width of A4, inside its margins.
+fn expect_whole_map_on_paper(tab: BrowserTab) {
+  tab.resize(718, 1000)
+  tab.set_printing(true)
+  card = tab.bounding_box(css(".card:has(.map)"))
+  expect not tab.overflows_horizontally(css("html"))
+  for part in tab.bounding_boxes(css(".map :is(svg, b, span)")) {
+    expect card.x <= part.x and part.x + part.width <= card.x + card.width
+    expect card.y <= part.y and part.y + part.height <= card.y + card.height
+  }
+}
+
+test "the printed map has all of the sample, from the cabbage to the kimchi" {
+  tab = open_tab("/")
+  expect_whole_map_on_paper(tab)
+  names = tab.texts(css(".map b"))
+  expect names.size == 32 and names[0] == "Napa cabbage" and names.last() == "Baechu kimchi"
 }
