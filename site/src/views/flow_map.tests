@@ -1,8 +1,10 @@
 import test_tabs { BrowserTab, css, open_tab }
-import ../rules/book { Book }
-import ../rules/fixtures { nested, salted, shelf }
+import ../rules/book { Book, max_levels }
+import ../rules/fixtures { food, nested, salted, shelf }
 import ../rules/nesting
+import ../rules/pantry { Ingredient }
 import ../rules/plan { Plan }
+import ../rules/recipe { Stage }
 import ./steps { showing }
 
 with test_tabs
@@ -52,4 +54,23 @@ test "the printed map has all of the sample, from the cabbage to the kimchi" {
   expect_whole_map_on_paper(tab)
   names = tab.texts(css(".map b"))
   expect names.size == 32 and names[0] == "Napa cabbage" and names.last() == "Baechu kimchi"
+}
+
+test "a map of any depth is printed whole, and no name loses more than it does on a screen" {
+  name = each("Stage", "W".repeat(80))
+  var product = Stage { id: 1, name, lines: [food(name, 1000)] }
+  for id in 2..=each(1, 3, 4, 8, max_levels) {
+    product = Stage { id, name, lines: [nested(product, 500), food("salt", 500)] }
+  }
+
+  // The longest weight that's shown is nearly a million tonnes, to the right of the last stage.
+  product.waste = 999
+  plan = Plan { packs: 999_999, pack_grams: 999 }
+  tab = showing(Book { product, shelf: shelf + [Ingredient { name, water: 90, salt: 0 }], plan })
+  on_screen = tab.bounding_boxes(css(".map b"))
+  expect not on_screen.is_empty()
+  expect_whole_map_on_paper(tab)
+  for at, part in tab.bounding_boxes(css(".map b")) {
+    expect part.width / part.height >= 0.9 * on_screen[at].width / on_screen[at].height
+  }
 }
