@@ -14,7 +14,7 @@ It's written in Stet, whose pages are experimental, and has only been tried in C
 It opens on a sample, whose figures are plausible but made up.
 
 - **Overview** scales the tree to an order or a delivery, and draws it. Pick an allergen to light up
-  its route, or click a stage to edit it.
+  its route, or click a stage to edit it. On paper, the map shrinks to the width of the sheet.
 - **Recipe** names the product, and records each stage as a trial of any size. A line is *food*,
   which stays in, or a *bath*, such as brine, which is taken out again. Then say how much water, salt
   and solids the food gains or loses, and how much is trimmed off.
@@ -77,8 +77,8 @@ on those ids to find each stage's step. Sums are checked for overflow as they're
 **Only tested:** that possible recipes are accepted, the saltiness, the CSV, the map, editing, saving,
 and all that the page shows. Both lists' weights, the brackets, the saltiness and a batch's purchases
 are compared with a slow model on random recipes. Recipes at the ends of their ranges are tried for
-panics. Page tests read back figures that were worked out by hand. The printed batch sheet and label
-are measured at the width of A4, but their page breaks aren't tested.
+panics. Page tests read back figures that were worked out by hand. The printed map, batch sheet and
+label are measured at the width of A4, but their page breaks aren't tested.
 
 To check the checks, run `slow/plant_mistakes.py`, which takes a few minutes. It plants each mistake
 of slow/mistakes.txt in a copy of the project, and fails if a test or a proof lets one past.

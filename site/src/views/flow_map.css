@@ -1,6 +1,12 @@
 /* A map that's wider than the page starts at its right, where the product is. */
 .scroller { overflow-x: auto; direction: rtl; }
-.map { position: relative; direction: ltr; font-size: 0.75rem; line-height: 1.25; }
+.map {
+  position: relative;
+  min-width: var(--least-width);
+  direction: ltr;
+  font-size: 0.75rem;
+  line-height: 1.25;
+}
 svg { position: absolute; inset: 0; width: 100%; height: 100%; }
 path { fill: var(--tone); fill-opacity: 0.8; }
 g, .node { transition: opacity 0.2s; }
@@ -68,4 +74,14 @@ g, .node { transition: opacity 0.2s; }
   height: 0.7em;
   border-radius: 2px;
   background: var(--tone);
+}
+
+/* Paper can't scroll, so the map shrinks to fit. tan(atan2(a, b)) is how CSS divides two lengths. */
+@media print {
+  .scroller { container-type: inline-size; overflow: visible; padding-right: 1rem; }
+  .map { zoom: min(1, tan(atan2(100cqw, var(--least-width)))); }
+
+  /* This keeps a name with its weight where a tall map runs on to the next sheet. */
+  .node { contain: size; }
+  .map, .legend { print-color-adjust: exact; }
 }

@@ -63,7 +63,7 @@ pub view FlowMap(diagram: Diagram, traced: Allergen?, on.open: Int) {
     <div
       class="map"
       style.height="{diagram.height}px"
-      style.min-width="{width_of(diagram) * 0.78}px"
+      style.--least-width="{width_of(diagram) * 0.78}px"
     >
       <svg
         viewBox="0 0 {width_of(diagram)} {diagram.height}"

@@ -43,6 +43,7 @@ fn expect_whole_map_on_paper(tab: BrowserTab) {
   tab.set_printing(true)
   card = tab.bounding_box(css(".card:has(.map)"))
   expect not tab.overflows_horizontally(css("html"))
+  expect tab.bounding_box(css(".map svg")).width >= 0.9 * card.width
   for part in tab.bounding_boxes(css(".map :is(svg, b, span)")) {
     expect card.x <= part.x and part.x + part.width <= card.x + card.width
     expect card.y <= part.y and part.y + part.height <= card.y + card.height
