@@ -1,4 +1,4 @@
-import test_tabs { css, open_tab }
+import test_tabs { css, open_tab, role }
 import ../rules/book { Book }
 import ../rules/fixtures { kimchi, shelf, soaked_in_brine }
 import ../rules/plan { Plan }
@@ -105,4 +105,16 @@ test "the warning names just the lines that the CSV gives no weight, whatever ki
     expect tab.texts(css(".alert li")) == weightless
     expect (tab.count(css(".alert")) == 0) == weightless.is_empty()
   }
+}
+
+test "a number that's refused is told what its field takes" {
+  tab = open_tab("/")
+  enter(tab, "Packs", "2.5")
+  expect tab.has_text(role(:alert), "Packs: Enter a whole number from 1 to 1,000,000.")
+
+  tab.click("From a delivery")
+  enter(tab, "Kilograms", "980.25")
+  expect tab.screen()
+    .contains("Kilograms: Enter a number from 0.1 to 1,000,000, with at most one decimal place.")
+  expect tab.is_visible("Napa cabbage: 1,500.000 kg")
 }
