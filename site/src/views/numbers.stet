@@ -1,0 +1,1 @@
+// What a number field says when it refuses an entry.
