@@ -109,6 +109,7 @@ of slow/mistakes.txt in a copy of the project, and fails if a test or a proof le
   stays through edits and reloads, until you discard it and confirm. If there are several, each has
   its own notice.
 - A browser that's killed can lose its last minute of saves.
+- A number field that refuses an entry, or a blank, says its range and its decimal places.
 - The recipe is a tree. To use a stock in two places, add a copy, which is then edited by itself.
 - The allergens are Korea's nineteen, and seven more for export. Stages nest up to 16 deep.
 

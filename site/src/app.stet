@@ -10,6 +10,7 @@ import ./views/batch_sheet { BatchSheet }
 import ./views/editor { Editor }
 import ./views/label_draft { LabelDraft }
 import ./views/masthead { Masthead }
+import ./views/numbers
 import ./views/overview { Overview }
 import ./views/problem { ProblemNotice }
 import ./views/shelf { Shelf }
@@ -43,7 +44,7 @@ view Page() {
     }
   }
 
-  <div class="page" on.keydown={press(event)}>
+  <div class="page" on.keydown={press(event)} on.change={numbers.explain_refusal(browser.event_of(event.handle))}>
     <Masthead/>
     <main class="stack">
       <UnreadSaves/>

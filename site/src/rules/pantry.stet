@@ -32,7 +32,7 @@ pub table Allergen | label: Str {
 }
 
 pub type Hundredths = Decimal(2)
-pub type Percent = Hundredths where 0 <= it <= 100, "Enter a percentage from 0 to 100."
+pub type Percent = Hundredths where 0 <= it <= 100
 
 // Whatever isn't water or salt counts as solids.
 pub data Ingredient { name: Text, water: Percent, salt: Percent, allergens: List<Allergen> = [] }

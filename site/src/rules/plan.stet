@@ -4,9 +4,9 @@ import ./batch { Batch, outgrows_the_limit, purchases_of, uses_up }
 import ./recipe { Stage, Tenths, goes_into, has_yields }
 
 pub type Basis = order | delivery
-pub type Packs = Int where 1 <= it <= 1_000_000, "Enter from 1 to 1,000,000 packs."
-pub type PackGrams = Int where 1 <= it <= 1_000_000, "Enter from 1 to 1,000,000 grams."
-pub type Kilograms = Tenths where 0.1 <= it <= 1_000_000, "Enter from 0.1 to 1,000,000 kg."
+pub type Packs = Int where 1 <= it <= 1_000_000
+pub type PackGrams = Int where 1 <= it <= 1_000_000
+pub type Kilograms = Tenths where 0.1 <= it <= 1_000_000
 
 pub data Plan {
   basis: Basis = :order,

@@ -5,8 +5,8 @@ import json { Json }
 pub type Tenths = Decimal(1)
 
 // A trial is limited to a tonne a line, which keeps its sums in micrograms well inside an Int.
-pub type Grams = Tenths where 0.1 <= it <= 1_000_000, "Enter from 0.1 to 1,000,000 grams."
-pub type GramsOrZero = Tenths where 0 <= it <= 1_000_000, "Enter from 0 to 1,000,000 grams."
+pub type Grams = Tenths where 0.1 <= it <= 1_000_000
+pub type GramsOrZero = Tenths where 0 <= it <= 1_000_000
 
 // A gain is above zero, and a loss is below.
 pub type Change = Tenths where -1_000_000 <= it <= 1_000_000

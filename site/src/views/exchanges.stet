@@ -1,6 +1,7 @@
 // The fields for what a stage gains and loses.
 import ../rules/recipe { GramsOrZero, Matter, Stage }
 import ../store
+import ./numbers
 
 type Direction = loses | gains
 
@@ -19,6 +20,7 @@ pub view Exchanges(stage: Stage) {
         <input
           aria-label="Grams trimmed or left behind"
           inputmode="decimal"
+          data-takes={numbers.takes_weight_or_zero}
           value={stage.waste}
           on.change={store.change_stage(stage.id, it => it.waste = value)}
         />
@@ -63,6 +65,7 @@ view Exchange(stage: Stage, matter: Matter) {
       <input
         aria-label="{title(matter)} in grams"
         inputmode="decimal"
+        data-takes={numbers.takes_weight_or_zero}
         value={@amount}
         on.change={record(@direction, value)}
       />

@@ -4,6 +4,7 @@ import ../rules/book { tidy }
 import ../rules/pantry { Allergen, Ingredient, Percent }
 import ../rules/stocking
 import ../store
+import ./numbers
 
 // `original` is none for a new ingredient. `on.save` is given the name that was saved.
 pub view IngredientForm(original: Ingredient?, suggested_name: Str = "", on.save: Text, on.close) {
@@ -41,8 +42,8 @@ pub view IngredientForm(original: Ingredient?, suggested_name: Str = "", on.save
       <h2>{@title}</h2>
       <label>"Name" <input autofocus value={edit @name}/></label>
       <div class="makeup">
-        <label>"Water, %" <input inputmode="decimal" value={edit @water}/></label>
-        <label>"Salt, %" <input inputmode="decimal" value={edit @salt}/></label>
+        <PercentField label="Water, %" percent={edit @water} on.refuse={@refusal = value}/>
+        <PercentField label="Salt, %" percent={edit @salt} on.refuse={@refusal = value}/>
       </div>
       <fieldset>
         <legend>"Allergens"</legend>
@@ -61,4 +62,17 @@ pub view IngredientForm(original: Ingredient?, suggested_name: Str = "", on.save
       </footer>
     </form>
   </dialog.AlertDialog>
+}
+
+// An entry that doesn't fit stops the form. The reason goes with the form's other refusals, in
+// place of the browser's bubble.
+view PercentField(label: Str, edit percent: Percent?, on.refuse: Text) {
+  <label>
+    {label}
+    <input
+      inputmode="decimal"
+      value={edit @percent}
+      on.invalid.prevent={on.refuse("{label}: {numbers.takes_percent}")}
+    />
+  </label>
 }

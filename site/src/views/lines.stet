@@ -7,6 +7,7 @@ import ../rules/pantry { list_allergens }
 import ../rules/recipe { Grams, Role, Stage }
 import ../rules/tracing
 import ../store
+import ./numbers
 import ./tables
 
 data Row {
@@ -88,6 +89,7 @@ view Cell(id: Int, row: Row, field: Str) {
       id="grams-{row.at}"
       aria-label="Grams of {row.name}"
       inputmode="decimal"
+      data-takes={numbers.takes_weight}
       value={row.grams}
       on.change={store.change_stage(id, it => it.lines[row.at].grams = value)}
     />

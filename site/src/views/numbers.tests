@@ -70,6 +70,7 @@ test "each number field says what it takes when it refuses an entry, and takes j
   expect tab.count(css("input[inputmode]")) == fields.size
 
   for (field, limits) in fields {
+    enter(tab, field, "7")
     for at, typed in limits.outside + ["lots", ""] {
       // The two ends are taken in turn, so each is a change. That also clears the last message.
       earlier = saved(tab)
@@ -84,8 +85,7 @@ test "each number field says what it takes when it refuses an entry, and takes j
       expect not tab.screen().contains("isn't valid")
     }
 
-    wait(6s)
-    enter(tab, field, "7")
+    wait(6s)  // The blank's message goes by itself.
   }
 }
 

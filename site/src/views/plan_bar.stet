@@ -4,6 +4,7 @@ import ../rules/findings { Scaled }
 import ../rules/plan { Basis }
 import ../rules/sheet
 import ../store
+import ./numbers
 import ./words { kilograms }
 
 live wanted = store.current.plan
@@ -20,6 +21,7 @@ pub view PlanBar(scaled: Scaled) {
           "Packs"
           <input
             inputmode="numeric"
+            data-takes={numbers.takes_count}
             value={@wanted.packs}
             on.change={store.change(it => it.plan.packs = value)}
           />
@@ -30,6 +32,7 @@ pub view PlanBar(scaled: Scaled) {
         "Grams a pack"
         <input
           inputmode="numeric"
+          data-takes={numbers.takes_count}
           value={@wanted.pack_grams}
           on.change={store.change(it => it.plan.pack_grams = value)}
         />
@@ -80,6 +83,7 @@ view DeliveryFields() {
     "Kilograms"
     <input
       inputmode="decimal"
+      data-takes={numbers.takes_weight}
       value={@wanted.delivered}
       on.change={store.change(it => it.plan.delivered = value)}
     />

@@ -3,6 +3,7 @@ import ../rules/flattened { Entry }
 import ../rules/pantry { Hundredths }
 import ../rules/saltiness { Saltiness, Verdict, percent_of }
 import ../store
+import ./numbers
 
 table describe(verdict: Verdict) -> Str {
   :under  => "Under target"
@@ -53,6 +54,7 @@ pub view SaltGauge(salt: Saltiness) {
     <input
       aria-label="Least salt, percent"
       inputmode="decimal"
+      data-takes={numbers.takes_percent}
       value={@least}
       on.change={store.change(it => it.aim_from(value))}
     />
@@ -60,6 +62,7 @@ pub view SaltGauge(salt: Saltiness) {
     <input
       aria-label="Most salt, percent"
       inputmode="decimal"
+      data-takes={numbers.takes_percent}
       value={@most}
       on.change={store.change(it => it.aim_up_to(value))}
     />
