@@ -65,8 +65,8 @@ what the page shows.
   the stages.
 - **A batch has a line to warn of exactly when one of its lines weighs nothing.** Each such line is
   named with its stage, and no other is. That the page shows the warning is only tested.
-- **An unreadable save is discarded only after a yes.** That's proved of every control on the page.
-  That it's kept and offered until then is only tested.
+- **Discarding an unreadable save waits for a yes,** from whichever control it's asked for. That the
+  right save goes, and that nothing else loses one, is only tested.
 
 The proofs otherwise stop short of the views, and say nothing of a call that panics or never ends.
 
@@ -75,10 +75,11 @@ recipe uses, that no two stages share an id, and how deep they nest. The batch s
 on those ids to find each stage's step. Sums are checked for overflow as they're made.
 
 **Only tested:** that possible recipes are accepted, the saltiness, the CSV, the map, editing, saving,
-and all that the page shows. Both lists' weights, the brackets, the saltiness and a batch's purchases
-are compared with a slow model on random recipes. Recipes at the ends of their ranges are tried for
-panics. Page tests read back figures that were worked out by hand. The printed map, batch sheet and
-label are measured at the width of A4, but their page breaks aren't tested.
+opening files (older ones too), that no edit to the stages renames the product, and all that the page
+shows. Both lists' weights, the brackets, the saltiness and a batch's purchases are compared with a
+slow model on random recipes. Recipes at the ends of their ranges are tried for panics. Page tests
+read back figures that were worked out by hand. The printed map, batch sheet and label are measured
+at the width of A4, but their page breaks aren't tested.
 
 To check the checks, run `slow/plant_mistakes.py`, which takes a few minutes. It plants each mistake
 of slow/mistakes.txt in a copy of the project, and fails if a test or a proof lets one past.
@@ -111,7 +112,9 @@ of slow/mistakes.txt in a copy of the project, and fails if a test or a proof le
 - A browser that's killed can lose its last minute of saves.
 - A number field that refuses an entry, or a blank, says its range and its decimal places.
 - The recipe is a tree. To use a stock in two places, add a copy, which is then edited by itself.
-- The allergens are Korea's nineteen, and seven more for export. Stages nest up to 16 deep.
+- The allergens are Korea's nineteen, and seven more for export. **That list hasn't been checked
+  against Korea's current rules.**
+- Stages nest up to 16 deep.
 
 ## Stet's parts
 

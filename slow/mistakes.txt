@@ -213,3 +213,34 @@ site/src/rules/nesting.stet
 - else starting_grams
 + else panic("it keeps something")
 stet test site/src/rules/nesting.tests
+
+A file may lack the allergens of an ingredient
+site/src/rules/book.stet
+- if not lacking.is_empty() {
++ if lacking.size > 1 {
+stet test site/src/rules/book.tests
+
+A product that has a name takes its last stage's when it's opened
+site/src/rules/book.stet
+- if not written.at("name").has_value() {
++ if not written.at("title").has_value() {
+stet test site/src/rules/book.tests
+
+A bath that rounds to nothing isn't warned of
+site/src/rules/sheet.stet
+- input => input.grams == 0
++ input => input.grams == 0 and input.role == :food
+stet test site/src/rules/sheet.tests
+stet prove site/src/rules/sheet.stet
+
+Discarding one unreadable save discards them all
+site/src/store.stet
+- if Storage.get(:local, key) != text {
++ if Storage.get(:local, key) is none and text.is_empty() {
+stet test site/src/store.tests --only spares
+
+A line's grams are said to start from 0
+site/src/views/lines.stet
+- numbers.takes_weight
++ numbers.takes_weight_or_zero
+stet test site/src/views/numbers.tests --only refuses
