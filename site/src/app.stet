@@ -44,7 +44,11 @@ view Page() {
     }
   }
 
-  <div class="page" on.keydown={press(event)} on.change={numbers.explain_refusal(browser.event_of(event.handle))}>
+  <div
+    class="page"
+    on.keydown={press(event)}
+    on.change={numbers.explain_refusal(browser.event_of(event.handle))}
+  >
     <Masthead/>
     <main class="stack">
       <UnreadSaves/>
