@@ -162,8 +162,8 @@ stet test site/src/rules/sheet.tests
 
 The CSV leaves out a line that rounds to nothing
 site/src/rules/sheet.stet
-- in step.inputs {
-+ in step.inputs.filter(it => it.grams > 0) {
+- for input in step.inputs {
++ for input in step.inputs.filter(it => it.grams > 0) {
 stet test site/src/rules/sheet.tests
 
 The stores leave out what's under a kilogram
