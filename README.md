@@ -17,8 +17,11 @@ It opens on a sample, whose figures are plausible but made up.
   its route, or click a stage to edit it. On paper, the map shrinks to the width of the sheet.
 - **Recipe** names the product, and records each stage as a trial of any size. A line is *food*,
   which stays in, or a *bath*, such as brine, which is taken out again. Then say how much water, salt
-  and solids the food gains or loses, and how much is trimmed off.
-- **Batch sheet** has what to weigh out at each stage, to print or to download as CSV.
+  and solids the food gains or loses, and how much is trimmed off. Or switch the stage to *measured*,
+  and enter what the scale and the salt meter say. *Correct salt*, on a line of bought food, finds
+  the grams that bring the finished saltiness to an aim.
+- **Batch sheet** has what to weigh out at each stage, to print or to download as CSV. Each step gives
+  the salt to expect in what it keeps, and says "measured" if that's a reading. The CSV has no salt.
 - **Label** drafts the bracketed and flattened lists, and gives each allergen's sources.
 - **Pantry** has each bought ingredient's water, salt and allergens.
 
@@ -26,6 +29,31 @@ The browser keeps one recipe, and saves each change. That includes an entry that
 when the page is closed, except in the pantry's dialog, which waits for Save. Tabs share the recipe,
 and one that has missed another's save shows it before it takes an edit. Use Download and Open to
 keep other recipes.
+
+### Measured stages
+
+A measured stage takes the weight that its trial keeps after trimming, and a salt reading if there is
+one. Its solids and trimming stay as entered, and trimmings are as salty as what's kept.
+
+- The salt that moves is whatever gives the reading, and none if the stage would show that reading
+  anyway. Without a reading, it's as entered. The water is whatever then gives the weight.
+- The salt is shown to the nearest 0.1 g, and the water makes up the weight. The saltiness and the
+  lists use both unrounded, and they're worked out again after any edit.
+- If the food can't lose that much, or the bath can't give it, the stage is impossible.
+- Switching to measured starts from the weight that the stage keeps. Switching back writes in the
+  changes as they're shown. A switch is refused if its figures can't be worked out, don't fit their
+  fields, or would make a possible stage impossible.
+
+### Correcting the salt
+
+The aim starts at the middle of the target, rounded up. Of the line's weights from 0.1 to 1,000,000 g
+that leave every stage possible, the page offers the one whose unrounded saltiness is nearest the
+aim, and the lighter on a tie. Accepting it is one edit, which isn't made again by itself.
+
+- Nothing is offered if the page already shows the aim, or if that best weight wouldn't show it. In
+  the second case, it gives the nearest saltiness that the line can reach.
+- It's refused if any stage is impossible, if the line's own stage is measured, or if a stage that it
+  goes on to has a salt reading.
 
 ## The rules it keeps
 
