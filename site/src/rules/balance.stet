@@ -1,7 +1,8 @@
 // Follows the water, salt and solids of each ingredient through a stage's trial.
 import ./food { Food, Portion, drain_to, holds, mass, mentions, micrograms_per_tenth, weigh }
+import ./measuring { Changes, changes_to }
 import ./pantry { Ingredient, stocked }
-import ./recipe { Change, Line, Matter, Role, Stage, goes_into, has_yields, may_stay, must_stay }
+import ./recipe { Line, Matter, Role, Stage, Tenths, goes_into, has_yields, may_stay, must_stay }
 import ./shares { Amount }
 
 pub type Balance {
@@ -21,21 +22,32 @@ pub type Fault =
   | gains_too_much(matter: Matter, held: Amount)
   | keeps_nothing
 
-pub data Problem { stage_id: Int, stage_name: Text, fault: Fault }
+// `needed` is the size of the change that's at fault, as it's shown, if measurements call for it.
+pub data Problem { stage_id: Int, stage_name: Text, fault: Fault, needed: Tenths? = none }
 
-fn problem_in(stage: Stage, fault: Fault) -> Problem {
-  Problem { stage_id: stage.id, stage_name: stage.name, fault }
+fn problem_in(stage: Stage, fault: Fault, changes: Changes) -> Problem {
+  needed: Tenths? = match fault {
+    :loses_too_much(matter, _) | :gains_too_much(matter, _) if stage.works_out(matter) =>
+      changes.shown(matter).abs()
+    else => none
+  }
+
+  Problem { stage_id: stage.id, stage_name: stage.name, fault, needed }
 }
 
 spec fn mass_as(lines: [Line], role: Role) -> Int {
   lines.sum(line => line.weight_as(role)) * micrograms_per_tenth
 }
 
-// Every line goes in, and the food is kept with its gains, less its losses and its waste.
+// Every line goes in, and the food is kept with its gains, less its losses and its waste. If
+// that was weighed, it's what the scale said.
 spec fn is_as_recorded(balance: Balance, stage: Stage) -> Bool {
   gained = stage.water.units + stage.salt.units + stage.solids.units - stage.waste.units
   balance.going_in.mass() == mass_as(stage.lines, :food) + mass_as(stage.lines, :bath)
-    and balance.kept.mass() == mass_as(stage.lines, :food) + gained * micrograms_per_tenth
+    and balance.kept.mass() == match stage.measured {
+      some(measured) => measured.kept.units * micrograms_per_tenth
+      none => mass_as(stage.lines, :food) + gained * micrograms_per_tenth
+    }
 }
 
 // `shelf` has to have every ingredient that the stage uses.
@@ -55,6 +67,14 @@ pub fn follow(stage: Stage, shelf: [Ingredient]) -> Balance fails Problem {
   }
 
   settle(stage, gather(stage.lines, :food, shelf), gather(stage.lines, :bath, shelf))
+}
+
+// What a stage gains and loses, whether or not it can. A reading needs its food to be possible.
+pub fn changes_in(stage: Stage, shelf: [Ingredient]) -> Changes fails Problem {
+  changes_to(
+    if stage.reading() is none { Food {} } else { gather(stage.lines, :food, shelf) },
+    stage,
+  )
 }
 
 // Mixes the lines that have one role.
@@ -128,27 +148,28 @@ fn settle(stage: Stage, mixture: Food, bath: Food) -> Balance fails Problem {
     }
   }
 
-  claim if succeeds and not stage.has_losses() {
+  claim if succeeds and not stage.may_lose() {
     every name: Text { not mixture.holds(name) or result.kept.holds(name) }
   }
 
   claim if succeeds {
     every name: Text {
       if result.kept.holds(name) {
-        mixture.holds(name) or (stage.has_gains() and bath.holds(name))
+        mixture.holds(name) or (stage.may_gain() and bath.holds(name))
       }
     }
   }
 
+  changes = changes_to(mixture, stage)
   drained = Food {
-    water: exchange(:water, mixture.water, bath.water, stage.water),
-    salt: exchange(:salt, mixture.salt, bath.salt, stage.salt),
-    solids: exchange(:solids, mixture.solids, bath.solids, stage.solids),
+    water: exchange(:water, mixture.water, bath.water, changes.water),
+    salt: exchange(:salt, mixture.salt, bath.salt, changes.salt),
+    solids: exchange(:solids, mixture.solids, bath.solids, changes.solids),
   } catch fault {
-    fail problem_in(stage, fault)
+    fail problem_in(stage, fault, changes)
   }
 
-  if stage.kept() <= 0 { fail problem_in(stage, :keeps_nothing) }
+  if stage.kept() <= 0 { fail problem_in(stage, :keeps_nothing, changes) }
 
   Balance {
     going_in: mixture.mixed_with(bath),
@@ -159,13 +180,7 @@ fn settle(stage: Stage, mixture: Food, bath: Food) -> Balance fails Problem {
 
 // What's kept of one kind of matter. A gain is shared among the bath's ingredients, and a loss
 // among the food's, by how much of that matter each of them brought.
-fn exchange(
-  matter: Matter,
-  in_food: [Portion],
-  in_bath: [Portion],
-  change: Change,
-) -> List<Portion> {
-  spec moved = change.units * micrograms_per_tenth
+fn exchange(matter: Matter, in_food: [Portion], in_bath: [Portion], moved: Int) -> List<Portion> {
   claim succeeds == (-mass(in_food) <= moved <= mass(in_bath))
   claim if succeeds { mass(result) == mass(in_food) + moved }
   claim if succeeds {
@@ -183,8 +198,7 @@ fn exchange(
     }
   }
 
-  gain = max(change.units, 0) * micrograms_per_tenth
-  loss = max(-change.units, 0) * micrograms_per_tenth
+  (gain, loss) = (max(moved, 0), max(-moved, 0))
   if loss > weigh(in_food) { fail Fault.loses_too_much(matter, weigh(in_food)) }
   if gain > weigh(in_bath) { fail Fault.gains_too_much(matter, weigh(in_bath)) }
 

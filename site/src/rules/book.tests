@@ -1,6 +1,6 @@
 import json { Tree }
 import ./findings
-import ./fixtures { food, nested }
+import ./fixtures { food, measured, nested }
 import ./nesting
 
 fn flaw_after(spoil: fn(edit Book)) -> Flaw? {
@@ -24,6 +24,20 @@ expect from_text("") is none and from_text("\{}") is none
 test "the deepest book that's allowed reads back" {
   expect from_text(to_text(with_levels(max_levels))) == with_levels(max_levels)
   expect with_levels(max_levels + 1).flaw() == :too_deep
+}
+
+test "measurements read back at any depth, and a book with none is written as it always was" {
+  var book = with_levels(max_levels)
+  expect not to_text(book).contains("measured")
+  reading: Percent? = each(none, some(0), some(1.3))
+  nesting.change_stage(edit book.product, 1, it => it = measured(it, 6800.5, reading))
+  expect from_text(to_text(book)) == book
+}
+
+test "a file is refused if a measurement doesn't fit its field" {
+  text = to_text(Book { product: measured(with_levels(1).product, 7, 3), shelf: [] })
+  damage = each(("7.0", "0"), ("7.0", "7.25"), (`"kept":7.0,`, ""), ("3.00", "100.01"))
+  expect from_text(text) is not none and from_text(text.replace(damage.0, damage.1)) is none
 }
 
 test "a book that was saved with no name takes its last stage's, and is otherwise the same" {

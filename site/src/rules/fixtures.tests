@@ -1,6 +1,6 @@
 // A small recipe with round numbers, whose answers can be worked out by hand.
-import ./pantry { Ingredient }
-import ./recipe { Grams, Line, Stage }
+import ./pantry { Ingredient, Percent }
+import ./recipe { Grams, Line, Measurement, Stage }
 
 pub const shelf: List<Ingredient> = [
   Ingredient { name: "cabbage", water: 90, salt: 0 },
@@ -16,6 +16,10 @@ pub fn food(name: Str, grams: Grams) -> Line { Line { source: :ingredient(name),
 pub fn bath(name: Str, grams: Grams) -> Line { Line { ..food(name, grams), role: :bath } }
 
 pub fn nested(stage: Stage, grams: Grams) -> Line { Line { source: :stage(stage), grams } }
+
+pub fn measured(stage: Stage, kept: Grams, reading: Percent?) -> Stage {
+  Stage { ..stage, measured: Measurement { kept, reading } }
+}
 
 // 2,000 g go in, and 800 g are kept: 780 g of cabbage and 20 g of salt.
 pub fn salted() -> Stage {

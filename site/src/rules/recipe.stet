@@ -1,6 +1,7 @@
 // A recipe is a tree of stages. Each stage records one trial of any size, and the stage above it
 // says how many grams of the result it uses.
 import json { Json }
+import ./pantry { Percent }
 
 pub type Tenths = Decimal(1)
 
@@ -20,6 +21,9 @@ pub type Role = food | bath
 pub type Source = ingredient(name: Text) | stage(Stage)
 pub data Line { source: Source, grams: Grams, role: Role = :food }
 
+// What the scale and the salt meter say of all that a trial keeps, after it's trimmed.
+pub data Measurement { kept: Grams, reading: Percent? = none }
+
 pub data Stage {
   id: Int,
   name: Text,
@@ -32,6 +36,8 @@ pub data Stage {
   waste: GramsOrZero = 0,
   // Whether the bracketed list names this stage, or puts its ingredients in the stage above.
   is_named: Bool = true,
+  // If there is one, it takes the place of `water`, and its reading takes that of `salt`.
+  measured: Measurement? = none,
 }
 
 pub Stage is Json
@@ -59,6 +65,17 @@ pub fn Stage.change(self, matter: Matter) -> edit Change {
   }
 }
 
+pub fn Stage.reading(self) -> Percent? { @measured?.reading }
+
+// Whether this change is worked out from the measurements, and not taken as it was entered.
+pub fn Stage.works_out(self, matter: Matter) -> Bool {
+  match matter {
+    :water => @measured is not none
+    :salt => @reading() is not none
+    :solids => false
+  }
+}
+
 // These three are in tenths of a gram. A trial that has been recorded wrongly can make the last two
 // negative, and `balance.follow` refuses it.
 pub fn Stage.weight_of(self, role: Role) -> Int { @lines.sum(line => line.weight_as(role)) }
@@ -66,13 +83,15 @@ pub fn Stage.weight_of(self, role: Role) -> Int { @lines.sum(line => line.weight
 pub fn Stage.kept(self) -> Int {
   claim result == trial_yield(self)
 
+  if @measured is some(measured) { return measured.kept.units }
+
   @weight_of(:food) + @water.units + @salt.units + @solids.units - @waste.units
 }
 
 pub fn Stage.discarded(self) -> Int {
   claim result == trial_input(self) - trial_yield(self)
 
-  @weight_of(:bath) - @water.units - @salt.units - @solids.units + @waste.units
+  @weight_of(:food) + @weight_of(:bath) - @kept()
 }
 
 // What a trial takes in and keeps, in tenths of a gram. Claims use these and not the code above, so
@@ -80,8 +99,14 @@ pub fn Stage.discarded(self) -> Int {
 pub spec fn trial_input(stage: Stage) -> Int { stage.lines.sum(line => line.grams.units) }
 
 pub spec fn trial_yield(stage: Stage) -> Int {
-  food = stage.lines.sum(line => if line.role == :food { line.grams.units } else { 0 })
-  food + stage.water.units + stage.salt.units + stage.solids.units - stage.waste.units
+  if stage.measured is some(measured) { return measured.kept.units }
+
+  gained = stage.water.units + stage.salt.units + stage.solids.units
+  trial_food(stage) + gained - stage.waste.units
+}
+
+spec fn trial_food(stage: Stage) -> Int {
+  stage.lines.sum(line => if line.role == :food { line.grams.units } else { 0 })
 }
 
 // Every trial in the tree keeps something.
@@ -124,7 +149,7 @@ pub spec fn Line.brings(self, name: Str) -> Bool {
 
 // Whether an ingredient is food all the way up, through stages that may trim but drain nothing.
 pub spec fn must_stay(name: Str, stage: Stage) -> Bool {
-  not stage.has_losses() and any line in stage.lines { line.role == :food and line.must_hold(name) }
+  not stage.may_lose() and any line in stage.lines { line.role == :food and line.must_hold(name) }
 }
 
 pub spec fn Line.must_hold(self, name: Str) -> Bool {
@@ -137,7 +162,7 @@ pub spec fn Line.must_hold(self, name: Str) -> Bool {
 // Whether an ingredient has a way up on which the food gains something from each bath.
 pub spec fn may_stay(name: Str, stage: Stage) -> Bool {
   any line in stage.lines {
-    (line.role == :food or stage.has_gains()) and line.may_hold(name)
+    (line.role == :food or stage.may_gain()) and line.may_hold(name)
   }
 }
 
@@ -148,9 +173,20 @@ pub spec fn Line.may_hold(self, name: Str) -> Bool {
   }
 }
 
-pub spec fn Stage.has_gains(self) -> Bool { @water > 0 or @salt > 0 or @solids > 0 }
+// With a reading, which way the salt and the water go depends on the pantry.
+pub spec fn Stage.may_gain(self) -> Bool {
+  @reading() is not none or @water_gained() > 0 or @salt > 0 or @solids > 0
+}
 
-pub spec fn Stage.has_losses(self) -> Bool { @water < 0 or @salt < 0 or @solids < 0 }
+pub spec fn Stage.may_lose(self) -> Bool {
+  @reading() is not none or @water_gained() < 0 or @salt < 0 or @solids < 0
+}
+
+// In tenths of a gram, for a stage that has no reading.
+spec fn Stage.water_gained(self) -> Int {
+  measured = @measured else return @water.units
+  measured.kept.units + @waste.units - trial_food(self) - @salt.units - @solids.units
+}
 
 // What `goes_into` says in a claim, for code to ask.
 pub fn Stage.uses(self, name: Str) -> Bool {

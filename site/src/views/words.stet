@@ -3,7 +3,7 @@ import ../rules/balance { Problem }
 import ../rules/book { BadFile, Flaw, max_levels }
 import ../rules/food { micrograms_per_tenth }
 import ../rules/plan { Snag }
-import ../rules/recipe { Tenths }
+import ../rules/recipe { Matter, Tenths }
 
 type Thousandths = Decimal(3)
 
@@ -25,17 +25,27 @@ pub fn trial_grams(tenths: Int) -> Text {
 fn limit(micrograms: Int) -> Text { trial_grams(micrograms / micrograms_per_tenth) }
 
 pub fn of_problem(problem: Problem) -> Text {
-  reason = match problem.fault {
-    :keeps_nothing => "keeps nothing. It needs some food going in, and less lost than that."
-    :loses_too_much(matter, held) =>
+  reason = match (problem.fault, problem.needed) {
+    (:keeps_nothing, _) => "keeps nothing. It needs some food going in, and less lost than that."
+    (:loses_too_much(matter, held), some(needed)) => shortfall("lose", matter, needed, "food", held)
+    (:gains_too_much(matter, held), some(needed)) => shortfall("gain", matter, needed, "bath", held)
+    (:loses_too_much(matter, held), none) =>
       "loses more {matter.name} than the {limit(held)} that its food holds."
-    :gains_too_much(matter, 0) =>
+    (:gains_too_much(matter, 0), none) =>
       "gains {matter.name}, but has no bath with any in it to gain from."
-    :gains_too_much(matter, held) =>
+    (:gains_too_much(matter, held), none) =>
       "gains more {matter.name} than the {limit(held)} that its bath holds."
   }
 
   "{problem.stage_name} {reason}"
+}
+
+fn shortfall(verb: Str, matter: Matter, needed: Tenths, holder: Str, held: Int) -> Text {
+  // Rounding can hide a small shortfall, and make the two figures the same.
+  is_hidden = needed.units * micrograms_per_tenth <= held
+  wanted = if is_hidden { "a little over {limit(held)}" } else { trial_grams(needed.units) }
+  "needs to {verb} {wanted} of {matter.name} to match its measurements, "
+    + "but its {holder} has {if held == 0 { "none" } else { limit(held) }}."
 }
 
 pub fn of_flaw(flaw: Flaw) -> Text {
@@ -70,4 +80,11 @@ expect [999, 1000, 1250, 1_000_000].map(rough_weight) == ["999 g", "1 kg", "1.3 
 test "a limit is quoted in grams, rounded down" {
   problem = Problem { stage_id: 1, stage_name: "Soak", fault: :gains_too_much(:salt, 1_299_999) }
   expect of_problem(problem) == "Soak gains more salt than the 1.2 g that its bath holds."
+}
+
+test "a measured stage's notice says what it needs, and how much there is" {
+  soak = Problem { stage_id: 1, stage_name: "Soak", fault: :loses_too_much(:water, 1_230_000) }
+  expect of_problem(Problem { ..soak, needed: 1.3 })
+    == "Soak needs to lose 1.3 g of water to match its measurements, but its food has 1.2 g."
+  expect of_problem(Problem { ..soak, needed: 1.2 }).contains("lose a little over 1.2 g of water")
 }

@@ -1,0 +1,74 @@
+import ./balance { Problem, changes_in, follow }
+import ./fixtures { food, measured, nested, paste, salted, shelf }
+import ./saltiness
+
+fn shown_in(stage: Stage) -> List<Tenths> {
+  changes = changes_in(stage, shelf)
+  Matter.all.map(matter => changes.shown(matter))
+}
+
+fn salt_in(stage: Stage) -> Percent { saltiness.of_source(:stage(stage), shelf) }
+
+test "the salt gives the reading, and the water then gives the weight" {
+  stage = measured(salted(), 750, 4)
+  expect shown_in(stage) == [-280, 30, 0] and salt_in(stage) == 4
+  expect follow(stage, shelf).kept.weight() == 750_000_000
+  expect follow(stage, shelf).discarded == 1_250_000_000
+}
+
+expect shown_in(measured(salted(), 750, none)) == [-270, 20, 0]
+
+test "solids and trimming stay as entered, and trimmings are as salty as what's kept" {
+  stage = measured(Stage { ..salted(), solids: -10, waste: 50 }, 750, 4)
+  expect shown_in(stage) == [-222, 32, -10] and salt_in(stage) == 4
+}
+
+test "no salt moves if the stage would show the reading anyway" {
+  // The paste has 22 g of salt, which is 12.222% of 180 g.
+  expect changes_in(measured(paste(), 180, 12.22), shelf).salt == 0
+  expect changes_in(measured(paste(), 180, 12.21), shelf).salt == -22_000
+  expect changes_in(measured(paste(), 180, 12.23), shelf).salt == 14_000
+}
+
+test "a reading is shown exactly, even if trimming tips the figure that it would have had" {
+  // It's 1.0046% salt, but the 0.1 g that's kept has 1,005 micrograms, which would show as 1.01%.
+  brine = Stage { id: 1, name: "brine", lines: [food("salt", 1004.6), food("chili", 98_995.4)] }
+  stage = Stage { ..brine, lines: brine.lines + [fixtures.bath("water", 10)], waste: 99_999.9 }
+  expect salt_in(stage) == 1.01
+  expect salt_in(measured(stage, 0.1, 1)) == 1 and salt_in(measured(stage, 0.1, 1.01)) == 1.01
+}
+
+test "half a tenth of salt is shown as a whole one, and the water still makes up the weight" {
+  expect shown_in(measured(salted(), 805, 1)) == [-203.1, 8.1, 0]
+  expect shown_in(measured(paste(), 185, 11)) == [-13.3, -1.7, 0]
+  expect follow(measured(paste(), 185, 11), shelf).kept.salt.sum(it => it.weight) == 20_350_000
+}
+
+test "a stage can need all that its food or its bath holds, but no more" {
+  expect salt_in(measured(salted(), 200, 50)) == 50 and salt_in(measured(paste(), 30, 0)) == 0
+  expect follow(measured(salted(), 1000, 10.01), shelf) fails Problem {
+    fault: :gains_too_much(:salt, 100_000_000),
+    needed: some(100.1),
+    ..,
+  }
+
+  expect follow(measured(paste(), 29.9, 0), shelf) fails Problem {
+    fault: :loses_too_much(:water, 148_000_000),
+    needed: some(148.1),
+    ..,
+  }
+}
+
+test "a change that was entered isn't blamed on the measurements" {
+  expect follow(measured(Stage { ..salted(), salt: 101 }, 800, none), shelf) fails Problem {
+    fault: :gains_too_much(:salt, _),
+    needed: none,
+    ..,
+  }
+}
+
+test "only a reading needs the stages before it to be possible" {
+  stage = Stage { id: 1, name: "rinse", lines: [nested(Stage { ..salted(), salt: 101 }, 100)] }
+  expect shown_in(measured(stage, 90, none)) == [-10, 0, 0]
+  expect changes_in(measured(stage, 90, 1), shelf) fails Problem { stage_id: 2, .. }
+}
