@@ -1,15 +1,15 @@
 // Compares the rules with a slow model in floating point, on recipes that are grown at random.
 import random
-import ./balance { follow }
+import ./balance { changes_in, follow }
 import ./batch
 import ./book { Book, max_levels }
 import ./bracketed { Item }
 import ./findings
 import ./fixtures { food, shelf }
 import ./label
-import ./pantry { Allergen, look_up }
+import ./pantry { Allergen, Hundredths, Percent, look_up }
 import ./plan { Plan }
-import ./recipe { Grams, Line, Matter, Role, Source, Stage, Tenths }
+import ./recipe { Grams, GramsOrZero, Line, Matter, Role, Source, Stage, Tenths }
 import ./saltiness
 import ./tracing
 
@@ -52,17 +52,30 @@ fn cells_of(stage: Stage, role: Role) -> List<Cell> {
   })
 }
 
+// The grams of each Matter that a stage gains.
+fn gains(stage: Stage, food: [Cell]) -> List<F64> {
+  var salt = grams(stage.salt)
+  measured = stage.measured else return [grams(stage.water), salt, grams(stage.solids)]
+  untrimmed = grams(measured.kept) + grams(stage.waste)
+  if measured.reading is some(reading) {
+    held = total(food, it => it.matter == :salt)
+    is_shown = (held / untrimmed * 10_000.0).round() == F64(reading.units)
+    salt = if is_shown { 0.0 } else { untrimmed * F64(reading.units) / 10_000.0 - held }
+  }
+
+  [untrimmed - total(food, _ => true) - salt - grams(stage.solids), salt, grams(stage.solids)]
+}
+
 fn drained(stage: Stage) -> List<Cell> {
   (food, bath) = (cells_of(stage, :food), cells_of(stage, :bath))
+  gain = gains(stage, food).map(it => if it.abs() < 0.000_000_001 { 0.0 } else { it })
   left = scaled(
     food,
-    cell => 1.0
-      + min(grams(stage.change(cell.matter)), 0.0) / total(food, it => it.matter == cell.matter),
+    cell => 1.0 + min(gain[Int(cell.matter)], 0.0) / total(food, it => it.matter == cell.matter),
   )
   gained = scaled(
     bath,
-    cell => max(grams(stage.change(cell.matter)), 0.0)
-      / total(bath, it => it.matter == cell.matter),
+    cell => max(gain[Int(cell.matter)], 0.0) / total(bath, it => it.matter == cell.matter),
   )
   left + gained
 }
@@ -105,7 +118,23 @@ fn grow(edit rng: random.Rng, depth: Int) -> Stage {
   }
 
   stage.waste = Tenths.units(rng.below(200))
-  stage
+  if rng.below(3) == 0 { with_measurements(stage, edit rng) } else { stage }
+}
+
+// Measures a stage at nearly what it has, unless that would come close to being impossible.
+fn with_measurements(stage: Stage, edit rng: random.Rng) -> Stage {
+  salt = total(one_gram(:stage(stage)), it => it.matter == :salt)
+  near = (salt * 10_000.0).round().to_int_clamped(0, 10_000) + 7 * (rng.below(3) - 1)
+  reading = if rng.below(3) == 0 { none } else { Percent.of(Hundredths.units(near)) }
+  measured = fixtures.measured(stage, Tenths.units(stage.kept() + rng.below(100) - 50), reading)
+
+  (food, bath) = (cells_of(stage, :food), cells_of(stage, :bath))
+  for at, gain in gains(measured, food) {
+    held = total(if gain > 0.0 { bath } else { food }, it => Int(it.matter) == at)
+    if gain.abs() > 0.9 * held { return stage }
+  }
+
+  measured
 }
 
 fn product_from(seed: u32) -> Stage {
@@ -125,6 +154,32 @@ test "the list's weights and the saltiness match the model" (seed: u32) {
 
   percent = F64(saltiness.estimate(follow(product, shelf).kept).percent.units) / 100.0
   expect (percent - 100.0 * total(cells, it => it.matter == :salt)).abs() < 0.0051
+}
+
+test "a measured stage keeps its weight, shows its reading and moves what the model does" (
+  seed: u32,
+) {
+  for stage in product_from(seed).stages() {
+    measured = stage.measured else continue
+    kept = follow(stage, shelf).kept
+    expect kept.weight() == measured.kept.units * 100_000
+    expect measured.reading is none or saltiness.estimate(kept).percent == measured.reading
+
+    shown = Matter.all.map(matter => changes_in(stage, shelf).shown(matter))
+    for at, gain in gains(stage, cells_of(stage, :food)) {
+      expect (grams(shown[at]) - gain).abs() < 0.0501
+    }
+
+    expect stage.weight_of(:food) + shown.sum(it => it.units) - stage.waste.units
+      == measured.kept.units
+  }
+}
+
+test "the random recipes have each kind of measured stage" {
+  stages = List.filled_by(40, seed => product_from(u32(seed))).flat_map(it => it.stages())
+  expect stages.any(it => it.measured is not none and it.reading() is none)
+  moved = stages.filter(it => it.reading() is not none).map(it => changes_in(it, shelf).salt)
+  expect moved.has(0) and moved.any(it => it > 0) and moved.any(it => it < 0)
 }
 
 // Each ingredient's place in a bracketed list, such as "paste/stock/water", with its weight there.
@@ -213,5 +268,32 @@ test "an allergen is declared at any depth and dilution, and nothing overflows" 
   expect found.label.allergens.has(:soy) and found.batch is not :snagged(:not_in_recipe)
   for wording in [found.label.bracketed_wording(), found.label.flattened_wording()] {
     expect bracketed.plain_text(wording).contains("soy sauce")
+  }
+}
+
+type Weighed { used: Grams, kept: Grams, reading: Percent?, waste: GramsOrZero }
+type Weighings = List<Weighed> where it.size < max_levels
+
+test "any measurements are either met exactly, with every allergen, or refused" (
+  layers: Weighings,
+) {
+  var product = Stage { id: 0, name: "first", lines: [food("soy sauce", 0.1)] }
+  for at, layer in layers {
+    lines: List<Line> = [
+      fixtures.nested(product, layer.used),
+      fixtures.bath("water", 1_000_000),
+      fixtures.bath("salt", 1_000_000),
+    ]
+    next = Stage { id: at + 1, name: "next", lines, waste: layer.waste }
+    tried = fixtures.measured(next, layer.kept, layer.reading)
+    match findings.work_out(Book { product: tried, shelf }) {
+      :stuck(problem) => expect problem.stage_id == next.id and problem.needed is not none
+      :found(found) => {
+        expect follow(tried, shelf).kept.weight() == layer.kept.units * 100_000
+        expect layer.reading is none or found.salt.percent == layer.reading
+        expect found.label.allergens == [:soy, :wheat]
+        product = tried
+      }
+    }
   }
 }
