@@ -11,6 +11,7 @@ import ../store
 import ./add_line { AddLine }
 import ./exchanges { Exchanges }
 import ./lines { Lines }
+import ./measurements { Measurements }
 import ./salt { SaltGauge }
 import ./stage_menu { StageMenu }
 import ./trial { TrialBalance }
@@ -102,6 +103,7 @@ view StageForm(stage: Stage) {
     <AddLine stage_id={stage.id}/>
     <h3>"What the food gains or loses"</h3>
     <p class="hint">"A gain comes out of the bath. A loss is drained, rinsed or boiled away."</p>
+    <Measurements stage={stage}/>
     <Exchanges stage={stage}/>
     <h3>"How it balances"</h3>
     <TrialBalance stage={stage}/>

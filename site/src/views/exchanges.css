@@ -8,3 +8,4 @@
 select { width: 5.75rem; }
 .input { flex: 1; width: 0; }
 input { min-width: 0; text-align: right; }
+output { padding-block: 0.4rem; font-weight: 600; }

@@ -1,7 +1,9 @@
 // The fields for what a stage gains and loses.
+import ../rules/balance { changes_in }
 import ../rules/recipe { GramsOrZero, Matter, Stage }
 import ../store
 import ./numbers
+import ./words
 
 type Direction = loses | gains
 
@@ -13,7 +15,13 @@ table title(matter: Matter) -> Str {
 
 pub view Exchanges(stage: Stage) {
   <div class="exchanges">
-    for matter in Matter.all { <Exchange stage={stage} matter={matter}/> }
+    for matter in Matter.all {
+      if stage.works_out(matter) {
+        <WorkedOut stage={stage} matter={matter}/>
+      } else {
+        <Exchange stage={stage} matter={matter}/>
+      }
+    }
     <div class="exchange">
       <b>"Trimmed or left behind"</b>
       <span class="input">
@@ -27,6 +35,17 @@ pub view Exchanges(stage: Stage) {
         <span>"g"</span>
       </span>
     </div>
+  </div>
+}
+
+view WorkedOut(stage: Stage, matter: Matter) {
+  live figure = words.of_change(changes_in(stage, store.current.shelf).shown(matter)) catch problem {
+    "Not known until {problem.stage_name} adds up"
+  }
+
+  <div class="exchange">
+    <b class="matter matter-{matter.name}">{title(matter)}</b>
+    <output aria-label="{title(matter)}, as worked out">{@figure}</output>
   </div>
 }
 

@@ -4,7 +4,13 @@ import ./steps { enter }
 with test_tabs
 
 // What a field takes. `outside` is just past each end, and one place too fine.
-data Limits { least: Text, most: Text, outside: List<Text>, message: Text }
+data Limits {
+  least: Text,
+  most: Text,
+  outside: List<Text>,
+  message: Text,
+  may_be_blank: Bool = false,
+}
 
 const whole = Limits {
   least: "1",
@@ -58,6 +64,19 @@ const screens: List<(Text, List<(Text, Limits)>)> = [
       ("Grams trimmed or left behind", weight_or_zero),
     ],
   ),
+  (
+    "Edit Trimmed cabbage; Measured",
+    [
+      ("Least salt, percent", percent),
+      ("Most salt, percent", percent),
+      ("Grams of Napa cabbage", weight),
+      ("Weight kept, g", weight),
+      ("Salt in grams", weight_or_zero),
+      ("Solids in grams", weight_or_zero),
+      ("Grams trimmed or left behind", weight_or_zero),
+      ("Salt reading, %", Limits { ..percent, may_be_blank: true }),
+    ],
+  ),
 ]
 
 fn saved(tab: BrowserTab) -> Text? { tab.stored(:local, "kimchi-book") }
@@ -66,12 +85,14 @@ test "each number field says what it takes when it refuses an entry, and takes j
   set_time_limit(3m)
   (way_in, fields) = each(screens)
   tab = open_tab("/")
-  tab.click(way_in)
+  for control in way_in.split_text("; ") { tab.click(control) }
   expect tab.count(css("input[inputmode]")) == fields.size
 
   for (field, limits) in fields {
     enter(tab, field, "7")
     for at, typed in limits.outside + ["lots", ""] {
+      if typed == "" and limits.may_be_blank { continue }
+
       // The two ends are taken in turn, so each is a change. That also clears the last message.
       earlier = saved(tab)
       enter(tab, field, if at % 2 == 0 { limits.most } else { limits.least })

@@ -37,3 +37,23 @@ pub fn expect_product(tab: BrowserTab, name: Str) {
 
 // What goes into the open stage, what it keeps and what it discards.
 pub fn sums(tab: BrowserTab) -> List<Text> { tab.texts(css(".heap strong")) }
+
+pub fn open_stage(tab: BrowserTab, stage: Str) {
+  tab.click("Recipe")
+  tab.click(css("[role=treeitem]", text: stage))
+}
+
+// Switches the open stage to measured, and enters its measurements.
+pub fn measure(tab: BrowserTab, kept: Str, reading: Str) {
+  tab.click("Measured")
+  enter(tab, "Weight kept, g", kept)
+  enter(tab, "Salt reading, %", reading)
+}
+
+pub fn with_todays_cabbage() -> BrowserTab {
+  tab = editing("Salted cabbage")
+  measure(tab, "6800", "1.30")
+  tab
+}
+
+pub fn finished_salt(tab: BrowserTab) -> Text { tab.texts(css(".salt-figure")).join(" ") }

@@ -4,6 +4,7 @@ import ../rules/book { BadFile, Flaw, max_levels }
 import ../rules/food { micrograms_per_tenth }
 import ../rules/plan { Snag }
 import ../rules/recipe { Matter, Tenths }
+import ../rules/switching
 
 type Thousandths = Decimal(3)
 
@@ -19,6 +20,12 @@ pub fn rough_weight(grams: Int) -> Text {
 
 pub fn trial_grams(tenths: Int) -> Text {
   "{Tenths.units(tenths).text().without_trailing_zeros().with_commas()} g"
+}
+
+pub fn of_change(change: Tenths) -> Text {
+  if change == 0 { return "No change" }
+
+  "{if change > 0 { "Gains" } else { "Loses" }} {trial_grams(change.abs().units)}"
 }
 
 // A limit is rounded down, so that entering the figure that's quoted puts the problem right.
@@ -46,6 +53,22 @@ fn shortfall(verb: Str, matter: Matter, needed: Tenths, holder: Str, held: Int) 
   wanted = if is_hidden { "a little over {limit(held)}" } else { trial_grams(needed.units) }
   "needs to {verb} {wanted} of {matter.name} to match its measurements, "
     + "but its {holder} has {if held == 0 { "none" } else { limit(held) }}."
+}
+
+pub fn of_refused_switch(refusal: switching.Refusal) -> Text {
+  reason = match refusal {
+    :unknown_changes(problem) => "its changes can't be worked out. {of_problem(problem)}"
+    :unfit_weight(kept) if kept <= 0 => "it keeps nothing, so there's no weight to start from."
+    :unfit_weight(kept) =>
+      "it keeps {trial_grams(kept.units)}, and a measured weight can be at most 1,000,000 g."
+    :unfit_change(matter, change) =>
+      "its {matter.name} changes by {trial_grams(change.abs().units)}, "
+        + "and that field takes at most 1,000,000 g."
+    :would_break(problem) =>
+      "rounding its changes to 0.1 g would make a stage impossible: {of_problem(problem)}"
+  }
+
+  "The stage wasn't switched, since {reason}"
 }
 
 pub fn of_flaw(flaw: Flaw) -> Text {
