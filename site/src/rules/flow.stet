@@ -48,6 +48,11 @@ pub fn Diagram.thickness(self, grams: Amount) -> F64 { F64(grams) * @pixels_per_
 
 pub fn Diagram.columns(self) -> Int { 1 + (@nodes.map(node => node.column).max() else 0) }
 
+// How salty a stage leaves what it keeps.
+pub fn Diagram.salt_in(self, stage_id: Int) -> Hundredths {
+  (@nodes.first_where(node => node.stage_id == stage_id) else panic("each stage has a node")).salt
+}
+
 // Adds a band at the bottom. Its own node goes last, after all those that feed it.
 fn Diagram.place(edit self, source: Source, input: Input, column: Int, facts: Facts) {
   start = @height

@@ -5,6 +5,7 @@ import icons { Icon }
 import extra/data_table { column }
 import ../rules/batch { Batch, Input, Step }
 import ../rules/findings { Scaled }
+import ../rules/pantry { Hundredths }
 import ../rules/recipe { Stage }
 import ../rules/sheet
 import ../store
@@ -16,7 +17,7 @@ live product = store.current.product
 
 pub view BatchSheet(scaled: Scaled) {
   <PlanBar scaled={scaled}/>
-  if scaled is :scaled(made, _) {
+  if scaled is :scaled(made, diagram) {
     <header class="row">
       <h2>"Batch sheet for {store.current.name}"</h2>
       <div class="row end no-print">
@@ -32,7 +33,13 @@ pub view BatchSheet(scaled: Scaled) {
     </header>
     <div class="sheet">
       for at, stage in @product.stages() key stage.id {
-        <StepCard number={at + 1} stage={stage} step={made.step(stage.id)} made={made}/>
+        <StepCard
+          number={at + 1}
+          stage={stage}
+          step={made.step(stage.id)}
+          salt={diagram.salt_in(stage.id)}
+          made={made}
+        />
       }
       <section class="card stores">
         <h3>"From the stores"</h3>
@@ -46,7 +53,7 @@ pub view BatchSheet(scaled: Scaled) {
   }
 }
 
-view StepCard(number: Int, stage: Stage, step: Step, made: Batch) {
+view StepCard(number: Int, stage: Stage, step: Step, salt: Hundredths, made: Batch) {
   live rows = List.filled_by(step.inputs.size, at => {
     input = step.inputs[at]
     Weighing {
@@ -69,6 +76,10 @@ view StepCard(number: Int, stage: Stage, step: Step, made: Batch) {
       <span><b>{kilograms(step.kept)}</b> " kept"</span>
       " + "
       <span><b>{kilograms(step.discarded)}</b> " discarded"</span>
+    </p>
+    <p class="expected-salt">
+      "Salt in what's kept: " <b>"{salt}%"</b>
+      if stage.reading() is not none { " measured" }
     </p>
   </section>
 }

@@ -1,4 +1,5 @@
 import test_tabs { css, open_tab }
+import ./steps { expected_salt, measure, open_stage, with_todays_cabbage }
 
 test "the sheet has each stage's weights, and they add up as they're printed" with test_tabs {
   tab = open_tab("/")
@@ -28,6 +29,31 @@ test "the sheet has each stage's weights, and they add up as they're printed" wi
   [file] = tab.downloads() else panic("one file is downloaded")
   expect file.name == "Baechu kimchi batch.csv"
   expect file.body.contains("Seasoning paste,Garlic,food,18000")
+}
+
+test "each step gives the salt to expect, on paper too, and says which is a reading"
+    with test_tabs {
+  tab = with_todays_cabbage()
+  open_stage(tab, "Fish sauce")
+  measure(tab, "2500", "")
+
+  // The radish keeps 8 g of salt in 880 g, the stock 3 g in 1,720 g and the sauce 669 g in 2,500 g.
+  expect expected_salt(tab)[..7]
+    == ["0.00%", "3.11%", "1.30% measured", "0.91%", "0.00%", "0.17%", "26.76%"]
+  tab.set_printing(true)
+  expect tab.is_visible("Salt in what's kept: 1.30% measured")
+}
+
+test "a measured stage's rows of the CSV are like any other's" with test_tabs {
+  tab = with_todays_cabbage()
+  for control in [
+    "Batch sheet", "Download CSV", "Recipe", "Measured", "Batch sheet", "Download CSV",
+  ] {
+    tab.click(control)
+  }
+
+  [measured, entered] = tab.downloads() else panic("two files are downloaded")
+  expect measured.body == entered.body
 }
 
 test "a long name doesn't push a printed step's weights out of its box" with test_tabs {

@@ -2,7 +2,8 @@ import test_tabs { BrowserTab, css, open_tab }
 import ../rules/book { Book }
 import ../rules/fixtures { bath, food, measured, nested, salted, shelf }
 import ./steps {
-  editing, enter, finished_salt, measure, open_stage, showing, sums, with_todays_cabbage,
+  editing, enter, expected_salt, finished_salt, measure, open_stage, showing, sums,
+  with_todays_cabbage,
 }
 
 with test_tabs
@@ -45,6 +46,8 @@ test "today's cabbage gives the same figures after a reload, and in a download" 
   expect tab.texts(css(".makeup"))[1].ends_with(" 1.30% salt")
   for control in ["Batch sheet", "From a delivery"] { tab.click(control) }
   expect tab.texts(css(".finished")) == ["1,435.286 kg"]
+  salt = expected_salt(tab)
+  expect [salt[1], salt[2], salt[7]] == ["3.11%", "1.30% measured", "3.53%"]
 }
 
 test "measurements stand when an earlier stage changes, and switching back writes them in" {

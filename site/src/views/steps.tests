@@ -57,3 +57,9 @@ pub fn with_todays_cabbage() -> BrowserTab {
 }
 
 pub fn finished_salt(tab: BrowserTab) -> Text { tab.texts(css(".salt-figure")).join(" ") }
+
+// What the batch sheet says of the salt at each step.
+pub fn expected_salt(tab: BrowserTab) -> List<Text> {
+  tab.click("Batch sheet")
+  tab.texts(css(".expected-salt")).map(it => it.replace("Salt in what's kept: ", ""))
+}
