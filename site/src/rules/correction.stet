@@ -1,0 +1,109 @@
+// Finds the grams of one line that bring the finished saltiness to an aim.
+//
+// With no reading on its way, each amount in a later stage moves one way only as the line grows. So
+// the saltiness passes the aim at most once, and the weights that are possible have no gaps.
+import ./balance { Problem, follow }
+import ./exact_salt { Fraction }
+import ./nesting
+import ./pantry { Hundredths, Ingredient, Percent }
+import ./recipe { Grams, Line, Stage, Tenths }
+import ./saltiness
+
+const heaviest: Grams = 1_000_000
+
+// `at` is the line's position in its stage.
+pub data Spot { stage_id: Int, at: Int }
+
+pub type Answer =
+  | offer(grams: Grams, corrected: Stage)
+  | already_shown
+  | out_of_reach(nearest: Hundredths)
+  | impossible(Problem)
+  | is_measured(stage: Text)
+  | goes_to_reading(stage: Text)
+
+pub fn is_correctable(line: Line) -> Bool { line.role == :food and line.stage_id() is none }
+
+pub fn starting_aim(least: Percent, most: Percent) -> Percent { (least + most).div(2, :ceiling) }
+
+// `spot` has to be a line of the product that `is_correctable`.
+pub fn correct(product: Stage, spot: Spot, aim: Percent, shelf: [Ingredient]) -> Answer {
+  try_to_correct(product, spot, aim, shelf) catch problem { :impossible(problem) }
+}
+
+fn try_to_correct(product: Stage, spot: Spot, aim: Percent, shelf: [Ingredient]) -> Answer
+    fails Problem {
+  shown = shown_salt(product, shelf)
+  stage = nesting.find(product, spot.stage_id) else panic("the line is in the product")
+  if stage.measured is not none { return :is_measured(stage.name) }
+  if reading_after(product, stage.id) is some(name) { return :goes_to_reading(name) }
+  if shown == aim { return :already_shown }
+
+  grams = Search { product, spot, aim, shelf }.best_weight(stage)
+  corrected = reweighed(product, spot, grams)
+  nearest = shown_salt(corrected, shelf)
+  if nearest == aim { :offer(grams, corrected) } else { :out_of_reach(nearest) }
+}
+
+fn shown_salt(product: Stage, shelf: [Ingredient]) -> Hundredths fails Problem {
+  saltiness.estimate(follow(product, shelf).kept).percent
+}
+
+// The first stage with a reading that this one goes on to.
+fn reading_after(product: Stage, id: Int) -> Text? {
+  parent = try nesting.parent_of(product, id)
+  if parent.reading() is none { reading_after(product, parent.id) } else { parent.name }
+}
+
+fn reweighed(product: Stage, spot: Spot, grams: Grams) -> Stage {
+  var changed = copy product
+  nesting.change_stage(edit changed, spot.stage_id, it => it.lines[spot.at].grams = grams)
+  changed
+}
+
+// Its weights are in tenths of a gram. The product is possible as it stands.
+type Search { product: read Stage, spot: Spot, aim: Percent, shelf: [Ingredient] }
+
+fn Search.best_weight(self, stage: Stage) -> Grams {
+  current = stage.lines[@spot.at].grams.units
+
+  // Any lighter, and the stage would keep nothing.
+  lightest = max(1, current - stage.kept() + 1)
+  side = @excess(lightest).sign()
+  last_on_that_side = farthest(lightest, heaviest.units, weight => @excess(weight).sign() == side)
+
+  var ideal = lightest
+  for weight in last_on_that_side..=min(last_on_that_side + 1, heaviest.units) {
+    if @excess(weight).is_nearer_zero_than(@excess(ideal)) { ideal = weight }
+  }
+
+  Tenths.units(farthest(current, ideal, weight => @is_possible(weight)))
+}
+
+fn Search.with_weight(self, weight: Int) -> Stage {
+  reweighed(@product, @spot, Tenths.units(weight))
+}
+
+fn Search.excess(self, weight: Int) -> Fraction {
+  exact_salt.excess(@with_weight(weight), @aim, @shelf) catch _ {
+    panic("no stage with a reading has changed")
+  }
+}
+
+fn Search.is_possible(self, weight: Int) -> Bool {
+  _ = follow(@with_weight(weight), @shelf) catch _ { return false }
+  true
+}
+
+// The last number that passes on the way from `start`, which does, to `end`.
+fn farthest(start: Int, end: Int, passes: fn(Int) -> Bool) -> Int {
+  if passes(end) { return end }
+
+  var good = start, bad = end
+  while (bad - good).abs() > 1 {
+    middle = (good + bad) / 2
+    if passes(middle) { good = middle } else { bad = middle }
+  }
+
+  good
+}
