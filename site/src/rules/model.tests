@@ -4,9 +4,11 @@ import ./balance { changes_in, follow }
 import ./batch
 import ./book { Book, max_levels }
 import ./bracketed { Item }
+import ./correction { Spot, correct }
 import ./findings
 import ./fixtures { food, shelf }
 import ./label
+import ./nesting
 import ./pantry { Allergen, Hundredths, Percent, look_up }
 import ./plan { Plan }
 import ./recipe { Grams, GramsOrZero, Line, Matter, Role, Source, Stage, Tenths }
@@ -244,6 +246,64 @@ test "the two lists and the trails agree with each other" (seed: u32) {
     == Allergen.all.filter(it => not tracing.trails(it, product, shelf).is_empty())
 }
 
+fn with_weight(product: Stage, spot: Spot, tenths: Int) -> Stage {
+  var changed = copy product
+  nesting.change_stage(
+    edit changed,
+    spot.stage_id,
+    it => it.lines[spot.at].grams = Tenths.units(tenths),
+  )
+  changed
+}
+
+// The finished saltiness as the page shows it, if every stage is possible.
+fn shown_for(product: Stage) -> Hundredths? {
+  some(saltiness.of_source(:stage(product), shelf)) catch _ { none }
+}
+
+// How far the unrounded saltiness is from an aim.
+fn miss(product: Stage, aim: Percent) -> F64 {
+  (total(one_gram(:stage(product)), it => it.matter == :salt) - F64(aim.units) / 10_000.0).abs()
+}
+
+// Weights in tenths of a gram, from one end of a line's range to the other.
+const ladder: List<Int> = [1, 2, 30, 400, 1500, 4000, 9000, 30_000, 500_000, 9_999_999, 10_000_000]
+
+test "no weight does better than a correction, and none is refused without cause" (seed: u32) {
+  set_time_limit(2m)
+  var rng = random.new(seed)
+  product = grow(edit rng, 2)
+  stages = product.stages()
+  stage = stages[rng.below(stages.size)]
+  spot = Spot { stage_id: stage.id, at: rng.below(stage.lines.size) }
+  if not correction.is_correctable(stage.lines[spot.at]) { return }
+
+  // Most aims are ones that some weight gives.
+  reachable = shown_for(with_weight(product, spot, 1 + rng.below(10.pow(1 + rng.below(7)))))
+  aim: Percent = reachable else Hundredths.units(rng.below(10_001))
+  readings = stages.filter(it => it.reading() is not none and it.stages().has(stage))
+  match correct(product, spot, aim, shelf) {
+    :impossible(_) => panic("every stage is a possible one")
+    :is_measured(_) => expect stage.measured is not none
+    :goes_to_reading(name) => expect stage.measured is none and name == readings[0].name
+    :already_shown => expect shown_for(product) == aim
+    :out_of_reach(nearest) => {
+      expect reachable is none and stage.measured is none and readings.is_empty()
+      for shown in ladder.filter_map(it => shown_for(with_weight(product, spot, it))) {
+        expect (shown - aim).abs() >= (nearest - aim).abs()
+      }
+    }
+    :offer(weight, corrected) => {
+      expect shown_for(product) != aim and stage.measured is none and readings.is_empty()
+      expect corrected == with_weight(product, spot, weight.units) and shown_for(corrected) == aim
+      for tenths in ladder + [max(weight.units - 1, 1), min(weight.units + 1, 10_000_000)] {
+        other = with_weight(product, spot, tenths)
+        expect shown_for(other) is none or miss(other, aim) > miss(corrected, aim) - 1e-14
+      }
+    }
+  }
+}
+
 // The recipes above are moderate. Here each stage's figures run to the ends of their ranges.
 type Extreme { used: Grams, added: Grams, role: Role, ingredient: u8, is_mostly_waste: Bool }
 type Extremes = List<Extreme> where it.size < max_levels
@@ -266,6 +326,7 @@ test "an allergen is declared at any depth and dilution, and nothing overflows" 
   expect book.flaw() is none
   :found(found) = findings.work_out(book) else panic("every stage is a possible one")
   expect found.label.allergens.has(:soy) and found.batch is not :snagged(:not_in_recipe)
+  expect correct(product, Spot { stage_id: 0, at: 0 }, 2, shelf) is not :impossible(_)
   for wording in [found.label.bracketed_wording(), found.label.flattened_wording()] {
     expect bracketed.plain_text(wording).contains("soy sauce")
   }
