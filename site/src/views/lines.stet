@@ -3,11 +3,13 @@ import fields
 import icons { Icon }
 import extra/data_table { column }
 import ../place
+import ../rules/correction { Spot, is_correctable }
 import ../rules/pantry { list_allergens }
 import ../rules/recipe { Grams, Role, Stage }
 import ../rules/tracing
 import ../store
 import ./numbers
+import ./salt_correction { SaltCorrection }
 import ./tables
 
 data Row {
@@ -18,6 +20,7 @@ data Row {
   allergens: Text,
   role: Role,
   grams: Grams,
+  is_correctable: Bool,
 }
 
 Row is fields.Fields
@@ -43,6 +46,7 @@ fn row_for(stage: Stage, at: Int) -> Row {
     allergens,
     role: line.role,
     grams: line.grams,
+    is_correctable: is_correctable(line),
   }
 }
 
@@ -56,6 +60,15 @@ pub view Lines(stage: Stage) {
   live rows = List.filled_by(stage.lines.size, at => row_for(stage, at))
   live table = data_table.table(@rows, row => row.id, @columns, tables.every_row)
 
+  // A correction follows its row's id, and ends if that row goes or becomes a bath.
+  var chosen_id: Text? = none
+  live correcting: Row? = @rows.first_where(row => row.id == @chosen_id and row.is_correctable)
+  task forget_a_lost_row {
+    run while @chosen_id is not none and @correcting is none
+
+    @chosen_id = none
+  }
+
   <data_table.Table
     table={@table}
     label="What goes in"
@@ -63,11 +76,19 @@ pub view Lines(stage: Stage) {
     cards={false}
     class="dense lines"
   >
-    view cell(row, field) { <Cell id={stage.id} row={row} field={field}/> }
+    view cell(row, field) { <Cell id={stage.id} row={row} field={field} on.correct={@chosen_id = row.id}/> }
   </data_table.Table>
+  if @correcting is some(row) {
+    <SaltCorrection
+      spot={Spot { stage_id: stage.id, at: row.at }}
+      line={stage.lines[row.at]}
+      stage_name={stage.name}
+      on.close={@chosen_id = none}
+    />
+  }
 }
 
-view Cell(id: Int, row: Row, field: Str) {
+view Cell(id: Int, row: Row, field: Str, on.correct) {
   // The next line slides under the pointer, so a double click would otherwise remove that too.
   fn remove(click_count: Int) {
     if click_count <= 1 and store.change_stage(id, it => it.lines.remove(row.at)) {
@@ -76,7 +97,7 @@ view Cell(id: Int, row: Row, field: Str) {
   }
 
   match field {
-    "name" => <Name row={row}/>
+    "name" => <Name row={row} on.correct={on.correct()}/>
     "role" => <select
       aria-label="Use of {row.name}"
       value={row.role}
@@ -104,7 +125,7 @@ view Cell(id: Int, row: Row, field: Str) {
   }
 }
 
-view Name(row: Row) {
+view Name(row: Row, on.correct) {
   <span class="name">
     if row.stage_id is some(id) {
       <button class="link" aria-label="Edit {row.name}" on.click={place.open_stage(id)}>
@@ -114,5 +135,10 @@ view Name(row: Row) {
       <span>{row.name}</span>
     }
     if not row.allergens.is_empty() { <span class="badge warning">{row.allergens}</span> }
+    if row.is_correctable {
+      <button class="link correct" aria-label="Correct salt with {row.name}" on.click={on.correct()}>
+        "Correct salt"
+      </button>
+    }
   </span>
 }

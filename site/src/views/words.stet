@@ -1,9 +1,11 @@
 // How figures and refusals are worded.
 import ../rules/balance { Problem }
 import ../rules/book { BadFile, Flaw, max_levels }
+import ../rules/correction { Answer }
 import ../rules/food { micrograms_per_tenth }
+import ../rules/pantry { Percent }
 import ../rules/plan { Snag }
-import ../rules/recipe { Matter, Tenths }
+import ../rules/recipe { Line, Matter, Tenths }
 import ../rules/switching
 
 type Thousandths = Decimal(3)
@@ -69,6 +71,20 @@ pub fn of_refused_switch(refusal: switching.Refusal) -> Text {
   }
 
   "The stage wasn't switched, since {reason}"
+}
+
+pub fn of_correction(answer: Answer, line: Line, aim: Percent) -> Text {
+  match answer {
+    :offer(grams, _) =>
+      "Use {trial_grams(grams.units)} of {line.name()} in place of {trial_grams(line.grams.units)}, "
+        + "and the finished saltiness will be {aim}%."
+    :already_shown => "The finished saltiness is already {aim}%, so there's nothing to change."
+    :out_of_reach(nearest) => "This line can't reach {aim}%. The nearest that it can reach is {nearest}%."
+    :impossible(problem) => "The salt can't be corrected while a stage is impossible. {of_problem(problem)}"
+    :is_measured(stage) => "This line can't correct the salt, since {stage} is measured."
+    :goes_to_reading(stage) =>
+      "This line can't correct the salt, since it goes on to {stage}, which has a salt reading."
+  }
 }
 
 pub fn of_flaw(flaw: Flaw) -> Text {

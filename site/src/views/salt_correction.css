@@ -1,0 +1,2 @@
+p { overflow-wrap: anywhere; }
+input { max-width: 8rem; text-align: right; }
