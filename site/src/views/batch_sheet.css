@@ -33,4 +33,4 @@ hgroup p { white-space: pre-line; overflow-wrap: anywhere; }
   font-size: 0.8rem;
 }
 .sum b { display: block; color: var(--foreground); }
-.expected-salt { padding-inline: 0.75rem; font-size: 0.9rem; }
+.expected-salt { margin: 0; padding-inline: 0.75rem; font-size: 0.9rem; }
