@@ -1,6 +1,6 @@
 // Follows the water, salt and solids of each ingredient through a stage's trial.
 import ./food { Food, Portion, drain_to, holds, mass, mentions, micrograms_per_tenth, weigh }
-import ./measuring { Changes, changes_to }
+import ./measuring { Changes, changes_to, gives_the_reading, meets_reading }
 import ./pantry { Ingredient, stocked }
 import ./recipe { Line, Matter, Role, Stage, Tenths, goes_into, has_yields, may_stay, must_stay }
 import ./shares { Amount }
@@ -53,6 +53,7 @@ spec fn is_as_recorded(balance: Balance, stage: Stage) -> Bool {
 // `shelf` has to have every ingredient that the stage uses.
 pub fn follow(stage: Stage, shelf: [Ingredient]) -> Balance fails Problem {
   claim if succeeds { is_as_recorded(result, stage) }
+  claim if succeeds { meets_reading(result.kept, stage) }
   claim if succeeds { has_yields(stage) }
   claim if succeeds {
     every name: Text { result.kept.has(name) == goes_into(name, stage) }
@@ -142,6 +143,7 @@ fn settle(stage: Stage, mixture: Food, bath: Food) -> Balance fails Problem {
   proved require mixture.mass() == mass_as(stage.lines, :food)
   proved require bath.mass() == mass_as(stage.lines, :bath)
   claim if succeeds { is_as_recorded(result, stage) }
+  claim if succeeds { meets_reading(result.kept, stage) }
   claim if succeeds {
     every name: Text {
       result.kept.has(name) == (mixture.has(name) or bath.has(name))
@@ -171,9 +173,12 @@ fn settle(stage: Stage, mixture: Food, bath: Food) -> Balance fails Problem {
 
   if stage.kept() <= 0 { fail problem_in(stage, :keeps_nothing, changes) }
 
+  kept = drained.resized(stage.kept() * micrograms_per_tenth)
+  proof gives_the_reading(mixture, stage, drained, kept)
+
   Balance {
     going_in: mixture.mixed_with(bath),
-    kept: drained.resized(stage.kept() * micrograms_per_tenth),
+    kept,
     discarded: stage.discarded() * micrograms_per_tenth,
   }
 }

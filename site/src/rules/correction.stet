@@ -6,7 +6,7 @@ import ./balance { Problem, follow }
 import ./exact_salt { Fraction }
 import ./nesting
 import ./pantry { Hundredths, Ingredient, Percent }
-import ./recipe { Grams, Line, Stage, Tenths }
+import ./recipe { Grams, Line, Source, Stage, Tenths, goes_into }
 import ./saltiness
 
 const heaviest: Grams = 1_000_000
@@ -28,6 +28,18 @@ pub fn starting_aim(least: Percent, most: Percent) -> Percent { (least + most).d
 
 // `spot` has to be a line of the product that `is_correctable`.
 pub fn correct(product: Stage, spot: Spot, aim: Percent, shelf: [Ingredient]) -> Answer {
+  // Once an offer is accepted, every stage is possible and the page shows the aim.
+  claim if result is :offer(_, corrected) {
+    follow(corrected, shelf) returns trial and saltiness.estimate(trial.kept).percent == aim
+  }
+
+  claim if result is :offer(grams, corrected) { differs_only_at(spot, grams, product, corrected) }
+
+  // No ingredient leaves the recipe, so `draft` declares the same allergens.
+  claim if result is :offer(_, corrected) {
+    every name: Text { goes_into(name, corrected) == goes_into(name, product) }
+  }
+
   try_to_correct(product, spot, aim, shelf) catch problem { :impossible(problem) }
 }
 
@@ -55,10 +67,38 @@ fn reading_after(product: Stage, id: Int) -> Text? {
   if parent.reading() is none { reading_after(product, parent.id) } else { parent.name }
 }
 
-fn reweighed(product: Stage, spot: Spot, grams: Grams) -> Stage {
-  var changed = copy product
-  nesting.change_stage(edit changed, spot.stage_id, it => it.lines[spot.at].grams = grams)
-  changed
+fn reweighed(stage: Stage, spot: Spot, grams: Grams) -> Stage {
+  claim differs_only_at(spot, grams, stage, result)
+  claim every name: Text { goes_into(name, result) == goes_into(name, stage) }
+
+  var lines = List<Line>()
+  for at, line in stage.lines {
+    source: Source = match line.source {
+      :ingredient(_) => line.source
+      :stage(child) => :stage(reweighed(child, spot, grams))
+    }
+
+    is_spot = stage.id == spot.stage_id and at == spot.at
+    lines.push(Line { ..line, source, grams: if is_spot { grams } else { line.grams } })
+  }
+
+  Stage { ..stage, lines }
+}
+
+// The line at `spot` has these grams, and every other entry is as it was, at every depth.
+spec fn differs_only_at(spot: Spot, grams: Grams, earlier: Stage, later: Stage) -> Bool {
+  identical(later, Stage { ..earlier, lines: later.lines })
+    and later.lines.size == earlier.lines.size
+    and every at, was in earlier.lines {
+      now = later.lines[at]
+      now.role == was.role
+        and now.grams == (if spot == Spot { stage_id: earlier.id, at } { grams } else { was.grams })
+        and match was.source {
+          :ingredient(name) => now.source is :ingredient(same) and same == name
+          :stage(child) =>
+            now.source is :stage(changed) and differs_only_at(spot, grams, child, changed)
+        }
+    }
 }
 
 // Its weights are in tenths of a gram. The product is possible as it stands.

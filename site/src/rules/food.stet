@@ -1,7 +1,7 @@
 // Some food, in micrograms, with the ingredient that each part of it came from. Claims speak of its
 // `mass` where the code says `weight`, since a claim's sums can't overflow.
 import ./pantry { Ingredient }
-import ./shares { Amount, apportion }
+import ./shares { Amount, apportion, is_fair_share }
 
 pub const micrograms_per_tenth = 100_000
 
@@ -106,6 +106,7 @@ pub fn Food.resized(self, total: Amount) -> Food {
   claim every name: Text { result.has(name) == @has(name) }
   claim every name: Text { result.holds(name) == @holds(name) }
   claim if total <= @mass() { result.is_part_of(self) }
+  claim mass(result.salt) == salt_share(total, weigh(@water), weigh(@salt), weigh(@solids))
 
   weights = apportion(total, [weigh(@water), weigh(@salt), weigh(@solids)])
   Food {
@@ -113,6 +114,13 @@ pub fn Food.resized(self, total: Amount) -> Food {
     salt: resize(@salt, weights[1]),
     solids: resize(@solids, weights[2]),
   }
+}
+
+// The salt that `resized` leaves in food which has these amounts.
+pub fn salt_share(total: Amount, water: Amount, salt: Amount, solids: Amount) -> Amount {
+  claim is_fair_share(result, total, salt, water + salt + solids)
+
+  apportion(total, [water, salt, solids])[1]
 }
 
 pub fn Food.mixed_with(take self, other: Food) -> Food {

@@ -1,9 +1,9 @@
 // Works out what a stage gains and loses, from what's entered or from what was measured.
-import ./food { Food, micrograms_per_tenth, weigh }
+import ./food { Food, mass, micrograms_per_tenth, salt_share, weigh }
 import ./pantry { Percent }
 import ./recipe { Matter, Stage, Tenths }
 import ./saltiness { percent_of }
-import ./shares { apportion }
+import ./shares { is_fair_share }
 
 // In micrograms. A gain is above zero, and a loss is below.
 pub data Changes { water: Int, salt: Int, solids: Int }
@@ -39,7 +39,53 @@ fn already_shows(reading: Percent, mixture: Food, stage: Stage) -> Bool {
   if water < 0 or solids < 0 { return false }
 
   kept = stage.kept() * micrograms_per_tenth
-  percent_of(apportion(kept, [water, salt, solids])[1], kept) == reading
+  percent_of(salt_share(kept, water, salt, solids), kept) == reading
+}
+
+pub spec fn meets_reading(kept: Food, stage: Stage) -> Bool {
+  reading = stage.measured?.reading else return true
+  rounds_to(reading.units, mass(kept.salt), kept.mass())
+}
+
+// A part of a whole is this many hundredths of a percent, with a half rounded up.
+spec fn rounds_to(hundredths: Int, part: Int, whole: Int) -> Bool {
+  -whole <= 2 * (part * 10_000 - hundredths * whole) < whole
+}
+
+// Food that has had these changes, and has then been trimmed, shows its reading.
+pub proof fn gives_the_reading(mixture: Food, stage: Stage, drained: Food, kept: Food) {
+  require mass(drained.salt) == mass(mixture.salt) + changes_to(mixture, stage).salt
+  require mass(drained.solids) == mass(mixture.solids) + changes_to(mixture, stage).solids
+  require drained.mass() == (stage.kept() + stage.waste.units) * micrograms_per_tenth
+  require kept.mass() == stage.kept() * micrograms_per_tenth and kept.mass() > 0
+  require mass(kept.salt) == salt_share(
+    stage.kept() * micrograms_per_tenth,
+    weigh(drained.water),
+    weigh(drained.salt),
+    weigh(drained.solids),
+  )
+  claim meets_reading(kept, stage)
+
+  if stage.reading() is some(reading) and not already_shows(reading, mixture, stage) {
+    prove mass(drained.salt) * 10_000 == reading.units * drained.mass()
+    prove is_fair_share(mass(kept.salt), kept.mass(), mass(drained.salt), drained.mass())
+    exact_share(
+      mass(kept.salt),
+      stage.kept() * 10,
+      mass(drained.salt),
+      drained.mass(),
+      reading.units,
+    )
+  }
+}
+
+// A fair share is exact when its exact value is a whole number.
+proof fn exact_share(share: Int, lots: Int, part: Int, whole: Int, hundredths: Int) {
+  require whole > 0 and part * 10_000 == hundredths * whole
+  require is_fair_share(share, lots * 10_000, part, whole)
+  claim share == lots * hundredths
+
+  prove lots * 10_000 * part == lots * hundredths * whole
 }
 
 // The salt is to the nearest tenth of a gram, and the water makes up the weight.

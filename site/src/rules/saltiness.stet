@@ -30,6 +30,10 @@ pub fn estimate(food: Food) -> Saltiness {
 }
 
 pub fn of_source(source: Source, shelf: [Ingredient]) -> Hundredths fails Problem {
+  claim if succeeds and source is :stage(stage) and stage.reading() is some(reading) {
+    result == reading
+  }
+
   match source {
     :ingredient(name) => stocked(shelf, name).salt
     :stage(stage) => estimate(follow(stage, shelf).kept).percent

@@ -76,7 +76,9 @@ pub view Lines(stage: Stage) {
     cards={false}
     class="dense lines"
   >
-    view cell(row, field) { <Cell id={stage.id} row={row} field={field} on.correct={@chosen_id = row.id}/> }
+    view cell(row, field) {
+      <Cell id={stage.id} row={row} field={field} on.correct={@chosen_id = row.id}/>
+    }
   </data_table.Table>
   if @correcting is some(row) {
     <SaltCorrection
@@ -136,7 +138,11 @@ view Name(row: Row, on.correct) {
     }
     if not row.allergens.is_empty() { <span class="badge warning">{row.allergens}</span> }
     if row.is_correctable {
-      <button class="link correct" aria-label="Correct salt with {row.name}" on.click={on.correct()}>
+      <button
+        class="link correct"
+        aria-label="Correct salt with {row.name}"
+        on.click={on.correct()}
+      >
         "Correct salt"
       </button>
     }

@@ -1,6 +1,5 @@
 import test_tabs { BrowserTab, css }
 import ../rules/book { Book, from_text, to_text }
-import ../rules/nesting
 import ./steps {
   editing, enter, expected_salt, finished_salt, measure, open_stage, with_todays_cabbage,
 }

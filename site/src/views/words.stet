@@ -75,12 +75,13 @@ pub fn of_refused_switch(refusal: switching.Refusal) -> Text {
 
 pub fn of_correction(answer: Answer, line: Line, aim: Percent) -> Text {
   match answer {
-    :offer(grams, _) =>
-      "Use {trial_grams(grams.units)} of {line.name()} in place of {trial_grams(line.grams.units)}, "
-        + "and the finished saltiness will be {aim}%."
+    :offer(grams, _) => "Use {trial_grams(grams.units)} of {line.name()} in place of {trial_grams(line.grams.units)}, "
+      + "and the finished saltiness will be {aim}%."
     :already_shown => "The finished saltiness is already {aim}%, so there's nothing to change."
-    :out_of_reach(nearest) => "This line can't reach {aim}%. The nearest that it can reach is {nearest}%."
-    :impossible(problem) => "The salt can't be corrected while a stage is impossible. {of_problem(problem)}"
+    :out_of_reach(nearest) =>
+      "This line can't reach {aim}%. The nearest that it can reach is {nearest}%."
+    :impossible(problem) =>
+      "The salt can't be corrected while a stage is impossible. {of_problem(problem)}"
     :is_measured(stage) => "This line can't correct the salt, since {stage} is measured."
     :goes_to_reading(stage) =>
       "This line can't correct the salt, since it goes on to {stage}, which has a salt reading."
