@@ -84,8 +84,6 @@ proof fn exact_share(share: Int, lots: Int, part: Int, whole: Int, hundredths: I
   require whole > 0 and part * 10_000 == hundredths * whole
   require is_fair_share(share, lots * 10_000, part, whole)
   claim share == lots * hundredths
-
-  prove lots * 10_000 * part == lots * hundredths * whole
 }
 
 // The salt is to the nearest tenth of a gram, and the water makes up the weight.
