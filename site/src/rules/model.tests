@@ -13,6 +13,7 @@ import ./pantry { Allergen, Hundredths, Percent, look_up }
 import ./plan { Plan }
 import ./recipe { Grams, GramsOrZero, Line, Matter, Role, Source, Stage, Tenths }
 import ./saltiness
+import ./switching { switched }
 import ./tracing
 
 fn grams(amount: Tenths) -> F64 { F64(amount.units) / 10.0 }
@@ -175,6 +176,18 @@ test "a measured stage keeps its weight, shows its reading and moves what the mo
     expect stage.weight_of(:food) + shown.sum(it => it.units) - stage.waste.units
       == measured.kept.units
   }
+}
+
+test "no switch changes a stage's weight or loses an allergen, and one to measured changes nothing" (
+  seed: u32,
+) {
+  product = product_from(seed)
+  stages = product.stages()
+  stage = stages[Int(seed) % stages.size]
+  changed = switched(product, stage.id, stage.measured is none, shelf)
+  expect changed != product and changed.stages().map(it => it.kept()) == stages.map(it => it.kept())
+  expect label.draft(changed, shelf).allergens == label.draft(product, shelf).allergens
+  if stage.measured is none { expect follow(changed, shelf) == follow(product, shelf) }
 }
 
 test "the random recipes have each kind of measured stage" {
