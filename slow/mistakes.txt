@@ -244,3 +244,47 @@ site/src/views/lines.stet
 - numbers.takes_weight
 + numbers.takes_weight_or_zero
 stet test site/src/views/numbers.tests --only refuses
+
+A reading leaves out the salt in the trimmings
+site/src/rules/measuring.stet
+- untrimmed(stage) / 10_000 * reading.units
++ stage.kept() * 10 * reading.units
+stet test site/src/rules/measuring.tests
+stet prove site/src/rules/measuring.stet
+
+Salt moves although the stage already shows its reading
+site/src/rules/measuring.stet
+- if water < 0 or solids < 0 {
++ if water < 0 or solids < 0 or salt > 0 {
+stet test site/src/rules/measuring.tests
+
+The water is rounded by itself, and doesn't make up the weight
+site/src/rules/measuring.stet
+- nearest_tenth(@water + @salt) - nearest_tenth(@salt)
++ nearest_tenth(@water)
+stet test site/src/rules/measuring.tests
+
+A switch may spoil a later stage
+site/src/rules/switching.stet
+- if later != earlier[at] and
++ if later.id == id and
+stet test site/src/rules/switching.tests
+
+A correction takes the heavier weight on a tie
+site/src/rules/correction.stet
+- if @excess(weight).is_nearer_zero_than(@excess(ideal))
++ if not @excess(ideal).is_nearer_zero_than(@excess(weight))
+stet test site/src/rules/correction.tests
+
+A correction changes that line of every stage
+site/src/rules/correction.stet
+- stage.id == spot.stage_id and at == spot.at
++ at == spot.at
+stet test site/src/rules/correction.tests
+stet prove site/src/rules/correction.stet
+
+A weight is called measured on the batch sheet, though it has no reading
+site/src/views/batch_sheet.stet
+- stage.reading() is not none
++ stage.measured is not none
+stet test site/src/views/batch_sheet.tests
