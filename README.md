@@ -58,12 +58,19 @@ aim, and the lighter on a tie. Accepting it is one edit, which isn't made again 
 ## The rules it keeps
 
 All but the last are proved of the code in site/src/rules, for any recipe that it accepts. They're
-claimed of `draft`, `Plan.scale`, `follow`, `pull_list`, `unweighed` and `trails`, whose answers are
-what the page shows.
+claimed of `draft`, `Plan.scale`, `follow`, `correct`, `pull_list`, `unweighed` and `trails`, whose
+answers are what the page shows.
 
 - **At every stage, the grams going in equal the grams kept plus those discarded,** both in a trial
   and in a scaled batch. No trial keeps more water, salt or solids than went into it. Over a whole
   batch, all that's bought in is either finished or discarded.
+- **A measured stage that's possible keeps exactly its weight, and its salt rounds to its reading.**
+  That the changes are the ones described above, and that no possible measurement is refused, is only
+  tested.
+- **A correction that's offered changes its line's grams and no other entry,** and takes no ingredient
+  out of the recipe. It also leaves every stage possible and shows the aim, which holds because each
+  offer is checked as it's made. That it's the nearest weight, that one is offered whenever it should
+  be, and that Accept saves it, is only tested.
 - **The flattened list combines repeated ingredients before it sorts them.** No name comes twice,
   nothing comes before something heavier, and each weight is the sum of that ingredient's portions.
   All that's left in the pack is listed, and nothing else is but a drained ingredient with an
@@ -71,13 +78,15 @@ what the page shows.
   second name that differs only in its capitals, its spaces or characters that can't be seen.
 - **Food is listed however diluted it is,** if it's never in a bath and no stage on its way loses
   water, salt or solids. A bath in a stage that gains nothing adds only the ingredients that have
-  allergens. Which ingredients outlast other gains and losses, over a whole recipe, is only tested.
+  allergens. Which ingredients outlast other gains and losses, or a stage with a salt reading, over a
+  whole recipe, is only tested.
 - **The bracketed list has the same ingredients, and is combined and sorted at every depth.** Each
   item weighs what its portions do. Which bracket a portion belongs in is only tested.
 - **A list's wording has all of its ingredients, in order.** The commas, the brackets and the
   stages' names in it are only tested.
 - **An allergen stays listed even when its liquid is drained.** If an ingredient goes in anywhere,
   its allergens are declared, and if it has any, it's on both lists. No other allergen is declared.
+  That holds whatever was measured, and whatever a line weighs.
 - **An allergen is traced along every route that it takes, and no other.** Each hop has its stage's
   name, and says whether the line there is food or a bath.
 - **Scaling keeps every stage's proportions.** A batch has one step for each stage, after those that
@@ -103,11 +112,12 @@ recipe uses, that no two stages share an id, and how deep they nest. The batch s
 on those ids to find each stage's step. Sums are checked for overflow as they're made.
 
 **Only tested:** that possible recipes are accepted, the saltiness, the CSV, the map, editing, saving,
-opening files (older ones too), that no edit to the stages renames the product, and all that the page
-shows. Both lists' weights, the brackets, the saltiness and a batch's purchases are compared with a
-slow model on random recipes. Recipes at the ends of their ranges are tried for panics. Page tests
-read back figures that were worked out by hand. The printed map, batch sheet and label are measured
-at the width of A4, but their page breaks aren't tested.
+switching a stage, opening files (older ones too), that no edit to the stages renames the product, and
+all that the page shows. Both lists' weights, the brackets, the saltiness, measured changes,
+corrections and a batch's purchases are compared with a slow model on random recipes. Recipes at the
+ends of their ranges are tried for panics. Page tests read back figures that were worked out by hand.
+The printed map, batch sheet and label are measured at the width of A4, but their page breaks aren't
+tested.
 
 To check the checks, run `slow/plant_mistakes.py`, which takes a few minutes. It plants each mistake
 of slow/mistakes.txt in a copy of the project, and fails if a test or a proof lets one past.
@@ -126,7 +136,15 @@ of slow/mistakes.txt in a copy of the project, and fails if a test or a proof le
   one, a line can round to nothing: one pack of the sample takes no kelp or mussel. The Overview and
   the batch sheet then name each such line in a warning, on paper too. The CSV has it as 0.
 - A trial is followed in micrograms. A loss of exactly all that nested stages bring can be a microgram
-  too much, and then be refused until it's lowered by 0.1 g.
+  too much, and then be refused until it's lowered by 0.1 g. That goes for a change that measurements
+  need, and for the weights that a correction counts as possible. A correction compares saltinesses
+  as exact fractions.
+- A stage that's impossible can still be switched, if its figures can be worked out and fit. Only a
+  reading needs the stages that go into its food to be possible.
+- Clearing a reading brings back the salt that was entered. Half a tenth of a gram of salt is shown
+  as a whole tenth, whether it's gained or lost.
+- A correction's refusal comes before "already shows the aim", and names the first reading on the
+  line's way. The aim isn't saved, and Enter doesn't accept an offer.
 - An order or a delivery that would put over a million tonnes through a stage is refused.
 - The product has a name of its own, which can't be blank, and which no edit to the stages changes.
   It heads the labels, the batch sheet and the map's card, and names the downloads. A recipe that was
@@ -138,7 +156,8 @@ of slow/mistakes.txt in a copy of the project, and fails if a test or a proof le
   stays through edits and reloads, until you discard it and confirm. If there are several, each has
   its own notice.
 - A browser that's killed can lose its last minute of saves.
-- A number field that refuses an entry, or a blank, says its range and its decimal places.
+- A number field that refuses an entry, or a blank, says its range and its decimal places. Only a salt
+  reading may be blank.
 - The recipe is a tree. To use a stock in two places, add a copy, which is then edited by itself.
 - The allergens are Korea's nineteen, and seven more for export. **That list hasn't been checked
   against Korea's current rules.**
