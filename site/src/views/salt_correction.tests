@@ -133,6 +133,18 @@ test "an offer follows its line through another tab's edits, and goes with it" {
   expect first.count(css("dialog")) == 0
 }
 
+test "an offer ends if another tab removes its line or its stage" {
+  (first, second) = (editing("Fish sauce"), editing("Fish sauce"))
+  first.click("Correct salt with Sea salt")
+  expect first.count(css("dialog")) == 1
+  for control in each("Remove Sea salt", "Goes into Seasoning paste; Remove Fish sauce")
+      .split_text("; ") {
+    second.click(control)
+  }
+
+  expect first.count(css("dialog, .toast")) == 0 and first.is_visible("Measured")
+}
+
 test "an offer isn't accepted over a save that this tab had missed" {
   tab = editing("Seasoning paste")
   _ = ask(tab, "Sea salt", "2.30")
