@@ -26,6 +26,13 @@ test "a stage starts from the weight that it keeps, and each step can be undone"
   expect not tab.is_checked("Measured") and tab.is_disabled("Undo")
 }
 
+test "switching to measured leaves what a delivery makes as it was" {
+  tab = editing("Salted cabbage")
+  if each(false, true) { tab.click("Measured") }
+  for control in ["Batch sheet", "From a delivery"] { tab.click(control) }
+  expect tab.texts(css(".finished")) == ["1,473.278 kg"]
+}
+
 test "today's cabbage gives the same figures after a reload, and in a download" {
   var tab = with_todays_cabbage()
   match each("as entered", "reloaded", "downloaded") {
