@@ -23,12 +23,29 @@ It opens on a sample, whose figures are plausible but made up.
 - **Batch sheet** has what to weigh out at each stage, to print or to download as CSV. Each step gives
   the salt to expect in what it keeps, and says "measured" if that's a reading. The CSV has no salt.
 - **Label** drafts the bracketed and flattened lists, and gives each allergen's sources.
-- **Pantry** has each bought ingredient's water, salt and allergens.
+- **Pantry** has each bought ingredient's water, salt and allergens, and its label name if it has one.
 
 The browser keeps one recipe, and saves each change. That includes an entry that's still being typed
 when the page is closed, except in the pantry's dialog, which waits for Save. Tabs share the recipe,
 and one that has missed another's save shows it before it takes an edit. Use Download and Open to
 keep other recipes.
+
+### Label names
+
+An ingredient's label name is what a shopper reads. Both lists and "What's left in the pack" print it
+in place of the pantry name, and blank means none. All else keeps the pantry name, including the
+allergens' routes. A label name changes no batch quantity, saltiness or declared allergen.
+
+The ticket didn't say what happens when two ingredients would be printed under one name, as when two
+grades of salt are both "Salt". The brief has repeats combined before they're sorted, so:
+
+- **They're listed as one, with their weights added,** on the flattened list and within each bracket.
+  That goes for a label name that's another ingredient's pantry name too.
+- Names that differ only in their capitals or spaces are one name, spelled as the heaviest has it.
+- The name is in bold, wherever it's printed, if any of them has an allergen. Its row in "What's left
+  in the pack" has the allergens of them all.
+- An ingredient that wouldn't be listed, such as rinse water or one that's only in the pantry, has no
+  effect on another that shares its name.
 
 ### Measured stages
 
@@ -149,7 +166,8 @@ of slow/mistakes.txt in a copy of the project, and fails if a test or a proof le
 - The product has a name of its own, which can't be blank, and which no edit to the stages changes.
   It heads the labels, the batch sheet and the map's card, and names the downloads. A recipe that was
   saved without one takes its last stage's name, and an empty recipe starts as "New kimchi".
-- A name loses any invisible characters as it's entered. A file's names are kept as they are.
+- A name loses any invisible characters as it's entered. A file's names are kept as they are, but its
+  label names are tidied as they're printed, so one that can't be seen counts as none.
 - A file is refused if any ingredient of its pantry has no "allergens" field. The message names it,
   and the open recipe stays as it was. An empty list means none.
 - A saved recipe that can't be read gets a notice, which offers its exact text as a download. That
