@@ -80,6 +80,12 @@ pub fn tidy(name: Str) -> Text {
   single_spaced(unicode.split_where(name, unicode.is_default_ignorable).join(""))
 }
 
+// The same, for a name that may be left blank.
+pub fn tidy_or_none(name: Str) -> Text? {
+  tidied = tidy(name)
+  if is_blank(tidied) { none } else { tidied }
+}
+
 fn single_spaced(name: Str) -> Text { unicode.words(name).map(word => "{word}").join(" ") }
 
 // Names that differ only in their capitals or their spaces are the same name. This judges saved

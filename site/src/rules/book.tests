@@ -34,6 +34,13 @@ test "measurements read back at any depth, and a book with none is written as it
   expect from_text(to_text(book)) == book
 }
 
+test "a label name reads back, and a book with none is written as it always was" {
+  var book = Book.sample()
+  expect not to_text(book).contains("label_name")
+  book.shelf[0].label_name = "멸치"
+  expect from_text(to_text(book)) == book
+}
+
 test "a file is refused if a measurement doesn't fit its field" {
   text = to_text(Book { product: measured(with_levels(1).product, 7, 3), shelf: [] })
   damage = each(("7.0", "0"), ("7.0", "7.25"), (`"kept":7.0,`, ""), ("3.00", "100.01"))

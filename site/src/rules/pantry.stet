@@ -35,7 +35,14 @@ pub type Hundredths = Decimal(2)
 pub type Percent = Hundredths where 0 <= it <= 100
 
 // Whatever isn't water or salt counts as solids.
-pub data Ingredient { name: Text, water: Percent, salt: Percent, allergens: List<Allergen> = [] }
+pub data Ingredient {
+  name: Text,
+  // What the pack calls it, in place of the name that the plant knows it by.
+  label_name: Text? = none,
+  water: Percent,
+  salt: Percent,
+  allergens: List<Allergen> = [],
+}
   where water + salt <= 100
 
 pub Ingredient is Json

@@ -1,6 +1,6 @@
 // The dialog that adds an ingredient to the pantry, or edits one.
 import widgets/dialog
-import ../rules/book { tidy }
+import ../rules/book { tidy, tidy_or_none }
 import ../rules/pantry { Allergen, Ingredient, Percent }
 import ../rules/stocking
 import ../store
@@ -9,6 +9,7 @@ import ./numbers
 // `original` is none for a new ingredient. `on.save` is given the name that was saved.
 pub view IngredientForm(original: Ingredient?, suggested_name: Str = "", on.save: Text, on.close) {
   var name: Text = original?.name else suggested_name
+  var label_name: Text = original?.label_name else ""
   var water: Percent? = original?.water
   var salt: Percent? = original?.salt
   var ticked: List<Bool> =
@@ -28,7 +29,7 @@ pub view IngredientForm(original: Ingredient?, suggested_name: Str = "", on.save
     if wet + salty > 100 { return "Water and salt can't add up to more than 100%." }
 
     allergens = Allergen.all.filter(it => @ticked[Int(it)])
-    ingredient = Ingredient { name: tidy(@name), water: wet, salt: salty, allergens }
+    ingredient = Ingredient { name: tidy(@name), label_name: tidy_or_none(@label_name), water: wet, salt: salty, allergens }
     store.try_change(it => stocking.stock(edit it, ingredient, original?.name))
   }
 
@@ -41,6 +42,10 @@ pub view IngredientForm(original: Ingredient?, suggested_name: Str = "", on.save
     <form on.submit={submit()}>
       <h2>{@title}</h2>
       <label>"Name" <input autofocus value={edit @name}/></label>
+      <label>
+        "Label name"
+        <input placeholder="The same as its name" value={edit @label_name}/>
+      </label>
       <div class="makeup">
         <PercentField label="Water, %" percent={edit @water} on.refuse={@refusal = value}/>
         <PercentField label="Salt, %" percent={edit @salt} on.refuse={@refusal = value}/>

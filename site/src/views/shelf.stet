@@ -7,7 +7,15 @@ import ../rules/stocking
 import ../store
 import ./ingredient_form { IngredientForm }
 
-data Row { name: Text, water: Percent, salt: Percent, allergens: Text, used_in: Text }
+data Row {
+  name: Text,
+  label_name: Text,
+  water: Percent,
+  salt: Percent,
+  allergens: Text,
+  used_in: Text,
+}
+
 Row is fields.Fields
 
 type Form = closed | open(original: Ingredient?)
@@ -17,6 +25,7 @@ var form = Form.closed
 fn row_for(ingredient: Ingredient) -> Row {
   Row {
     name: ingredient.name,
+    label_name: ingredient.label_name else "",
     water: ingredient.water,
     salt: ingredient.salt,
     allergens: list_allergens(ingredient.allergens),
@@ -27,6 +36,7 @@ fn row_for(ingredient: Ingredient) -> Row {
 pub view Shelf() {
   live columns = [
     column("name", "Ingredient"),
+    column("label_name", "Label name", cell_class: "wrap"),
     column("water", "Water"),
     column("salt", "Salt"),
     column("allergens", "Allergens"),

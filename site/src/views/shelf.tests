@@ -1,4 +1,6 @@
 import test_tabs { BrowserTab, css, open_tab }
+import ../rules/book { Book, to_text }
+import ./steps { editing, enter, give_label_name }
 
 with test_tabs
 
@@ -81,4 +83,53 @@ test "a form that was left open can't drop an allergen that another tab has adde
   first.click("Save")
   expect first.is_visible("Garlic was changed in another tab. Cancel, and open it again.")
   expect second.texts(css("td .badge")).has("sulfites")
+}
+
+fn filled_cells(tab: BrowserTab) -> List<Text> {
+  tab.texts(css("td")).filter(it => not it.is_empty())
+}
+
+test "a label name is tidied, shown and found, and outlasts a reload" {
+  tab = open_tab("/")
+  give_label_name(tab, "Napa cabbage", each("  절임용   배추 ", "절임용 배\u{200b}추"))
+  tab.reload()
+  tab.click("Pantry")
+  tab.type("Search the pantry", "배추")
+  expect filled_cells(tab) == ["Napa cabbage", "절임용 배추", "95.00%", "0.00%", "Trimmed cabbage"]
+  tab.click("Edit Napa cabbage")
+  expect tab.value("Label name") == "절임용 배추"
+}
+
+test "a label name that's blanked is gone, and one Undo brings it back" {
+  tab = open_tab("/")
+  give_label_name(tab, "Sea salt", "Salt")
+  give_label_name(tab, "Sea salt", each("", "   ", "\u{200b}\u{3000}"))
+  expect tab.stored(:local, "kimchi-book") == to_text(Book.sample())
+  tab.click("Undo")
+  tab.click("Edit Sea salt")
+  expect tab.value("Label name") == "Salt"
+}
+
+test "an ingredient that's added from a stage can be given a label name" {
+  tab = editing("Seasoning paste")
+  enter(tab, "Add an ingredient or a stage", "Minari grade A")
+  for (field, typed) in [("Label name", "Water parsley"), ("Water, %", "93"), ("Salt, %", "0")] {
+    tab.type(field, typed)
+  }
+
+  tab.click("Save")
+  expect tab.is_visible("Grams of Minari grade A")
+  tab.click("Pantry")
+  tab.type("Search the pantry", "parsley")
+  expect filled_cells(tab)
+    == ["Minari grade A", "Water parsley", "93.00%", "0.00%", "Seasoning paste"]
+}
+
+test "a form that was left open can't drop a label name that another tab has given" {
+  (first, second) = (in_pantry(), in_pantry())
+  first.click("Edit Garlic")
+  give_label_name(second, "Garlic", "Maneul")
+  first.click("Save")
+  expect first.is_visible("Garlic was changed in another tab. Cancel, and open it again.")
+  expect filled_cells(second).has("Maneul")
 }

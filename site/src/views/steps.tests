@@ -63,3 +63,10 @@ pub fn expected_salt(tab: BrowserTab) -> List<Text> {
   tab.click("Batch sheet")
   tab.texts(css(".expected-salt")).map(it => it.replace("Salt in what's kept: ", ""))
 }
+
+// Leaves the tab in the Pantry.
+pub fn give_label_name(tab: BrowserTab, ingredient: Str, label_name: Str) {
+  for control in ["Pantry", "Edit {ingredient}"] { tab.click(control) }
+  tab.type("Label name", label_name)
+  tab.click("Save")
+}
