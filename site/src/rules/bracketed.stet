@@ -59,13 +59,12 @@ spec fn Item.sums_up(self, portions: [Portion], depth: Int) -> Bool {
     and (@parts.is_empty() or accounts_for(@parts, portions, depth + 1))
 }
 
-// Each level is combined and sorted as the flattened list is, and leaves out the same ingredients.
-pub fn bracket(portions: [Portion], always_listed: [Text]) -> List<Item> {
-  spec listed = portions.filter(it => it.is_left() or always_listed.has(it.ingredient))
+// Each level is combined and sorted as the flattened list is.
+pub fn bracket(listed: [Portion]) -> List<Item> {
   claim accounts_for(result, listed, 0)
   claim every name: Text { shows(result, name) == mentions(listed, name) }
 
-  items_at(0, portions.filter(it => it.is_left() or always_listed.has(it.ingredient)))
+  items_at(0, listed)
 }
 
 fn items_at(depth: Int, portions: [Portion]) -> List<Item> {

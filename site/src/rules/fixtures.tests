@@ -11,6 +11,14 @@ pub const shelf: List<Ingredient> = [
   Ingredient { name: "soy sauce", water: 70, salt: 15, allergens: [:soy, :wheat] },
 ]
 
+// The shelf, with each pair's label name given to its ingredient.
+pub fn labeled(pairs: [(Str, Str)]) -> List<Ingredient> {
+  shelf.map(it => Ingredient {
+    ..it,
+    label_name: pairs.first_where(pair => pair.0 == it.name).map(pair => "{pair.1}"),
+  })
+}
+
 pub fn food(name: Str, grams: Grams) -> Line { Line { source: :ingredient(name), grams } }
 
 pub fn bath(name: Str, grams: Grams) -> Line { Line { ..food(name, grams), role: :bath } }

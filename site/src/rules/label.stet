@@ -2,25 +2,44 @@
 import ./balance { Problem, follow }
 import ./bracketed { Item, Piece, accounts_for, bracket, ingredients_in, shows, write }
 import ./flattened { Entry, flatten, is_ranked, lists, total_of }
-import ./food { Food }
-import ./pantry { Allergen, Ingredient }
+import ./food { Food, Portion }
+import ./naming { combines, flatten_as, names_for, printed_as, renamed }
+import ./pantry { Allergen, Ingredient, allergens_of }
 import ./recipe { Stage, goes_into, may_stay, must_stay }
 
-pub data Label { bracketed: List<Item>, flattened: List<Entry>, allergens: List<Allergen> }
+// `ingredients` has all that's listed by its pantry name, and `names` has what the two lists print
+// for each of those.
+pub data Label {
+  ingredients: List<Entry>,
+  names: Map<Text, Text>,
+  bracketed: List<Item>,
+  flattened: List<Entry>,
+  allergens: List<Allergen>,
+}
 
 pub fn draft(product: Stage, shelf: [Ingredient]) -> Label fails Problem {
-  claim if succeeds { is_ranked(result.flattened) }
+  claim if succeeds {
+    is_ranked(result.ingredients) and is_ranked(result.flattened)
+  }
 
   // Any recipe that `follow` accepts gets a label, whose lists are of what's left in the pack.
   claim succeeds == (follow(product, shelf) succeeds)
   claim if follow(product, shelf) returns trial {
-    succeeds and adds_up(result.flattened, trial.kept)
+    succeeds and adds_up(result.ingredients, trial.kept)
   }
+
+  // The flattened list has each of those under its printed name, with all that share the name.
+  claim if succeeds { combines(result.flattened, result.ingredients, result.names) }
 
   claim if follow(product, shelf) returns trial {
     all = trial.kept.water + trial.kept.salt + trial.kept.solids
     listed = all.filter(it => it.is_left() or is_carrier(it.ingredient, shelf))
-    succeeds and accounts_for(result.bracketed, listed, 0)
+    succeeds
+      and accounts_for(
+        result.bracketed,
+        listed.map(it => Portion { ..it, ingredient: printed_as(it.ingredient, result.names) }),
+        0,
+      )
   }
 
   // The two lists have the same ingredients, and none that isn't in the recipe.
@@ -31,7 +50,7 @@ pub fn draft(product: Stage, shelf: [Ingredient]) -> Label fails Problem {
   }
 
   claim if follow(product, shelf) returns trial {
-    succeeds and every entry in result.flattened {
+    succeeds and every entry in result.ingredients {
       goes_into(entry.name, product)
         and (trial.kept.holds(entry.name) or is_carrier(entry.name, shelf))
     }
@@ -40,13 +59,13 @@ pub fn draft(product: Stage, shelf: [Ingredient]) -> Label fails Problem {
   // Food that's never drained is listed, however little of it there is.
   claim if succeeds {
     every name: Text {
-      not must_stay(name, product) or lists(result.flattened, name)
+      not must_stay(name, product) or lists(result.ingredients, name)
     }
   }
 
   // A bath that the food gains nothing from, such as a rinse, adds only its allergens' carriers.
   claim if succeeds {
-    every entry in result.flattened {
+    every entry in result.ingredients {
       may_stay(entry.name, product) or is_carrier(entry.name, shelf)
     }
   }
@@ -82,10 +101,15 @@ pub fn draft(product: Stage, shelf: [Ingredient]) -> Label fails Problem {
 
   prove every it in shelf { it.allergens.is_empty() or carriers.has(it.name) }
 
+  // What's listed is settled by pantry names, so that sharing a label name can't change it.
+  listed = portions.filter(it => it.is_left() or carriers.has(it.ingredient))
+  names = names_for(entries, shelf)
   Label {
-    bracketed: bracket(portions, carriers),
-    flattened: entries,
+    bracketed: bracket(renamed(listed, names)),
+    flattened: flatten_as(entries, names),
     allergens: allergens_in(entries, shelf),
+    ingredients: entries,
+    names,
   }
 }
 
@@ -107,10 +131,12 @@ spec fn is_carrier(name: Str, shelf: [Ingredient]) -> Bool {
 }
 
 spec fn warns_of(label: Label, ingredient: Ingredient) -> Bool {
+  printed = printed_as(ingredient.name, label.names)
   every allergen in ingredient.allergens {
     label.allergens.has(allergen)
-      and lists(label.flattened, ingredient.name)
-      and shows(label.bracketed, ingredient.name)
+      and lists(label.ingredients, ingredient.name)
+      and lists(label.flattened, printed)
+      and shows(label.bracketed, printed)
   }
 }
 
@@ -129,6 +155,17 @@ fn allergens_in(entries: [Entry], shelf: [Ingredient]) -> List<Allergen> {
 
   listed = shelf.filter(ingredient => entries.any(entry => entry.name == ingredient.name))
   Allergen.all.filter(allergen => listed.any(ingredient => ingredient.allergens.has(allergen)))
+}
+
+// The allergens of all that's printed under one name.
+pub fn Label.allergens_under(self, printed: Str, shelf: [Ingredient]) -> List<Allergen> {
+  var found = List<Allergen>()
+  for name, its_printed in @names {
+    if its_printed != printed { continue }
+    for allergen in allergens_of(shelf, name) { found.push_unique(allergen) }
+  }
+
+  found
 }
 
 pub fn Label.bracketed_wording(self) -> List<Piece> {

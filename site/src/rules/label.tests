@@ -1,5 +1,6 @@
 import ./bracketed { plain_text }
-import ./fixtures { bath, food, kimchi, nested, paste, salted, shelf }
+import ./fixtures { bath, food, kimchi, labeled, nested, paste, salted, shelf }
+import ./recipe { Line }
 
 fn bracketed_text(product: Stage) -> Text { plain_text(draft(product, shelf).bracketed_wording()) }
 
@@ -76,6 +77,68 @@ test "equal weights are both listed, in either order, between the heavier and th
   for wording in [label.bracketed_wording(), label.flattened_wording()] {
     expect plain_text(wording) is "cabbage, salt, water, chili" | "cabbage, water, salt, chili"
   }
+}
+
+// The bracketed list, and then the flattened one.
+fn both_lists(drafted: Label) -> List<Text> {
+  [plain_text(drafted.bracketed_wording()), plain_text(drafted.flattened_wording())]
+}
+
+test "ingredients that are printed under one name are combined before they're sorted" {
+  // Apart, the 14 g of chili and the 6 g and 10 g of salt would each follow the fish sauce.
+  lines: List<Line> = [
+    food("water", 62), food("fish sauce", 18), food("chili", 14), food("salt", 6),
+  ]
+  product = Stage {
+    ..kimchi(),
+    lines: [nested(salted(), 400), nested(Stage { ..paste(), lines }, 100)],
+  }
+
+  drafted = draft(product, labeled([("salt", "spice"), ("chili", "spice")]))
+  expect drafted.flattened.map(it => "{it.name} {it.weight / 1_000_000}")
+    == ["cabbage 390", "water 62", "spice 30", "fish sauce 18"]
+  expect both_lists(drafted)[0]
+    == "salted cabbage (cabbage, spice), paste (water, spice, fish sauce)"
+}
+
+test "a label name that's another's pantry name joins it, in the heavier one's spelling" {
+  product = Stage { ..kimchi(), lines: [food("chili", 4), food("water", 6), food("salt", 3)] }
+  expect both_lists(draft(product, labeled([("salt", "CHILI")]))) == ["chili, water"; 2]
+  expect both_lists(draft(product, labeled([("chili", "Salt")]))) == ["Salt, water"; 2]
+}
+
+test "two ingredients can swap their names, and each keeps its allergens" {
+  swapped = labeled([("water", "fish sauce"), ("fish sauce", "water")])
+  drafted = draft(paste(), swapped)
+  expect both_lists(drafted) == ["fish sauce, water, chili, salt"; 2]
+  expect drafted.allergens_under("water", swapped) == [:fish]
+  expect drafted.allergens_under("fish sauce", swapped).is_empty()
+}
+
+test "a shared name has the allergens of all that share it, even one that's drained" {
+  lines = [food("chili", 9), food("fish sauce", 1), bath("soy sauce", 5)]
+  shared = labeled([("chili", "sauce"), ("fish sauce", "sauce"), ("soy sauce", "sauce")])
+  drafted = draft(Stage { ..kimchi(), lines }, shared)
+  expect both_lists(drafted) == ["sauce"; 2] and drafted.allergens == [:soy, :wheat, :fish]
+  expect drafted.allergens_under("sauce", shared) == [:fish, :soy, :wheat]
+}
+
+test "what isn't listed has no effect on a name that it shares" {
+  // The water is all drained off, and the soy sauce is only on the shelf.
+  shared = labeled([each(("water", "SALT"), ("soy sauce", "water"), ("soy sauce", "Cabbage"))])
+  drafted = draft(salted(), shared)
+  expect drafted == draft(salted(), shelf)
+  expect drafted.allergens_under("cabbage", shared).is_empty()
+}
+
+test "drained water stays out of its bracket, though it shares the name of an allergen's carrier" {
+  expect both_lists(draft(kimchi(), labeled([("water", "fish sauce")])))[0]
+    == "salted cabbage (cabbage, salt), paste (fish sauce, chili, salt)"
+}
+
+test "a file's label name that can't be seen counts as none" {
+  blank = labeled([("fish sauce", each("", "  ", "\u{200b}"))])
+  expect draft(kimchi(), blank) == draft(kimchi(), shelf)
 }
 
 // What's only on the shelf isn't declared.

@@ -44,8 +44,15 @@ pub view IngredientForm(original: Ingredient?, suggested_name: Str = "", on.save
       <label>"Name" <input autofocus value={edit @name}/></label>
       <label>
         "Label name"
-        <input placeholder="The same as its name" value={edit @label_name}/>
+        <input
+          placeholder="The same as its name"
+          aria-describedby="label-name-hint"
+          value={edit @label_name}
+        />
       </label>
+      <p id="label-name-hint" class="hint">
+        "What the pack calls it. Ingredients that share one are listed as one."
+      </p>
       <div class="makeup">
         <PercentField label="Water, %" percent={edit @water} on.refuse={@refusal = value}/>
         <PercentField label="Salt, %" percent={edit @salt} on.refuse={@refusal = value}/>

@@ -5,9 +5,8 @@ import extra/data_table { column }
 import widgets/toasts
 import ../place
 import ../rules/bracketed { Piece, plain_text }
-import ../rules/flattened { Entry }
 import ../rules/label { Label }
-import ../rules/pantry { Allergen, allergens_of, list_allergens }
+import ../rules/pantry { Allergen, list_allergens }
 import ../rules/saltiness { percent_of }
 import ../store
 import ./tables
@@ -15,21 +14,13 @@ import ./trails { Trails }
 
 pub view LabelDraft(drafted: Label) {
   <div class="pair">
-    <Sticker
-      title="Bracketed list"
-      pieces={drafted.bracketed_wording()}
-      allergens={drafted.allergens}
-    >
+    <Sticker title="Bracketed list" pieces={drafted.bracketed_wording()} drafted={drafted}>
       "Each named stage is followed by its own ingredients, heaviest first."
     </Sticker>
-    <Sticker
-      title="Flattened list"
-      pieces={drafted.flattened_wording()}
-      allergens={drafted.allergens}
-    >
+    <Sticker title="Flattened list" pieces={drafted.flattened_wording()} drafted={drafted}>
       "Repeated ingredients are added together, and then sorted by weight."
     </Sticker>
-    <Weights entries={drafted.flattened}/>
+    <Weights drafted={drafted}/>
     <AllergenSources allergens={drafted.allergens}/>
   </div>
   <p class="hint">
@@ -48,8 +39,13 @@ action copy_text(text: Text) {
   }
 }
 
-view Sticker(title: Str, pieces: [Piece], allergens: [Allergen], children: view()) {
-  live warning = if allergens.is_empty() { "" } else { "Contains: {list_allergens(allergens)}." }
+fn allergens_under(printed: Str, drafted: Label) -> List<Allergen> {
+  drafted.allergens_under(printed, store.current.shelf)
+}
+
+view Sticker(title: Str, pieces: [Piece], drafted: Label, children: view()) {
+  live allergens = drafted.allergens
+  live warning = if @allergens.is_empty() { "" } else { "Contains: {list_allergens(@allergens)}." }
 
   <section class="card stack">
     <header>
@@ -67,7 +63,7 @@ view Sticker(title: Str, pieces: [Piece], allergens: [Allergen], children: view(
       <p class="ingredients">
         "Ingredients: "
         for i, piece in pieces key i {
-          if piece.is_ingredient and not allergens_of(store.current.shelf, piece.text).is_empty() {
+          if piece.is_ingredient and not allergens_under(piece.text, drafted).is_empty() {
             <b>{piece.text}</b>
           } else {
             {piece.text}
@@ -75,7 +71,7 @@ view Sticker(title: Str, pieces: [Piece], allergens: [Allergen], children: view(
         }
         "."
       </p>
-      if not allergens.is_empty() { <p class="contains">{@warning}</p> }
+      if not @allergens.is_empty() { <p class="contains">{@warning}</p> }
     </div>
   </section>
 }
@@ -83,11 +79,11 @@ view Sticker(title: Str, pieces: [Piece], allergens: [Allergen], children: view(
 data WeightRow { name: Text, allergens: Text, share: Text }
 WeightRow is fields.Fields
 
-fn weight_rows(entries: [Entry]) -> List<WeightRow> {
-  total = entries.sum(entry => entry.weight)
-  entries.map(entry => WeightRow {
+fn weight_rows(drafted: Label) -> List<WeightRow> {
+  total = drafted.flattened.sum(entry => entry.weight)
+  drafted.flattened.map(entry => WeightRow {
     name: entry.name,
-    allergens: list_allergens(allergens_of(store.current.shelf, entry.name)),
+    allergens: list_allergens(allergens_under(entry.name, drafted)),
     share: share_text(entry.weight, total),
   })
 }
@@ -99,13 +95,13 @@ fn share_text(weight: Int, total: Int) -> Text {
   if percent == 0 { "under 0.01%" } else { "{percent}%" }
 }
 
-view Weights(entries: [Entry]) {
+view Weights(drafted: Label) {
   live columns = [
     column("name", "Ingredient", sortable: false, cell_class: "wrap"),
     column("allergens", "Allergens", sortable: false, cell_class: "wrap"),
     column("share", "Share", sortable: false, numeric: true),
   ]
-  live table = data_table.table(weight_rows(entries), row => row.name, @columns, tables.every_row)
+  live table = data_table.table(weight_rows(drafted), row => row.name, @columns, tables.every_row)
 
   <section class="card stack weights">
     <h2>"What's left in the pack"</h2>

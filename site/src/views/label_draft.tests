@@ -1,8 +1,8 @@
-import test_tabs { css, open_tab }
+import test_tabs { BrowserTab, css, open_tab }
 import ../rules/book { Book }
 import ../rules/fixtures { bath, food, nested, shelf }
 import ../rules/recipe { Line, Stage }
-import ./steps { showing }
+import ./steps { finished_salt, give_label_name, showing }
 
 const in_brackets =
   "Ingredients: Salted cabbage (Napa cabbage, Sea salt), Seasoning paste (Radish, "
@@ -56,6 +56,134 @@ test "a lone allergen is declared, though it's drained off twice" with test_tabs
 
   tab.click("Copy the bracketed list")
   expect tab.copied() == "Ingredients: cabbage, soy sauce (fish sauce).\nContains: fish."
+}
+
+// The bracketed list, and then the flattened one.
+fn both_lists(tab: BrowserTab) -> List<Text> {
+  tab.click("Label")
+  tab.texts(css(".ingredients"))
+}
+
+// The cells of one row of "What's left in the pack".
+fn pack_row(tab: BrowserTab, name: Str) -> List<Text> {
+  cells = tab.texts(css(".weights td"))
+  at = cells.find(name) else return []
+  cells[at..at + 3].list()
+}
+
+fn with_salt_and_gochugaru() -> BrowserTab {
+  tab = open_tab("/")
+  give_label_name(tab, "Sea salt", "Salt")
+  give_label_name(tab, "Red pepper powder", "Gochugaru")
+  tab
+}
+
+test "label names are printed and copied, and outlast a reload and a download" with test_tabs {
+  set_time_limit(2m)
+  bracketed = "Ingredients: Salted cabbage (Napa cabbage, Salt), Seasoning paste (Radish, "
+    + "Rice porridge [Water, Glutinous rice flour], Gochugaru, "
+    + "Kelp stock [Water, Dried kelp, Dried anchovy, Dried mussel], Fish sauce [Anchovy, Salt], "
+    + "Onion, Garlic, Spring onion, Salted shrimp, Sugar, Ginger, Salt, Soy sauce)."
+  flattened = "Ingredients: Napa cabbage, Radish, Water, Gochugaru, Onion, Salt, Garlic, "
+    + "Spring onion, Anchovy, Salted shrimp, Sugar, Glutinous rice flour, Ginger, Soy sauce, "
+    + "Dried kelp, Dried anchovy, Dried mussel."
+
+  var tab = with_salt_and_gochugaru()
+  for turn in ["as entered", "reloaded", "opened"] {
+    if turn == "reloaded" { tab.reload() }
+    if turn == "opened" {
+      tab.click("Download")
+      file = tab.downloads()[0].body
+      tab = open_tab("/", browser: "colleague")
+      tab.add_file("recipe.json", "application/json", file)
+      tab.type(css("input[type=file]"), "recipe.json")
+    }
+
+    expect both_lists(tab) == [bracketed, flattened]
+    expect pack_row(tab, "Gochugaru") == ["Gochugaru", "", "4.00%"]
+    expect pack_row(tab, "Salt") == ["Salt", "", "1.92%"]
+    for (list, wording) in [("bracketed", bracketed), ("flattened", flattened)] {
+      tab.click("Copy the {list} list")
+      expect tab.copied() == "{wording}\nContains: soy, wheat, shrimp, shellfish, fish."
+    }
+  }
+}
+
+test "all that the plant works from keeps the pantry names" with test_tabs {
+  set_time_limit(2m)
+  (tab, plain) = (with_salt_and_gochugaru(), open_tab("/", browser: "plain"))
+  for control in [
+    "Overview",
+    "Edit Seasoning paste",
+    "Overview",
+    "From a delivery",
+    "For an order",
+    "Batch sheet",
+    "Download CSV",
+  ] {
+    for either in [tab, plain] { either.click(control) }
+    expect tab.texts(css("main")) == plain.texts(css("main"))
+    if control == "Overview" { expect finished_salt(tab) == "2.16%" }
+  }
+
+  expect tab.downloads()[0].body == plain.downloads()[0].body
+  cells = tab.texts(css("td")).join("; ")
+  expect cells.contains("Sea salt; 132.479 kg") and cells.contains("Red pepper powder; 40.609 kg")
+}
+
+test "a label name is in bold for its allergen, whose route keeps the pantry name" with test_tabs {
+  tab = open_tab("/")
+  give_label_name(tab, "Dried mussel", "Mussel extract")
+  expect both_lists(tab)[1].ends_with(", Dried anchovy, Mussel extract.")
+  expect tab.texts(css(".ingredients b")).count(it => it == "Mussel extract") == 2
+  expect pack_row(tab, "Mussel extract")[1] == "shellfish"
+  expect tab.texts(css(".contains")) == ["Contains: soy, wheat, shrimp, shellfish, fish."; 2]
+  expect tab.texts(css(".allergen li > *"))
+    .has("Dried mussel → Kelp stock → Seasoning paste → Baechu kimchi")
+
+  tab.click("Undo")
+  expect both_lists(tab) == [in_brackets, in_one_list]
+}
+
+test "a label name outlasts a new pantry name, which is printed once it's blanked" with test_tabs {
+  long_name = "Sinan solar salt 20 kg"
+  tab = open_tab("/")
+  give_label_name(tab, "Sea salt", "Salt")
+  tab.click("Edit Sea salt")
+  tab.type("Name", long_name)
+  tab.click("Save")
+  expect both_lists(tab) == [in_brackets, in_one_list].map(it => it.replace("Sea salt", "Salt"))
+  tab.click("Batch sheet")
+  expect tab.texts(css("td")).has(long_name) and not tab.texts(css("td")).has("Salt")
+
+  give_label_name(tab, long_name, "   ")
+  expect both_lists(tab) == [in_brackets, in_one_list].map(it => it.replace("Sea salt", long_name))
+}
+
+test "a label name is printed only if the recipe uses its ingredient" with test_tabs {
+  tab = open_tab("/")
+  give_label_name(tab, "Korean pear", "Pear")
+  expect both_lists(tab) == [in_brackets, in_one_list]
+  give_label_name(tab, "Napa cabbage", "  절임용   배추 ")
+  expect both_lists(tab)[1].starts_with("Ingredients: 절임용 배추, Radish, ")
+}
+
+test "a shared name has one row, and is in bold only for an allergen that goes in" with test_tabs {
+  set_time_limit(2m)
+  tab = open_tab("/")
+  for name in ["Ginger", "Salted shrimp", "Sugar"] { give_label_name(tab, name, "Seasoning") }
+  give_label_name(tab, "Oyster", "Onion")
+
+  // In 10 kg, their 40 g, 120 g and 50 g together outweigh the 200 g of onion.
+  [bracketed, flattened] = both_lists(tab) else panic("there are two lists")
+  expect bracketed.ends_with("], Seasoning, Onion, Garlic, Spring onion, Sea salt, Soy sauce).")
+  expect flattened.contains(
+    "powder, Seasoning, Onion, Sea salt, Garlic, Spring onion, Anchovy, Glut"
+  )
+  expect pack_row(tab, "Seasoning") == ["Seasoning", "shrimp", "2.10%"]
+  expect pack_row(tab, "Onion") == ["Onion", "", "2.00%"]
+  bold = tab.texts(css(".ingredients b"))
+  expect bold.count(it => it == "Seasoning") == 2 and not bold.has("Onion")
 }
 
 expect [0, 4, 5].map(weight => share_text(weight, 100_000)) == ["trace", "under 0.01%", "0.01%"]
