@@ -1,6 +1,6 @@
 import ./bracketed { plain_text }
 import ./fixtures { bath, food, kimchi, labeled, nested, paste, salted, shelf }
-import ./recipe { Line }
+import ./recipe { Line, Tenths }
 
 fn bracketed_text(product: Stage) -> Text { plain_text(draft(product, shelf).bracketed_wording()) }
 
@@ -77,6 +77,14 @@ test "equal weights are both listed, in either order, between the heavier and th
   for wording in [label.bracketed_wording(), label.flattened_wording()] {
     expect plain_text(wording) is "cabbage, salt, water, chili" | "cabbage, water, salt, chili"
   }
+}
+
+test "with no label names, the flattened list is just as it was ranked, ties and all" (
+  weights: [u8; 6],
+) {
+  lines = List.filled_by(6, at => food(shelf[5 - at].name, Tenths.units(1 + weights[at] % 3)))
+  product = Stage { ..kimchi(), lines }
+  expect draft(product, shelf).flattened == flatten(follow(product, shelf).kept.portions(), [])
 }
 
 // The bracketed list, and then the flattened one.

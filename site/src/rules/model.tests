@@ -220,6 +220,56 @@ test "each ingredient is in the model's brackets, with the model's weight" (seed
   }
 }
 
+// These clash with each other, with the pantry's names and with a stage's, in several spellings.
+const label_names: List<Text> = ["sauce", "Sauce", "salt", "WATER", "soy sauce", "stage 0", " "]
+
+fn labeled_from(seed: u32) -> List<pantry.Ingredient> {
+  var rng = random.new(Int(seed) + 1)
+  shelf.map(it => pantry.Ingredient { ..it, label_name: label_names.get(rng.below(10)) })
+}
+
+// What a shopper reads for a cell, leaving its capitals aside.
+fn reads_as(cell: Cell, labeled: [pantry.Ingredient]) -> Text {
+  given = pantry.stocked(labeled, cell.name).label_name else ""
+  if given.is_blank() { cell.name } else { given.lower_ascii() }
+}
+
+test "with label names, both lists have the model's names, weights and allergens" (seed: u32) {
+  (product, labeled) = (product_from(seed), labeled_from(seed))
+  cells =
+    one_gram(:stage(product)).filter(it => it.grams > 0.0 or it.name is "fish sauce" | "soy sauce")
+  drafted = label.draft(product, labeled)
+  whole = F64(drafted.flattened.sum(it => it.weight))
+
+  expect drafted.flattened.is_sorted_by(it => -it.weight)
+  expect drafted.flattened.map(it => it.name.lower_ascii()).sorted()
+    == Set.of(cells.map(it => reads_as(it, labeled))).keys().sorted()
+  for entry in drafted.flattened {
+    its = cells.filter(it => reads_as(it, labeled) == entry.name.lower_ascii())
+    expect (F64(entry.weight) / whole - total(its, _ => true)).abs() < 0.000_001
+    expect Set.of(drafted.allergens_under(entry.name, labeled))
+      == Set.of(its.flat_map(it => pantry.stocked(shelf, it.name).allergens))
+  }
+
+  listed = places(drafted.bracketed, "")
+  expect listed.map(it => it.0.lower_ascii()).sorted()
+    == Set.of(cells.map(it => it.brackets + reads_as(it, labeled))).keys().sorted()
+  for (place, weight) in listed {
+    share = total(cells, it => it.brackets + reads_as(it, labeled) == place.lower_ascii())
+    expect (F64(weight) / whole - share).abs() < 0.000_001
+  }
+}
+
+test "label names change no batch, saltiness or declared allergen" (seed: u32) {
+  product = product_from(seed)
+  (:found(plain), :found(named)) = (
+    findings.work_out(Book { product, shelf }),
+    findings.work_out(Book { product, shelf: labeled_from(seed) }),
+  ) else panic("every stage is a possible one")
+  expect named.batch == plain.batch and named.salt == plain.salt
+  expect named.label.allergens == plain.label.allergens
+}
+
 test "the same ingredients are in the same brackets, however far a recipe is diluted" (seed: u32) {
   product = product_from(seed)
   var diluted = copy product
