@@ -1,8 +1,9 @@
 import test_tabs { css }
 import ../rules/book { Book, to_text }
 import ../rules/fixtures { bath, food, nested, paste, shelf }
+import ../rules/nesting { change_stage }
 import ../rules/recipe { Line }
-import ./steps { editing, enter, showing, sums }
+import ./steps { editing, enter, expect_in_full, open_stage, showing, sums }
 
 with test_tabs
 
@@ -182,4 +183,17 @@ test "a stage that's dragged into another takes its grams there" {
     css("[role=treeitem]", text: "Rice porridge"),
   )
   expect tab.value("Grams of Kelp stock") == "350.0" and sums(tab)[0] == "1,350 g"
+}
+
+test "on a phone, a stage's name is shown in full in its line" {
+  name = each("Brined cabbage", "Cabbage brined overnight in the north tank", "W".repeat(40))
+  var book = Book.sample()
+  change_stage(edit book.product, 3, it => it.name = name)
+  tab = showing(book)
+  tab.resize(360, 740)
+  open_stage(tab, "Salted cabbage")
+  cell = "tbody tr:first-child td:first-child"
+  expect tab.texts(css(".lines {cell}")) == [name]
+  expect_in_full(tab, css(".lines {cell}"))
+  expect not tab.overflows_horizontally(css(".lines {cell} button"))
 }

@@ -1,6 +1,6 @@
 .lines :global(td:first-child) { width: 100%; min-width: 0; }
 .name { display: flex; flex-wrap: wrap; align-items: center; gap: 0.15rem 0.5rem; }
-.name > * { white-space: normal; text-align: start; }
+.name > * { max-width: 100%; white-space: normal; overflow-wrap: anywhere; text-align: start; }
 .name :global(svg) { margin-right: 0.35em; }
 .name .badge { height: auto; }
 .correct { margin-inline-start: auto; min-height: 1.5rem; font-size: 0.82rem; }

@@ -1,6 +1,6 @@
 import test_tabs { BrowserTab, css, open_tab }
 import ../rules/book { Book, to_text }
-import ./steps { editing, enter, give_label_name }
+import ./steps { editing, enter, expect_in_full, give_label_name }
 
 with test_tabs
 
@@ -132,4 +132,12 @@ test "a form that was left open can't drop a label name that another tab has giv
   first.click("Save")
   expect first.is_visible("Garlic was changed in another tab. Cancel, and open it again.")
   expect filled_cells(second).has("Maneul")
+}
+
+test "on a phone, a label name can be entered and read" {
+  label_name = each("Anchovies from the southern sea, caught in spring", "W".repeat(40))
+  tab = open_tab("/")
+  tab.resize(360, 740)
+  give_label_name(tab, "Anchovy", label_name)
+  expect_in_full(tab, css("td", text: label_name))
 }

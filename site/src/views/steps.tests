@@ -70,3 +70,10 @@ pub fn give_label_name(tab: BrowserTab, ingredient: Str, label_name: Str) {
   tab.type("Label name", label_name)
   tab.click("Save")
 }
+
+// The cell cuts off none of its text, and is all on a phone's screen.
+pub fn expect_in_full(tab: BrowserTab, cell: Str) {
+  box = tab.bounding_box(cell)
+  expect not tab.overflows_horizontally(cell) and not tab.overflows_horizontally(css("html"))
+  expect box.x >= 0.0 and box.x + box.width <= 360.0
+}
