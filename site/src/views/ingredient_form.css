@@ -1,3 +1,4 @@
+.hint { margin-block: -0.6rem 0; }
 .makeup { display: grid; grid-template-columns: 1fr 1fr; gap: 1rem; }
 .checklist {
   display: grid;

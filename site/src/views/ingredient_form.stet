@@ -51,7 +51,7 @@ pub view IngredientForm(original: Ingredient?, suggested_name: Str = "", on.save
         />
       </label>
       <p id="label-name-hint" class="hint">
-        "What the pack calls it. Ingredients that share one are listed as one."
+        "What the pack calls it. Ingredients with the same label name are added together."
       </p>
       <div class="makeup">
         <PercentField label="Water, %" percent={edit @water} on.refuse={@refusal = value}/>

@@ -37,8 +37,8 @@ pub view Shelf() {
   live columns = [
     column("name", "Ingredient"),
     column("label_name", "Label name", cell_class: "wrap"),
-    column("water", "Water"),
-    column("salt", "Salt"),
+    column("water", "Water", width: 88),
+    column("salt", "Salt", width: 88),
     column("allergens", "Allergens"),
     column("used_in", "Used in", cell_class: "wrap"),
     data_table.actions_column("Actions", width: 88),
