@@ -2,9 +2,9 @@
 import ./balance { Problem, follow }
 import ./bracketed { Item, Piece, accounts_for, bracket, ingredients_in, shows, write }
 import ./flattened { Entry, flatten, is_ranked, lists, total_of }
-import ./food { Food, Portion }
-import ./naming { combines, flatten_as, names_for, printed_as, renamed }
-import ./pantry { Allergen, Ingredient, allergens_of }
+import ./food { Food, Portion, mentions }
+import ./naming { are_for_shoppers, combines, flatten_as, names_for, printed_as, renamed }
+import ./pantry { Allergen, Ingredient, allergens_of, carries }
 import ./recipe { Stage, goes_into, may_stay, must_stay }
 
 // `ingredients` has all that's listed by its pantry name, and `names` has what the two lists print
@@ -30,6 +30,10 @@ pub fn draft(product: Stage, shelf: [Ingredient]) -> Label fails Problem {
 
   // The flattened list has each of those under its printed name, with all that share the name.
   claim if succeeds { combines(result.flattened, result.ingredients, result.names) }
+  claim if succeeds { are_for_shoppers(result.names, shelf) }
+  claim if succeeds {
+    every name: Text { result.names.has(name) == lists(result.ingredients, name) }
+  }
 
   claim if follow(product, shelf) returns trial {
     all = trial.kept.water + trial.kept.salt + trial.kept.solids
@@ -103,6 +107,8 @@ pub fn draft(product: Stage, shelf: [Ingredient]) -> Label fails Problem {
 
   // What's listed is settled by pantry names, so that sharing a label name can't change it.
   listed = portions.filter(it => it.is_left() or carriers.has(it.ingredient))
+  prove every name: Text { mentions(listed, name) == lists(entries, name) }
+
   names = names_for(entries, shelf)
   Label {
     bracketed: bracket(renamed(listed, names)),
@@ -159,13 +165,34 @@ fn allergens_in(entries: [Entry], shelf: [Ingredient]) -> List<Allergen> {
 
 // The allergens of all that's printed under one name.
 pub fn Label.allergens_under(self, printed: Str, shelf: [Ingredient]) -> List<Allergen> {
-  var found = List<Allergen>()
-  for name, its_printed in @names {
-    if its_printed != printed { continue }
-    for allergen in allergens_of(shelf, name) { found.push_unique(allergen) }
+  claim every allergen: Allergen {
+    result.has(allergen) == any it in @ingredients {
+      @names.get(it.name) == printed and carries(shelf, it.name, allergen)
+    }
   }
 
-  found
+  sharing = @ingredients.filter(it => @names.get(it.name) == printed)
+  found = sharing.flat_map(it => allergens_of(shelf, it.name))
+  prove every allergen: Allergen {
+    found.has(allergen) == any it in sharing { allergens_of(shelf, it.name).has(allergen) }
+  }
+
+  prove every allergen: Allergen {
+    found.has(allergen) == any it in sharing { carries(shelf, it.name, allergen) }
+  }
+
+  without_repeats(found)
+}
+
+fn without_repeats(allergens: [Allergen]) -> List<Allergen> {
+  claim every allergen: Allergen { result.has(allergen) == allergens.has(allergen) }
+
+  var kept = List<Allergen>()
+  for allergen in allergens {
+    if not kept.has(allergen) { kept.push(allergen) }
+  }
+
+  kept
 }
 
 pub fn Label.bracketed_wording(self) -> List<Piece> {

@@ -1,7 +1,7 @@
 // The names that the pack prints for the pantry's ingredients.
 import ./book { name_key, tidy_or_none }
-import ./flattened { Entry, flatten, lists }
-import ./food { Portion }
+import ./flattened { Entry, flatten, is_ranked, lists }
+import ./food { Portion, mentions }
 import ./pantry { Ingredient, stocked }
 
 // A label name is tidied again here, since one from a file hasn't been.
@@ -10,11 +10,33 @@ pub fn shoppers_name(ingredient: Ingredient) -> Text {
   tidy_or_none(given) else ingredient.name
 }
 
+// Each is its ingredient's own name for a shopper, or else another's spelling of that. No name is
+// spelled in two ways.
+pub spec fn are_for_shoppers(names: Map<Text, Text>, shelf: [Ingredient]) -> Bool {
+  every name, printed in names {
+    name_key(printed) == name_key(shoppers_name(stocked(shelf, name)))
+      and any other, _ in names { printed == shoppers_name(stocked(shelf, other)) }
+      and every _, other in names { name_key(other) != name_key(printed) or other == printed }
+  }
+}
+
 // The name to print for each pantry name in `listed`. Where several differ only in their capitals
 // or their spaces, they're all spelled as the first is, so that a list combines them.
 pub fn names_for(listed: [Entry], shelf: [Ingredient]) -> Map<Text, Text> {
+  claim every name: Text { result.has(name) == lists(listed, name) }
+  claim are_for_shoppers(result, shelf)
+
   var names = Map<Text, Text>(), spellings = Map<Text, Text>()
   for entry in listed {
+    invariant every key, spelling in spellings {
+      name_key(spelling) == key
+        and any name, _ in names { spelling == shoppers_name(stocked(shelf, name)) }
+    }
+
+    invariant every name, printed in names {
+      spellings.get(name_key(shoppers_name(stocked(shelf, name)))) == printed
+    }
+
     wanted = shoppers_name(stocked(shelf, entry.name))
     names[entry.name] = spellings.get_or_insert(name_key(wanted), wanted)
   }
@@ -23,6 +45,15 @@ pub fn names_for(listed: [Entry], shelf: [Ingredient]) -> Map<Text, Text> {
 }
 
 pub fn renamed(portions: [Portion], names: Map<Text, Text>) -> List<Portion> {
+  claim every name: Text {
+    mentions(result, name) == any it in portions { printed_as(it.ingredient, names) == name }
+  }
+
+  claim identical(result, portions.map(it => Portion {
+    ..it,
+    ingredient: printed_as(it.ingredient, names),
+  }))
+
   portions.map(it => Portion {
     ..it,
     ingredient: names.get(it.ingredient) else panic("{it.ingredient} is listed"),
@@ -45,6 +76,9 @@ pub spec fn combines(printed: [Entry], entries: [Entry], names: Map<Text, Text>)
 
 // Combines the entries that are printed under one name, and sorts them again.
 pub fn flatten_as(entries: [Entry], names: Map<Text, Text>) -> List<Entry> {
+  claim is_ranked(result)
+  claim combines(result, entries, names)
+
   portions = renamed(entries.map(it => Portion { ingredient: it.name, weight: it.weight }), names)
   flatten(portions, portions.map(it => it.ingredient))
 }

@@ -42,8 +42,7 @@ pub data Ingredient {
   water: Percent,
   salt: Percent,
   allergens: List<Allergen> = [],
-}
-  where water + salt <= 100
+} where water + salt <= 100
 
 pub Ingredient is Json
 

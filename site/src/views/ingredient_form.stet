@@ -29,7 +29,14 @@ pub view IngredientForm(original: Ingredient?, suggested_name: Str = "", on.save
     if wet + salty > 100 { return "Water and salt can't add up to more than 100%." }
 
     allergens = Allergen.all.filter(it => @ticked[Int(it)])
-    ingredient = Ingredient { name: tidy(@name), label_name: tidy_or_none(@label_name), water: wet, salt: salty, allergens }
+    ingredient = Ingredient {
+      name: tidy(@name),
+      label_name: tidy_or_none(@label_name),
+      water: wet,
+      salt: salty,
+      allergens,
+    }
+
     store.try_change(it => stocking.stock(edit it, ingredient, original?.name))
   }
 
