@@ -64,6 +64,7 @@ fn combine(portions: [Portion]) -> List<Entry> {
 
   var totals = Map<Text, Amount>()
   for at, portion in portions {
+    // Each total is that of the portions so far.
     invariant every name: Text { (totals.get(name) else 0) == total_of(portions[..at], name) }
 
     totals.get_or_insert(portion.ingredient, 0) += portion.weight
