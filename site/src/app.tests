@@ -188,10 +188,16 @@ test "every screen fits a phone" {
 
 test "all that's printed stays in its own box, however long the names and the weights are" {
   var long = Book { ..Book.sample(), plan: Plan { packs: 1_000_000, pack_grams: 10_000 } }
-  tail = "W".repeat(each(0, 80))
+  (length, has_label_names) = each((0, false), (80, false), (80, true))
+  tail = "W".repeat(length)
   long.name += tail
   for ingredient in Book.sample().shelf {
-    stock(edit long, Ingredient { ..ingredient, name: ingredient.name + tail }, ingredient.name)
+    label_name: Text? = if has_label_names { "{ingredient.name} to eat{tail}" } else { none }
+    stock(
+      edit long,
+      Ingredient { ..ingredient, name: ingredient.name + tail, label_name },
+      ingredient.name,
+    )
   }
 
   for stage in Book.sample().product.stages() {
