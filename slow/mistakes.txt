@@ -45,11 +45,11 @@ site/src/views/salt.stet
 stet test site/src/views/overview.tests
 
 A drained allergen is dropped two brackets deep
-site/src/rules/bracketed.stet
-- always_listed.has(it.ingredient)))
-+ (always_listed.has(it.ingredient) and it.within.size < 2)))
+site/src/rules/label.stet
+- listed = portions.filter(it => it.is_left() or carriers.has(it.ingredient))
++ listed = portions.filter(it => it.is_left() or (carriers.has(it.ingredient) and it.within.size < 2))
 stet test site/src/rules/label.tests
-stet prove site/src/rules/bracketed.stet
+stet prove site/src/rules/label.stet
 
 Inner brackets go from lightest to heaviest
 site/src/rules/bracketed.stet
@@ -114,8 +114,8 @@ stet test site/src/rules/pantry.tests
 
 A lone allergen has no warning
 site/src/views/label_draft.stet
-- if allergens.is_empty() { "" }
-+ if allergens.size <= 1 { "" }
+- if @allergens.is_empty() { "" }
++ if @allergens.size <= 1 { "" }
 stet test site/src/views/label_draft.tests
 
 A stage is in bold if it's named like an allergen's carrier
@@ -288,3 +288,36 @@ site/src/views/batch_sheet.stet
 - stage.reading() is not none
 + stage.measured is not none
 stet test site/src/views/batch_sheet.tests
+
+Two spellings of one label name are listed apart
+site/src/rules/naming.stet
+- get_or_insert(name_key(wanted), wanted)
++ get_or_insert(wanted, wanted)
+stet test site/src/rules/label.tests
+stet prove site/src/rules/naming.stet
+
+A drained allergen's label name is left off the flattened list
+site/src/rules/naming.stet
+- flatten(portions, portions.map(it => it.ingredient))
++ flatten(portions, entries.map(it => it.name))
+stet test site/src/rules/model.tests --only label
+stet prove site/src/rules/naming.stet
+
+A file's blank label name is printed
+site/src/rules/naming.stet
+- tidy_or_none(given) else ingredient.name
++ tidy_or_none(given) else given
+stet test site/src/rules/label.tests
+
+A shared label name has only its heaviest ingredient's allergens
+site/src/rules/label.stet
+- sharing.flat_map(
++ sharing.first_items(1).flat_map(
+stet test site/src/rules/label.tests
+stet prove site/src/rules/label.stet
+
+Editing an ingredient clears its label name
+site/src/views/ingredient_form.stet
+- original?.label_name else ""
++ ""
+stet test site/src/views/label_draft.tests --only outlasts

@@ -186,4 +186,12 @@ test "a shared name has one row, and is in bold only for an allergen that goes i
   expect bold.count(it => it == "Seasoning") == 2 and not bold.has("Onion")
 }
 
+test "a stage isn't in bold, though an allergen's carrier is printed under its name"
+    with test_tabs {
+  tab = open_tab("/")
+  give_label_name(tab, "Anchovy", "Fish sauce")
+  expect both_lists(tab)[0].contains(", Fish sauce [Fish sauce, Sea salt], ")
+  expect tab.texts(css(".ingredients b")).count(it => it == "Fish sauce") == 2
+}
+
 expect [0, 4, 5].map(weight => share_text(weight, 100_000)) == ["trace", "under 0.01%", "0.01%"]
