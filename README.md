@@ -75,8 +75,8 @@ aim, and the lighter on a tie. Accepting it is one edit, which isn't made again 
 ## The rules it keeps
 
 All but the last are proved of the code in site/src/rules, for any recipe that it accepts. They're
-claimed of `draft`, `Plan.scale`, `follow`, `correct`, `pull_list`, `unweighed` and `trails`, whose
-answers are what the page shows.
+claimed of `draft`, `Plan.scale`, `follow`, `correct`, `pull_list`, `unweighed`, `trails` and
+`Label.allergens_under`, whose answers are what the page shows.
 
 - **At every stage, the grams going in equal the grams kept plus those discarded,** both in a trial
   and in a scaled batch. No trial keeps more water, salt or solids than went into it. Over a whole
@@ -89,10 +89,14 @@ answers are what the page shows.
   offer is checked as it's made. That it's the nearest weight, that one is offered whenever it should
   be, and that Accept saves it, is only tested.
 - **The flattened list combines repeated ingredients before it sorts them.** No name comes twice,
-  nothing comes before something heavier, and each weight is the sum of that ingredient's portions.
+  nothing comes before something heavier, and each weight is the sum of the portions of every
+  ingredient that's printed under that name.
   All that's left in the pack is listed, and nothing else is but a drained ingredient with an
   allergen. How much of each ingredient is left in those portions is only tested. So is refusing a
   second name that differs only in its capitals, its spaces or characters that can't be seen.
+- **Each listed ingredient is printed under its label name, or its pantry name if it has none,** or
+  else under another listed one's spelling of that name. No name is spelled in two ways. Tidying a
+  label name, which spellings count as one name, and that the heaviest's is chosen, are only tested.
 - **Food is listed however diluted it is,** if it's never in a bath and no stage on its way loses
   water, salt or solids. A bath in a stage that gains nothing adds only the ingredients that have
   allergens. Which ingredients outlast other gains and losses, or a stage with a salt reading, over a
@@ -103,7 +107,9 @@ answers are what the page shows.
   stages' names in it are only tested.
 - **An allergen stays listed even when its liquid is drained.** If an ingredient goes in anywhere,
   its allergens are declared, and if it has any, it's on both lists. No other allergen is declared.
-  That holds whatever was measured, and whatever a line weighs.
+  That holds whatever was measured, whatever a line weighs, and whatever the label names are. A
+  printed name has the allergens of just the listed ingredients that share it. That the page then
+  puts it in bold is only tested.
 - **An allergen is traced along every route that it takes, and no other.** Each hop has its stage's
   name, and says whether the line there is food or a bath.
 - **Scaling keeps every stage's proportions.** A batch has one step for each stage, after those that
@@ -129,12 +135,13 @@ recipe uses, that no two stages share an id, and how deep they nest. The batch s
 on those ids to find each stage's step. Sums are checked for overflow as they're made.
 
 **Only tested:** that possible recipes are accepted, the saltiness, the CSV, the map, editing, saving,
-switching a stage, opening files (older ones too), that no edit to the stages renames the product, and
-all that the page shows. Both lists' weights, the brackets, the saltiness, measured changes,
-corrections and a batch's purchases are compared with a slow model on random recipes. Recipes at the
-ends of their ranges are tried for panics. Page tests read back figures that were worked out by hand.
-The printed map, batch sheet and label are measured at the width of A4, but their page breaks aren't
-tested.
+switching a stage, opening files (older ones too), that no edit to the stages renames the product, that
+label names change no batch or saltiness, that a label without any is as it was before them, and all
+that the page shows. Both lists' weights, with label names and without, the brackets, the saltiness,
+measured changes, corrections and a batch's purchases are compared with a slow model on random
+recipes. Recipes at the ends of their ranges are tried for panics. Page tests read back figures that
+were worked out by hand. The printed map, batch sheet and label are measured at the width of A4, but
+their page breaks aren't tested.
 
 To check the checks, run `slow/plant_mistakes.py`, which takes a few minutes. It plants each mistake
 of slow/mistakes.txt in a copy of the project, and fails if a test or a proof lets one past.
