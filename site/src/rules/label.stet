@@ -166,19 +166,17 @@ fn allergens_in(entries: [Entry], shelf: [Ingredient]) -> List<Allergen> {
 // The allergens of all that's printed under one name.
 pub fn Label.allergens_under(self, printed: Str, shelf: [Ingredient]) -> List<Allergen> {
   claim every allergen: Allergen {
-    result.has(allergen) == any it in @ingredients {
-      @names.get(it.name) == printed and carries(shelf, it.name, allergen)
+    result.has(allergen) == any it in shelf {
+      @names.get(it.name) == printed and it.allergens.has(allergen)
     }
   }
 
-  sharing = @ingredients.filter(it => @names.get(it.name) == printed)
-  found = sharing.flat_map(it => allergens_of(shelf, it.name))
-  prove every allergen: Allergen {
-    found.has(allergen) == any it in sharing { allergens_of(shelf, it.name).has(allergen) }
-  }
+  sharing = @names.filter((_, it) => it == printed).keys()
+  prove every name: Text { sharing.has(name) == (@names.get(name) == printed) }
 
+  found = sharing.flat_map(name => allergens_of(shelf, name))
   prove every allergen: Allergen {
-    found.has(allergen) == any it in sharing { carries(shelf, it.name, allergen) }
+    found.has(allergen) == any name in sharing { carries(shelf, name, allergen) }
   }
 
   without_repeats(found)
