@@ -74,70 +74,86 @@ aim, and the lighter on a tie. Accepting it is one edit, which isn't made again 
 
 ## The rules it keeps
 
-All but the last are proved of the code in site/src/rules, for any recipe that it accepts. They're
-claimed of `draft`, `Plan.scale`, `follow`, `correct`, `pull_list`, `unweighed`, `trails` and
-`Label.allergens_under`, whose answers are what the page shows.
+Each rule here is proved, apart from what's marked as only tested. Three limits apply to them all:
+
+- The proofs cover what the page works out, in site/src/rules. Taking your entries, and showing,
+  copying or printing the answers, are only tested. The last rule alone is proved of the controls.
+- They cover the recipes that the page accepts. That it accepts every possible one is only tested.
+- They say nothing of a calculation that panics or never ends.
+
+### Stages
 
 - **At every stage, the grams going in equal the grams kept plus those discarded,** both in a trial
-  and in a scaled batch. No trial keeps more water, salt or solids than went into it. Over a whole
-  batch, all that's bought in is either finished or discarded.
-- **A measured stage that's possible keeps exactly its weight, and its salt rounds to its reading.**
-  That the changes are the ones described above, and that no possible measurement is refused, is only
-  tested.
-- **A correction that's offered changes its line's grams and no other entry,** and takes no ingredient
-  out of the recipe. It also leaves every stage possible and shows the aim, which holds because each
-  offer is checked as it's made. That it's the nearest weight, that one is offered whenever it should
-  be, and that Accept saves it, is only tested.
-- **The flattened list combines repeated ingredients before it sorts them.** No name comes twice,
-  nothing comes before something heavier, and each weight is the sum of the portions of every
-  ingredient that's printed under that name.
-  All that's left in the pack is listed, and nothing else is but a drained ingredient with an
-  allergen. How much of each ingredient is left in those portions is only tested. So is refusing a
-  second name that differs only in its capitals, its spaces or characters that can't be seen.
-- **Each listed ingredient is printed under its label name, or its pantry name if it has none,** or
-  else under another listed one's spelling of that name. No name is spelled in two ways. Tidying a
-  label name, which spellings count as one name, and that the heaviest's is chosen, are only tested.
-- **Food is listed however diluted it is,** if it's never in a bath and no stage on its way loses
-  water, salt or solids. A bath in a stage that gains nothing adds only the ingredients that have
-  allergens. Which ingredients outlast other gains and losses, or a stage with a salt reading, over a
-  whole recipe, is only tested.
-- **The bracketed list has the same ingredients, and is combined and sorted at every depth.** Each
-  item weighs what its portions do. Which bracket a portion belongs in is only tested.
-- **A list's wording has all of its ingredients, in order.** The commas, the brackets and the
-  stages' names in it are only tested.
-- **An allergen stays listed even when its liquid is drained.** If an ingredient goes in anywhere,
-  its allergens are declared, and if it has any, it's on both lists. No other allergen is declared.
-  That holds whatever was measured, whatever a line weighs, and whatever the label names are. A
-  printed name has the allergens of just the listed ingredients that share it. That the page then
-  puts it in bold is only tested.
-- **An allergen is traced along every route that it takes, and no other.** Each hop has its stage's
-  name, and says whether the line there is food or a bath.
-- **Scaling keeps every stage's proportions.** A batch has one step for each stage, after those that
-  go into it, and each makes just what the next one takes. A line keeps its name, and a bath stays a
-  bath. Each line's share of what goes in, and what's discarded for the weight that's kept, are
-  within a gram of the trial's.
-- **An order makes exactly its packs,** unless it's refused as too large. That only an order which
-  puts over a million tonnes through a stage is refused is tested, and not proved.
+  and in a batch. No trial keeps more water, salt or solids than went into it. All that a batch buys
+  in is either finished or discarded.
+- **A measured stage's trial keeps exactly its weight, and its salt rounds to its reading.** The gains
+  and losses that are worked out for it are only tested.
+- **A correction that's offered changes its line's grams and nothing else.** Each offer is checked as
+  it's made, to leave every stage possible and to show the aim. That it's the nearest weight, and that
+  one is offered whenever it should be, are only tested.
+
+### The label
+
+The lists go by how much of each ingredient is left in the pack. **Working that out is only tested,**
+so the proofs show that the lists agree with those weights, and not that the weights are right.
+
+- **The flattened list combines repeated ingredients before it sorts them.** Each name comes once,
+  heaviest first, with the total weight of all that's printed under it.
+- **The bracketed list has the same ingredients, combined and sorted within each bracket.** Which
+  bracket an ingredient goes in is only tested.
+- **All that's left in the pack is listed.** Nothing else is, except a drained ingredient that has an
+  allergen.
+- **Food is listed however diluted it is, and a rinse adds only ingredients that have allergens.**
+  That's proved for food that's never in a bath and meets no loss or salt reading on its way, and for
+  a rinse in a stage with no gain or reading. All other cases, such as salted cabbage and the salt
+  from its brine, are only tested.
+- **Each ingredient is printed under its label name, or its pantry name if it has none.** It's proved
+  that each has one printed name, which both lists use. That it's the right name is only tested.
+- **Names that differ only in capitals, spaces or characters that can't be seen are one name.** It's
+  proved that the names which the page matches are listed as one. The matching is only tested, and so
+  is the pantry's refusal of a second such name. REVIEWS.md has some names that are missed.
+- **A list's wording has all of its ingredients, in order.** Its commas, brackets and stages' names
+  are only tested.
+- **An allergen stays listed even when its liquid is drained.** If an ingredient goes in anywhere, all
+  the allergens that the pantry gives it are declared, and no others are. An ingredient with an
+  allergen is on both lists, whatever its weight, its label name or the measurements. A printed name
+  has the allergens of just the listed ingredients that share it. The bold type and the words of the
+  "Contains" line are only tested.
+- **An allergen is traced along every route that it takes, and no other.** A route names each stage
+  on the way, and records whether it's food or a bath there.
+
+### Batches
+
+- **Scaling keeps each stage's proportions, to within a gram** on each line and on what's discarded.
+  Those grams can add up from stage to stage, so an ingredient's total can be further out.
+- **A batch has one step for each stage,** after those that go into it, and each makes just what the
+  next one takes. A line keeps its name, and a bath stays a bath.
+- **An order makes exactly its packs.**
 - **A batch never needs more of an ingredient than was delivered,** and one gram more of the product
-  would need more than that. A delivery is refused only if the recipe doesn't use it, or if it's
-  enough for a batch that would be too large with one gram more.
+  would need more than that.
+- **A batch is refused only if it's too large, or if the recipe doesn't use what was delivered.** That
+  "too large" means over a million tonnes through one stage is only tested, for orders and deliveries.
 - **The list for the stores has each ingredient that the batch needs once,** with its total over all
   the stages.
-- **A batch has a line to warn of exactly when one of its lines weighs nothing.** Each such line is
-  named with its stage, and no other is. That the page shows the warning is only tested.
-- **Discarding an unreadable save waits for a yes,** from whichever control it's asked for. That the
-  right save goes, and that nothing else loses one, is only tested.
+- **The warning about a small batch names every line that rounds to nothing,** with its stage, and no
+  other line.
 
-The proofs otherwise stop short of the views, and say nothing of a call that panics or never ends.
+### Saves
+
+- **An unreadable save is discarded only after you confirm.** That the right one goes, and that
+  nothing else loses one, are only tested.
+
+### Other checks
 
 **Checked at run time,** on each edit and each recipe that's loaded: that the pantry has all that the
 recipe uses, that no two stages share an id, and how deep they nest. The batch sheet and the map rely
 on those ids to find each stage's step. Sums are checked for overflow as they're made.
 
-**Only tested:** that possible recipes are accepted, the saltiness, the CSV, the map, editing, saving,
-switching a stage, opening files (older ones too), that no edit to the stages renames the product, that
-label names change no batch or saltiness, that a label without any is as it was before them, and all
-that the page shows. Both lists' weights, with label names and without, the brackets, the saltiness,
+**Also only tested:** the saltiness, the CSV, the map, editing, saving, switching a stage and opening
+files, older ones too. Tests also check that no edit to the stages renames the product, that label
+names change no batch or saltiness, and that a label without any is as it was before them.
+
+**How it's tested:** both lists' weights, with label names and without, the brackets, the saltiness,
 measured changes, corrections and a batch's purchases are compared with a slow model on random
 recipes. Recipes at the ends of their ranges are tried for panics. Page tests read back figures that
 were worked out by hand. The printed map, batch sheet and label are measured at the width of A4, but
