@@ -53,3 +53,47 @@ Each starts from the sample.
 - **A long step can be parted from its salt figure on paper.** With 57 lines in Seasoning paste, its
   "Salt in what's kept" is printed alone at the top of a column, just above the next step.
 - **The allergens still need checking against Korea's current rules.** I had no way to do that.
+
+## 2027-01-08, of bcedaa9
+
+The code is as it was for the review above, so its bugs stand. I used the built page in Chromium, and
+looked elsewhere: 990 random clicks and entries, comparing the editor's fields with what was saved,
+and then undoing and redoing them all. I also tried Undo inside dialogs, typing ahead on a slowed
+machine, touch, a phone on its side, 22 ways to write a number, files in other encodings or with
+repeated fields, formulas and quotes in the CSV, the largest order and delivery, a pantry of 3,000,
+500 stages, and the printed pages as PDFs.
+
+I found two small bugs. I saw no wrong weight, panic or lost edit.
+
+### Bugs, worst first
+
+Each starts from the sample.
+
+1. **Stages whose names differ only in capitals get separate brackets, in the wrong order.**
+   - Input: in Seasoning paste, add 300 g of a copy of Kelp stock, and rename the copy "Kelp Stock".
+   - Right: one bracket for all 650 g, ahead of Rice porridge, as there is before the renaming.
+     README.md says that stages which have one name share a bracket, and that on the label, "names
+     that differ only in capitals" are one name.
+   - Seen: "Rice porridge […], Red pepper powder, Kelp stock […], Kelp Stock […]", with the same four
+     ingredients in both brackets. The flattened list is right.
+2. **Print and Download CSV can ignore the click that follows a new order.**
+   - Input: on the Batch sheet, in a window 1,300 px wide, enter 1 for Packs, which brings up the
+     warning about a small batch. Type 2000 over it, and go straight to click Print or Download CSV.
+   - Right: the sheet for 2,000 packs is printed or downloaded, as when no warning comes or goes.
+   - Seen: the sheet changes, the button jumps 90 px as it's pressed, and nothing is printed or
+     downloaded. It takes a second click. Download CSV does the same on going from 2000 packs to 2.
+
+### For the owner to decide
+
+- **Opening a recipe replaces the pantry too, so a newly recorded allergen can drop off the label.**
+  Download the sample, tick peanut for Red pepper powder, and open the download. "Contains" no longer
+  has peanut. The question that's asked first speaks only of the recipe. So if you keep several
+  recipes as files, a supplier's new allergen has to be entered in each one, and nothing says so.
+- **An additive in a brine can be left off the label, though the cabbage takes up that brine's salt.**
+  Add Potassium sorbate, with no water or salt, as a bath of 100 g in Brined cabbage. The batch draws
+  10.181 kg of it, but neither list has it, and there's no warning. That follows README.md's rule for
+  gains, since the stage loses solids. It's listed only once the stage gains some.
+- **Two grades of one ingredient can look the same on the map and in the Pantry.** "Red pepper powder
+  Yeongyang grade 1" and "… grade 2" both read "Red pepper powde…" on the map, and "Red pepper powder
+  Ye…" in the Pantry at 1,024 px. Neither has a tooltip. The ticket says that pantry names often have
+  a supplier or a grade in them.
