@@ -107,3 +107,59 @@ test "a new recipe keeps an allergen that another tab added while it was asking"
   expect first.value("Stage name") == "New kimchi"
   expect second.texts(css("td .badge")).has("sulfites")
 }
+
+fn toggle_allergen(tab: BrowserTab, ingredient: Str, allergen: Str) {
+  for control in ["Pantry", "Edit {ingredient}", allergen, "Save"] { tab.click(control) }
+}
+
+fn declared(tab: BrowserTab) -> Text {
+  tab.click("Label")
+  tab.texts(css(".contains"))[0]
+}
+
+// Asks for the sample, as a file or from the menu.
+fn ask_for_sample(tab: BrowserTab, is_file: Bool) {
+  if is_file { return open(tab, to_text(Book.sample())) }
+
+  for control in ["New", "The sample, with its own pantry"] { tab.click(control) }
+}
+
+fn question(tab: BrowserTab) -> Text { tab.texts(css("dialog p")).join(" ") }
+
+const about_the_recipe =
+  "This browser keeps one recipe at a time. Download this one first if you want to keep it."
+
+test "the question names each allergen that the new pantry would take off" {
+  set_time_limit(2m)
+  is_file = each(true, false)
+  tab = open_tab("/")
+  toggle_allergen(tab, "Red pepper powder", "peanut")
+  toggle_allergen(tab, "Korean pear", "sesame")
+  for (answer, peanut) in [("Cancel", "peanut, "), ("Replace", "")] {
+    ask_for_sample(tab, is_file)
+    expect question(tab)
+      == "{about_the_recipe} The pantry is replaced too. "
+        + "Korean pear would lose sesame. Red pepper powder would lose peanut."
+    tab.click(answer)
+    expect declared(tab) == "Contains: {peanut}soy, wheat, shrimp, shellfish, fish."
+  }
+
+  tab.click("Undo")
+  expect declared(tab) == "Contains: peanut, soy, wheat, shrimp, shellfish, fish."
+}
+
+test "the question names no ingredient that gains an allergen, or that's in only one pantry" {
+  tab = open_tab("/")
+  toggle_allergen(tab, "Soy sauce", "wheat")
+  tab.click("Add an ingredient")
+  for (field, typed) in [("Name", "Peanut oil"), ("Water, %", "0"), ("Salt, %", "0")] {
+    tab.type(field, typed)
+  }
+
+  for control in ["peanut", "Save"] { tab.click(control) }
+  ask_for_sample(tab, true)
+  expect question(tab) == "{about_the_recipe} The pantry is replaced too."
+
+  for control in ["Cancel", "New", "An empty recipe, with this pantry"] { tab.click(control) }
+  expect question(tab) == about_the_recipe
+}
