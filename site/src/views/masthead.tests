@@ -1,5 +1,7 @@
 import test_tabs { BrowserTab, css, open_tab }
-import ./steps { enter, expect_product }
+import ../rules/book { from_text }
+import ../rules/pantry { Allergen, Ingredient }
+import ./steps { enter, expect_product, showing }
 
 with test_tabs
 
@@ -162,4 +164,69 @@ test "the question names no ingredient that gains an allergen, or that's in only
 
   for control in ["Cancel", "New", "An empty recipe, with this pantry"] { tab.click(control) }
   expect question(tab) == about_the_recipe
+}
+
+// There are few of each, so that two pantries often have the same ones.
+type Tick { ingredient: u8, allergen: u8 }
+const unused: List<Text> = ["Korean pear", "Oyster", "Sesame seeds"]
+const few_allergens: List<Allergen> = [:peanut, :shellfish, :sesame]
+
+fn with_ticks(take book: Book, ticks: [Tick]) -> Book {
+  for tick in ticks {
+    allergen = few_allergens[Int(tick.allergen) % few_allergens.size]
+    for edit it in book.shelf {
+      if it.name == unused[Int(tick.ingredient) % unused.size] {
+        _ = it.allergens.push_unique(allergen)
+      }
+    }
+  }
+
+  book
+}
+
+fn saved_in(tab: BrowserTab) -> Book {
+  from_text(tab.stored(:local, "kimchi-book") else "") else panic("the test saved one")
+}
+
+test "whatever the two pantries have, and whatever another tab adds, no allergen goes unnamed" (
+  ours: List<Tick>,
+  theirs: List<Tick>?,
+  is_in_capitals: Bool,
+  while_asking: Tick,
+  is_heard: Bool,
+) {
+  set_time_limit(2m)
+  tab = showing(with_ticks(Book { ..Book.sample(), name: "Ours" }, ours))
+  var next = with_ticks(Book.sample(), theirs else [])
+  if theirs is none {
+    ask_for_sample(tab, false)
+  } else {
+    for edit it in next.shelf {
+      if is_in_capitals and unused.has(it.name) { it.name = it.name.upper_ascii() }
+    }
+
+    open(tab, to_text(next))
+  }
+
+  recorded = with_ticks(saved_in(tab), [while_asking])
+  tab.store(:local, "kimchi-book", to_text(recorded), is_heard: is_heard)
+  var sentences = List<Text>()
+  for _ in 0..2 {
+    if not tab.is_visible("Replace") { break }
+    sentences = question(tab).split_text(". ").map(it => "{it}").list()
+    tab.click("Replace")
+  }
+
+  // A tab that had missed a save refuses, and keeps that save.
+  if not is_heard and saved_in(tab) == recorded { return }
+
+  expect saved_in(tab) == next
+  for at, before in recorded.shelf {
+    for allergen in Allergen.all {
+      is_lost = before.allergens.has(allergen) and not next.shelf[at].allergens.has(allergen)
+      is_named =
+        sentences.any(it => it.starts_with("{before.name} ") and it.contains(allergen.label))
+      expect is_named == is_lost
+    }
+  }
 }
