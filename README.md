@@ -30,6 +30,17 @@ when the page is closed, except in the pantry's dialog, which waits for Save. Ta
 and one that has missed another's save shows it before it takes an edit. Use Download and Open to
 keep other recipes.
 
+### Opening a recipe
+
+A file or the sample replaces the pantry too, and the question says so. It names each ingredient
+that's in both pantries and would lose an allergen, with the allergens that it would lose. Replace
+takes the file as it is, and Undo brings the old pantry back.
+
+- Ingredients are matched by their pantry names, whatever their capitals. **A renamed ingredient
+  isn't recognized,** so there's no warning of its allergens.
+- If another tab changes what would be lost while the question is open, it's asked again.
+- The untouched sample is replaced without a question.
+
 ### Label names
 
 An ingredient's label name is what a shopper reads. Both lists and "What's left in the pack" print it
@@ -140,6 +151,9 @@ so the proofs show that the lists agree with those weights, and not that the wei
 
 ### Saves
 
+- **The allergens found for the question are just those that the new pantry would take off,** among
+  the ingredients that both pantries have. Matching the names, and that the question is asked and
+  has them all, are only tested.
 - **An unreadable save is discarded only after you confirm.** That the right one goes, and that
   nothing else loses one, are only tested.
 

@@ -40,6 +40,9 @@ h2 { font-family: var(--font-heading); font-size: 1.4rem; }
   gap: 1rem;
 }
 
+/* A question has a line for each ingredient that it names. */
+dialog p { white-space: pre-line; overflow-wrap: anywhere; }
+
 #map { scroll-margin-top: 1rem; }
 
 .allergen-buttons { display: flex; flex-wrap: wrap; gap: 0.35rem; }

@@ -12,3 +12,12 @@ test "a renamed ingredient takes its allergens to every line, as food or as a ba
   expect book.shelf.map(it => it.name)
     == ["cabbage", "chili", "fish sauce", "Ganjang", "salt", "water"]
 }
+
+test "an ingredient loses each allergen that the other pantry's doesn't have, and no other" {
+  next = shelf.map(it => Ingredient { ..it, allergens: [:soy, :egg] })
+  expect allergens_lost(shelf, next) == [
+    Loss { ingredient: "fish sauce", allergens: [:fish] },
+    Loss { ingredient: "soy sauce", allergens: [:wheat] },
+  ]
+  expect allergens_lost(shelf, []).is_empty() and allergens_lost(shelf, shelf).is_empty()
+}

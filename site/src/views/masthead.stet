@@ -8,6 +8,7 @@ import widgets/toasts
 import ../place
 import ../rules/book { BadFile, Book, parse, starting_name, to_text }
 import ../rules/recipe { Stage }
+import ../rules/stocking { allergens_lost }
 import ../store
 import ./words
 
@@ -26,19 +27,27 @@ action open_file(file: File) {
 fn refuse(fault: BadFile) { toasts.show(words.of_bad_file(fault), kind: :error) }
 
 // Undo doesn't outlast a reload, so this asks before someone's own work is replaced.
-fn may_replace() -> Bool {
+fn may_replace(warning: Text = "") -> Bool {
   if store.current == Book.sample() { return true }
 
   question = "Replace {store.current.name}?"
-  detail =
+  advice =
     "This browser keeps one recipe at a time. Download this one first if you want to keep it."
+  detail = "{advice}\n\n{warning}".trim()
   await dialog.confirm(question, detail: detail, accept: "Replace", is_destructive: true)
 }
 
 action replace_book(next: Book) {
   queue if running
 
-  if await may_replace() and store.change(it => it = next) {
+  // It asks again if another tab changes what would be lost while the question is open.
+  loop {
+    losses = allergens_lost(store.current.shelf, next.shelf)
+    if not await may_replace(warning: words.of_new_pantry(losses)) { return }
+    if losses == allergens_lost(store.current.shelf, next.shelf) { break }
+  }
+
+  if store.change(it => it = next) {
     place.open_stage(next.product.id)
     if not next.product.lines.is_empty() { place.show(:overview) }
   }

@@ -1,6 +1,6 @@
 import test_tabs { BrowserTab, css, open_tab }
 import ../rules/book { from_text }
-import ../rules/pantry { Allergen, Ingredient }
+import ../rules/pantry { Allergen, list_allergens }
 import ./steps { enter, expect_product, showing }
 
 with test_tabs
@@ -195,7 +195,6 @@ test "whatever the two pantries have, and whatever another tab adds, no allergen
   while_asking: Tick,
   is_heard: Bool,
 ) {
-  set_time_limit(2m)
   tab = showing(with_ticks(Book { ..Book.sample(), name: "Ours" }, ours))
   var next = with_ticks(Book.sample(), theirs else [])
   if theirs is none {
@@ -213,7 +212,7 @@ test "whatever the two pantries have, and whatever another tab adds, no allergen
   var sentences = List<Text>()
   for _ in 0..2 {
     if not tab.is_visible("Replace") { break }
-    sentences = question(tab).split_text(". ").map(it => "{it}").list()
+    sentences = question(tab).split('.').list().map(it => "{it.trim()}")
     tab.click("Replace")
   }
 
@@ -222,11 +221,8 @@ test "whatever the two pantries have, and whatever another tab adds, no allergen
 
   expect saved_in(tab) == next
   for at, before in recorded.shelf {
-    for allergen in Allergen.all {
-      is_lost = before.allergens.has(allergen) and not next.shelf[at].allergens.has(allergen)
-      is_named =
-        sentences.any(it => it.starts_with("{before.name} ") and it.contains(allergen.label))
-      expect is_named == is_lost
-    }
+    lost = before.allergens.filter(it => not next.shelf[at].allergens.has(it))
+    named = sentences.filter_map(it => it.strip_prefix("{before.name} would lose "))
+    expect named.join(", ") == list_allergens(lost)
   }
 }

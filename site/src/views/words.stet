@@ -3,9 +3,10 @@ import ../rules/balance { Problem }
 import ../rules/book { BadFile, Flaw, max_levels }
 import ../rules/correction { Answer }
 import ../rules/food { micrograms_per_tenth }
-import ../rules/pantry { Percent }
+import ../rules/pantry { Percent, list_allergens }
 import ../rules/plan { Snag }
 import ../rules/recipe { Line, Matter, Tenths }
+import ../rules/stocking { Loss }
 import ../rules/switching
 
 type Thousandths = Decimal(3)
@@ -105,6 +106,11 @@ pub fn of_bad_file(fault: BadFile) -> Text {
     :lacks_allergens(ingredients) =>
       "That file wasn't opened, since it has no \"allergens\" field for {ingredients.join(", ")}."
   }
+}
+
+pub fn of_new_pantry(losses: [Loss]) -> Text {
+  "The pantry is replaced too."
+    + losses.map(it => "\n{it.ingredient} would lose {list_allergens(it.allergens)}.").join("")
 }
 
 pub fn of_snag(snag: Snag) -> Text {
