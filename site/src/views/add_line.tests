@@ -52,3 +52,6 @@ test "an exact name is offered before those that only contain it" {
 
 expect choices_for(Book.sample(), "se")[..3]
   == [:stocked("Sea salt"), :stocked("Sesame seeds"), :stocked("Dried mussel")]
+
+// The pantry would refuse it as a new ingredient.
+expect choices_for(Book.sample(), "Seasalt") == [:stocked("Sea salt")]

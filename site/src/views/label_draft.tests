@@ -1,8 +1,8 @@
 import test_tabs { BrowserTab, css, open_tab }
-import ../rules/book { Book }
+import ../rules/book { Book, to_text }
 import ../rules/fixtures { bath, food, nested, shelf }
 import ../rules/recipe { Line, Stage }
-import ./steps { finished_salt, give_label_name, showing }
+import ./steps { editing, enter, finished_salt, give_label_name, open, showing }
 
 const in_brackets =
   "Ingredients: Salted cabbage (Napa cabbage, Sea salt), Seasoning paste (Radish, "
@@ -192,6 +192,50 @@ test "a stage isn't in bold, though an allergen's carrier is printed under its n
   give_label_name(tab, "Anchovy", "Fish sauce")
   expect both_lists(tab)[0].contains(", Fish sauce [Fish sauce, Sea salt], ")
   expect tab.texts(css(".ingredients b")).count(it => it == "Fish sauce") == 2
+}
+
+test "label names that differ by a space are listed as one" with test_tabs {
+  set_time_limit(2m)
+  tab = editing("Seasoning paste")
+  enter(tab, "Add an ingredient or a stage", "Korean pear")
+  enter(tab, "Grams of Korean pear", "500")
+  give_label_name(tab, "Red pepper powder", "고춧가루")
+  give_label_name(tab, "Korean pear", "고춧 가루")
+
+  [bracketed, flattened] = both_lists(tab) else panic("there are two lists")
+  expect flattened.starts_with(
+    "Ingredients: Napa cabbage, 고춧 가루, Radish, Water, Sea salt, Onion, "
+  )
+  expect bracketed.contains(
+    "Seasoning paste (고춧 가루, Radish, Rice porridge [Water, Glutinous rice flour], Kelp stock ["
+  )
+  expect not tab.has_text(css("main"), "고춧가루")
+  expect tab.texts(css(".weights td")).count(it => it == "고춧 가루") == 1
+  expect pack_row(tab, "고춧 가루") == ["고춧 가루", "", "7.71%"]
+  tab.click("Overview")
+  expect finished_salt(tab) == "2.01%"
+}
+
+test "a file that has both Sea salt and Seasalt opens, lists them as one and takes edits"
+    with test_tabs {
+  set_time_limit(2m)
+  tab = open_tab("/")
+  open(tab, to_text(Book.sample()).replace("Sugar", "Seasalt"))
+  [bracketed, flattened] = both_lists(tab) else panic("there are two lists")
+  expect flattened.starts_with(
+    "Ingredients: Napa cabbage, Radish, Water, Red pepper powder, Sea salt, Onion, "
+  )
+  expect bracketed.ends_with(", Salted shrimp, Sea salt, Ginger, Soy sauce).")
+  expect pack_row(tab, "Sea salt") == ["Sea salt", "", "2.42%"]
+  tab.click("Batch sheet")
+  stores = tab.texts(css(".stores td")).join("; ")
+  expect stores.contains("Sea salt; 132.479 kg") and stores.contains("Seasalt; 5.076 kg")
+
+  for control in ["Pantry", "Edit Seasalt"] { tab.click(control) }
+  enter(tab, "Water, %", "1")
+  tab.reload()
+  for control in ["Pantry", "Edit Seasalt"] { tab.click(control) }
+  expect tab.value("Water, %") == "1.00"
 }
 
 expect [0, 4, 5].map(weight => share_text(weight, 100_000)) == ["trace", "under 0.01%", "0.01%"]

@@ -1,17 +1,12 @@
 import test_tabs { BrowserTab, css, open_tab }
 import ../rules/book { from_text }
 import ../rules/pantry { Allergen, list_allergens }
-import ./steps { enter, expect_product, showing }
+import ./steps { enter, expect_product, open, showing }
 
 with test_tabs
 
 // The sample, as the page wrote it before a product had a name of its own.
 const old_download: Str = embed "old_download.json"
-
-fn open(tab: BrowserTab, contents: [u8]) {
-  tab.add_file("recipe.json", "application/json", contents)
-  tab.type(css("input[type=file]"), "recipe.json")
-}
 
 test "a downloaded recipe opens in another browser" {
   tab = open_tab("/")

@@ -66,6 +66,15 @@ test "a name that's pasted with a zero-width space is still a repeat" {
   expect tab.texts(css("dialog .alert")) == ["The pantry already has Sea salt."]
 }
 
+test "an ingredient can't take another's name without its space" {
+  tab = in_pantry()
+  tab.click("Edit Sugar")
+  enter(tab, "Name", "Seasalt")
+  expect tab.texts(css("dialog .alert")) == ["The pantry already has Sea salt."]
+  tab.click("Cancel")
+  expect tab.is_disabled("Undo")
+}
+
 test "only an ingredient that no stage uses can be deleted" {
   tab = in_pantry()
   tab.click("Delete Dried mussel")

@@ -9,6 +9,11 @@ pub fn showing(saved: Book) -> test_tabs.BrowserTab {
   tab
 }
 
+pub fn open(tab: BrowserTab, contents: [u8]) {
+  tab.add_file("recipe.json", "application/json", contents)
+  tab.type(css("input[type=file]"), "recipe.json")
+}
+
 pub fn editing(stage: Str) -> BrowserTab {
   tab = open_tab("/")
   tab.click("Edit {stage}")
