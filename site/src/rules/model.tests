@@ -1,8 +1,9 @@
 // Compares the rules with a slow model in floating point, on recipes that are grown at random.
 import random
+import unicode
 import ./balance { changes_in, follow }
 import ./batch
-import ./book { Book, max_levels }
+import ./book { Book, from_text, max_levels, to_text }
 import ./bracketed { Item }
 import ./correction { Spot, correct }
 import ./findings
@@ -221,17 +222,45 @@ test "each ingredient is in the model's brackets, with the model's weight" (seed
 }
 
 // These clash with each other, with the pantry's names and with a stage's, in several spellings.
-const label_names: List<Text> = ["sauce", "Sauce", "salt", "WATER", "soy sauce", "stage 0", " "]
+const label_names: List<Text> = [
+  "sauce", "Sauce", "salt", "WATER", "soy sauce", "stage 0", " ", "고춧가루",
+]
+
+// The last two are a no-break space and a zero-width one.
+const spaces: List<Text> = [" ", "  ", "\u{3000}", "\u{a0}", "\u{200b}"]
+
+// The same name, often with other capitals, and with spaces put in or left out anywhere.
+fn respelled(name: Str, edit rng: random.Rng) -> Text {
+  if rng.below(3) == 0 { return name }
+
+  var spelling = ""
+  for letter in name.replace(" ", "").chars {
+    spelling.add(if rng.below(4) == 0 { "{letter}".upper_ascii() } else { "{letter}" })
+    spelling.add(spaces.get(rng.below(4 * spaces.size)) else "")
+  }
+
+  spelling
+}
+
+// A name with its capitals and its spaces left aside.
+fn letters_of(name: Str) -> Text {
+  var letters = name.lower_ascii()
+  for space in spaces { letters = letters.replace(space, "") }
+  letters
+}
 
 fn labeled_from(seed: u32) -> List<pantry.Ingredient> {
   var rng = random.new(Int(seed) + 1)
-  shelf.map(it => pantry.Ingredient { ..it, label_name: label_names.get(rng.below(10)) })
+  shelf.map(it => pantry.Ingredient {
+    ..it,
+    label_name: label_names.get(rng.below(11)).map(name => respelled(name, edit rng)),
+  })
 }
 
-// What a shopper reads for a cell, leaving its capitals aside.
+// What a shopper reads for a cell.
 fn reads_as(cell: Cell, labeled: [pantry.Ingredient]) -> Text {
-  given = pantry.stocked(labeled, cell.name).label_name else ""
-  if given.is_blank() { cell.name } else { given.lower_ascii() }
+  given = letters_of(pantry.stocked(labeled, cell.name).label_name else "")
+  if given.is_empty() { letters_of(cell.name) } else { given }
 }
 
 test "with label names, both lists have the model's names, weights and allergens" (seed: u32) {
@@ -242,22 +271,38 @@ test "with label names, both lists have the model's names, weights and allergens
   whole = F64(drafted.flattened.sum(it => it.weight))
 
   expect drafted.flattened.is_sorted_by(it => -it.weight)
-  expect drafted.flattened.map(it => it.name.lower_ascii()).sorted()
+  expect drafted.flattened.map(it => letters_of(it.name)).sorted()
     == Set.of(cells.map(it => reads_as(it, labeled))).keys().sorted()
   for entry in drafted.flattened {
-    its = cells.filter(it => reads_as(it, labeled) == entry.name.lower_ascii())
+    its = cells.filter(it => reads_as(it, labeled) == letters_of(entry.name))
     expect (F64(entry.weight) / whole - total(its, _ => true)).abs() < 0.000_001
     expect Set.of(drafted.allergens_under(entry.name, labeled))
       == Set.of(its.flat_map(it => pantry.stocked(shelf, it.name).allergens))
   }
 
   listed = places(drafted.bracketed, "")
-  expect listed.map(it => it.0.lower_ascii()).sorted()
-    == Set.of(cells.map(it => it.brackets + reads_as(it, labeled))).keys().sorted()
+  expect listed.map(it => letters_of(it.0)).sorted()
+    == Set.of(cells.map(it => letters_of(it.brackets) + reads_as(it, labeled))).keys().sorted()
   for (place, weight) in listed {
-    share = total(cells, it => it.brackets + reads_as(it, labeled) == place.lower_ascii())
+    share = total(cells, it => letters_of(it.brackets) + reads_as(it, labeled) == letters_of(place))
     expect (F64(weight) / whole - share).abs() < 0.000_001
   }
+}
+
+test "a saved pantry may spell one name in two ways, and its label lists them as one" (seed: u32) {
+  var rng = random.new(seed)
+  name = shelf[rng.below(shelf.size)].name
+  twin = pantry.Ingredient { name: respelled(name, edit rng), water: 0, salt: 0 }
+  if twin.name == name { return }
+
+  product = Stage { id: 1, name: "mix", lines: [food(twin.name, 2), food(name, 3)] }
+  book = Book { product, shelf: shelf + [twin] }
+  expect label.draft(product, book.shelf).flattened.map(it => (it.name, it.weight))
+    == [(name, 5_000_000)]
+
+  // A file has always been refused if its two names have the same words.
+  words = [name, twin.name].map(it => unicode.words(it.lower_ascii()).join(" "))
+  expect (from_text(to_text(book)) == book) == (words[0] != words[1])
 }
 
 test "label names change no batch, saltiness or declared allergen" (seed: u32) {

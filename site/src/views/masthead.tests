@@ -186,7 +186,7 @@ fn saved_in(tab: BrowserTab) -> Book {
 test "whatever the two pantries have, and whatever another tab adds, no allergen goes unnamed" (
   ours: List<Tick>,
   theirs: List<Tick>?,
-  is_in_capitals: Bool,
+  is_respelled: Bool,
   while_asking: Tick,
   is_heard: Bool,
 ) {
@@ -196,7 +196,7 @@ test "whatever the two pantries have, and whatever another tab adds, no allergen
     ask_for_sample(tab, false)
   } else {
     for edit it in next.shelf {
-      if is_in_capitals and unused.has(it.name) { it.name = it.name.upper_ascii() }
+      if is_respelled and unused.has(it.name) { it.name = it.name.upper_ascii().replace(" ", "") }
     }
 
     open(tab, to_text(next))
