@@ -36,8 +36,8 @@ A file or the sample replaces the pantry too, and the question says so. It names
 that's in both pantries and would lose an allergen, with the allergens that it would lose. Replace
 takes the file as it is, and Undo brings the old pantry back.
 
-- Ingredients are matched by their pantry names, whatever their capitals. **A renamed ingredient
-  isn't recognized,** so there's no warning of its allergens.
+- Ingredients are matched by their pantry names, whatever their capitals or spaces. **A renamed
+  ingredient isn't recognized,** so there's no warning of its allergens.
 - If another tab changes what would be lost while the question is open, it's asked again.
 - The untouched sample is replaced without a question.
 
@@ -205,6 +205,9 @@ of slow/mistakes.txt in a copy of the project, and fails if a test or a proof le
   saved without one takes its last stage's name, and an empty recipe starts as "New kimchi".
 - A name loses any invisible characters as it's entered. A file's names are kept as they are, but its
   label names are tidied as they're printed, so one that can't be seen counts as none.
+- The pantry refuses a name that differs from another only in its capitals or spaces. A saved recipe
+  or a file that has both "Sea salt" and "Seasalt" still opens and takes edits. They're one name on
+  its label, and two ingredients everywhere else.
 - A file is refused if any ingredient of its pantry has no "allergens" field. The message names it,
   and the open recipe stays as it was. An empty list means none.
 - A saved recipe that can't be read gets a notice, which offers its exact text as a download. That

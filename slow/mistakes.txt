@@ -144,8 +144,8 @@ stet test site/src/rules/stocking.tests
 
 The pantry isn't kept in order
 site/src/rules/stocking.stet
-- name_key(it.name))
-+ name_key(it.name).size)
+- spaced_key(it.name))
++ spaced_key(it.name).size)
 stet test site/src/rules/stocking.tests
 
 The CSV has its stages backward

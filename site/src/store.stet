@@ -10,6 +10,7 @@ import ./rules/recipe { Stage }
 import ./views/words
 
 const book_key = "kimchi-book"
+const missed_a_save = "The recipe was changed in another tab. Check it, and try again."
 
 var history = undo.History<Book>.new(max_steps: 200)
 
@@ -80,21 +81,22 @@ fn catch_up() -> Bool {
   @current != shown
 }
 
+fn save(next: Book) {
+  if next != @current {
+    @history.record(@current)
+    @saved.set(next)
+  }
+}
+
 // Returns why the change wasn't made, if it wasn't.
 pub fn try_change(make_change: fn(edit Book)) -> Text? {
-  if catch_up() {
-    return "The recipe was changed in another tab. Check it, and try again."
-  }
+  if catch_up() { return missed_a_save }
 
   var changed = copy @current
   make_change(edit changed)
-  if changed.flaw() is some(flaw) { return words.of_flaw(flaw) }
+  if changed.flaw_since(@current) is some(flaw) { return words.of_flaw(flaw) }
 
-  if changed != @current {
-    @history.record(@current)
-    @saved.set(changed)
-  }
-
+  save(changed)
   none
 }
 
@@ -107,6 +109,19 @@ pub fn change(make_change: fn(edit Book)) -> ignorable Bool {
 
 pub fn change_stage(id: Int, make_change: fn(edit Stage)) -> ignorable Bool {
   change(it => nesting.change_stage(edit it.product, id, make_change))
+}
+
+// Another book isn't an edit of this one, so it's taken as it is. Returns false if it wasn't taken.
+pub fn open(next: Book) -> Bool {
+  require next.flaw() is none
+
+  if catch_up() {
+    toasts.show(missed_a_save, kind: :error)
+    return false
+  }
+
+  save(next)
+  true
 }
 
 pub fn undo_change() {

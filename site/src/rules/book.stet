@@ -57,7 +57,7 @@ pub fn Book.flaw(self) -> Flaw? {
   var names = Set<Text>()
   for ingredient in @shelf {
     if is_blank(ingredient.name) { return :blank_name }
-    if not names.add(name_key(ingredient.name)) { return :repeated_ingredient(ingredient.name) }
+    if not names.add(spaced_key(ingredient.name)) { return :repeated_ingredient(ingredient.name) }
   }
 
   var ids = Set<Int>()
@@ -68,6 +68,22 @@ pub fn Book.flaw(self) -> Flaw? {
       if line.source is :ingredient(name) and look_up(@shelf, name) is none {
         return :unstocked(name, stage.name)
       }
+    }
+  }
+
+  none
+}
+
+// The same, for an edit of `earlier`. A saved pantry may have two spellings of one name, but an
+// edit can't add one.
+pub fn Book.flaw_since(self, earlier: Book) -> Flaw? {
+  if @flaw() is some(flaw) { return flaw }
+
+  known = Set.of(earlier.shelf.map(it => it.name))
+  for key in @shelf.filter(it => not known.has(it.name)).map(it => name_key(it.name)) {
+    had = earlier.shelf.filter(it => name_key(it.name) == key)
+    if not had.is_empty() and @shelf.count(it => name_key(it.name) == key) > had.size {
+      return :repeated_ingredient(had[0].name)
     }
   }
 
@@ -88,11 +104,15 @@ pub fn tidy_or_none(name: Str) -> Text? {
 
 fn single_spaced(name: Str) -> Text { unicode.words(name).map(word => "{word}").join(" ") }
 
-// Names that differ only in their capitals or their spaces are the same name. This judges saved
-// books too, so making it stricter could stop one from opening.
-pub fn name_key(name: Str) -> Text { unicode.name_key(single_spaced(name)) }
+// Names that differ only in their capitals, their spaces or characters that can't be seen are the
+// same name.
+pub fn name_key(name: Str) -> Text { unicode.name_key(tidy(name).replace(" ", "")) }
 
-fn is_blank(name: Str) -> Bool { name_key(name).is_empty() }
+// This one tells "Sea salt" from "Seasalt", and sorts word by word. It judges saved books, so
+// making it stricter could stop one from opening.
+pub fn spaced_key(name: Str) -> Text { unicode.name_key(single_spaced(name)) }
+
+fn is_blank(name: Str) -> Bool { spaced_key(name).is_empty() }
 
 fn levels(stage: Stage) -> Int { 1 + (stage.children().map(levels).max() else 0) }
 

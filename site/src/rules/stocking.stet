@@ -1,5 +1,5 @@
 // Changes to the pantry.
-import ./book { Book, name_key }
+import ./book { Book, name_key, spaced_key }
 import ./pantry { Allergen, Ingredient, carries }
 import ./recipe { Stage }
 
@@ -12,7 +12,7 @@ pub fn stock(edit book: Book, ingredient: Ingredient, replacing: Str?) {
   }
 
   book.shelf.push(ingredient)
-  book.shelf.sort_by(it => name_key(it.name))
+  book.shelf.sort_by(it => spaced_key(it.name))
 }
 
 fn rename(edit stage: Stage, from: Str, to: Str) {

@@ -3,7 +3,7 @@ import icons { Icon }
 import text_search
 import widgets/combobox
 import ../place
-import ../rules/book { Book, name_key, tidy }
+import ../rules/book { Book, name_key, spaced_key, tidy }
 import ../rules/nesting
 import ../rules/recipe { Line, Source, Stage }
 import ../store
@@ -13,14 +13,17 @@ type Choice = stocked(name: Text) | stage_copy(id: Int, name: Text) | unstocked(
 
 // The likeliest match has to come first, since that's the one that Enter picks.
 fn rank(name: Str, typed: Str) -> Int {
-  if name == typed { 0 } else if name.starts_with(typed) { 1 } else { 2 }
+  if spaced_key(name) == spaced_key(typed) { return 0 }
+  if name_key(name) == name_key(typed) { return 1 }
+  if spaced_key(name).starts_with(spaced_key(typed)) { 2 } else { 3 }
 }
 
 fn choices_for(book: Book, typed: Str) -> List<Choice> {
+  key = name_key(typed)
   names = book.shelf
     .map(it => it.name)
-    .filter(name => text_search.contains(name, typed))
-    .sorted_by(name => rank(name_key(name), name_key(typed)))
+    .filter(name => text_search.contains(name, typed) or name_key(name) == key)
+    .sorted_by(name => rank(name, typed))
   var choices = names.map(name => Choice.stocked(name))
   for stage in book.product.stages() {
     if stage.id != book.product.id and text_search.contains(stage.name, typed) {
@@ -28,7 +31,7 @@ fn choices_for(book: Book, typed: Str) -> List<Choice> {
     }
   }
 
-  is_stocked = names.any(name => name_key(name) == name_key(typed))
+  is_stocked = names.any(name => name_key(name) == key)
   if not typed.is_empty() and not is_stocked { choices.push(:unstocked(typed)) }
 
   choices

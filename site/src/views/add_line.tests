@@ -1,4 +1,5 @@
 import test_tabs { css }
+import ../rules/pantry { Ingredient }
 import ./steps { editing, enter, sums }
 
 test "a picked ingredient is ready to be weighed" with test_tabs {
@@ -55,3 +56,13 @@ expect choices_for(Book.sample(), "se")[..3]
 
 // The pantry would refuse it as a new ingredient.
 expect choices_for(Book.sample(), "Seasalt") == [:stocked("Sea salt")]
+
+test "of two spellings that a saved pantry has, the one that's typed comes first" {
+  var saved = Book.sample()
+  for name in ["Seasalt flakes", "Seasalt"] {
+    saved.shelf.push(Ingredient { name, water: 0, salt: 99 })
+  }
+
+  expect choices_for(saved, "seasalt")
+    == [:stocked("Seasalt"), :stocked("Sea salt"), :stocked("Seasalt flakes")]
+}

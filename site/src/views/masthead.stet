@@ -47,7 +47,7 @@ action replace_book(next: Book) {
     if losses == allergens_lost(store.current.shelf, next.shelf) { break }
   }
 
-  if store.change(it => it = next) {
+  if store.open(next) {
     place.open_stage(next.product.id)
     if not next.product.lines.is_empty() { place.show(:overview) }
   }
