@@ -2,7 +2,7 @@ import test_tabs { BrowserTab, css, open_tab }
 import ../rules/book { Book, to_text }
 import ../rules/fixtures { bath, food, nested, shelf }
 import ../rules/recipe { Line, Stage }
-import ./steps { editing, enter, finished_salt, give_label_name, open, showing }
+import ./steps { editing, enter, finished_salt, give_label_name, open, open_stage, showing }
 
 const in_brackets =
   "Ingredients: Salted cabbage (Napa cabbage, Sea salt), Seasoning paste (Radish, "
@@ -236,6 +236,37 @@ test "a file that has both Sea salt and Seasalt opens, lists them as one and tak
   tab.reload()
   for control in ["Pantry", "Edit Seasalt"] { tab.click(control) }
   expect tab.value("Water, %") == "1.00"
+}
+
+test "an additive in a brine is named in a note, until the cabbage takes some up" with test_tabs {
+  set_time_limit(2m)
+  tab = open_tab("/")
+  tab.click("Label")
+  expect tab.count(css(".unlisted")) == 0
+
+  open_stage(tab, "Brined cabbage")
+  enter(tab, "Add an ingredient or a stage", "Potassium sorbate")
+  tab.type("Water, %", "0")
+  enter(tab, "Salt, %", "0")
+  tab.type("Use of Potassium sorbate", "bath")
+  expect both_lists(tab) == [in_brackets, in_one_list]
+  for (list, wording) in [("bracketed", in_brackets), ("flattened", in_one_list)] {
+    tab.click("Copy the {list} list")
+    expect tab.copied() == "{wording}\nContains: soy, wheat, shrimp, shellfish, fish."
+  }
+
+  for is_printing in [true, false] {
+    tab.set_printing(is_printing)
+    expect tab.is_visible("Potassium sorbate goes into Brined cabbage")
+    expect tab.has_text(css(".unlisted p"), "Check whether it must be declared")
+  }
+
+  open_stage(tab, "Brined cabbage")
+  tab.type("Solids gained or lost", "Gains")
+  enter(tab, "Solids in grams", "5")
+  expect both_lists(tab)[1]
+    .ends_with(", Soy sauce, Potassium sorbate, Dried kelp, Dried anchovy, Dried mussel.")
+  expect tab.count(css(".unlisted")) == 0
 }
 
 expect [0, 4, 5].map(weight => share_text(weight, 100_000)) == ["trace", "under 0.01%", "0.01%"]
