@@ -8,13 +8,14 @@ import ./pantry { Allergen, Ingredient, allergens_of, carries }
 import ./recipe { Stage, goes_into, may_stay, must_stay }
 
 // `ingredients` has all that's listed by its pantry name, and `names` has what the two lists print
-// for each of those.
+// for each of those. `unlisted` has the rest of the recipe's ingredients, by their pantry names.
 pub data Label {
   ingredients: List<Entry>,
   names: Map<Text, Text>,
   bracketed: List<Item>,
   flattened: List<Entry>,
   allergens: List<Allergen>,
+  unlisted: List<Text>,
 }
 
 pub fn draft(product: Stage, shelf: [Ingredient]) -> Label fails Problem {
@@ -74,6 +75,14 @@ pub fn draft(product: Stage, shelf: [Ingredient]) -> Label fails Problem {
     }
   }
 
+  // Nothing that the recipe uses is left off without a word.
+  claim if succeeds {
+    every name: Text {
+      result.unlisted.has(name)
+        == (goes_into(name, product) and not lists(result.ingredients, name))
+    }
+  }
+
   // Nobody eats an allergen unwarned, whatever was drained, rinsed or trimmed on the way.
   claim if succeeds {
     every ingredient in shelf {
@@ -114,6 +123,7 @@ pub fn draft(product: Stage, shelf: [Ingredient]) -> Label fails Problem {
     bracketed: bracket(renamed(listed, names)),
     flattened: flatten_as(entries, names),
     allergens: allergens_in(entries, shelf),
+    unlisted: [],
     ingredients: entries,
     names,
   }
