@@ -22,7 +22,9 @@ It opens on a sample, whose figures are plausible but made up.
   the grams that bring the finished saltiness to an aim.
 - **Batch sheet** has what to weigh out at each stage, to print or to download as CSV. Each step gives
   the salt to expect in what it keeps, and says "measured" if that's a reading. The CSV has no salt.
-- **Label** drafts the bracketed and flattened lists, and gives each allergen's sources.
+- **Label** drafts the bracketed and flattened lists, and gives each allergen's sources. If the
+  recipe uses an ingredient that isn't listed, such as an additive in a brine, a note names it and
+  its stages, for you to check whether it must be declared. The note is printed, but isn't copied.
 - **Pantry** has each bought ingredient's water, salt and allergens, and its label name if it has one.
 
 The browser keeps one recipe, and saves each change. That includes an entry that's still being typed
@@ -56,7 +58,7 @@ grades of salt are both "Salt". The brief has repeats combined before they're so
 - The name is in bold, wherever it's printed, if any of them has an allergen. Its row in "What's left
   in the pack" has the allergens of them all.
 - An ingredient that wouldn't be listed, such as rinse water or one that's only in the pantry, has no
-  effect on another that shares its name.
+  effect on another that shares its name. The note still names it if the recipe uses it.
 
 ### Measured stages
 
@@ -114,6 +116,8 @@ so the proofs show that the lists agree with those weights, and not that the wei
   bracket an ingredient goes in is only tested.
 - **All that's left in the pack is listed.** Nothing else is, except a drained ingredient that has an
   allergen.
+- **Every ingredient that the recipe uses is either listed or named in the note,** and never both.
+  The stages that the note gives for it are only tested.
 - **Food is listed however diluted it is, and a rinse adds only ingredients that have allergens.**
   That's proved for food that's never in a bath and meets no loss or salt reading on its way, and for
   a rinse in a stage with no gain or reading. All other cases, such as salted cabbage and the salt

@@ -123,7 +123,7 @@ pub fn draft(product: Stage, shelf: [Ingredient]) -> Label fails Problem {
     bracketed: bracket(renamed(listed, names)),
     flattened: flatten_as(entries, names),
     allergens: allergens_in(entries, shelf),
-    unlisted: [],
+    unlisted: unnamed_in(portions, names),
     ingredients: entries,
     names,
   }
@@ -160,6 +160,12 @@ fn carriers_on(shelf: [Ingredient]) -> List<Text> {
   claim every name: Text { result.has(name) == is_carrier(name, shelf) }
 
   shelf.filter(it => not it.allergens.is_empty()).map(it => it.name)
+}
+
+fn unnamed_in(portions: [Portion], names: Map<Text, Text>) -> List<Text> {
+  claim every name: Text { result.has(name) == (mentions(portions, name) and not names.has(name)) }
+
+  Set.of(portions.map(it => it.ingredient).filter(name => not names.has(name))).keys()
 }
 
 fn allergens_in(entries: [Entry], shelf: [Ingredient]) -> List<Allergen> {

@@ -289,6 +289,17 @@ test "with label names, both lists have the model's names, weights and allergens
   }
 }
 
+test "the note has just what the model drains away, once each, whatever its label name" (
+  seed: u32,
+) {
+  product = product_from(seed)
+  cells = one_gram(:stage(product)).filter(it => it.name is not "fish sauce" | "soy sauce")
+  gone = Set.of(cells.map(it => it.name))
+    .keys()
+    .filter(name => total(cells, it => it.name == name) == 0.0)
+  expect label.draft(product, labeled_from(seed)).unlisted.sorted() == gone.sorted()
+}
+
 test "a saved pantry may spell one name in two ways, and its label lists them as one" (seed: u32) {
   var rng = random.new(seed)
   name = shelf[rng.below(shelf.size)].name

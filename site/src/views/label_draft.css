@@ -1,3 +1,6 @@
+.unlisted { display: block; overflow-wrap: anywhere; }
+.unlisted ul { margin: 0.35rem 0 0; }
+
 .pair {
   display: grid;
   grid-template-columns: repeat(auto-fit, minmax(min(28rem, 100%), 1fr));

@@ -8,11 +8,13 @@ import ../rules/bracketed { Piece, plain_text }
 import ../rules/label { Label }
 import ../rules/pantry { Allergen, list_allergens }
 import ../rules/saltiness { percent_of }
+import ../rules/stocking { users_of }
 import ../store
 import ./tables
 import ./trails { Trails }
 
 pub view LabelDraft(drafted: Label) {
+  if not drafted.unlisted.is_empty() { <UnlistedNote names={drafted.unlisted}/> }
   <div class="pair">
     <Sticker title="Bracketed list" pieces={drafted.bracketed_wording()} drafted={drafted}>
       "Each named stage is followed by its own ingredients, heaviest first."
@@ -27,6 +29,19 @@ pub view LabelDraft(drafted: Label) {
     "These are drafts, ordered by what's left in the pack. "
     "Check them against the rules of the market that you sell in."
   </p>
+}
+
+view UnlistedNote(names: [Text]) {
+  <div class="alert warning unlisted" role="note">
+    <p>
+      "The recipe uses what's named here, but it isn't listed. Check whether it must be declared:"
+    </p>
+    <ul>
+      for name in names {
+        <li><b>{name}</b> " goes into {users_of(store.current.product, name).join(", ")}"</li>
+      }
+    </ul>
+  </div>
 }
 
 action copy_text(text: Text) {

@@ -1,6 +1,6 @@
 import test_tabs { BrowserTab, css, open_tab }
 import ../rules/book { Book, to_text }
-import ../rules/fixtures { bath, food, nested, shelf }
+import ../rules/fixtures { bath, food, labeled, nested, shelf }
 import ../rules/recipe { Line, Stage }
 import ./steps { editing, enter, finished_salt, give_label_name, open, open_stage, showing }
 
@@ -267,6 +267,20 @@ test "an additive in a brine is named in a note, until the cabbage takes some up
   expect both_lists(tab)[1]
     .ends_with(", Soy sauce, Potassium sorbate, Dried kelp, Dried anchovy, Dried mussel.")
   expect tab.count(css(".unlisted")) == 0
+}
+
+test "the note goes by pantry names, and has every stage that each goes into" with test_tabs {
+  wash = Stage {
+    id: 2,
+    name: "wash",
+    lines: [food("cabbage", 9), bath("water", 5), bath("salt", 1)],
+  }
+
+  lines: List<Line> = [nested(wash, 9), food("chili", 1), bath("water", 5), bath("water", 5)]
+  labels = labeled([("salt", "chili"), ("water", "aqua")])
+  tab = showing(Book { product: Stage { id: 1, name: "rinse", lines }, shelf: labels })
+  expect both_lists(tab)[1] == "Ingredients: cabbage, chili."
+  expect tab.texts(css(".unlisted li")) == ["water goes into wash, rinse", "salt goes into wash"]
 }
 
 expect [0, 4, 5].map(weight => share_text(weight, 100_000)) == ["trace", "under 0.01%", "0.01%"]
