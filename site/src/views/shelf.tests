@@ -150,3 +150,19 @@ test "on a phone, a label name can be entered and read" {
   give_label_name(tab, "Anchovy", label_name)
   expect_in_full(tab, css("td", text: label_name))
 }
+
+test "an ingredient's allergens and its name can be read in full" {
+  set_time_limit(2m)
+  tab = in_pantry()
+  for control in ["Edit Soy sauce", "shrimp", "shellfish", "fish", "Save"] { tab.click(control) }
+  for width in [360, 820, 1024, 1300] {
+    tab.resize(width, 2000)
+    for (search, text) in [
+      ("soy", "soy, wheat, shrimp, shellfish, fish"),
+      ("flour", "Glutinous rice flour"),
+    ] {
+      tab.type("Search the pantry", search)
+      expect_in_full(tab, css("td", text: text), width: width)
+    }
+  }
+}

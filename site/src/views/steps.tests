@@ -76,9 +76,9 @@ pub fn give_label_name(tab: BrowserTab, ingredient: Str, label_name: Str) {
   tab.click("Save")
 }
 
-// The cell cuts off none of its text, and is all on a phone's screen.
-pub fn expect_in_full(tab: BrowserTab, cell: Str) {
+// The cell cuts off none of its text, and is all in a window of this width.
+pub fn expect_in_full(tab: BrowserTab, cell: Str, width: Int = 360) {
   box = tab.bounding_box(cell)
   expect not tab.overflows_horizontally(cell) and not tab.overflows_horizontally(css("html"))
-  expect box.x >= 0.0 and box.x + box.width <= 360.0
+  expect box.x >= 0.0 and box.x + box.width <= F64(width)
 }
