@@ -1,6 +1,8 @@
-import test_tabs { BrowserTab, css, open_tab }
+import test_tabs { BoundingBox, BrowserTab, css, open_tab }
 import ../rules/book { Book, to_text }
-import ./steps { editing, enter, expect_in_full, give_label_name }
+import ../rules/nesting { change_stage }
+import ../rules/pantry { Allergen }
+import ./steps { editing, enter, expect_in_full, give_label_name, showing }
 
 with test_tabs
 
@@ -165,4 +167,42 @@ test "an ingredient's allergens and its name can be read in full" {
       expect_in_full(tab, css("td", text: text), width: width)
     }
   }
+}
+
+test "nothing in the table is cut off at any width, however full its rows are" {
+  set_time_limit(5m)
+  var full = Book.sample()
+  for (name, tail) in [
+    ("Water", "W".repeat(60)),
+    ("Sea salt", " from the pans of Sinan, grade 1"),
+  ] {
+    ingredient = stocked(full.shelf, name)
+    label_name: Text = "{name}{tail}"
+    stocking.stock(
+      edit full,
+      Ingredient { ..ingredient, name: name + tail, label_name, allergens: Allergen.all },
+      name,
+    )
+  }
+
+  change_stage(edit full.product, 3, it => it.name += "W".repeat(60))
+  tab = showing(full)
+  tab.click("Pantry")
+  for width in 360..=1400 by 20 {
+    tab.resize(width, 900)
+    expect not tab.overflows_horizontally(css("html, td, td *"))
+    card = tab.bounding_box(css(".card"))
+    cells = tab.bounding_boxes(css("td"))
+    expect cells.all(cell => encloses(card, cell))
+    for part in tab.bounding_boxes(css("td :is(.badge, button)")) {
+      expect cells.any(cell => encloses(cell, part))
+    }
+  }
+}
+
+fn encloses(outer: BoundingBox, inner: BoundingBox) -> Bool {
+  outer.x <= inner.x
+    and inner.x + inner.width <= outer.x + outer.width
+    and outer.y <= inner.y
+    and inner.y + inner.height <= outer.y + outer.height
 }
