@@ -26,6 +26,7 @@ It opens on a sample, whose figures are plausible but made up.
   recipe uses an ingredient that isn't listed, such as an additive in a brine, a note names it and
   its stages, for you to check whether it must be declared. The note is printed, but isn't copied.
 - **Pantry** has each bought ingredient's water, salt and allergens, and its label name if it has one.
+  All of a row can be read in full, in a window from 360 px wide.
 
 The browser keeps one recipe, and saves each change. That includes an entry that's still being typed
 when the page is closed, except in the pantry's dialog, which waits for Save. Tabs share the recipe,

@@ -35,11 +35,11 @@ fn row_for(ingredient: Ingredient) -> Row {
 
 pub view Shelf() {
   live columns = [
-    column("name", "Ingredient"),
+    column("name", "Ingredient", cell_class: "wrap"),
     column("label_name", "Label name", cell_class: "wrap"),
     column("water", "Water", width: 88),
     column("salt", "Salt", width: 88),
-    column("allergens", "Allergens"),
+    column("allergens", "Allergens", cell_class: "wrap"),
     column("used_in", "Used in", cell_class: "wrap"),
     data_table.actions_column("Actions", width: 88),
   ]

@@ -169,7 +169,7 @@ test "an ingredient's allergens and its name can be read in full" {
   }
 }
 
-test "nothing in the table is cut off at any width, however full its rows are" {
+test "nothing in the table is cut off at any width or on paper, however full its rows are" {
   set_time_limit(5m)
   var full = Book.sample()
   for (name, tail) in [
@@ -190,13 +190,22 @@ test "nothing in the table is cut off at any width, however full its rows are" {
   tab.click("Pantry")
   for width in 360..=1400 by 20 {
     tab.resize(width, 900)
-    expect not tab.overflows_horizontally(css("html, td, td *"))
-    card = tab.bounding_box(css(".card"))
-    cells = tab.bounding_boxes(css("td"))
-    expect cells.all(cell => encloses(card, cell))
-    for part in tab.bounding_boxes(css("td :is(.badge, button)")) {
-      expect cells.any(cell => encloses(cell, part))
-    }
+    expect_nothing_cut_off(tab)
+  }
+
+  tab.resize(718, 1000)
+  tab.set_printing(true)
+  expect_nothing_cut_off(tab)
+}
+
+fn expect_nothing_cut_off(tab: BrowserTab) {
+  expect tab.count(css(".badge", text: list_allergens(Allergen.all))) == 2
+  expect not tab.overflows_horizontally(css("html, td, td *"))
+  card = tab.bounding_box(css(".card"))
+  cells = tab.bounding_boxes(css("td"))
+  expect cells.all(cell => encloses(card, cell))
+  for part in tab.bounding_boxes(css("td :is(.badge, button)")) {
+    expect cells.any(cell => encloses(cell, part))
   }
 }
 
