@@ -283,4 +283,31 @@ test "the note goes by pantry names, and has every stage that each goes into" wi
   expect tab.texts(css(".unlisted li")) == ["water goes into wash, rinse", "salt goes into wash"]
 }
 
+test "stages whose names differ in capitals or spaces share a bracket, but not a step"
+    with test_tabs {
+  set_time_limit(2m)
+  (name, grams, heading) = each(
+    ("Kelp Stock", "300", "Kelp stock"),
+    ("Kelpstock", "300", "Kelp stock"),
+    ("Kelp Stock", "400", "Kelp Stock"),
+  )
+  tab = editing("Seasoning paste")
+  enter(tab, "Add an ingredient or a stage", "kelp stock")
+  for key in grams.chars { tab.press("{key}") }
+  tab.press("enter")
+  tab.click(css(".lines tr:last-child [aria-label='Edit Kelp stock']"))
+  enter(tab, "Stage name", name)
+
+  expect both_lists(tab)[0].contains(
+    "Seasoning paste (Radish, {heading} [Water, Dried kelp, Dried anchovy, Dried mussel], "
+      + "Rice porridge [Water, Glutinous rice flour], Red pepper powder, "
+      + "Fish sauce [Anchovy, Sea salt], "
+  )
+  expect tab.texts(css(".allergen li > *"))
+    .has("Dried mussel → {name} → Seasoning paste → Baechu kimchi")
+  tab.click("Batch sheet")
+  expect tab.texts(css(".step h3")).filter(it => it.contains("Kelp"))
+    == ["6 Kelp stock", "8 {name}"]
+}
+
 expect [0, 4, 5].map(weight => share_text(weight, 100_000)) == ["trace", "under 0.01%", "0.01%"]
