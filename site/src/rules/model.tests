@@ -289,6 +289,36 @@ test "with label names, both lists have the model's names, weights and allergens
   }
 }
 
+test "however its stages are spelled, a label has the same brackets, in the heaviest spelling" (
+  seed: u32,
+) {
+  plain = product_from(seed)
+  var product = copy plain, rng = random.new(seed)
+  for stage in plain.stages() {
+    name = respelled(stage.name, edit rng)
+    nesting.change_stage(edit product, stage.id, it => it.name = name)
+  }
+
+  listed = places(label.draft(product, shelf).bracketed, "")
+  expect listed.map(it => (letters_of(it.0), it.1))
+    == places(label.draft(plain, shelf).bracketed, "").map(it => (letters_of(it.0), it.1))
+
+  var shares = Map<Text, F64>()
+  for cell in one_gram(:stage(product)) {
+    for name in cell.brackets.split('/') { shares.get_or_insert(name, 0.0) += cell.grams }
+  }
+
+  headings = listed.flat_map(it => it.0.split('/').list().reversed()[1..].map(name => "{name}"))
+  for heading in headings {
+    share = shares.get(heading) else panic("no stage is called {heading}")
+    for name, other in shares {
+      if letters_of(name) == letters_of(heading) {
+        expect share > other - 0.000_001 and (name == heading or not headings.has(name))
+      }
+    }
+  }
+}
+
 test "the note has just what the model drains away, once each, whatever its label name" (
   seed: u32,
 ) {
