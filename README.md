@@ -126,8 +126,10 @@ so the proofs show that the lists agree with those weights, and not that the wei
 - **Each ingredient is printed under its label name, or its pantry name if it has none.** It's proved
   that each has one printed name, which both lists use. That it's the right name is only tested.
 - **Names that differ only in capitals, spaces or characters that can't be seen are one name.** It's
-  proved that the names which the page matches are listed as one. The matching is only tested, and so
-  is the pantry's refusal of a second such name. REVIEWS.md has some names that are missed.
+  proved that the ingredients whose names the page matches are listed as one, and that such stages
+  share a bracket where they're side by side. The matching is only tested, and so are the choice of
+  the heaviest spelling and the pantry's refusal of a second such name. Known limits, below, has two
+  characters that are missed.
 - **A list's wording has all of its ingredients, in order.** Its commas, brackets and stages' names
   are only tested.
 - **An allergen stays listed even when its liquid is drained.** If an ingredient goes in anywhere, all
@@ -187,7 +189,9 @@ of slow/mistakes.txt in a copy of the project, and fails if a test or a proof le
   in, so check a draft against your own rules. An ingredient that's all drained away, such as rinse
   water, isn't listed unless it has an allergen.
 - Equal weights can come in either order, and the two lists may not choose the same one.
-- Named stages that have one name, at one level of the bracketed list, share a bracket.
+- Named stages that have one name, at one level of the bracketed list, share a bracket. On the label,
+  their names match as ingredients' do, and have one spelling throughout: the one with the most left
+  in the pack, adding up the stages that are spelled alike. Everywhere else, each keeps its own name.
 - A gain is shared among the bath's ingredients, and a loss among the food's, by how much of that
   water, salt or solids each one brought. Steam counts as discarded.
 - While a stage is impossible, as when it loses more salt than it has, there's no batch or label.

@@ -3,15 +3,20 @@ import ./balance { Problem, follow }
 import ./bracketed { Item, Piece, accounts_for, bracket, ingredients_in, shows, write }
 import ./flattened { Entry, flatten, is_ranked, lists, total_of }
 import ./food { Food, Portion, mentions }
-import ./naming { are_for_shoppers, combines, flatten_as, names_for, printed_as, renamed }
+import ./naming {
+  are_for_shoppers, are_for_stages, combines, flatten_as, names_for, path_as, printed_as, renamed,
+  respelled, stage_names_for,
+}
 import ./pantry { Allergen, Ingredient, allergens_of, carries }
 import ./recipe { Stage, goes_into, may_stay, must_stay }
 
 // `ingredients` has all that's listed by its pantry name, and `names` has what the two lists print
-// for each of those. `unlisted` has the rest of the recipe's ingredients, by their pantry names.
+// for each of those. `stage_names` has the same for the stages that head its brackets. `unlisted`
+// has the rest of the recipe's ingredients, by their pantry names.
 pub data Label {
   ingredients: List<Entry>,
   names: Map<Text, Text>,
+  stage_names: Map<Text, Text>,
   bracketed: List<Item>,
   flattened: List<Entry>,
   allergens: List<Allergen>,
@@ -40,9 +45,12 @@ pub fn draft(product: Stage, shelf: [Ingredient]) -> Label fails Problem {
     all = trial.kept.water + trial.kept.salt + trial.kept.solids
     listed = all.filter(it => it.is_left() or is_carrier(it.ingredient, shelf))
     succeeds
+      and are_for_stages(result.stage_names, listed)
       and accounts_for(
         result.bracketed,
-        listed.map(it => Portion { ..it, ingredient: printed_as(it.ingredient, result.names) }),
+        listed
+          .map(it => Portion { ..it, within: path_as(it.within, result.stage_names) })
+          .map(it => Portion { ..it, ingredient: printed_as(it.ingredient, result.names) }),
         0,
       )
   }
@@ -118,14 +126,15 @@ pub fn draft(product: Stage, shelf: [Ingredient]) -> Label fails Problem {
   listed = portions.filter(it => it.is_left() or carriers.has(it.ingredient))
   prove every name: Text { mentions(listed, name) == lists(entries, name) }
 
-  names = names_for(entries, shelf)
+  (names, stage_names) = (names_for(entries, shelf), stage_names_for(listed))
   Label {
-    bracketed: bracket(renamed(listed, names)),
+    bracketed: bracket(renamed(respelled(listed, stage_names), names)),
     flattened: flatten_as(entries, names),
     allergens: allergens_in(entries, shelf),
     unlisted: unnamed_in(portions, names),
     ingredients: entries,
     names,
+    stage_names,
   }
 }
 
@@ -163,7 +172,9 @@ fn carriers_on(shelf: [Ingredient]) -> List<Text> {
 }
 
 fn unnamed_in(portions: [Portion], names: Map<Text, Text>) -> List<Text> {
-  claim every name: Text { result.has(name) == (mentions(portions, name) and not names.has(name)) }
+  claim every name: Text {
+    result.has(name) == (mentions(portions, name) and not names.has(name))
+  }
 
   Set.of(portions.map(it => it.ingredient).filter(name => not names.has(name))).keys()
 }

@@ -152,3 +152,15 @@ test "a file's label name that can't be seen counts as none" {
 // What's only on the shelf isn't declared.
 expect draft(paste(), shelf).allergens == [:fish]
 expect draft(salted(), shelf).allergens.is_empty()
+
+test "a stage's name has one spelling throughout, which a stage that isn't listed can't change" {
+  inner = Stage { id: 4, name: "BRINE", lines: [food("salt", 1)] }
+  lines: List<Line> = [
+    nested(Stage { id: 2, name: "Brine", lines: [food("water", 1)] }, 9),
+    nested(Stage { id: 3, name: "paste", lines: [food("chili", 3), nested(inner, 1)] }, 4),
+    Line { ..nested(Stage { ..inner, id: 5, name: "bri ne" }, 500), role: :bath },
+    food("salt", 1),
+  ]
+  expect bracketed_text(Stage { ..kimchi(), lines })
+    == "Brine (water), paste (chili, Brine [salt]), salt"
+}

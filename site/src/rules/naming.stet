@@ -1,4 +1,4 @@
-// The names that the pack prints for the pantry's ingredients.
+// The names that the pack prints for the pantry's ingredients, and for the stages.
 import ./book { name_key, tidy_or_none }
 import ./flattened { Entry, flatten, is_ranked, lists }
 import ./food { Portion, mentions }
@@ -42,6 +42,74 @@ pub fn names_for(listed: [Entry], shelf: [Ingredient]) -> Map<Text, Text> {
   }
 
   names
+}
+
+// Every stage that the portions are in has a printed name, which is its own or another's spelling
+// of that. No name is spelled in two ways.
+pub spec fn are_for_stages(names: Map<Text, Text>, listed: [Portion]) -> Bool {
+  every portion in listed {
+    every name in portion.within { names.has(name) }
+  }
+    and every name, printed in names {
+      name_key(printed) == name_key(name)
+        and names.has(printed)
+        and every _, other in names { name_key(other) != name_key(printed) or other == printed }
+    }
+}
+
+// The name to print for each stage in `listed`. Where several differ only in their capitals or
+// their spaces, they're all spelled as the heaviest is, so that they share a bracket.
+pub fn stage_names_for(listed: [Portion]) -> Map<Text, Text> {
+  claim are_for_stages(result, listed)
+
+  var names = Map<Text, Text>(), spellings = Map<Text, Text>()
+  for stage in heaviest_stages(listed) {
+    invariant every key, spelling in spellings { name_key(spelling) == key and names.has(spelling) }
+    invariant every name, printed in names { spellings.get(name_key(name)) == printed }
+
+    names[stage] = spellings.get_or_insert(name_key(stage), stage)
+  }
+
+  names
+}
+
+fn heaviest_stages(listed: [Portion]) -> List<Text> {
+  claim every portion in listed {
+    every name in portion.within { result.has(name) }
+  }
+
+  var weights = Map<Text, Int>()
+  for at, portion in listed {
+    invariant every earlier in listed[..at] {
+      every name in earlier.within { weights.has(name) }
+    }
+
+    spec before = weights
+    for stage in portion.within {
+      invariant every name, _ in before { weights.has(name) }
+
+      weights.get_or_insert(stage, 0) += portion.weight
+    }
+  }
+
+  weights.keys().sorted_by(stage => -weights[stage])
+}
+
+pub fn respelled(portions: [Portion], stage_names: Map<Text, Text>) -> List<Portion> {
+  claim every name: Text { mentions(result, name) == mentions(portions, name) }
+  claim identical(result, portions.map(it => Portion {
+    ..it,
+    within: path_as(it.within, stage_names),
+  }))
+
+  portions.map(it => Portion {
+    ..it,
+    within: it.within.map(stage => stage_names.get(stage) else panic("{stage} is listed")),
+  })
+}
+
+pub spec fn path_as(stages: [Text], stage_names: Map<Text, Text>) -> List<Text> {
+  stages.map(stage => printed_as(stage, stage_names))
 }
 
 pub fn renamed(portions: [Portion], names: Map<Text, Text>) -> List<Portion> {
