@@ -178,7 +178,8 @@ names change no batch or saltiness, and that a label without any is as it was be
 measured changes, corrections and a batch's purchases are compared with a slow model on random
 recipes. Recipes at the ends of their ranges are tried for panics. Page tests read back figures that
 were worked out by hand. The printed map, batch sheet and label are measured at the width of A4, but
-their page breaks aren't tested.
+their page breaks aren't tested. The Pantry's cells are measured there too, and on screens from 360 to
+1,400 px.
 
 To check the checks, run `slow/plant_mistakes.py`, which takes a few minutes. It plants each mistake
 of slow/mistakes.txt in a copy of the project, and fails if a test or a proof lets one past.
@@ -229,6 +230,23 @@ of slow/mistakes.txt in a copy of the project, and fails if a test or a proof le
 - The allergens are Korea's nineteen, and seven more for export. **That list hasn't been checked
   against Korea's current rules.**
 - Stages nest up to 16 deep.
+
+## Known limits
+
+These are what remains of REVIEWS.md, which has their inputs.
+
+- Two characters that can't be seen, U+FFFC and U+2800, survive in a pasted name. They can make two
+  entries of what reads as one name, or a label name that's printed as a gap.
+- A file's pantry names aren't tidied. Two that differ only by an invisible character are one name on
+  the label, but look like a repeat in the Pantry and on the batch sheet.
+- A comma in a name reads as two ingredients on the lists.
+- Print and Download CSV can ignore a click that comes straight after typing a number of packs, if
+  that brings up or clears the warning about a small batch. It takes a second click.
+- A small batch can be well out of proportion with no warning, which comes only when a line is 0 g.
+  The label and the saltiness are still the trial's.
+- On paper, a long step can be parted from its salt figure.
+- The map shortens long names, so two grades of one ingredient can look the same there.
+- The allergens haven't been checked against Korea's current rules.
 
 ## Stet's parts
 
