@@ -321,3 +321,35 @@ site/src/views/ingredient_form.stet
 - original?.label_name else ""
 + ""
 stet test site/src/views/label_draft.tests --only outlasts
+
+Only an ingredient that loses all its allergens is warned of
+site/src/rules/stocking.stet
+- if not allergens.is_empty() {
++ if not allergens.is_empty() and allergens == ours.allergens {
+stet test site/src/rules/stocking.tests
+stet prove site/src/rules/stocking.stet
+
+A recipe is opened although another tab has added an allergen since the question
+site/src/views/masthead.stet
+- if losses == allergens_lost(
++ if losses.size <= 99 or losses == allergens_lost(
+stet test site/src/views/masthead.tests --only again
+
+A saved pantry with two spellings of a name no longer opens
+site/src/rules/book.stet
+- names.add(spaced_key(
++ names.add(name_key(
+stet test site/src/rules/model.tests --only saved
+
+The note leaves out what shares a listed ingredient's name
+site/src/rules/label.stet
+- filter(name => not names.has(name))
++ filter(name => not names.has(name) and not names.values().has(name))
+stet test site/src/rules/model.tests --only note
+stet prove site/src/rules/label.stet
+
+A shared bracket is spelled as the lightest stage has it
+site/src/rules/naming.stet
+- stage => -weights[stage]
++ stage => weights[stage]
+stet test site/src/rules/model.tests --only spelled

@@ -161,6 +161,18 @@ test "the question names no ingredient that gains an allergen, or that's in only
   expect question(tab) == about_the_recipe
 }
 
+test "the question is asked again if another tab records an allergen while it's open" {
+  set_time_limit(2m)
+  (first, second) = (open_tab("/"), open_tab("/"))
+  enter(first, "Packs", "30")
+  ask_for_sample(first, true)
+  toggle_allergen(second, "Garlic", "sulfites")
+  first.click("Replace")
+  expect question(first).ends_with("The pantry is replaced too. Garlic would lose sulfites.")
+  first.click("Cancel")
+  expect declared(first) == "Contains: soy, wheat, shrimp, sulfites, shellfish, fish."
+}
+
 // There are few of each, so that two pantries often have the same ones.
 type Tick { ingredient: u8, allergen: u8 }
 const unused: List<Text> = ["Korean pear", "Oyster", "Sesame seeds"]
