@@ -118,7 +118,7 @@ so the proofs show that the lists agree with those weights, and not that the wei
 - **All that's left in the pack is listed.** Nothing else is, except a drained ingredient that has an
   allergen.
 - **Every ingredient that the recipe uses is either listed or named in the note,** and never both.
-  The stages that the note gives for it are only tested.
+  Drawing the note, and the stages that it gives, are only tested.
 - **Food is listed however diluted it is, and a rinse adds only ingredients that have allergens.**
   That's proved for food that's never in a bath and meets no loss or salt reading on its way, and for
   a rinse in a stage with no gain or reading. All other cases, such as salted cabbage and the salt

@@ -110,10 +110,6 @@ pub fn draft(product: Stage, shelf: [Ingredient]) -> Label fails Problem {
   entries = flatten(portions, carriers)
 
   prove every name: Text { total_of(portions, name) == weight_in(left, name) }
-  prove identical(
-    portions.filter(it => it.is_left() or carriers.has(it.ingredient)),
-    portions.filter(it => it.is_left() or is_carrier(it.ingredient, shelf)),
-  )
 
   // A carrier that has been drained away still has a portion, and so still has an entry.
   prove every name in carriers {

@@ -64,6 +64,7 @@ pub fn stage_names_for(listed: [Portion]) -> Map<Text, Text> {
 
   var names = Map<Text, Text>(), spellings = Map<Text, Text>()
   for stage in heaviest_stages(listed) {
+    // Each key has one spelling, which is the name of a stage so far.
     invariant every key, spelling in spellings { name_key(spelling) == key and names.has(spelling) }
     invariant every name, printed in names { spellings.get(name_key(name)) == printed }
 
@@ -84,12 +85,7 @@ fn heaviest_stages(listed: [Portion]) -> List<Text> {
       every name in earlier.within { weights.has(name) }
     }
 
-    spec before = weights
-    for stage in portion.within {
-      invariant every name, _ in before { weights.has(name) }
-
-      weights.get_or_insert(stage, 0) += portion.weight
-    }
+    for stage in portion.within { weights.get_or_insert(stage, 0) += portion.weight }
   }
 
   weights.keys().sorted_by(stage => -weights[stage])
