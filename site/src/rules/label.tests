@@ -79,6 +79,13 @@ test "equal weights are both listed, in either order, between the heavier and th
   }
 }
 
+test "on the flattened list, a tie goes by where each first comes, even if that's drained" {
+  rinsed = Stage { id: 2, name: "rinsed", lines: [food("cabbage", 9), bath("salt", 5)] }
+  lines = [nested(rinsed, 9), food("water", 5), food("salt", 5)]
+  expect both_lists(draft(Stage { ..kimchi(), lines }, shelf))
+    == ["rinsed (cabbage), water, salt", "cabbage, salt, water"]
+}
+
 test "with no label names, the flattened list is just as it was ranked, ties and all" (
   weights: [u8; 6],
 ) {

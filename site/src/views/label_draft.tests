@@ -1,6 +1,8 @@
 import test_tabs { BrowserTab, css, open_tab }
 import ../rules/book { Book, to_text }
 import ../rules/fixtures { bath, food, labeled, nested, shelf }
+import ../rules/nesting { change_stage }
+import ../rules/pantry { Ingredient }
 import ../rules/recipe { Line, Stage }
 import ./steps { editing, enter, finished_salt, give_label_name, open, open_stage, showing }
 
@@ -216,6 +218,30 @@ test "label names that differ by a space are listed as one" with test_tabs {
   expect finished_salt(tab) == "2.01%"
 }
 
+test "a Korean label name is one name, whether it's typed as syllables or as letters"
+    with test_tabs {
+  tab = open_tab("/")
+  give_label_name(tab, "Sea salt", "소금")
+  give_label_name(tab, "Sugar", "\u{1109}\u{1169}\u{1100}\u{1173}\u{11b7}")
+  expect both_lists(tab)[1]
+    == in_one_list.replace("Onion, Sea salt", "소금, Onion").replace("Sugar, ", "")
+  expect pack_row(tab, "소금") == ["소금", "", "2.42%"]
+}
+
+test "a shared label name is one row of the pack, but two sources of its salt" with test_tabs {
+  tab = open_tab("/")
+  for name in ["Sea salt", "Salted shrimp"] { give_label_name(tab, name, "Salt") }
+  expect both_lists(tab)[1]
+    .starts_with("Ingredients: Napa cabbage, Radish, Water, Red pepper powder, Salt, ")
+  expect pack_row(tab, "Salt") == ["Salt", "shrimp", "3.12%"]
+
+  tab.click("Overview")
+  expect tab.texts(css(".sources div > *")).chunks(2).map(it => it.join(" ")) == [
+    "Sea salt 83.89%", "Salted shrimp 12.20%", "Soy sauce 3.36%", "Anchovy 0.26%",
+    "Dried kelp 0.16%", "Dried anchovy 0.10%", "Dried mussel 0.02%",
+  ]
+}
+
 test "a file that has both Sea salt and Seasalt opens, lists them as one and takes edits"
     with test_tabs {
   set_time_limit(2m)
@@ -281,6 +307,26 @@ test "the note goes by pantry names, and has every stage that each goes into" wi
   tab = showing(Book { product: Stage { id: 1, name: "rinse", lines }, shelf: labels })
   expect both_lists(tab)[1] == "Ingredients: cabbage, chili."
   expect tab.texts(css(".unlisted li")) == ["water goes into wash, rinse", "salt goes into wash"]
+}
+
+test "rinse water is in the note and drawn by itself, though its label name is listed"
+    with test_tabs {
+  var rinsed = Book.sample()
+  rinsed.shelf.push(Ingredient { name: "Rinse water", label_name: "Water", water: 100, salt: 0 })
+
+  // Water is the second line of both Salted cabbage and Brined cabbage.
+  for id in [2, 3] {
+    change_stage(edit rinsed.product, id, it => it.lines[1].source = :ingredient("Rinse water"))
+  }
+
+  tab = open_tab("/")
+  open(tab, to_text(rinsed))
+  tab.click("Label")
+  expect tab.texts(css(".unlisted li")) == ["Rinse water goes into Brined cabbage, Salted cabbage"]
+  expect pack_row(tab, "Water") == ["Water", "", "7.48%"]
+  tab.click("Batch sheet")
+  stores = tab.texts(css(".stores td")).join("; ")
+  expect stores.contains("Rinse water; 1,812.285 kg") and stores.contains("; Water; 99.853 kg")
 }
 
 test "stages whose names differ in capitals or spaces share a bracket, but not a step"

@@ -18,6 +18,12 @@ test "a downloaded recipe opens in another browser" {
   expect other.texts(css(".finished")) == ["15.000 kg"]
 }
 
+test "a download has the fields that it has always had, and the product's name" {
+  tab = open_tab("/")
+  tab.click("Download")
+  expect tab.downloads()[0].text() == `{"name":"Baechu kimchi",` + old_download.trim()[1..]
+}
+
 test "an older download or save keeps its figures, and takes its last stage's name for good" {
   (tab, fresh) = (open_tab("/"), open_tab("/", browser: "fresh"))
   if each(true, false) {
@@ -159,6 +165,21 @@ test "the question names no ingredient that gains an allergen, or that's in only
 
   for control in ["Cancel", "New", "An empty recipe, with this pantry"] { tab.click(control) }
   expect question(tab) == about_the_recipe
+}
+
+test "the question knows an ingredient that's respelled, but not one that's renamed" {
+  sample = to_text(Book.sample())
+  respelled = sample
+    .replace("Soy sauce", "SOYSAUCE")
+    .replace(`["soy","wheat"]`, `["soy"],"label_name":"Ganjang"`)
+  (ingredient, allergen, file, loss) = each(
+    ("Soy sauce", "barley", respelled, " Soy sauce would lose wheat, barley."),
+    ("Red pepper powder", "peanut", sample.replace("Red pepper powder", "Gochugaru"), ""),
+  )
+  tab = open_tab("/")
+  toggle_allergen(tab, ingredient, allergen)
+  open(tab, file)
+  expect question(tab) == "{about_the_recipe} The pantry is replaced too.{loss}"
 }
 
 test "the question is asked again if another tab records an allergen while it's open" {

@@ -104,6 +104,19 @@ test "a reading that the bath can't give holds back the batch and the label" {
   }
 }
 
+test "a reading's changes aren't known while an earlier stage is impossible" {
+  tab = with_todays_cabbage()
+  open_stage(tab, "Brined cabbage")
+  enter(tab, "Salt in grams", "1100")
+  open_stage(tab, "Salted cabbage")
+  expect worked_out(tab) == ["Not known until Brined cabbage adds up"; 2]
+  expect tab.is_visible("It can be estimated once Brined cabbage adds up.")
+  expect tab.is_visible("Brined cabbage gains more salt than the 1,032 g that its bath holds.")
+
+  tab.click("Undo")
+  expect worked_out(tab) == ["Loses 458.4 g", "Loses 141.6 g"] and finished_salt(tab) == "1.97%"
+}
+
 test "the product can be measured at what it already shows, though it has no bath" {
   tab = editing("Baechu kimchi")
   measure(tab, "9850", "2.16")

@@ -1,4 +1,5 @@
 import test_tabs { css, open_tab }
+import ./steps { finished_salt }
 
 with test_tabs
 
@@ -62,4 +63,17 @@ test "tracing an allergen leaves only its route lit, until it's picked again" {
   expect tab.is_visible("Drained off at Soaked radish, and still declared.")
   tab.click("wheat")
   expect tab.count(css(".faded")) == 0
+}
+
+test "an allergen isn't traced while the recipe has none of it, and is again after Undo" {
+  tab = open_tab("/")
+  for control in ["shrimp", "Edit Seasoning paste", "Remove Salted shrimp", "Overview"] {
+    tab.click(control)
+  }
+
+  expect tab.count(css(".faded")) == 0 and finished_salt(tab) == "1.93%"
+  expect tab.texts(css(".allergen-buttons button")) == ["soy", "wheat", "shellfish", "fish"]
+  tab.click("Undo")
+  expect tab.texts(css(".node:not(.faded) b"))
+    == ["Salted shrimp", "Seasoning paste", "Baechu kimchi"]
 }

@@ -77,6 +77,16 @@ test "an ingredient can't take another's name without its space" {
   expect tab.is_disabled("Undo")
 }
 
+test "a Korean name that's typed as separate letters is still a repeat" {
+  tab = in_pantry()
+  tab.click("Edit Sea salt")
+  enter(tab, "Name", "소금")
+  tab.click("Edit Sugar")
+  letters = "\u{1109}\u{1169}\u{1100}\u{1173}\u{11b7}"
+  enter(tab, "Name", letters)
+  expect tab.texts(css("dialog .alert")) == ["The pantry already has {letters}."]
+}
+
 test "only an ingredient that no stage uses can be deleted" {
   tab = in_pantry()
   tab.click("Delete Dried mussel")

@@ -1,5 +1,7 @@
-import test_tabs { css }
-import ./steps { editing, enter, expect_product, sums }
+import test_tabs { css, open_tab }
+import ../rules/book { Book, to_text }
+import ../rules/fixtures { food, nested }
+import ./steps { editing, enter, expect_product, open, open_stage, sums }
 
 with test_tabs
 
@@ -31,6 +33,33 @@ test "removing the paste removes its allergens" {
     "Ingredients: Salted cabbage (Napa cabbage, Sea salt).",
     "Ingredients: Napa cabbage, Sea salt.",
   ]
+  tab.click("Copy the bracketed list")
+  expect tab.copied() == "Ingredients: Salted cabbage (Napa cabbage, Sea salt)."
+
+  for screen in ["Label", "Overview"] {
+    tab.click(screen)
+    expect tab.is_visible("No ingredient in this recipe has an allergen recorded.")
+  }
+
+  expect tab.texts(css(".salt-figure, .verdict")) == ["1.58%", "Under target"]
+}
+
+test "no stage can be added to the innermost of sixteen" {
+  var product = Stage { id: 1, name: "Innermost", lines: [food("Radish", 100)] }
+  for id in 2..=16 {
+    product = Stage { id, name: "Stage {id}", lines: [nested(product, 100)] }
+  }
+
+  tab = open_tab("/")
+  open(tab, to_text(Book { ..Book.sample(), product }))
+  open_stage(tab, "Innermost")
+  for control in each("Nest a new stage", "Stage actions; Add a stage after this one")
+      .split_text("; ") {
+    tab.click(control)
+  }
+
+  expect tab.is_visible("Stages can be nested up to 16 deep.")
+  expect tab.value("Stage name") == "Innermost" and tab.count(css("[role=treeitem]")) == 16
 }
 
 test "a stage that's added after the last doesn't rename the product" {
