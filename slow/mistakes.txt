@@ -95,8 +95,8 @@ stet prove site/src/rules/label.stet
 
 The flattened list leaves out the water and the salt
 site/src/rules/label.stet
-- flatten(portions, carriers)
-+ flatten(left.solids, carriers)
+- flatten(portions, listed)
++ flatten(left.solids, listed)
 stet test site/src/rules/label.tests
 stet prove site/src/rules/label.stet
 
@@ -298,8 +298,8 @@ stet prove site/src/rules/naming.stet
 
 A drained allergen's label name is left off the flattened list
 site/src/rules/naming.stet
-- flatten(portions, portions.map(it => it.ingredient))
-+ flatten(portions, entries.map(it => it.name))
+- name: names[it.name] }))
++ name: names[it.name] })).filter(it => it.weight > 0 or names.has(it.name))
 stet test site/src/rules/model.tests --only label
 stet prove site/src/rules/naming.stet
 

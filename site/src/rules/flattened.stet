@@ -1,11 +1,15 @@
 // The flattened ingredient list, which has each ingredient once, heaviest first.
-import ./food { Portion, holds, mass, mentions }
+import ./food { Portion, mass, mentions }
 import ./shares { Amount }
 
 pub data Entry { name: Text, weight: Amount }
 
 pub spec fn total_of(portions: [Portion], name: Str) -> Int {
   portions.sum(portion => if portion.ingredient == name { portion.weight } else { 0 })
+}
+
+spec fn total_under(entries: [Entry], name: Str) -> Int {
+  entries.sum(entry => if entry.name == name { entry.weight } else { 0 })
 }
 
 pub spec fn lists(entries: [Entry], name: Str) -> Bool {
@@ -23,52 +27,38 @@ pub spec fn is_ranked(entries: [Entry]) -> Bool {
     and every i in 1..entries.size { entries[i - 1].weight >= entries[i].weight }
 }
 
-// Combines repeated ingredients, and then sorts them. One that has all been drained away is left
-// out, unless it's in `always_listed`.
-pub fn flatten(portions: [Portion], always_listed: [Text]) -> List<Entry> {
+// Has an entry for each ingredient of `listed`, which is some of `portions`. The others weigh
+// nothing, but they count in a tie, which goes to the ingredient that comes first in `portions`.
+pub fn flatten(portions: [Portion], listed: [Portion]) -> List<Entry> {
+  proved require every it in listed { mentions(portions, it.ingredient) }
+  proved require every it in portions { it.weight == 0 or mentions(listed, it.ingredient) }
   claim is_ranked(result)
+  claim every name: Text { lists(result, name) == mentions(listed, name) }
   claim every entry in result { entry.weight == total_of(portions, entry.name) }
-  claim every portion in portions {
-    if portion.is_left() or always_listed.has(portion.ingredient) {
-      lists(result, portion.ingredient)
-    }
-  }
-
   claim every name: Text { total_of(portions, name) == 0 or lists(result, name) }
-  claim every entry in result { holds(portions, entry.name) or always_listed.has(entry.name) }
-  claim every entry in result {
-    any it in portions {
-      it.ingredient == entry.name and (it.is_left() or always_listed.has(it.ingredient))
-    }
-  }
-
   claim result.sum(entry => entry.weight) == mass(portions)
 
-  traces = portions.filter(portion => portion.is_trace).map(portion => portion.ingredient)
-  combine(portions)
-    .filter(entry => entry.weight > 0 or traces.has(entry.name) or always_listed.has(entry.name))
-    .sorted_by(entry => -entry.weight)
+  names = Set.of(listed.map(it => it.ingredient))
+  add_up(portions.map(it => Entry { name: it.ingredient, weight: it.weight }))
+    .filter(entry => names.has(entry.name))
 }
 
-fn combine(portions: [Portion]) -> List<Entry> {
-  claim has_no_repeats(result)
-  claim every entry in result { entry.weight == total_of(portions, entry.name) }
-  claim every portion in portions {
-    any entry in result {
-      entry.name == portion.ingredient and entry.weight >= portion.weight
-    }
-  }
-
-  claim every entry in result { mentions(portions, entry.name) }
-  claim result.sum(entry => entry.weight) == mass(portions)
+// Combines repeated names, and then sorts them. Equal weights stay in the order that they came in.
+pub fn add_up(entries: [Entry]) -> List<Entry> {
+  claim is_ranked(result)
+  claim every name: Text { lists(result, name) == lists(entries, name) }
+  claim every entry in result { entry.weight == total_under(entries, entry.name) }
+  claim result.sum(entry => entry.weight) == entries.sum(entry => entry.weight)
 
   var totals = Map<Text, Amount>()
-  for at, portion in portions {
-    // Each total is that of the portions so far.
-    invariant every name: Text { (totals.get(name) else 0) == total_of(portions[..at], name) }
+  for at, entry in entries {
+    // Each total is that of the entries so far.
+    invariant every name: Text {
+      (totals.get(name) else 0) == total_under(entries[..at], name)
+    }
 
-    totals.get_or_insert(portion.ingredient, 0) += portion.weight
+    totals.get_or_insert(entry.name, 0) += entry.weight
   }
 
-  totals.map((name, weight) => Entry { name, weight })
+  totals.map((name, weight) => Entry { name, weight }).sorted_by(entry => -entry.weight)
 }

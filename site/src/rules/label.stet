@@ -107,7 +107,10 @@ pub fn draft(product: Stage, shelf: [Ingredient]) -> Label fails Problem {
 
   left = follow(product, shelf).kept
   (portions, carriers) = (left.portions(), carriers_on(shelf))
-  entries = flatten(portions, carriers)
+
+  // What's listed is settled here, by pantry names, so that sharing a label name can't change it.
+  listed = portions.filter(it => it.is_left() or carriers.has(it.ingredient))
+  entries = flatten(portions, listed)
 
   prove every name: Text { total_of(portions, name) == weight_in(left, name) }
 
@@ -117,10 +120,6 @@ pub fn draft(product: Stage, shelf: [Ingredient]) -> Label fails Problem {
   }
 
   prove every it in shelf { it.allergens.is_empty() or carriers.has(it.name) }
-
-  // What's listed is settled by pantry names, so that sharing a label name can't change it.
-  listed = portions.filter(it => it.is_left() or carriers.has(it.ingredient))
-  prove every name: Text { mentions(listed, name) == lists(entries, name) }
 
   (names, stage_names) = (names_for(entries, shelf), stage_names_for(listed))
   Label {

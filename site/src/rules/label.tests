@@ -91,7 +91,8 @@ test "with no label names, the flattened list is just as it was ranked, ties and
 ) {
   lines = List.filled_by(6, at => food(shelf[5 - at].name, Tenths.units(1 + weights[at] % 3)))
   product = Stage { ..kimchi(), lines }
-  expect draft(product, shelf).flattened == flatten(follow(product, shelf).kept.portions(), [])
+  portions = follow(product, shelf).kept.portions()
+  expect draft(product, shelf).flattened == flatten(portions, portions)
 }
 
 // The bracketed list, and then the flattened one.

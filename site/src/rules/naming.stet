@@ -1,6 +1,6 @@
 // The names that the pack prints for the pantry's ingredients, and for the stages.
 import ./book { name_key, tidy_or_none }
-import ./flattened { Entry, flatten, is_ranked, lists }
+import ./flattened { Entry, add_up, is_ranked, lists }
 import ./food { Portion, mentions }
 import ./pantry { Ingredient, stocked }
 
@@ -143,6 +143,5 @@ pub fn flatten_as(entries: [Entry], names: Map<Text, Text>) -> List<Entry> {
   claim is_ranked(result)
   claim combines(result, entries, names)
 
-  portions = renamed(entries.map(it => Portion { ingredient: it.name, weight: it.weight }), names)
-  flatten(portions, portions.map(it => it.ingredient))
+  add_up(entries.map(it => Entry { ..it, name: names[it.name] }))
 }

@@ -1,7 +1,7 @@
 // Estimates how salty some food is, and says where its salt came from.
 import ./balance { Problem, follow }
-import ./flattened { Entry, flatten }
-import ./food { Food, weigh }
+import ./flattened { Entry, flatten, lists }
+import ./food { Food, holds, weigh }
 import ./pantry { Hundredths, Ingredient, Percent, stocked }
 import ./recipe { Source }
 import ./shares { Amount }
@@ -20,12 +20,14 @@ pub type Verdict = under | within | over
 const sodium_mg_per_100g_of_salt = 39_340
 
 pub fn estimate(food: Food) -> Saltiness {
+  claim every name: Text { lists(result.sources, name) == holds(food.salt, name) }
+
   salt = weigh(food.salt)
   Saltiness {
     percent: percent_of(salt, food.weight()),
     percent_of_liquid: percent_of(salt, salt + weigh(food.water)),
     sodium_mg_per_100g: share_of(sodium_mg_per_100g_of_salt, salt, food.weight()),
-    sources: flatten(food.salt, []),
+    sources: flatten(food.salt, food.salt.filter(it => it.is_left())),
   }
 }
 

@@ -1,8 +1,7 @@
 // A batch as the plant reads it: what to draw from the stores, and each stage as a spreadsheet.
 import csv
 import ./batch { Batch, purchases_of }
-import ./flattened { Entry, flatten, is_ranked, lists }
-import ./food { Portion }
+import ./flattened { Entry, add_up, is_ranked, lists }
 import ./recipe { Stage }
 
 // Each bought ingredient once, in grams. One that rounds to nothing is still listed.
@@ -11,9 +10,7 @@ pub fn pull_list(made: Batch) -> List<Entry> {
   claim every entry in result { entry.weight == purchases_of(made.steps, entry.name) }
   claim every name: Text { purchases_of(made.steps, name) == 0 or lists(result, name) }
 
-  bought = made.bought()
-  portions = bought.map(input => Portion { ingredient: input.name, weight: input.grams })
-  flatten(portions, bought.map(input => input.name))
+  add_up(made.bought().map(input => Entry { name: input.name, weight: input.grams }))
 }
 
 pub data Unweighed { line: Text, stage: Text }
