@@ -291,8 +291,8 @@ stet test site/src/views/batch_sheet.tests
 
 Two spellings of one label name are listed apart
 site/src/rules/naming.stet
-- get_or_insert(name_key(wanted), wanted)
-+ get_or_insert(wanted, wanted)
+- get_or_insert(name_key(name), name)
++ get_or_insert(name, name)
 stet test site/src/rules/label.tests
 stet prove site/src/rules/naming.stet
 
@@ -343,8 +343,8 @@ stet test site/src/rules/model.tests --only saved
 
 The note leaves out what shares a listed ingredient's name
 site/src/rules/label.stet
-- filter(name => not names.has(name))
-+ filter(name => not names.has(name) and not names.values().has(name))
+- filter(name => not listed.has(name))
++ filter(name => not listed.has(name) and not listed.values().has(name))
 stet test site/src/rules/model.tests --only note
 stet prove site/src/rules/label.stet
 

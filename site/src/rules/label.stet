@@ -4,23 +4,23 @@ import ./bracketed { Item, Piece, accounts_for, bracket, ingredients_in, shows, 
 import ./flattened { Entry, flatten, is_ranked, lists, total_of }
 import ./food { Food, Portion, mentions }
 import ./naming {
-  are_for_shoppers, are_for_stages, combines, flatten_as, names_for, path_as, printed_as, renamed,
-  respelled, stage_names_for,
+  are_for_shoppers, are_for_stages, as_printed, combines, names_for_ingredients, names_for_stages,
+  printed_as, printed_entries, printed_portions,
 }
 import ./pantry { Allergen, Ingredient, allergens_of, carries }
 import ./recipe { Stage, goes_into, may_stay, must_stay }
 
-// `ingredients` has all that's listed by its pantry name, and `names` has what the two lists print
-// for each of those. `stage_names` has the same for the stages that head its brackets. `unlisted`
-// has the rest of the recipe's ingredients, by their pantry names.
 pub data Label {
+  // All that's listed, by pantry name.
   ingredients: List<Entry>,
-  names: Map<Text, Text>,
+  // The rest of the recipe's ingredients, also by pantry name.
+  unlisted: List<Text>,
+  // What the two lists print for each of `ingredients`, and for each stage that heads a bracket.
+  ingredient_names: Map<Text, Text>,
   stage_names: Map<Text, Text>,
   bracketed: List<Item>,
   flattened: List<Entry>,
   allergens: List<Allergen>,
-  unlisted: List<Text>,
 }
 
 pub fn draft(product: Stage, shelf: [Ingredient]) -> Label fails Problem {
@@ -35,10 +35,15 @@ pub fn draft(product: Stage, shelf: [Ingredient]) -> Label fails Problem {
   }
 
   // The flattened list has each of those under its printed name, with all that share the name.
-  claim if succeeds { combines(result.flattened, result.ingredients, result.names) }
-  claim if succeeds { are_for_shoppers(result.names, shelf) }
   claim if succeeds {
-    every name: Text { result.names.has(name) == lists(result.ingredients, name) }
+    combines(result.flattened, result.ingredients, result.ingredient_names)
+  }
+
+  claim if succeeds { are_for_shoppers(result.ingredient_names, shelf) }
+  claim if succeeds {
+    every name: Text {
+      result.ingredient_names.has(name) == lists(result.ingredients, name)
+    }
   }
 
   claim if follow(product, shelf) returns trial {
@@ -48,9 +53,7 @@ pub fn draft(product: Stage, shelf: [Ingredient]) -> Label fails Problem {
       and are_for_stages(result.stage_names, listed)
       and accounts_for(
         result.bracketed,
-        listed
-          .map(it => Portion { ..it, within: path_as(it.within, result.stage_names) })
-          .map(it => Portion { ..it, ingredient: printed_as(it.ingredient, result.names) }),
+        listed.map(it => as_printed(it, result.ingredient_names, result.stage_names)),
         0,
       )
   }
@@ -121,14 +124,15 @@ pub fn draft(product: Stage, shelf: [Ingredient]) -> Label fails Problem {
 
   prove every it in shelf { it.allergens.is_empty() or carriers.has(it.name) }
 
-  (names, stage_names) = (names_for(entries, shelf), stage_names_for(listed))
+  ingredient_names = names_for_ingredients(entries, shelf)
+  stage_names = names_for_stages(listed)
   Label {
-    bracketed: bracket(renamed(respelled(listed, stage_names), names)),
-    flattened: flatten_as(entries, names),
+    bracketed: bracket(printed_portions(listed, ingredient_names, stage_names)),
+    flattened: printed_entries(entries, ingredient_names),
     allergens: allergens_in(entries, shelf),
-    unlisted: unnamed_in(portions, names),
+    unlisted: unlisted_in(portions, ingredient_names),
     ingredients: entries,
-    names,
+    ingredient_names,
     stage_names,
   }
 }
@@ -151,7 +155,7 @@ spec fn is_carrier(name: Str, shelf: [Ingredient]) -> Bool {
 }
 
 spec fn warns_of(label: Label, ingredient: Ingredient) -> Bool {
-  printed = printed_as(ingredient.name, label.names)
+  printed = printed_as(ingredient.name, label.ingredient_names)
   every allergen in ingredient.allergens {
     label.allergens.has(allergen)
       and lists(label.ingredients, ingredient.name)
@@ -166,12 +170,13 @@ fn carriers_on(shelf: [Ingredient]) -> List<Text> {
   shelf.filter(it => not it.allergens.is_empty()).map(it => it.name)
 }
 
-fn unnamed_in(portions: [Portion], names: Map<Text, Text>) -> List<Text> {
+// The keys of `listed` are the pantry names that the lists have.
+fn unlisted_in(portions: [Portion], listed: Map<Text, Text>) -> List<Text> {
   claim every name: Text {
-    result.has(name) == (mentions(portions, name) and not names.has(name))
+    result.has(name) == (mentions(portions, name) and not listed.has(name))
   }
 
-  Set.of(portions.map(it => it.ingredient).filter(name => not names.has(name))).keys()
+  Set.of(portions.map(it => it.ingredient).filter(name => not listed.has(name))).keys()
 }
 
 fn allergens_in(entries: [Entry], shelf: [Ingredient]) -> List<Allergen> {
@@ -189,12 +194,14 @@ fn allergens_in(entries: [Entry], shelf: [Ingredient]) -> List<Allergen> {
 pub fn Label.allergens_under(self, printed: Str, shelf: [Ingredient]) -> List<Allergen> {
   claim every allergen: Allergen {
     result.has(allergen) == any it in shelf {
-      @names.get(it.name) == printed and it.allergens.has(allergen)
+      @ingredient_names.get(it.name) == printed and it.allergens.has(allergen)
     }
   }
 
-  sharing = @names.filter((_, it) => it == printed).keys()
-  prove every name: Text { sharing.has(name) == (@names.get(name) == printed) }
+  sharing = @ingredient_names.filter((_, it) => it == printed).keys()
+  prove every name: Text {
+    sharing.has(name) == (@ingredient_names.get(name) == printed)
+  }
 
   found = sharing.flat_map(name => allergens_of(shelf, name))
   prove every allergen: Allergen {

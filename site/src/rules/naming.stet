@@ -4,74 +4,44 @@ import ./flattened { Entry, add_up, is_ranked, lists }
 import ./food { Portion, mentions }
 import ./pantry { Ingredient, stocked }
 
-// A label name is tidied again here, since one from a file hasn't been.
-pub fn shoppers_name(ingredient: Ingredient) -> Text {
-  given = ingredient.label_name else return ingredient.name
-  tidy_or_none(given) else ingredient.name
-}
-
-// Each is its ingredient's own name for a shopper, or else another's spelling of that. No name is
-// spelled in two ways.
-pub spec fn are_for_shoppers(names: Map<Text, Text>, shelf: [Ingredient]) -> Bool {
-  every name, printed in names {
-    name_key(printed) == name_key(shoppers_name(stocked(shelf, name)))
-      and any other, _ in names { printed == shoppers_name(stocked(shelf, other)) }
-      and every _, other in names { name_key(other) != name_key(printed) or other == printed }
-  }
-}
-
-// The name to print for each pantry name in `listed`. Where several differ only in their capitals
-// or their spaces, they're all spelled as the first is, so that a list combines them.
-pub fn names_for(listed: [Entry], shelf: [Ingredient]) -> Map<Text, Text> {
+// The name to print for each pantry name in `listed`, which has the heaviest first.
+pub fn names_for_ingredients(listed: [Entry], shelf: [Ingredient]) -> Map<Text, Text> {
   claim every name: Text { result.has(name) == lists(listed, name) }
   claim are_for_shoppers(result, shelf)
 
-  var names = Map<Text, Text>(), spellings = Map<Text, Text>()
-  for entry in listed {
-    invariant every key, spelling in spellings {
-      name_key(spelling) == key
-        and any name, _ in names { spelling == shoppers_name(stocked(shelf, name)) }
-    }
-
-    invariant every name, printed in names {
-      spellings.get(name_key(shoppers_name(stocked(shelf, name)))) == printed
-    }
-
-    wanted = shoppers_name(stocked(shelf, entry.name))
-    names[entry.name] = spellings.get_or_insert(name_key(wanted), wanted)
-  }
-
-  names
+  wanted = listed.map(entry => (entry.name, shoppers_name(stocked(shelf, entry.name))))
+  spellings = first_spellings(wanted.map(((_, for_shoppers)) => for_shoppers))
+  Map.of(wanted, ((name, for_shoppers)) => (name, spellings[for_shoppers]))
 }
 
-// Every stage that the portions are in has a printed name, which is its own or another's spelling
-// of that. No name is spelled in two ways.
-pub spec fn are_for_stages(names: Map<Text, Text>, listed: [Portion]) -> Bool {
-  every portion in listed {
-    every name in portion.within { names.has(name) }
-  }
-    and every name, printed in names {
-      name_key(printed) == name_key(name)
-        and names.has(printed)
-        and every _, other in names { name_key(other) != name_key(printed) or other == printed }
-    }
-}
-
-// The name to print for each stage in `listed`. Where several differ only in their capitals or
-// their spaces, they're all spelled as the heaviest is, so that they share a bracket.
-pub fn stage_names_for(listed: [Portion]) -> Map<Text, Text> {
+// The name to print for each stage that `listed` has been through.
+pub fn names_for_stages(listed: [Portion]) -> Map<Text, Text> {
   claim are_for_stages(result, listed)
 
-  var names = Map<Text, Text>(), spellings = Map<Text, Text>()
-  for stage in heaviest_stages(listed) {
-    // Each key has one spelling, which is the name of a stage so far.
-    invariant every key, spelling in spellings { name_key(spelling) == key and names.has(spelling) }
-    invariant every name, printed in names { spellings.get(name_key(name)) == printed }
+  first_spellings(heaviest_stages(listed))
+}
 
-    names[stage] = spellings.get_or_insert(name_key(stage), stage)
+// Gives each name the spelling of the first that matches it, so that a list combines them.
+fn first_spellings(names: [Text]) -> Map<Text, Text> {
+  claim every name: Text { result.has(name) == names.has(name) }
+  claim has_one_spelling_each(result)
+
+  var spellings = Map<Text, Text>(), by_key = Map<Text, Text>()
+  for name in names {
+    // Each key has one spelling, which is one of the names so far.
+    invariant every key, first in by_key { name_key(first) == key and spellings.has(first) }
+    invariant every given, spelling in spellings { by_key.get(name_key(given)) == spelling }
+
+    spellings[name] = by_key.get_or_insert(name_key(name), name)
   }
 
-  names
+  spellings
+}
+
+// A label name is tidied again here, since one from a file hasn't been.
+fn shoppers_name(ingredient: Ingredient) -> Text {
+  given = ingredient.label_name else return ingredient.name
+  tidy_or_none(given) else ingredient.name
 }
 
 fn heaviest_stages(listed: [Portion]) -> List<Text> {
@@ -91,42 +61,74 @@ fn heaviest_stages(listed: [Portion]) -> List<Text> {
   weights.keys().sorted_by(stage => -weights[stage])
 }
 
-pub fn respelled(portions: [Portion], stage_names: Map<Text, Text>) -> List<Portion> {
-  claim every name: Text { mentions(result, name) == mentions(portions, name) }
-  claim identical(result, portions.map(it => Portion {
-    ..it,
-    within: path_as(it.within, stage_names),
-  }))
-
-  portions.map(it => Portion {
-    ..it,
-    within: it.within.map(stage => stage_names.get(stage) else panic("{stage} is listed")),
-  })
-}
-
-pub spec fn path_as(stages: [Text], stage_names: Map<Text, Text>) -> List<Text> {
-  stages.map(stage => printed_as(stage, stage_names))
-}
-
-pub fn renamed(portions: [Portion], names: Map<Text, Text>) -> List<Portion> {
+// The same portions, with their ingredients and their stages under their printed names.
+pub fn printed_portions(
+  portions: [Portion],
+  ingredient_names: Map<Text, Text>,
+  stage_names: Map<Text, Text>,
+) -> List<Portion> {
+  claim identical(result, portions.map(it => as_printed(it, ingredient_names, stage_names)))
   claim every name: Text {
-    mentions(result, name) == any it in portions { printed_as(it.ingredient, names) == name }
+    mentions(result, name)
+      == any it in portions { printed_as(it.ingredient, ingredient_names) == name }
   }
 
-  claim identical(result, portions.map(it => Portion {
-    ..it,
-    ingredient: printed_as(it.ingredient, names),
-  }))
-
   portions.map(it => Portion {
     ..it,
-    ingredient: names.get(it.ingredient) else panic("{it.ingredient} is listed"),
+    ingredient: ingredient_names[it.ingredient],
+    within: it.within.map(stage => stage_names[stage]),
   })
 }
 
-// What `renamed` gives for one name, for a claim to ask.
+// Combines the entries that are printed under one name, and sorts them again.
+pub fn printed_entries(entries: [Entry], names: Map<Text, Text>) -> List<Entry> {
+  claim is_ranked(result)
+  claim combines(result, entries, names)
+
+  add_up(entries.map(it => Entry { ..it, name: names[it.name] }))
+}
+
+// Each is its ingredient's own name for a shopper, or else another's spelling of that. No name is
+// spelled in two ways.
+pub spec fn are_for_shoppers(names: Map<Text, Text>, shelf: [Ingredient]) -> Bool {
+  every name, printed in names {
+    name_key(printed) == name_key(shoppers_name(stocked(shelf, name)))
+      and any other, _ in names { printed == shoppers_name(stocked(shelf, other)) }
+      and every _, other in names { name_key(other) != name_key(printed) or other == printed }
+  }
+}
+
+// Every stage that the portions are in has a printed name.
+pub spec fn are_for_stages(names: Map<Text, Text>, listed: [Portion]) -> Bool {
+  has_one_spelling_each(names) and every portion in listed {
+    every name in portion.within { names.has(name) }
+  }
+}
+
+// Each is printed as itself, or else as another's spelling of that. No name is spelled in two ways.
+spec fn has_one_spelling_each(names: Map<Text, Text>) -> Bool {
+  every name, printed in names {
+    name_key(printed) == name_key(name)
+      and names.has(printed)
+      and every _, other in names { name_key(other) != name_key(printed) or other == printed }
+  }
+}
+
 pub spec fn printed_as(name: Str, names: Map<Text, Text>) -> Text { names.get(name) else name }
 
+pub spec fn as_printed(
+  portion: Portion,
+  ingredient_names: Map<Text, Text>,
+  stage_names: Map<Text, Text>,
+) -> Portion {
+  Portion {
+    ..portion,
+    ingredient: printed_as(portion.ingredient, ingredient_names),
+    within: portion.within.map(stage => printed_as(stage, stage_names)),
+  }
+}
+
+// Each printed name is listed, with the total weight of all that's printed under it.
 pub spec fn combines(printed: [Entry], entries: [Entry], names: Map<Text, Text>) -> Bool {
   printed.sum(it => it.weight) == entries.sum(it => it.weight)
     and every name: Text {
@@ -136,12 +138,4 @@ pub spec fn combines(printed: [Entry], entries: [Entry], names: Map<Text, Text>)
       entry.weight
         == entries.sum(it => if printed_as(it.name, names) == entry.name { it.weight } else { 0 })
     }
-}
-
-// Combines the entries that are printed under one name, and sorts them again.
-pub fn flatten_as(entries: [Entry], names: Map<Text, Text>) -> List<Entry> {
-  claim is_ranked(result)
-  claim combines(result, entries, names)
-
-  add_up(entries.map(it => Entry { ..it, name: names[it.name] }))
 }
