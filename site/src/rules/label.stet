@@ -23,48 +23,35 @@ pub data Label {
   allergens: List<Allergen>,
 }
 
+// Its claims come in four groups. The rules from the brief, SPEC.md, are first.
 pub fn draft(product: Stage, shelf: [Ingredient]) -> Label fails Problem {
-  claim if succeeds {
-    is_ranked(result.ingredients) and is_ranked(result.flattened)
-  }
-
-  // Any recipe that `follow` accepts gets a label, whose lists are of what's left in the pack.
-  claim succeeds == (follow(product, shelf) succeeds)
-  claim if follow(product, shelf) returns trial {
-    succeeds and adds_up(result.ingredients, trial.kept)
-  }
-
-  // The flattened list has each of those under its printed name, with all that share the name.
+  // 1. The brief's rules.
+  // The flattened list combines repeated ingredients before sorting them by weight.
   claim if succeeds {
     combines(result.flattened, result.ingredients, result.ingredient_names)
+      and is_ranked(result.flattened)
   }
 
-  claim if succeeds { are_for_shoppers(result.ingredient_names, shelf) }
+  // An allergen stays listed, whatever was drained, rinsed or trimmed on the way.
   claim if succeeds {
-    every name: Text {
-      result.ingredient_names.has(name) == lists(result.ingredients, name)
+    every it in shelf { not goes_into(it.name, product) or warns_of(result, it) }
+  }
+
+  // But nobody is warned off by an allergen that's only in the pantry.
+  claim if succeeds {
+    every allergen in result.allergens {
+      any it in shelf { goes_into(it.name, product) and it.allergens.has(allergen) }
     }
   }
 
+  // 2. What's listed, and with what weight.
+  // Any recipe that `follow` accepts gets a label, which has all that's left in the pack.
+  claim succeeds == (follow(product, shelf) succeeds)
   claim if follow(product, shelf) returns trial {
-    all = trial.kept.water + trial.kept.salt + trial.kept.solids
-    listed = all.filter(it => it.is_left() or is_carrier(it.ingredient, shelf))
-    succeeds
-      and are_for_stages(result.stage_names, listed)
-      and accounts_for(
-        result.bracketed,
-        listed.map(it => as_printed(it, result.ingredient_names, result.stage_names)),
-        0,
-      )
+    succeeds and adds_up(result.ingredients, trial.kept) and is_ranked(result.ingredients)
   }
 
-  // The two lists have the same ingredients, and none that isn't in the recipe.
-  claim if succeeds {
-    every name: Text {
-      shows(result.bracketed, name) == lists(result.flattened, name)
-    }
-  }
-
+  // It has nothing else, except what was drained and has an allergen.
   claim if follow(product, shelf) returns trial {
     succeeds and every entry in result.ingredients {
       goes_into(entry.name, product)
@@ -81,9 +68,7 @@ pub fn draft(product: Stage, shelf: [Ingredient]) -> Label fails Problem {
 
   // A bath that the food gains nothing from, such as a rinse, adds only its allergens' carriers.
   claim if succeeds {
-    every entry in result.ingredients {
-      may_stay(entry.name, product) or is_carrier(entry.name, shelf)
-    }
+    every it in result.ingredients { may_stay(it.name, product) or is_carrier(it.name, shelf) }
   }
 
   // Nothing that the recipe uses is left off without a word.
@@ -94,22 +79,29 @@ pub fn draft(product: Stage, shelf: [Ingredient]) -> Label fails Problem {
     }
   }
 
-  // Nobody eats an allergen unwarned, whatever was drained, rinsed or trimmed on the way.
+  // 3. The printed names.
+  // Just the listed ingredients have one, which is their name for a shopper.
   claim if succeeds {
-    every ingredient in shelf {
-      if goes_into(ingredient.name, product) { warns_of(result, ingredient) }
+    are_for_shoppers(result.ingredient_names, shelf) and every name: Text {
+      result.ingredient_names.has(name) == lists(result.ingredients, name)
     }
   }
 
-  // Nor is anyone warned off by an allergen that's only in the pantry.
+  // 4. The bracketed list.
+  // It has the same ingredients as the flattened one.
   claim if succeeds {
-    every allergen in result.allergens {
-      any it in shelf { goes_into(it.name, product) and it.allergens.has(allergen) }
+    every name: Text {
+      shows(result.bracketed, name) == lists(result.flattened, name)
     }
+  }
+
+  // Each bracket is combined and sorted, and has the weights that came through its stages.
+  claim if follow(product, shelf) returns trial {
+    succeeds and is_in_brackets(result, trial.kept, shelf)
   }
 
   left = follow(product, shelf).kept
-  (portions, carriers) = (left.portions(), carriers_on(shelf))
+  (portions, carriers) = (left.portions(), carriers_in(shelf))
 
   // What's listed is settled here, by pantry names, so that sharing a label name can't change it.
   listed = portions.filter(it => it.is_left() or carriers.has(it.ingredient))
@@ -164,7 +156,14 @@ spec fn warns_of(label: Label, ingredient: Ingredient) -> Bool {
   }
 }
 
-fn carriers_on(shelf: [Ingredient]) -> List<Text> {
+spec fn is_in_brackets(label: Label, left: Food, shelf: [Ingredient]) -> Bool {
+  all = left.water + left.salt + left.solids
+  listed = all.filter(it => it.is_left() or is_carrier(it.ingredient, shelf))
+  printed = listed.map(it => as_printed(it, label.ingredient_names, label.stage_names))
+  are_for_stages(label.stage_names, listed) and accounts_for(label.bracketed, printed, 0)
+}
+
+fn carriers_in(shelf: [Ingredient]) -> List<Text> {
   claim every name: Text { result.has(name) == is_carrier(name, shelf) }
 
   shelf.filter(it => not it.allergens.is_empty()).map(it => it.name)
