@@ -144,8 +144,8 @@ stet test site/src/rules/stocking.tests
 
 The pantry isn't kept in order
 site/src/rules/stocking.stet
-- spaced_key(it.name))
-+ spaced_key(it.name).size)
+- ordering_key(it.name))
++ ordering_key(it.name).size)
 stet test site/src/rules/stocking.tests
 
 The CSV has its stages backward
@@ -290,21 +290,21 @@ site/src/views/batch_sheet.stet
 stet test site/src/views/batch_sheet.tests
 
 Two spellings of one label name are listed apart
-site/src/rules/naming.stet
-- get_or_insert(name_key(name), name)
+site/src/rules/printed_names.stet
+- get_or_insert(matching_key(name), name)
 + get_or_insert(name, name)
 stet test site/src/rules/label.tests
-stet prove site/src/rules/naming.stet
+stet prove site/src/rules/printed_names.stet
 
 A drained allergen's label name is left off the flattened list
-site/src/rules/naming.stet
+site/src/rules/printed_names.stet
 - name: names[it.name] }))
 + name: names[it.name] })).filter(it => it.weight > 0 or names.has(it.name))
 stet test site/src/rules/model.tests --only label
-stet prove site/src/rules/naming.stet
+stet prove site/src/rules/printed_names.stet
 
 A file's blank label name is printed
-site/src/rules/naming.stet
+site/src/rules/printed_names.stet
 - tidy_or_none(given) else ingredient.name
 + tidy_or_none(given) else given
 stet test site/src/rules/label.tests
@@ -336,9 +336,9 @@ site/src/views/masthead.stet
 stet test site/src/views/masthead.tests --only again
 
 A saved pantry with two spellings of a name no longer opens
-site/src/rules/book.stet
-- names.add(spaced_key(
-+ names.add(name_key(
+site/src/rules/names.stet
+- seen.add(saved_key(
++ seen.add(matching_key(
 stet test site/src/rules/model.tests --only saved
 
 The note leaves out what shares a listed ingredient's name
@@ -349,7 +349,7 @@ stet test site/src/rules/model.tests --only note
 stet prove site/src/rules/label.stet
 
 A shared bracket is spelled as the lightest stage has it
-site/src/rules/naming.stet
+site/src/rules/printed_names.stet
 - stage => -weights[stage]
 + stage => weights[stage]
 stet test site/src/rules/model.tests --only spelled

@@ -1,6 +1,6 @@
 // All that a developer has entered. It's what the browser saves, and what a downloaded file holds.
 import json { Json }
-import unicode
+import ./names { added_repeat, forbidden_repeat, is_blank }
 import ./pantry { Ingredient, Percent, look_up }
 import ./plan { Plan }
 import ./recipe { Stage }
@@ -53,12 +53,8 @@ pub fn Book.flaw(self) -> Flaw? {
   if @least_salt > @most_salt { return :backward_target }
   if is_blank(@name) { return :blank_name }
   if levels(@product) > max_levels { return :too_deep }
-
-  var names = Set<Text>()
-  for ingredient in @shelf {
-    if is_blank(ingredient.name) { return :blank_name }
-    if not names.add(spaced_key(ingredient.name)) { return :repeated_ingredient(ingredient.name) }
-  }
+  if @shelf.any(it => is_blank(it.name)) { return :blank_name }
+  if forbidden_repeat(@pantry_names()) is some(name) { return :repeated_ingredient(name) }
 
   var ids = Set<Int>()
   for stage in @product.stages() {
@@ -74,45 +70,14 @@ pub fn Book.flaw(self) -> Flaw? {
   none
 }
 
-// The same, for an edit of `earlier`. A saved pantry may have two spellings of one name, but an
-// edit can't add one.
+// The same, for an edit of `earlier`, whose new names are held to a stricter rule.
 pub fn Book.flaw_since(self, earlier: Book) -> Flaw? {
   if @flaw() is some(flaw) { return flaw }
 
-  known = Set.of(earlier.shelf.map(it => it.name))
-  for key in @shelf.filter(it => not known.has(it.name)).map(it => name_key(it.name)) {
-    had = earlier.shelf.filter(it => name_key(it.name) == key)
-    if not had.is_empty() and @shelf.count(it => name_key(it.name) == key) > had.size {
-      return :repeated_ingredient(had[0].name)
-    }
-  }
-
-  none
+  :repeated_ingredient(try added_repeat(earlier.pantry_names(), @pantry_names()))
 }
 
-// A name as it's entered. A pasted one can hold characters that can't be seen, which would make two
-// ingredients of what reads as one.
-pub fn tidy(name: Str) -> Text {
-  single_spaced(unicode.split_where(name, unicode.is_default_ignorable).join(""))
-}
-
-// The same, for a name that may be left blank.
-pub fn tidy_or_none(name: Str) -> Text? {
-  tidied = tidy(name)
-  if is_blank(tidied) { none } else { tidied }
-}
-
-fn single_spaced(name: Str) -> Text { unicode.words(name).map(word => "{word}").join(" ") }
-
-// Names that differ only in their capitals, their spaces or characters that can't be seen are the
-// same name.
-pub fn name_key(name: Str) -> Text { unicode.name_key(tidy(name).replace(" ", "")) }
-
-// This one tells "Sea salt" from "Seasalt", and sorts word by word. It judges saved books, so
-// making it stricter could stop one from opening.
-pub fn spaced_key(name: Str) -> Text { unicode.name_key(single_spaced(name)) }
-
-fn is_blank(name: Str) -> Bool { spaced_key(name).is_empty() }
+fn Book.pantry_names(self) -> List<Text> { @shelf.map(it => it.name) }
 
 fn levels(stage: Stage) -> Int { 1 + (stage.children().map(levels).max() else 0) }
 

@@ -118,18 +118,7 @@ expect flaw_after(it => it.product.name = "\u{3000}") == :blank_name
 expect flaw_after(it => it.name = "\u{3000}") == :blank_name
 expect flaw_after(it => it.least_salt = 2.41) == :backward_target
 
-test "no character that can't be seen makes a new name, wherever it's entered" {
-  unseen = (unicode.property_ranges("Default_Ignorable_Code_Point") else panic("it's a property"))
-  for ends in unseen.chunks(2) {
-    for code in ends[0]..=ends[1] {
-      mark = Char(code)
-      expect tidy("{mark}Sea {mark} sa{mark}lt{mark}") == "Sea salt"
-      expect tidy("천일{mark}염") == "천일염" and tidy("{mark}") == ""
-    }
-  }
-}
-
-test "a book that was saved with such a name still opens" {
+test "a book that was saved with an invisible character in a name still opens" {
   var book = Book.sample()
   book.shelf.push(Ingredient { name: each("Sea salt\u{200b}", "\u{3164}"), water: 0, salt: 99 })
   expect from_text(to_text(book)) == book

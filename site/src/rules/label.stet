@@ -3,7 +3,7 @@ import ./balance { Problem, follow }
 import ./bracketed { Item, Piece, accounts_for, bracket, ingredients_in, shows, write }
 import ./flattened { Entry, flatten, is_ranked, lists, total_of }
 import ./food { Food, Portion, mentions }
-import ./naming {
+import ./printed_names {
   are_for_shoppers, are_for_stages, as_printed, combines, names_for_ingredients, names_for_stages,
   printed_as, printed_entries, printed_portions,
 }

@@ -1,5 +1,6 @@
 // Changes to the pantry.
-import ./book { Book, name_key, spaced_key }
+import ./book { Book }
+import ./names { matching_key, ordering_key }
 import ./pantry { Allergen, Ingredient, carries }
 import ./recipe { Stage }
 
@@ -12,7 +13,7 @@ pub fn stock(edit book: Book, ingredient: Ingredient, replacing: Str?) {
   }
 
   book.shelf.push(ingredient)
-  book.shelf.sort_by(it => spaced_key(it.name))
+  book.shelf.sort_by(it => ordering_key(it.name))
 }
 
 fn rename(edit stage: Stage, from: Str, to: Str) {
@@ -42,7 +43,7 @@ spec fn lacks(next: [Ingredient], name: Str, allergen: Allergen) -> Bool {
   has_exact = any it in next { it.name == name }
   any it in next {
     not it.allergens.has(allergen)
-      and if has_exact { it.name == name } else { name_key(it.name) == name_key(name) }
+      and if has_exact { it.name == name } else { matching_key(it.name) == matching_key(name) }
   }
 }
 
@@ -56,7 +57,7 @@ pub fn allergens_lost(shelf: [Ingredient], next: [Ingredient]) -> List<Loss> {
     }
   }
 
-  by_key = next.group_by(it => name_key(it.name))
+  by_key = next.group_by(it => matching_key(it.name))
   var losses = List<Loss>()
   for at, ours in shelf {
     invariant every loss in losses { not loss.allergens.is_empty() }
@@ -67,10 +68,10 @@ pub fn allergens_lost(shelf: [Ingredient], next: [Ingredient]) -> List<Loss> {
       }
     }
 
-    key = name_key(ours.name)
+    key = matching_key(ours.name)
     namesakes = by_key.get(key) else []
-    prove every it in namesakes { next.has(it) and name_key(it.name) == key }
-    prove every it in next { name_key(it.name) != key or namesakes.has(it) }
+    prove every it in namesakes { next.has(it) and matching_key(it.name) == key }
+    prove every it in next { matching_key(it.name) != key or namesakes.has(it) }
 
     allergens = missing_from(namesakes, ours)
     prove every allergen: Allergen {

@@ -3,7 +3,8 @@ import icons { Icon }
 import text_search
 import widgets/combobox
 import ../place
-import ../rules/book { Book, name_key, spaced_key, tidy }
+import ../rules/book { Book }
+import ../rules/names { matching_key, ordering_key, tidy }
 import ../rules/nesting
 import ../rules/recipe { Line, Source, Stage }
 import ../store
@@ -13,16 +14,16 @@ type Choice = stocked(name: Text) | stage_copy(id: Int, name: Text) | unstocked(
 
 // The likeliest match has to come first, since that's the one that Enter picks.
 fn rank(name: Str, typed: Str) -> Int {
-  if spaced_key(name) == spaced_key(typed) { return 0 }
-  if name_key(name) == name_key(typed) { return 1 }
-  if spaced_key(name).starts_with(spaced_key(typed)) { 2 } else { 3 }
+  if ordering_key(name) == ordering_key(typed) { return 0 }
+  if matching_key(name) == matching_key(typed) { return 1 }
+  if ordering_key(name).starts_with(ordering_key(typed)) { 2 } else { 3 }
 }
 
 fn choices_for(book: Book, typed: Str) -> List<Choice> {
-  key = name_key(typed)
+  key = matching_key(typed)
   names = book.shelf
     .map(it => it.name)
-    .filter(name => text_search.contains(name, typed) or name_key(name) == key)
+    .filter(name => text_search.contains(name, typed) or matching_key(name) == key)
     .sorted_by(name => rank(name, typed))
   var choices = names.map(name => Choice.stocked(name))
   for stage in book.product.stages() {
@@ -31,7 +32,7 @@ fn choices_for(book: Book, typed: Str) -> List<Choice> {
     }
   }
 
-  is_stocked = names.any(name => name_key(name) == key)
+  is_stocked = names.any(name => matching_key(name) == key)
   if not typed.is_empty() and not is_stocked { choices.push(:unstocked(typed)) }
 
   choices

@@ -4,7 +4,7 @@ import extra/tree_view/movable
 import extra/viewers/trees
 import widgets/toasts
 import ../place
-import ../rules/book { tidy }
+import ../rules/names { tidy }
 import ../rules/nesting
 import ../rules/recipe { Stage }
 import ../store

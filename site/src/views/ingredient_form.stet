@@ -1,6 +1,6 @@
 // The dialog that adds an ingredient to the pantry, or edits one.
 import widgets/dialog
-import ../rules/book { tidy, tidy_or_none }
+import ../rules/names { tidy, tidy_or_none }
 import ../rules/pantry { Allergen, Ingredient, Percent }
 import ../rules/stocking
 import ../store

@@ -1,7 +1,7 @@
 // The names that the pack prints for the pantry's ingredients, and for the stages.
-import ./book { name_key, tidy_or_none }
 import ./flattened { Entry, add_up, is_ranked, lists }
 import ./food { Portion, mentions }
+import ./names { matching_key, tidy_or_none }
 import ./pantry { Ingredient, stocked }
 
 // The name to print for each pantry name in `listed`, which has the heaviest first.
@@ -29,10 +29,10 @@ fn first_spellings(names: [Text]) -> Map<Text, Text> {
   var spellings = Map<Text, Text>(), by_key = Map<Text, Text>()
   for name in names {
     // Each key has one spelling, which is one of the names so far.
-    invariant every key, first in by_key { name_key(first) == key and spellings.has(first) }
-    invariant every given, spelling in spellings { by_key.get(name_key(given)) == spelling }
+    invariant every key, first in by_key { matching_key(first) == key and spellings.has(first) }
+    invariant every given, spelling in spellings { by_key.get(matching_key(given)) == spelling }
 
-    spellings[name] = by_key.get_or_insert(name_key(name), name)
+    spellings[name] = by_key.get_or_insert(matching_key(name), name)
   }
 
   spellings
@@ -92,9 +92,11 @@ pub fn printed_entries(entries: [Entry], names: Map<Text, Text>) -> List<Entry> 
 // spelled in two ways.
 pub spec fn are_for_shoppers(names: Map<Text, Text>, shelf: [Ingredient]) -> Bool {
   every name, printed in names {
-    name_key(printed) == name_key(shoppers_name(stocked(shelf, name)))
+    matching_key(printed) == matching_key(shoppers_name(stocked(shelf, name)))
       and any other, _ in names { printed == shoppers_name(stocked(shelf, other)) }
-      and every _, other in names { name_key(other) != name_key(printed) or other == printed }
+      and every _, other in names {
+        matching_key(other) != matching_key(printed) or other == printed
+      }
   }
 }
 
@@ -108,9 +110,9 @@ pub spec fn are_for_stages(names: Map<Text, Text>, listed: [Portion]) -> Bool {
 // Each is printed as itself, or else as another's spelling of that. No name is spelled in two ways.
 spec fn has_one_spelling_each(names: Map<Text, Text>) -> Bool {
   every name, printed in names {
-    name_key(printed) == name_key(name)
-      and names.has(printed)
-      and every _, other in names { name_key(other) != name_key(printed) or other == printed }
+    matching_key(printed) == matching_key(name) and names.has(printed) and every _, other in names {
+      matching_key(other) != matching_key(printed) or other == printed
+    }
   }
 }
 
