@@ -200,7 +200,7 @@ A file's stage ids can be of any size
 site/src/rules/book.stet
 - u32.of(stage.id) is none or not
 + not
-stet test site/src/rules/book.tests
+stet test site/src/rules/book_file.tests
 
 A bath can take the place of the stage that it's in
 site/src/rules/nesting.stet
@@ -215,16 +215,16 @@ site/src/rules/nesting.stet
 stet test site/src/rules/nesting.tests
 
 A file may lack the allergens of an ingredient
-site/src/rules/book.stet
+site/src/rules/book_file.stet
 - if not lacking.is_empty() {
 + if lacking.size > 1 {
-stet test site/src/rules/book.tests
+stet test site/src/rules/book_file.tests
 
 A product that has a name takes its last stage's when it's opened
-site/src/rules/book.stet
+site/src/rules/book_file.stet
 - if not written.at("name").has_value() {
 + if not written.at("title").has_value() {
-stet test site/src/rules/book.tests
+stet test site/src/rules/book_file.tests
 
 A bath that rounds to nothing isn't warned of
 site/src/rules/sheet.stet

@@ -3,7 +3,8 @@
 import storage
 import extra/undo
 import widgets/toasts
-import ./rules/book { Book, from_text, to_text }
+import ./rules/book { Book }
+import ./rules/book_file { from_text, to_text }
 import ./rules/findings
 import ./rules/nesting
 import ./rules/recipe { Stage }

@@ -12,8 +12,8 @@ pub const max_levels = 16
 pub const starting_name = "New kimchi"
 
 pub data Book {
-  // The product's name, which is kept apart from its stages'. `parse` supplies it for a file that
-  // has none.
+  // The product's name, which is kept apart from its stages'. `book_file.parse` supplies it for a
+  // file that has none.
   name: Text = starting_name,
   product: Stage,
   shelf: List<Ingredient>,
@@ -31,8 +31,6 @@ pub type Flaw =
   | bad_stage_ids
   | too_deep
   | backward_target
-
-pub type BadFile = damaged | lacks_allergens(ingredients: List<Text>)
 
 pub fn Book.sample() -> Book {
   Book { name: "Baechu kimchi", product: sample.kimchi(), shelf: sample.shelf }
@@ -80,35 +78,3 @@ pub fn Book.flaw_since(self, earlier: Book) -> Flaw? {
 fn Book.pantry_names(self) -> List<Text> { @shelf.map(it => it.name) }
 
 fn levels(stage: Stage) -> Int { 1 + (stage.children().map(levels).max() else 0) }
-
-// An unknown field is refused, since a misspelled one would otherwise read as its default.
-pub fn parse(text: Str) -> Book fails BadFile {
-  {
-    written = json.parse(text)
-    lacking = without_allergens(written.at("shelf"))
-    if not lacking.is_empty() { fail BadFile.lacks_allergens(lacking) }
-
-    var book = json.decode_strict<Book>(text)
-    if not written.at("name").has_value() { book.name = book.product.name }
-    if book.flaw() is none { book } else { fail BadFile.damaged }
-  } catch json.Error(_) {
-    fail BadFile.damaged
-  }
-}
-
-// The page has always written each ingredient's "allergens". A file that lacks one has been edited,
-// and reading that as none could take an allergen off the label.
-fn without_allergens(shelf: json.Node) -> List<Text> {
-  shelf.items()
-    .list()
-    .filter(it => not it.at("allergens").has_value())
-    .map(it => it.at("name").text())
-}
-
-pub fn from_text(text: Str) -> Book? {
-  some(parse(text)) catch _ { none }
-}
-
-pub fn to_text(book: Book) -> Text {
-  json.encode_deep(book) catch _ { panic("a book has at most {max_levels} levels") }
-}

@@ -3,7 +3,8 @@ import random
 import unicode
 import ./balance { changes_in, follow }
 import ./batch
-import ./book { Book, from_text, max_levels, to_text }
+import ./book { Book, max_levels }
+import ./book_file { from_text, to_text }
 import ./bracketed { Item }
 import ./correction { Spot, correct }
 import ./findings

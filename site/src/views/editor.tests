@@ -1,5 +1,6 @@
 import test_tabs { css }
-import ../rules/book { Book, to_text }
+import ../rules/book { Book }
+import ../rules/book_file { to_text }
 import ../rules/fixtures { bath, food, nested, paste, shelf }
 import ../rules/nesting { change_stage }
 import ../rules/recipe { Line }

@@ -6,7 +6,8 @@ import widgets/dialog
 import widgets/menus { Menu, MenuItem }
 import widgets/toasts
 import ../place
-import ../rules/book { BadFile, Book, parse, starting_name, to_text }
+import ../rules/book { Book, starting_name }
+import ../rules/book_file { BadFile, parse, to_text }
 import ../rules/recipe { Stage }
 import ../rules/stocking { allergens_lost }
 import ../store

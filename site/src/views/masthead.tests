@@ -1,5 +1,5 @@
 import test_tabs { BrowserTab, css, open_tab }
-import ../rules/book { from_text }
+import ../rules/book_file { from_text }
 import ../rules/pantry { Allergen, list_allergens }
 import ./steps { enter, expect_product, open, showing }
 

@@ -1,5 +1,6 @@
 import test_tabs { BrowserTab, css }
-import ../rules/book { Book, from_text, to_text }
+import ../rules/book { Book }
+import ../rules/book_file { from_text, to_text }
 import ./steps {
   editing, enter, expected_salt, finished_salt, measure, open_stage, with_todays_cabbage,
 }

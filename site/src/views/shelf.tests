@@ -1,5 +1,6 @@
 import test_tabs { BoundingBox, BrowserTab, css, open_tab }
-import ../rules/book { Book, to_text }
+import ../rules/book { Book }
+import ../rules/book_file { to_text }
 import ../rules/nesting { change_stage }
 import ../rules/pantry { Allergen }
 import ./steps { editing, enter, expect_in_full, give_label_name, showing }

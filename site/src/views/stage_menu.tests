@@ -1,5 +1,6 @@
 import test_tabs { css, open_tab }
-import ../rules/book { Book, to_text }
+import ../rules/book { Book }
+import ../rules/book_file { to_text }
 import ../rules/fixtures { food, nested }
 import ./steps { editing, enter, expect_product, open, open_stage, sums }
 

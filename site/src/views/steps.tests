@@ -1,6 +1,7 @@
 // Steps that several page tests take.
 import test_tabs { BrowserTab, css, open_blank_tab, open_tab }
-import ../rules/book { Book, to_text }
+import ../rules/book { Book }
+import ../rules/book_file { to_text }
 
 pub fn showing(saved: Book) -> test_tabs.BrowserTab {
   tab = open_blank_tab()

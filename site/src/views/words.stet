@@ -1,6 +1,7 @@
 // How figures and refusals are worded.
 import ../rules/balance { Problem }
-import ../rules/book { BadFile, Flaw, max_levels }
+import ../rules/book { Flaw, max_levels }
+import ../rules/book_file { BadFile }
 import ../rules/correction { Answer }
 import ../rules/food { micrograms_per_tenth }
 import ../rules/pantry { Percent, list_allergens }
