@@ -137,16 +137,16 @@ site/src/views/lines.stet
 stet test site/src/views/editor.tests
 
 A change of name doesn't reach the baths
-site/src/rules/stocking.stet
+site/src/rules/recipe.stet
 - if name == from {
 + if name == from and line.role == :food {
-stet test site/src/rules/stocking.tests
+stet test site/src/rules/book.tests
 
 The pantry isn't kept in order
-site/src/rules/stocking.stet
+site/src/rules/book.stet
 - ordering_key(it.name))
 + ordering_key(it.name).size)
-stet test site/src/rules/stocking.tests
+stet test site/src/rules/book.tests
 
 The CSV has its stages backward
 site/src/rules/sheet.stet
@@ -323,11 +323,11 @@ site/src/views/ingredient_form.stet
 stet test site/src/views/label_draft.tests --only outlasts
 
 Only an ingredient that loses all its allergens is warned of
-site/src/rules/stocking.stet
+site/src/rules/lost_allergens.stet
 - if not allergens.is_empty() {
 + if not allergens.is_empty() and allergens == ours.allergens {
-stet test site/src/rules/stocking.tests
-stet prove site/src/rules/stocking.stet
+stet test site/src/rules/lost_allergens.tests
+stet prove site/src/rules/lost_allergens.stet
 
 A recipe is opened although another tab has added an allergen since the question
 site/src/views/masthead.stet

@@ -5,7 +5,6 @@ import ./rules/fixtures { soaked_in_brine }
 import ./rules/nesting { change_stage }
 import ./rules/pantry { Ingredient }
 import ./rules/plan { Plan }
-import ./rules/stocking { stock }
 import ./views/steps { enter, showing, sums }
 
 with test_tabs
@@ -194,8 +193,7 @@ test "all that's printed stays in its own box, however long the names and the we
   long.name += tail
   for ingredient in Book.sample().shelf {
     label_name: Text? = if has_label_names { "{ingredient.name} to eat{tail}" } else { none }
-    stock(
-      edit long,
+    long.save_ingredient(
       Ingredient { ..ingredient, name: ingredient.name + tail, label_name },
       ingredient.name,
     )

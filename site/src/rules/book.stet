@@ -1,6 +1,6 @@
 // All that a developer has entered. It's what the browser saves, and what a downloaded file holds.
 import json { Json }
-import ./names { added_repeat, forbidden_repeat, is_blank }
+import ./names { added_repeat, forbidden_repeat, is_blank, ordering_key }
 import ./pantry { Ingredient, Percent, look_up }
 import ./plan { Plan }
 import ./recipe { Stage }
@@ -43,6 +43,18 @@ pub fn Book.aim_from(edit self, least: Percent) {
 
 pub fn Book.aim_up_to(edit self, most: Percent) {
   (@least_salt, @most_salt) = (min(most, @least_salt), most)
+}
+
+// Adds an ingredient, or replaces the one called `replacing`. The recipe follows a change of name.
+pub fn Book.save_ingredient(edit self, ingredient: Ingredient, replacing: Str?) {
+  if replacing is some(old_name) {
+    @shelf.retain(it => it.name != old_name)
+    @product.rename_ingredient(old_name, ingredient.name)
+    if @plan.ingredient == old_name { @plan.ingredient = ingredient.name }
+  }
+
+  @shelf.push(ingredient)
+  @shelf.sort_by(it => ordering_key(it.name))
 }
 
 // What would stop the page from using this book, if anything. A trial that's impossible isn't a

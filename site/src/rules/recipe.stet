@@ -126,6 +126,22 @@ pub fn Stage.children(self) -> List<Stage> {
 // This stage and all those in it, in an order that they can be made in.
 pub fn Stage.stages(self) -> List<Stage> { @children().flat_map(child => child.stages()) + [self] }
 
+// The names of the stages in the tree that have a line of this ingredient.
+pub fn Stage.users_of(self, name: Str) -> List<Text> {
+  @stages()
+    .filter(stage => stage.lines.any(line => line.source is :ingredient(used) and used == name))
+    .map(stage => stage.name)
+}
+
+pub fn Stage.rename_ingredient(edit self, from: Str, to: Str) {
+  for edit line in @lines {
+    match edit line.source {
+      :ingredient(name) => if name == from { name = to }
+      :stage(child) => child.rename_ingredient(from, to)
+    }
+  }
+}
+
 // The ids of the whole tree, with each stage after all those that go into it.
 pub spec fn making_order(stage: Stage) -> [Int] {
   stage.lines.flat_map(line => line.made_first()) + [stage.id]

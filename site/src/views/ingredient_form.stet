@@ -2,7 +2,6 @@
 import widgets/dialog
 import ../rules/names { tidy, tidy_or_none }
 import ../rules/pantry { Allergen, Ingredient, Percent }
-import ../rules/stocking
 import ../store
 import ./numbers
 
@@ -37,7 +36,7 @@ pub view IngredientForm(original: Ingredient?, suggested_name: Str = "", on.save
       allergens,
     }
 
-    store.try_change(it => stocking.stock(edit it, ingredient, original?.name))
+    store.try_change(it => it.save_ingredient(ingredient, original?.name))
   }
 
   fn submit() {

@@ -8,7 +8,6 @@ import ../rules/bracketed { Piece, plain_text }
 import ../rules/label { Label }
 import ../rules/pantry { Allergen, list_allergens }
 import ../rules/saltiness { percent_of }
-import ../rules/stocking { users_of }
 import ../store
 import ./tables
 import ./trails { Trails }
@@ -38,7 +37,7 @@ view UnlistedNote(names: [Text]) {
     </p>
     <ul>
       for name in names {
-        <li><b>{name}</b> " goes into {users_of(store.current.product, name).join(", ")}"</li>
+        <li><b>{name}</b> " goes into {store.current.product.users_of(name).join(", ")}"</li>
       }
     </ul>
   </div>

@@ -8,8 +8,8 @@ import widgets/toasts
 import ../place
 import ../rules/book { Book, starting_name }
 import ../rules/book_file { BadFile, parse, to_text }
+import ../rules/lost_allergens { allergens_lost }
 import ../rules/recipe { Stage }
-import ../rules/stocking { allergens_lost }
 import ../store
 import ./words
 

@@ -3,7 +3,6 @@ import fields
 import icons { Icon }
 import extra/data_table { column }
 import ../rules/pantry { Ingredient, Percent, list_allergens, stocked }
-import ../rules/stocking
 import ../store
 import ./ingredient_form { IngredientForm }
 
@@ -29,7 +28,7 @@ fn row_for(ingredient: Ingredient) -> Row {
     water: ingredient.water,
     salt: ingredient.salt,
     allergens: list_allergens(ingredient.allergens),
-    used_in: stocking.users_of(store.current.product, ingredient.name).join(", "),
+    used_in: store.current.product.users_of(ingredient.name).join(", "),
   }
 }
 

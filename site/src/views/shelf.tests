@@ -189,8 +189,7 @@ test "nothing in the table is cut off at any width or on paper, however full its
   ] {
     ingredient = stocked(full.shelf, name)
     label_name: Text = "{name}{tail}"
-    stocking.stock(
-      edit full,
+    full.save_ingredient(
       Ingredient { ..ingredient, name: name + tail, label_name, allergens: Allergen.all },
       name,
     )
