@@ -88,8 +88,8 @@ stet prove site/src/rules/batch.stet
 
 The label goes by what went in
 site/src/rules/label.stet
-- left = follow(product, shelf).kept
-+ left = follow(product, shelf).going_in
+- left = follow(product, pantry).kept
++ left = follow(product, pantry).going_in
 stet test site/src/rules
 stet prove site/src/rules/label.stet
 
@@ -132,8 +132,8 @@ stet test site/src/views/label_draft.tests
 
 The editor doesn't mark a bath's allergens
 site/src/views/lines.stet
-- store.current.shelf))
-+ store.current.shelf).filter(_ => line.role == :food))
+- store.current.pantry))
++ store.current.pantry).filter(_ => line.role == :food))
 stet test site/src/views/editor.tests
 
 A change of name doesn't reach the baths
@@ -174,8 +174,8 @@ stet test site/src/views/batch_sheet.tests
 
 The saltiness counts the last stage's bath
 site/src/rules/findings.stet
-- book.shelf).kept)
-+ book.shelf).going_in)
+- book.pantry).kept)
++ book.pantry).going_in)
 stet test site/src/rules/findings.tests
 
 A delivery can be of anything in the pantry

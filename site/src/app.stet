@@ -12,8 +12,8 @@ import ./views/label_draft { LabelDraft }
 import ./views/masthead { Masthead }
 import ./views/numbers
 import ./views/overview { Overview }
+import ./views/pantry_screen { PantryScreen }
 import ./views/problem { ProblemNotice }
-import ./views/shelf { Shelf }
 import ./views/unread_saves { UnreadSaves }
 
 claim before store.discard_unread(_) { dialog.confirm returned true }
@@ -73,7 +73,7 @@ view Page() {
 view CurrentScreen() {
   match (place.screen, store.outcome) {
     (:recipe, _) => <Editor/>
-    (:pantry, _) => <Shelf/>
+    (:pantry, _) => <PantryScreen/>
     (_, :stuck(found)) => <section class="card stack">
       <h2>"A stage doesn't add up yet"</h2>
       <p>

@@ -15,7 +15,7 @@ test "the page opens on a map of the sample" {
 }
 
 test "a brine that's made beforehand is a bath on every screen" {
-  tab = showing(Book { product: soaked_in_brine(), shelf: fixtures.shelf })
+  tab = showing(Book { product: soaked_in_brine(), pantry: fixtures.small_pantry })
   expect tab.count(css("path.tone-bath")) == 1
   tab.click("wheat")
   expect tab.texts(css(".node:not(.faded) b")) == ["soy sauce", "brine", "soaked cabbage"]
@@ -101,7 +101,7 @@ test "two tabs keep each other's changes, and can't undo them" {
 test "Undo in a tab that was asleep doesn't erase the recipe that another has made since" {
   tab = open_tab("/")
   enter(tab, "Packs", "30")
-  theirs = to_text(Book { product: soaked_in_brine(), shelf: fixtures.shelf })
+  theirs = to_text(Book { product: soaked_in_brine(), pantry: fixtures.small_pantry })
   tab.store(:local, "kimchi-book", theirs, is_heard: false)
   tab.click("Undo")
   expect tab.stored(:local, "kimchi-book") == theirs
@@ -191,7 +191,7 @@ test "all that's printed stays in its own box, however long the names and the we
   (length, has_label_names) = each((0, false), (80, false), (80, true))
   tail = "W".repeat(length)
   long.name += tail
-  for ingredient in Book.sample().shelf {
+  for ingredient in Book.sample().pantry {
     label_name: Text? = if has_label_names { "{ingredient.name} to eat{tail}" } else { none }
     long.save_ingredient(
       Ingredient { ..ingredient, name: ingredient.name + tail, label_name },

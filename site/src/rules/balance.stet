@@ -1,7 +1,7 @@
 // Follows the water, salt and solids of each ingredient through a stage's trial.
 import ./food { Food, Portion, drain_to, holds, mass, mentions, micrograms_per_tenth, weigh }
 import ./measuring { Changes, changes_to, gives_the_reading, meets_reading }
-import ./pantry { Ingredient, stocked }
+import ./pantry { Ingredient, ingredient_named }
 import ./recipe { Line, Matter, Role, Stage, Tenths, goes_into, has_yields, may_stay, must_stay }
 import ./shares { Amount }
 
@@ -50,8 +50,8 @@ spec fn is_as_recorded(balance: Balance, stage: Stage) -> Bool {
     }
 }
 
-// `shelf` has to have every ingredient that the stage uses.
-pub fn follow(stage: Stage, shelf: [Ingredient]) -> Balance fails Problem {
+// `pantry` has to have every ingredient that the stage uses.
+pub fn follow(stage: Stage, pantry: [Ingredient]) -> Balance fails Problem {
   claim if succeeds { is_as_recorded(result, stage) }
   claim if succeeds { meets_reading(result.kept, stage) }
   claim if succeeds { has_yields(stage) }
@@ -67,19 +67,19 @@ pub fn follow(stage: Stage, shelf: [Ingredient]) -> Balance fails Problem {
     every name: Text { may_stay(name, stage) or not result.kept.holds(name) }
   }
 
-  settle(stage, gather(stage.lines, :food, shelf), gather(stage.lines, :bath, shelf))
+  settle(stage, gather(stage.lines, :food, pantry), gather(stage.lines, :bath, pantry))
 }
 
 // What a stage gains and loses, whether or not it can. A reading needs its food to be possible.
-pub fn changes_in(stage: Stage, shelf: [Ingredient]) -> Changes fails Problem {
+pub fn changes_in(stage: Stage, pantry: [Ingredient]) -> Changes fails Problem {
   changes_to(
-    if stage.reading() is none { Food {} } else { gather(stage.lines, :food, shelf) },
+    if stage.reading() is none { Food {} } else { gather(stage.lines, :food, pantry) },
     stage,
   )
 }
 
 // Mixes the lines that have one role.
-fn gather(lines: [Line], role: Role, shelf: [Ingredient]) -> Food fails Problem {
+fn gather(lines: [Line], role: Role, pantry: [Ingredient]) -> Food fails Problem {
   claim if succeeds { result.mass() == mass_as(lines, role) }
   claim if succeeds {
     every line in lines { line.role != role or line.has_yields() }
@@ -107,13 +107,13 @@ fn gather(lines: [Line], role: Role, shelf: [Ingredient]) -> Food fails Problem 
 
   var mixture = Food {}
   for line in lines {
-    if line.role == role { mixture = mixture.mixed_with(weigh_out(line, shelf)) }
+    if line.role == role { mixture = mixture.mixed_with(weigh_out(line, pantry)) }
   }
 
   mixture
 }
 
-fn weigh_out(line: Line, shelf: [Ingredient]) -> Food fails Problem {
+fn weigh_out(line: Line, pantry: [Ingredient]) -> Food fails Problem {
   claim if succeeds { result.mass() == line.grams.units * micrograms_per_tenth }
   claim if succeeds { line.has_yields() }
   claim if succeeds {
@@ -130,9 +130,9 @@ fn weigh_out(line: Line, shelf: [Ingredient]) -> Food fails Problem {
 
   weight = line.grams.units * micrograms_per_tenth
   match line.source {
-    :ingredient(name) => Food.of(stocked(shelf, name), weight)
+    :ingredient(name) => Food.of(ingredient_named(pantry, name), weight)
     :stage(child) => {
-      made = follow(child, shelf).kept.resized(weight)
+      made = follow(child, pantry).kept.resized(weight)
       if child.is_named { made.inside(child.name) } else { made }
     }
   }

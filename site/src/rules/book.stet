@@ -16,24 +16,25 @@ pub data Book {
   // file that has none.
   name: Text = starting_name,
   product: Stage,
-  shelf: List<Ingredient>,
+  pantry: List<Ingredient>,
   plan: Plan = Plan {},
   least_salt: Percent = 1.8,
   most_salt: Percent = 2.4,
 }
 
-pub Book is Json
+// Saved recipes and downloads call the pantry "shelf".
+pub Book is Json { pantry as "shelf" }
 
 pub type Flaw =
   | blank_name
   | repeated_ingredient(name: Text)
-  | unstocked(name: Text, stage: Text)
+  | not_in_pantry(name: Text, stage: Text)
   | bad_stage_ids
   | too_deep
   | backward_target
 
 pub fn Book.sample() -> Book {
-  Book { name: "Baechu kimchi", product: sample.kimchi(), shelf: sample.shelf }
+  Book { name: "Baechu kimchi", product: sample.kimchi(), pantry: sample.starting_pantry }
 }
 
 // Moving one end of the salt target past the other takes that one along.
@@ -48,13 +49,13 @@ pub fn Book.aim_up_to(edit self, most: Percent) {
 // Adds an ingredient, or replaces the one called `replacing`. The recipe follows a change of name.
 pub fn Book.save_ingredient(edit self, ingredient: Ingredient, replacing: Str?) {
   if replacing is some(old_name) {
-    @shelf.retain(it => it.name != old_name)
+    @pantry.retain(it => it.name != old_name)
     @product.rename_ingredient(old_name, ingredient.name)
     if @plan.ingredient == old_name { @plan.ingredient = ingredient.name }
   }
 
-  @shelf.push(ingredient)
-  @shelf.sort_by(it => ordering_key(it.name))
+  @pantry.push(ingredient)
+  @pantry.sort_by(it => ordering_key(it.name))
 }
 
 // What would stop the page from using this book, if anything. A trial that's impossible isn't a
@@ -63,7 +64,7 @@ pub fn Book.flaw(self) -> Flaw? {
   if @least_salt > @most_salt { return :backward_target }
   if is_blank(@name) { return :blank_name }
   if levels(@product) > max_levels { return :too_deep }
-  if @shelf.any(it => is_blank(it.name)) { return :blank_name }
+  if @pantry.any(it => is_blank(it.name)) { return :blank_name }
   if forbidden_repeat(@pantry_names()) is some(name) { return :repeated_ingredient(name) }
 
   var ids = Set<Int>()
@@ -71,8 +72,8 @@ pub fn Book.flaw(self) -> Flaw? {
     if is_blank(stage.name) { return :blank_name }
     if u32.of(stage.id) is none or not ids.add(stage.id) { return :bad_stage_ids }
     for line in stage.lines {
-      if line.source is :ingredient(name) and look_up(@shelf, name) is none {
-        return :unstocked(name, stage.name)
+      if line.source is :ingredient(name) and look_up(@pantry, name) is none {
+        return :not_in_pantry(name, stage.name)
       }
     }
   }
@@ -87,6 +88,6 @@ pub fn Book.flaw_since(self, earlier: Book) -> Flaw? {
   :repeated_ingredient(try added_repeat(earlier.pantry_names(), @pantry_names()))
 }
 
-fn Book.pantry_names(self) -> List<Text> { @shelf.map(it => it.name) }
+fn Book.pantry_names(self) -> List<Text> { @pantry.map(it => it.name) }
 
 fn levels(stage: Stage) -> Int { 1 + (stage.children().map(levels).max() else 0) }

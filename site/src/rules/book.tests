@@ -1,4 +1,5 @@
-import ./fixtures { bath, food, shelf, soaked_in_brine }
+import ./fixtures { bath, food, small_pantry, soaked_in_brine }
+import ./pantry { ingredient_named }
 import ./tracing
 
 fn flaw_after(spoil: fn(edit Book)) -> Flaw? {
@@ -7,34 +8,34 @@ fn flaw_after(spoil: fn(edit Book)) -> Flaw? {
   book.flaw()
 }
 
-test "two spellings of one ingredient can't both be stocked" {
-  expect flaw_after(it => it.shelf.push(Ingredient { name: "sea  SALT", water: 0, salt: 99 }))
+test "two spellings of one ingredient can't both be in the pantry" {
+  expect flaw_after(it => it.pantry.push(Ingredient { name: "sea  SALT", water: 0, salt: 99 }))
     == :repeated_ingredient("sea  SALT")
 }
 
 expect flaw_after(it => it.product.lines.push(food("Kale", 1)))
-  == :unstocked("Kale", "Baechu kimchi")
+  == :not_in_pantry("Kale", "Baechu kimchi")
 
 expect flaw_after(it => it.product.name = "\u{3000}") == :blank_name
 expect flaw_after(it => it.name = "\u{3000}") == :blank_name
 expect flaw_after(it => it.least_salt = 2.41) == :backward_target
 
 test "a renamed ingredient takes its allergens to every line, as food or as a bath" {
-  var book = Book { product: soaked_in_brine(), shelf }
+  var book = Book { product: soaked_in_brine(), pantry: small_pantry }
   book.product.lines.push(bath("soy sauce", 1))
-  renamed = Ingredient { ..pantry.stocked(shelf, "soy sauce"), name: "Ganjang" }
+  renamed = Ingredient { ..ingredient_named(small_pantry, "soy sauce"), name: "Ganjang" }
   book.save_ingredient(renamed, "soy sauce")
   expect book.flaw() is none
-  expect tracing.trails(:soy, book.product, book.shelf).map(it => it.ingredient)
+  expect tracing.trails(:soy, book.product, book.pantry).map(it => it.ingredient)
     == ["Ganjang", "Ganjang"]
-  expect book.shelf.map(it => it.name)
+  expect book.pantry.map(it => it.name)
     == ["cabbage", "chili", "fish sauce", "Ganjang", "salt", "water"]
 }
 
 test "a pantry with two spellings of a name takes any edit but one that adds a third" {
   saved = Book {
     product: soaked_in_brine(),
-    shelf: shelf + [Ingredient { name: "soysauce", water: 0, salt: 0 }],
+    pantry: small_pantry + [Ingredient { name: "soysauce", water: 0, salt: 0 }],
   }
 
   edits: List<(Text, Text?, Bool)> = [
@@ -54,7 +55,7 @@ test "a pantry with two spellings of a name takes any edit but one that adds a t
 }
 
 test "the pantry is sorted word by word" {
-  var book = Book { product: soaked_in_brine(), shelf }
+  var book = Book { product: soaked_in_brine(), pantry: small_pantry }
   book.save_ingredient(Ingredient { name: "fishcake", water: 0, salt: 0 }, none)
-  expect book.shelf[2..4].map(it => it.name) == ["fish sauce", "fishcake"]
+  expect book.pantry[2..4].map(it => it.name) == ["fish sauce", "fishcake"]
 }

@@ -21,8 +21,8 @@ pub fn parse(text: Str) -> Book fails BadFile {
 
 // The page has always written each ingredient's "allergens". A file that lacks one has been edited,
 // and reading that as none could take an allergen off the label.
-fn without_allergens(shelf: json.Node) -> List<Text> {
-  shelf.items()
+fn without_allergens(pantry: json.Node) -> List<Text> {
+  pantry.items()
     .list()
     .filter(it => not it.at("allergens").has_value())
     .map(it => it.at("name").text())

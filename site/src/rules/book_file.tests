@@ -12,7 +12,7 @@ fn with_levels(count: Int) -> Book {
     product = Stage { id, name: "Stage", lines: [nested(product, 1)] }
   }
 
-  Book { product, shelf: [] }
+  Book { product, pantry: [] }
 }
 
 expect from_text(to_text(Book.sample())) == Book.sample()
@@ -34,12 +34,12 @@ test "measurements read back at any depth, and a book with none is written as it
 test "a label name reads back, and a book with none is written as it always was" {
   var book = Book.sample()
   expect not to_text(book).contains("label_name")
-  book.shelf[0].label_name = "멸치"
+  book.pantry[0].label_name = "멸치"
   expect from_text(to_text(book)) == book
 }
 
 test "a file is refused if a measurement doesn't fit its field" {
-  text = to_text(Book { product: measured(with_levels(1).product, 7, 3), shelf: [] })
+  text = to_text(Book { product: measured(with_levels(1).product, 7, 3), pantry: [] })
   damage = each(("7.0", "0"), ("7.0", "7.25"), (`"kept":7.0,`, ""), ("3.00", "100.01"))
   expect from_text(text) is not none and from_text(text.replace(damage.0, damage.1)) is none
 }
@@ -96,7 +96,7 @@ test "whichever field a file has lost, it's refused or it keeps every allergen" 
   opened = with_a_gap(whole).filter_map(it => from_text(it.json()))
   expect not opened.is_empty()
   for book in opened {
-    expect book.shelf.map(it => it.allergens) == sample.shelf.map(it => it.allergens)
+    expect book.pantry.map(it => it.allergens) == sample.starting_pantry.map(it => it.allergens)
     if findings.work_out(book) is :found(found) {
       expect found.label.allergens == [:soy, :wheat, :shrimp, :shellfish, :fish]
     }
@@ -105,6 +105,6 @@ test "whichever field a file has lost, it's refused or it keeps every allergen" 
 
 test "a book that was saved with an invisible character in a name still opens" {
   var book = Book.sample()
-  book.shelf.push(Ingredient { name: each("Sea salt\u{200b}", "\u{3164}"), water: 0, salt: 99 })
+  book.pantry.push(Ingredient { name: each("Sea salt\u{200b}", "\u{3164}"), water: 0, salt: 99 })
   expect from_text(to_text(book)) == book
 }

@@ -27,10 +27,10 @@ pub fn is_correctable(line: Line) -> Bool { line.role == :food and line.stage_id
 pub fn starting_aim(least: Percent, most: Percent) -> Percent { (least + most).div(2, :ceiling) }
 
 // `spot` has to be a line of the product that `is_correctable`.
-pub fn correct(product: Stage, spot: Spot, aim: Percent, shelf: [Ingredient]) -> Answer {
+pub fn correct(product: Stage, spot: Spot, aim: Percent, pantry: [Ingredient]) -> Answer {
   // Once an offer is accepted, every stage is possible and the page shows the aim.
   claim if result is :offer(_, corrected) {
-    follow(corrected, shelf) returns trial and saltiness.estimate(trial.kept).percent == aim
+    follow(corrected, pantry) returns trial and saltiness.estimate(trial.kept).percent == aim
   }
 
   claim if result is :offer(grams, corrected) { differs_only_at(spot, grams, product, corrected) }
@@ -40,25 +40,25 @@ pub fn correct(product: Stage, spot: Spot, aim: Percent, shelf: [Ingredient]) ->
     every name: Text { goes_into(name, corrected) == goes_into(name, product) }
   }
 
-  try_to_correct(product, spot, aim, shelf) catch problem { :impossible(problem) }
+  try_to_correct(product, spot, aim, pantry) catch problem { :impossible(problem) }
 }
 
-fn try_to_correct(product: Stage, spot: Spot, aim: Percent, shelf: [Ingredient]) -> Answer
+fn try_to_correct(product: Stage, spot: Spot, aim: Percent, pantry: [Ingredient]) -> Answer
     fails Problem {
-  shown = shown_salt(product, shelf)
+  shown = shown_salt(product, pantry)
   stage = nesting.find(product, spot.stage_id) else panic("the line is in the product")
   if stage.measured is not none { return :is_measured(stage.name) }
   if reading_after(product, stage.id) is some(name) { return :goes_to_reading(name) }
   if shown == aim { return :already_shown }
 
-  grams = Search { product, spot, aim, shelf }.best_weight(stage)
+  grams = Search { product, spot, aim, pantry }.best_weight(stage)
   corrected = reweighed(product, spot, grams)
-  nearest = shown_salt(corrected, shelf)
+  nearest = shown_salt(corrected, pantry)
   if nearest == aim { :offer(grams, corrected) } else { :out_of_reach(nearest) }
 }
 
-fn shown_salt(product: Stage, shelf: [Ingredient]) -> Hundredths fails Problem {
-  saltiness.estimate(follow(product, shelf).kept).percent
+fn shown_salt(product: Stage, pantry: [Ingredient]) -> Hundredths fails Problem {
+  saltiness.estimate(follow(product, pantry).kept).percent
 }
 
 // The first stage with a reading that this one goes on to.
@@ -102,7 +102,7 @@ spec fn differs_only_at(spot: Spot, grams: Grams, earlier: Stage, later: Stage) 
 }
 
 // Its weights are in tenths of a gram. The product is possible as it stands.
-type Search { product: read Stage, spot: Spot, aim: Percent, shelf: [Ingredient] }
+type Search { product: read Stage, spot: Spot, aim: Percent, pantry: [Ingredient] }
 
 fn Search.best_weight(self, stage: Stage) -> Grams {
   current = stage.lines[@spot.at].grams.units
@@ -125,13 +125,13 @@ fn Search.with_weight(self, weight: Int) -> Stage {
 }
 
 fn Search.excess(self, weight: Int) -> Fraction {
-  exact_salt.excess(@with_weight(weight), @aim, @shelf) catch _ {
+  exact_salt.excess(@with_weight(weight), @aim, @pantry) catch _ {
     panic("no stage with a reading has changed")
   }
 }
 
 fn Search.is_possible(self, weight: Int) -> Bool {
-  _ = follow(@with_weight(weight), @shelf) catch _ { return false }
+  _ = follow(@with_weight(weight), @pantry) catch _ { return false }
   true
 }
 

@@ -1,11 +1,11 @@
-import ./fixtures { bath, food, kimchi, measured, nested, paste, salted, shelf }
+import ./fixtures { bath, food, kimchi, measured, nested, paste, salted, small_pantry }
 import ./recipe { Role }
 
 fn mixture(lines: [Line]) -> Stage { Stage { id: 1, name: "mixture", lines } }
 
 // Corrects the first line of a stage.
 fn answer(product: Stage, aim: Percent, stage_id: Int = 1) -> Answer {
-  correct(product, Spot { stage_id, at: 0 }, aim, shelf)
+  correct(product, Spot { stage_id, at: 0 }, aim, small_pantry)
 }
 
 expect starting_aim(1.8, 2.4) == 2.1 and starting_aim(1.8, 2.41) == 2.11

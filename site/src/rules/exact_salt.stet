@@ -2,7 +2,7 @@
 // thousand weights of a line look alike, or put two of them in the wrong order.
 import big { Integer }
 import ./balance { Problem, changes_in }
-import ./pantry { Ingredient, Percent, stocked }
+import ./pantry { Ingredient, Percent, ingredient_named }
 import ./recipe { Source, Stage }
 
 // In hundredths of a percent. The denominator is above zero.
@@ -10,29 +10,29 @@ pub type Fraction { numerator: Integer, denominator: Integer }
 
 // How far a stage's saltiness is above an aim. The stage has to keep something, and any stage in it
 // that has a reading has to be possible.
-pub fn excess(stage: Stage, aim: Percent, shelf: [Ingredient]) -> Fraction fails Problem {
-  of_stage(stage, shelf).plus(whole(aim.units), times: -1)
+pub fn excess(stage: Stage, aim: Percent, pantry: [Ingredient]) -> Fraction fails Problem {
+  of_stage(stage, pantry).plus(whole(aim.units), times: -1)
 }
 
-fn of_stage(stage: Stage, shelf: [Ingredient]) -> Fraction fails Problem {
-  if stage.reading() is some(reading) and changes_in(stage, shelf).salt != 0 {
+fn of_stage(stage: Stage, pantry: [Ingredient]) -> Fraction fails Problem {
+  if stage.reading() is some(reading) and changes_in(stage, pantry).salt != 0 {
     return whole(reading.units)
   }
 
   var salt = whole(if stage.reading() is none { stage.salt.units * 10_000 } else { 0 })
   for line in stage.lines {
     if line.role == :food {
-      salt = salt.plus(of_source(line.source, shelf), times: line.grams.units)
+      salt = salt.plus(of_source(line.source, pantry), times: line.grams.units)
     }
   }
 
   Fraction { ..salt, denominator: salt.denominator.mul_int(stage.kept() + stage.waste.units) }
 }
 
-fn of_source(source: Source, shelf: [Ingredient]) -> Fraction fails Problem {
+fn of_source(source: Source, pantry: [Ingredient]) -> Fraction fails Problem {
   match source {
-    :ingredient(name) => whole(stocked(shelf, name).salt.units)
-    :stage(stage) => of_stage(stage, shelf)
+    :ingredient(name) => whole(ingredient_named(pantry, name).salt.units)
+    :stage(stage) => of_stage(stage, pantry)
   }
 }
 

@@ -1,8 +1,8 @@
-import ./fixtures { food, kimchi, measured, nested, paste, salted, shelf }
+import ./fixtures { food, kimchi, measured, nested, paste, salted, small_pantry }
 import ./recipe { Grams }
 
 fn signs(stage: Stage, aims: [Percent]) -> List<Int> {
-  aims.map(aim => excess(stage, aim, shelf).sign())
+  aims.map(aim => excess(stage, aim, small_pantry).sign())
 }
 
 expect signs(kimchi(), [4.19, 4.2, 4.21]) == [1, 0, -1]
@@ -17,7 +17,7 @@ test "a reading is exact if salt moved to give it, and otherwise the salt is wha
 
 fn in_a_drop_of_brine(water: Grams) -> Fraction {
   brine = Stage { id: 2, name: "brine", lines: [food("salt", 0.1), food("water", water)] }
-  excess(Stage { id: 1, name: "drop", lines: [nested(brine, 0.1)] }, 0, shelf)
+  excess(Stage { id: 1, name: "drop", lines: [nested(brine, 0.1)] }, 0, small_pantry)
 }
 
 test "two saltinesses that are far less than a microgram apart are told apart" {

@@ -15,7 +15,7 @@ pub type Outcome = found(Findings) | stuck(Problem)
 pub fn work_out(book: Book) -> Outcome {
   // The claims of `draft` and `Plan.scale` hold of what the page is given.
   claim if result is :found(found) {
-    has_yields(book.product) and identical(found.label, label.draft(book.product, book.shelf))
+    has_yields(book.product) and identical(found.label, label.draft(book.product, book.pantry))
   }
 
   claim if result is :found(found) and found.batch is :scaled(made, _) {
@@ -23,8 +23,8 @@ pub fn work_out(book: Book) -> Outcome {
   }
 
   Outcome.found(Findings {
-    salt: saltiness.estimate(follow(book.product, book.shelf).kept),
-    label: label.draft(book.product, book.shelf),
+    salt: saltiness.estimate(follow(book.product, book.pantry).kept),
+    label: label.draft(book.product, book.pantry),
     batch: scale(book),
   }) catch problem {
     :stuck(problem)
@@ -33,5 +33,5 @@ pub fn work_out(book: Book) -> Outcome {
 
 fn scale(book: Book) -> Scaled fails Problem {
   made = book.plan.scale(book.product) catch snag { return :snagged(snag) }
-  :scaled(made, flow.lay_out(book.product, made, book.shelf))
+  :scaled(made, flow.lay_out(book.product, made, book.pantry))
 }

@@ -2,7 +2,7 @@
 import ./pantry { Ingredient, Percent }
 import ./recipe { Grams, Line, Measurement, Stage }
 
-pub const shelf: List<Ingredient> = [
+pub const small_pantry: List<Ingredient> = [
   Ingredient { name: "cabbage", water: 90, salt: 0 },
   Ingredient { name: "water", water: 100, salt: 0 },
   Ingredient { name: "salt", water: 0, salt: 100 },
@@ -11,9 +11,9 @@ pub const shelf: List<Ingredient> = [
   Ingredient { name: "soy sauce", water: 70, salt: 15, allergens: [:soy, :wheat] },
 ]
 
-// The shelf, with each pair's label name given to its ingredient.
+// The pantry, with each pair's label name given to its ingredient.
 pub fn labeled(pairs: [(Str, Str)]) -> List<Ingredient> {
-  shelf.map(it => Ingredient {
+  small_pantry.map(it => Ingredient {
     ..it,
     label_name: pairs.first_where(pair => pair.0 == it.name).map(pair => "{pair.1}"),
   })

@@ -34,13 +34,13 @@ pub type Diagram {
   pixels_per_gram: F64,
 }
 
-type Facts { batch: read Batch, shelf: [Ingredient] }
+type Facts { batch: read Batch, pantry: [Ingredient] }
 
-pub fn lay_out(product: Stage, batch: Batch, shelf: [Ingredient]) -> Diagram {
+pub fn lay_out(product: Stage, batch: Batch, pantry: [Ingredient]) -> Diagram {
   heaviest = batch.steps.map(step => step.going_in()).max() else 0
   var diagram = Diagram { pixels_per_gram: thickest / F64(max(heaviest, 1)) }
   packed = Input { name: product.name, role: :food, stage_id: product.id, grams: batch.finished }
-  diagram.place(:stage(product), packed, 0, Facts { batch, shelf })
+  diagram.place(:stage(product), packed, 0, Facts { batch, pantry })
   diagram
 }
 
@@ -77,8 +77,8 @@ fn Diagram.place(edit self, source: Source, input: Input, column: Int, facts: Fa
     role: input.role,
     kept: input.grams,
     discarded,
-    salt: saltiness.of_source(source, facts.shelf),
-    allergens: tracing.allergens_in(source, facts.shelf),
+    salt: saltiness.of_source(source, facts.pantry),
+    allergens: tracing.allergens_in(source, facts.pantry),
     column,
     top,
     joins_at: top,

@@ -1,8 +1,8 @@
-import ./fixtures { food, kimchi, nested, salted, shelf }
+import ./fixtures { food, kimchi, nested, salted, small_pantry }
 
 test "ribbons are as thick as their weights, and together fill the bar that they feed" {
   // The heaviest stage takes in 150 g, so a gram is a pixel.
-  diagram = lay_out(salted(), batch.for_order(salted(), 60), shelf)
+  diagram = lay_out(salted(), batch.for_order(salted(), 60), small_pantry)
   expect diagram.nodes.map(it => "{it.name} {it.kept} g from {it.top} to {it.joins_at}") == [
     "cabbage 75 g from 9.5 to 31",
     "water 68 g from 103.5 to 106",
@@ -13,13 +13,13 @@ test "ribbons are as thick as their weights, and together fill the bar that they
 }
 
 test "an empty batch can be drawn" {
-  diagram = lay_out(kimchi(), batch.for_order(kimchi(), 0), shelf)
+  diagram = lay_out(kimchi(), batch.for_order(kimchi(), 0), small_pantry)
   expect diagram.nodes.size == 10 and diagram.thickness(0) == 0.0
 }
 
 test "a stage with one feeder steps down, so that their labels don't collide" {
   chopped = Stage { id: 2, name: "chopped", lines: [food("cabbage", 1)] }
   product = Stage { ..kimchi(), lines: [nested(chopped, 1)] }
-  nodes = lay_out(product, batch.for_order(product, 60), shelf).nodes
+  nodes = lay_out(product, batch.for_order(product, 60), small_pantry).nodes
   expect nodes.last_items(2).map(node => node.top) == [31.0, 56.0]
 }

@@ -24,7 +24,7 @@ pub data Label {
 }
 
 // Its claims come in four groups. The rules from the brief, SPEC.md, are first.
-pub fn draft(product: Stage, shelf: [Ingredient]) -> Label fails Problem {
+pub fn draft(product: Stage, pantry: [Ingredient]) -> Label fails Problem {
   // 1. The brief's rules.
   // The flattened list combines repeated ingredients before sorting them by weight.
   claim if succeeds {
@@ -34,28 +34,28 @@ pub fn draft(product: Stage, shelf: [Ingredient]) -> Label fails Problem {
 
   // An allergen stays listed, whatever was drained, rinsed or trimmed on the way.
   claim if succeeds {
-    every it in shelf { not goes_into(it.name, product) or warns_of(result, it) }
+    every it in pantry { not goes_into(it.name, product) or warns_of(result, it) }
   }
 
   // But nobody is warned off by an allergen that's only in the pantry.
   claim if succeeds {
     every allergen in result.allergens {
-      any it in shelf { goes_into(it.name, product) and it.allergens.has(allergen) }
+      any it in pantry { goes_into(it.name, product) and it.allergens.has(allergen) }
     }
   }
 
   // 2. What's listed, and with what weight.
   // Any recipe that `follow` accepts gets a label, which has all that's left in the pack.
-  claim succeeds == (follow(product, shelf) succeeds)
-  claim if follow(product, shelf) returns trial {
+  claim succeeds == (follow(product, pantry) succeeds)
+  claim if follow(product, pantry) returns trial {
     succeeds and adds_up(result.ingredients, trial.kept) and is_ranked(result.ingredients)
   }
 
   // It has nothing else, except what was drained and has an allergen.
-  claim if follow(product, shelf) returns trial {
+  claim if follow(product, pantry) returns trial {
     succeeds and every entry in result.ingredients {
       goes_into(entry.name, product)
-        and (trial.kept.holds(entry.name) or is_carrier(entry.name, shelf))
+        and (trial.kept.holds(entry.name) or is_carrier(entry.name, pantry))
     }
   }
 
@@ -68,7 +68,7 @@ pub fn draft(product: Stage, shelf: [Ingredient]) -> Label fails Problem {
 
   // A bath that the food gains nothing from, such as a rinse, adds only its allergens' carriers.
   claim if succeeds {
-    every it in result.ingredients { may_stay(it.name, product) or is_carrier(it.name, shelf) }
+    every it in result.ingredients { may_stay(it.name, product) or is_carrier(it.name, pantry) }
   }
 
   // Nothing that the recipe uses is left off without a word.
@@ -82,7 +82,7 @@ pub fn draft(product: Stage, shelf: [Ingredient]) -> Label fails Problem {
   // 3. The printed names.
   // Just the listed ingredients have one, which is their name for a shopper.
   claim if succeeds {
-    are_for_shoppers(result.ingredient_names, shelf) and every name: Text {
+    are_for_shoppers(result.ingredient_names, pantry) and every name: Text {
       result.ingredient_names.has(name) == lists(result.ingredients, name)
     }
   }
@@ -96,12 +96,12 @@ pub fn draft(product: Stage, shelf: [Ingredient]) -> Label fails Problem {
   }
 
   // Each bracket is combined and sorted, and has the weights that came through its stages.
-  claim if follow(product, shelf) returns trial {
-    succeeds and is_in_brackets(result, trial.kept, shelf)
+  claim if follow(product, pantry) returns trial {
+    succeeds and is_in_brackets(result, trial.kept, pantry)
   }
 
-  left = follow(product, shelf).kept
-  (portions, carriers) = (left.portions(), carriers_in(shelf))
+  left = follow(product, pantry).kept
+  (portions, carriers) = (left.portions(), carriers_in(pantry))
 
   // What's listed is settled here, by pantry names, so that sharing a label name can't change it.
   listed = portions.filter(it => it.is_left() or carriers.has(it.ingredient))
@@ -114,14 +114,14 @@ pub fn draft(product: Stage, shelf: [Ingredient]) -> Label fails Problem {
     if goes_into(name, product) { lists(entries, name) }
   }
 
-  prove every it in shelf { it.allergens.is_empty() or carriers.has(it.name) }
+  prove every it in pantry { it.allergens.is_empty() or carriers.has(it.name) }
 
-  ingredient_names = names_for_ingredients(entries, shelf)
+  ingredient_names = names_for_ingredients(entries, pantry)
   stage_names = names_for_stages(listed)
   Label {
     bracketed: bracket(printed_portions(listed, ingredient_names, stage_names)),
     flattened: printed_entries(entries, ingredient_names),
-    allergens: allergens_in(entries, shelf),
+    allergens: allergens_in(entries, pantry),
     unlisted: unlisted_in(portions, ingredient_names),
     ingredients: entries,
     ingredient_names,
@@ -140,8 +140,8 @@ spec fn weight_in(left: Food, name: Str) -> Int {
   total_of(left.water, name) + total_of(left.salt, name) + total_of(left.solids, name)
 }
 
-spec fn is_carrier(name: Str, shelf: [Ingredient]) -> Bool {
-  any ingredient in shelf {
+spec fn is_carrier(name: Str, pantry: [Ingredient]) -> Bool {
+  any ingredient in pantry {
     ingredient.name == name and not ingredient.allergens.is_empty()
   }
 }
@@ -156,17 +156,17 @@ spec fn warns_of(label: Label, ingredient: Ingredient) -> Bool {
   }
 }
 
-spec fn is_in_brackets(label: Label, left: Food, shelf: [Ingredient]) -> Bool {
+spec fn is_in_brackets(label: Label, left: Food, pantry: [Ingredient]) -> Bool {
   all = left.water + left.salt + left.solids
-  listed = all.filter(it => it.is_left() or is_carrier(it.ingredient, shelf))
+  listed = all.filter(it => it.is_left() or is_carrier(it.ingredient, pantry))
   printed = listed.map(it => as_printed(it, label.ingredient_names, label.stage_names))
   are_for_stages(label.stage_names, listed) and accounts_for(label.bracketed, printed, 0)
 }
 
-fn carriers_in(shelf: [Ingredient]) -> List<Text> {
-  claim every name: Text { result.has(name) == is_carrier(name, shelf) }
+fn carriers_in(pantry: [Ingredient]) -> List<Text> {
+  claim every name: Text { result.has(name) == is_carrier(name, pantry) }
 
-  shelf.filter(it => not it.allergens.is_empty()).map(it => it.name)
+  pantry.filter(it => not it.allergens.is_empty()).map(it => it.name)
 }
 
 // The keys of `listed` are the pantry names that the lists have.
@@ -178,21 +178,21 @@ fn unlisted_in(portions: [Portion], listed: Map<Text, Text>) -> List<Text> {
   Set.of(portions.map(it => it.ingredient).filter(name => not listed.has(name))).keys()
 }
 
-fn allergens_in(entries: [Entry], shelf: [Ingredient]) -> List<Allergen> {
+fn allergens_in(entries: [Entry], pantry: [Ingredient]) -> List<Allergen> {
   claim every allergen: Allergen {
-    result.has(allergen) == any ingredient in shelf {
+    result.has(allergen) == any ingredient in pantry {
       lists(entries, ingredient.name) and ingredient.allergens.has(allergen)
     }
   }
 
-  listed = shelf.filter(ingredient => entries.any(entry => entry.name == ingredient.name))
+  listed = pantry.filter(ingredient => entries.any(entry => entry.name == ingredient.name))
   Allergen.all.filter(allergen => listed.any(ingredient => ingredient.allergens.has(allergen)))
 }
 
 // The allergens of all that's printed under one name.
-pub fn Label.allergens_under(self, printed: Str, shelf: [Ingredient]) -> List<Allergen> {
+pub fn Label.allergens_under(self, printed: Str, pantry: [Ingredient]) -> List<Allergen> {
   claim every allergen: Allergen {
-    result.has(allergen) == any it in shelf {
+    result.has(allergen) == any it in pantry {
       @ingredient_names.get(it.name) == printed and it.allergens.has(allergen)
     }
   }
@@ -202,9 +202,9 @@ pub fn Label.allergens_under(self, printed: Str, shelf: [Ingredient]) -> List<Al
     sharing.has(name) == (@ingredient_names.get(name) == printed)
   }
 
-  found = sharing.flat_map(name => allergens_of(shelf, name))
+  found = sharing.flat_map(name => allergens_of(pantry, name))
   prove every allergen: Allergen {
-    found.has(allergen) == any name in sharing { carries(shelf, name, allergen) }
+    found.has(allergen) == any name in sharing { carries(pantry, name, allergen) }
   }
 
   without_repeats(found)

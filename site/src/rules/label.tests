@@ -1,12 +1,14 @@
 import ./bracketed { plain_text }
-import ./fixtures { bath, food, kimchi, labeled, nested, paste, salted, shelf }
+import ./fixtures { bath, food, kimchi, labeled, nested, paste, salted, small_pantry }
 import ./recipe { Line, Tenths }
 
-fn bracketed_text(product: Stage) -> Text { plain_text(draft(product, shelf).bracketed_wording()) }
+fn bracketed_text(product: Stage) -> Text {
+  plain_text(draft(product, small_pantry).bracketed_wording())
+}
 
 test "repeats are combined before they're sorted" {
   // The 10 g and the 6 g of salt would each come after the 14 g of chili.
-  expect draft(kimchi(), shelf).flattened.map(it => "{it.name} {it.weight / 1_000_000}")
+  expect draft(kimchi(), small_pantry).flattened.map(it => "{it.name} {it.weight / 1_000_000}")
     == ["cabbage 390", "water 60", "fish sauce 20", "salt 16", "chili 14"]
 }
 
@@ -35,7 +37,7 @@ test "an allergen stays listed when all of the liquid that carried it is drained
   soaked.lines = [food("cabbage", 1000), bath("soy sauce", 500)]
   soaked.salt = 0
   product = Stage { ..kimchi(), lines: [nested(soaked, 400)] }
-  label = draft(product, shelf)
+  label = draft(product, small_pantry)
   expect label.allergens == [:soy, :wheat]
   expect label.flattened.last() == Entry { name: "soy sauce", weight: 0 }
   expect plain_text(label.flattened_wording()) == "cabbage, soy sauce"
@@ -60,7 +62,8 @@ test "a much diluted ingredient is listed, whatever the size of the last trial" 
   sauce = Stage { id: 2, name: "sauce", lines: [food("salt", 3000), nested(starter, 1)] }
   grams: recipe.Grams = each(3000, 3)
   product = Stage { ..kimchi(), lines: [food("cabbage", grams * 2), nested(sauce, grams)] }
-  expect plain_text(draft(product, shelf).flattened_wording()) == "cabbage, salt, water, chili"
+  expect plain_text(draft(product, small_pantry).flattened_wording())
+    == "cabbage, salt, water, chili"
   expect bracketed_text(product) == "cabbage, sauce (salt, starter [water, chili])"
 }
 
@@ -73,7 +76,7 @@ test "stages of one name share a bracket, and a bought ingredient of that name s
 
 test "equal weights are both listed, in either order, between the heavier and the lighter" {
   lines = [food("chili", 4), food("salt", 5), food("water", 5), food("cabbage", 6)]
-  label = draft(Stage { ..kimchi(), lines }, shelf)
+  label = draft(Stage { ..kimchi(), lines }, small_pantry)
   for wording in [label.bracketed_wording(), label.flattened_wording()] {
     expect plain_text(wording) is "cabbage, salt, water, chili" | "cabbage, water, salt, chili"
   }
@@ -82,17 +85,18 @@ test "equal weights are both listed, in either order, between the heavier and th
 test "on the flattened list, a tie goes by where each first comes, even if that's drained" {
   rinsed = Stage { id: 2, name: "rinsed", lines: [food("cabbage", 9), bath("salt", 5)] }
   lines = [nested(rinsed, 9), food("water", 5), food("salt", 5)]
-  expect both_lists(draft(Stage { ..kimchi(), lines }, shelf))
+  expect both_lists(draft(Stage { ..kimchi(), lines }, small_pantry))
     == ["rinsed (cabbage), water, salt", "cabbage, salt, water"]
 }
 
 test "with no label names, the flattened list is just as it was ranked, ties and all" (
   weights: [u8; 6],
 ) {
-  lines = List.filled_by(6, at => food(shelf[5 - at].name, Tenths.units(1 + weights[at] % 3)))
+  lines =
+    List.filled_by(6, at => food(small_pantry[5 - at].name, Tenths.units(1 + weights[at] % 3)))
   product = Stage { ..kimchi(), lines }
-  portions = follow(product, shelf).kept.portions()
-  expect draft(product, shelf).flattened == flatten(portions, portions)
+  portions = follow(product, small_pantry).kept.portions()
+  expect draft(product, small_pantry).flattened == flatten(portions, portions)
 }
 
 // The bracketed list, and then the flattened one.
@@ -140,10 +144,10 @@ test "a shared name has the allergens of all that share it, even one that's drai
 }
 
 test "what isn't listed has no effect on a name that it shares" {
-  // The water is all drained off, and the soy sauce is only on the shelf.
+  // The water is all drained off, and the soy sauce is only in the pantry.
   shared = labeled([each(("water", "SALT"), ("soy sauce", "water"), ("soy sauce", "Cabbage"))])
   drafted = draft(salted(), shared)
-  expect drafted == draft(salted(), shelf)
+  expect drafted == draft(salted(), small_pantry)
   expect drafted.allergens_under("cabbage", shared).is_empty()
 }
 
@@ -154,12 +158,12 @@ test "drained water stays out of its bracket, though it shares the name of an al
 
 test "a file's label name that can't be seen counts as none" {
   blank = labeled([("fish sauce", each("", "  ", "\u{200b}"))])
-  expect draft(kimchi(), blank) == draft(kimchi(), shelf)
+  expect draft(kimchi(), blank) == draft(kimchi(), small_pantry)
 }
 
-// What's only on the shelf isn't declared.
-expect draft(paste(), shelf).allergens == [:fish]
-expect draft(salted(), shelf).allergens.is_empty()
+// What's only in the pantry isn't declared.
+expect draft(paste(), small_pantry).allergens == [:fish]
+expect draft(salted(), small_pantry).allergens.is_empty()
 
 test "a stage's name has one spelling throughout, which a stage that isn't listed can't change" {
   inner = Stage { id: 4, name: "BRINE", lines: [food("salt", 1)] }

@@ -17,24 +17,24 @@ spec fn lacks(next: [Ingredient], name: Str, allergen: Allergen) -> Bool {
   }
 }
 
-// The allergens that would come off the ingredients in both pantries, if `next` replaced `shelf`.
-pub fn allergens_lost(shelf: [Ingredient], next: [Ingredient]) -> List<Loss> {
+// The allergens that would come off the ingredients in both pantries, if `next` replaced `pantry`.
+pub fn allergens_lost(pantry: [Ingredient], next: [Ingredient]) -> List<Loss> {
   claim every loss in result { not loss.allergens.is_empty() }
   claim every name: Text {
     every allergen: Allergen {
       warns_of(result, name, allergen)
-        == (carries(shelf, name, allergen) and lacks(next, name, allergen))
+        == (carries(pantry, name, allergen) and lacks(next, name, allergen))
     }
   }
 
   by_key = next.group_by(it => matching_key(it.name))
   var losses = List<Loss>()
-  for at, ours in shelf {
+  for at, ours in pantry {
     invariant every loss in losses { not loss.allergens.is_empty() }
     invariant every name: Text {
       every allergen: Allergen {
         warns_of(losses, name, allergen)
-          == (carries(shelf[..at], name, allergen) and lacks(next, name, allergen))
+          == (carries(pantry[..at], name, allergen) and lacks(next, name, allergen))
       }
     }
 

@@ -1,19 +1,19 @@
 import ./balance { Problem, changes_in, follow }
-import ./fixtures { food, measured, nested, paste, salted, shelf }
+import ./fixtures { food, measured, nested, paste, salted, small_pantry }
 import ./saltiness
 
 fn shown_in(stage: Stage) -> List<Tenths> {
-  changes = changes_in(stage, shelf)
+  changes = changes_in(stage, small_pantry)
   Matter.all.map(matter => changes.shown(matter))
 }
 
-fn salt_in(stage: Stage) -> Percent { saltiness.of_source(:stage(stage), shelf) }
+fn salt_in(stage: Stage) -> Percent { saltiness.of_source(:stage(stage), small_pantry) }
 
 test "the salt gives the reading, and the water then gives the weight" {
   stage = measured(salted(), 750, 4)
   expect shown_in(stage) == [-280, 30, 0] and salt_in(stage) == 4
-  expect follow(stage, shelf).kept.weight() == 750_000_000
-  expect follow(stage, shelf).discarded == 1_250_000_000
+  expect follow(stage, small_pantry).kept.weight() == 750_000_000
+  expect follow(stage, small_pantry).discarded == 1_250_000_000
 }
 
 expect shown_in(measured(salted(), 750, none)) == [-270, 20, 0]
@@ -25,9 +25,9 @@ test "solids and trimming stay as entered, and trimmings are as salty as what's 
 
 test "no salt moves if the stage would show the reading anyway" {
   // The paste has 22 g of salt, which is 12.222% of 180 g.
-  expect changes_in(measured(paste(), 180, 12.22), shelf).salt == 0
-  expect changes_in(measured(paste(), 180, 12.21), shelf).salt == -22_000
-  expect changes_in(measured(paste(), 180, 12.23), shelf).salt == 14_000
+  expect changes_in(measured(paste(), 180, 12.22), small_pantry).salt == 0
+  expect changes_in(measured(paste(), 180, 12.21), small_pantry).salt == -22_000
+  expect changes_in(measured(paste(), 180, 12.23), small_pantry).salt == 14_000
 }
 
 test "a reading is shown exactly, even if trimming tips the figure that it would have had" {
@@ -41,18 +41,19 @@ test "a reading is shown exactly, even if trimming tips the figure that it would
 test "half a tenth of salt is shown as a whole one, and the water still makes up the weight" {
   expect shown_in(measured(salted(), 805, 1)) == [-203.1, 8.1, 0]
   expect shown_in(measured(paste(), 185, 11)) == [-13.3, -1.7, 0]
-  expect follow(measured(paste(), 185, 11), shelf).kept.salt.sum(it => it.weight) == 20_350_000
+  expect follow(measured(paste(), 185, 11), small_pantry).kept.salt.sum(it => it.weight)
+    == 20_350_000
 }
 
 test "a stage can need all that its food or its bath holds, but no more" {
   expect salt_in(measured(salted(), 200, 50)) == 50 and salt_in(measured(paste(), 30, 0)) == 0
-  expect follow(measured(salted(), 1000, 10.01), shelf) fails Problem {
+  expect follow(measured(salted(), 1000, 10.01), small_pantry) fails Problem {
     fault: :gains_too_much(:salt, 100_000_000),
     needed: some(100.1),
     ..,
   }
 
-  expect follow(measured(paste(), 29.9, 0), shelf) fails Problem {
+  expect follow(measured(paste(), 29.9, 0), small_pantry) fails Problem {
     fault: :loses_too_much(:water, 148_000_000),
     needed: some(148.1),
     ..,
@@ -60,7 +61,7 @@ test "a stage can need all that its food or its bath holds, but no more" {
 }
 
 test "a change that was entered isn't blamed on the measurements" {
-  expect follow(measured(Stage { ..salted(), salt: 101 }, 800, none), shelf) fails Problem {
+  expect follow(measured(Stage { ..salted(), salt: 101 }, 800, none), small_pantry) fails Problem {
     fault: :gains_too_much(:salt, _),
     needed: none,
     ..,
@@ -70,5 +71,5 @@ test "a change that was entered isn't blamed on the measurements" {
 test "only a reading needs the stages before it to be possible" {
   stage = Stage { id: 1, name: "rinse", lines: [nested(Stage { ..salted(), salt: 101 }, 100)] }
   expect shown_in(measured(stage, 90, none)) == [-10, 0, 0]
-  expect changes_in(measured(stage, 90, 1), shelf) fails Problem { stage_id: 2, .. }
+  expect changes_in(measured(stage, 90, 1), small_pantry) fails Problem { stage_id: 2, .. }
 }

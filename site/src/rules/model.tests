@@ -8,10 +8,10 @@ import ./book_file { from_text, to_text }
 import ./bracketed { Item }
 import ./correction { Spot, correct }
 import ./findings
-import ./fixtures { food, shelf }
+import ./fixtures { food, small_pantry }
 import ./label
 import ./nesting
-import ./pantry { Allergen, Hundredths, Percent, look_up }
+import ./pantry { Allergen, Hundredths, Ingredient, Percent, ingredient_named, look_up }
 import ./plan { Plan }
 import ./recipe { Grams, GramsOrZero, Line, Matter, Role, Source, Stage, Tenths }
 import ./saltiness
@@ -37,7 +37,7 @@ fn scaled(cells: [Cell], factor: fn(Cell) -> F64) -> List<Cell> {
 fn one_gram(source: Source) -> List<Cell> {
   match source {
     :ingredient(name) => {
-      found = look_up(shelf, name) else panic("it's stocked")
+      found = look_up(small_pantry, name) else panic("it's in the pantry")
       (water, salt) = (F64(found.water.units) / 10_000.0, F64(found.salt.units) / 10_000.0)
       shares = [water, salt, 1.0 - water - salt]
       Matter.all.map(matter => Cell { name, matter, grams: shares[Int(matter)] })
@@ -108,7 +108,7 @@ fn grow(edit rng: random.Rng, depth: Int) -> Stage {
     source: Source = if depth > 0 and rng.below(2) == 0 {
       :stage(grow(edit rng, depth - 1))
     } else {
-      :ingredient(shelf[rng.below(shelf.size)].name)
+      :ingredient(small_pantry[rng.below(small_pantry.size)].name)
     }
 
     role: Role = if at > 0 and rng.below(3) == 0 { :bath } else { :food }
@@ -150,14 +150,14 @@ fn product_from(seed: u32) -> Stage {
 test "the list's weights and the saltiness match the model" (seed: u32) {
   product = product_from(seed)
   cells = one_gram(:stage(product))
-  entries = label.draft(product, shelf).flattened
+  entries = label.draft(product, small_pantry).flattened
   whole = F64(entries.sum(entry => entry.weight))
-  for ingredient in shelf {
+  for ingredient in small_pantry {
     listed = F64(entries.filter(entry => entry.name == ingredient.name).sum(entry => entry.weight))
     expect (listed / whole - total(cells, it => it.name == ingredient.name)).abs() < 0.000_001
   }
 
-  percent = F64(saltiness.estimate(follow(product, shelf).kept).percent.units) / 100.0
+  percent = F64(saltiness.estimate(follow(product, small_pantry).kept).percent.units) / 100.0
   expect (percent - 100.0 * total(cells, it => it.matter == :salt)).abs() < 0.0051
 }
 
@@ -166,11 +166,11 @@ test "a measured stage keeps its weight, shows its reading and moves what the mo
 ) {
   for stage in product_from(seed).stages() {
     measured = stage.measured else continue
-    kept = follow(stage, shelf).kept
+    kept = follow(stage, small_pantry).kept
     expect kept.weight() == measured.kept.units * 100_000
     expect measured.reading is none or saltiness.estimate(kept).percent == measured.reading
 
-    shown = Matter.all.map(matter => changes_in(stage, shelf).shown(matter))
+    shown = Matter.all.map(matter => changes_in(stage, small_pantry).shown(matter))
     for at, gain in gains(stage, cells_of(stage, :food)) {
       expect (grams(shown[at]) - gain).abs() < 0.0501
     }
@@ -186,16 +186,19 @@ test "no switch changes a stage's weight or loses an allergen, and one to measur
   product = product_from(seed)
   stages = product.stages()
   stage = stages[Int(seed) % stages.size]
-  changed = switched(product, stage.id, stage.measured is none, shelf)
+  changed = switched(product, stage.id, stage.measured is none, small_pantry)
   expect changed != product and changed.stages().map(it => it.kept()) == stages.map(it => it.kept())
-  expect label.draft(changed, shelf).allergens == label.draft(product, shelf).allergens
-  if stage.measured is none { expect follow(changed, shelf) == follow(product, shelf) }
+  expect label.draft(changed, small_pantry).allergens
+    == label.draft(product, small_pantry).allergens
+  if stage.measured is none {
+    expect follow(changed, small_pantry) == follow(product, small_pantry)
+  }
 }
 
 test "the random recipes have each kind of measured stage" {
   stages = List.filled_by(40, seed => product_from(u32(seed))).flat_map(it => it.stages())
   expect stages.any(it => it.measured is not none and it.reading() is none)
-  moved = stages.filter(it => it.reading() is not none).map(it => changes_in(it, shelf).salt)
+  moved = stages.filter(it => it.reading() is not none).map(it => changes_in(it, small_pantry).salt)
   expect moved.has(0) and moved.any(it => it > 0) and moved.any(it => it < 0)
 }
 
@@ -211,7 +214,7 @@ fn places(items: [Item], brackets: Str) -> List<(Text, Int)> {
 test "each ingredient is in the model's brackets, with the model's weight" (seed: u32) {
   product = product_from(seed)
   cells = one_gram(:stage(product))
-  listed = Map.of(places(label.draft(product, shelf).bracketed, ""), it => it)
+  listed = Map.of(places(label.draft(product, small_pantry).bracketed, ""), it => it)
   whole = F64(listed.values().sum())
   expect listed.all((place, _) => cells.any(cell => cell.brackets + cell.name == place))
   for cell in cells {
@@ -250,17 +253,17 @@ fn letters_of(name: Str) -> Text {
   letters
 }
 
-fn labeled_from(seed: u32) -> List<pantry.Ingredient> {
+fn labeled_from(seed: u32) -> List<Ingredient> {
   var rng = random.new(Int(seed) + 1)
-  shelf.map(it => pantry.Ingredient {
+  small_pantry.map(it => Ingredient {
     ..it,
     label_name: label_names.get(rng.below(11)).map(name => respelled(name, edit rng)),
   })
 }
 
 // What a shopper reads for a cell.
-fn reads_as(cell: Cell, labeled: [pantry.Ingredient]) -> Text {
-  given = letters_of(pantry.stocked(labeled, cell.name).label_name else "")
+fn reads_as(cell: Cell, labeled: [Ingredient]) -> Text {
+  given = letters_of(ingredient_named(labeled, cell.name).label_name else "")
   if given.is_empty() { letters_of(cell.name) } else { given }
 }
 
@@ -278,7 +281,7 @@ test "with label names, both lists have the model's names, weights and allergens
     its = cells.filter(it => reads_as(it, labeled) == letters_of(entry.name))
     expect (F64(entry.weight) / whole - total(its, _ => true)).abs() < 0.000_001
     expect Set.of(drafted.allergens_under(entry.name, labeled))
-      == Set.of(its.flat_map(it => pantry.stocked(shelf, it.name).allergens))
+      == Set.of(its.flat_map(it => ingredient_named(small_pantry, it.name).allergens))
   }
 
   listed = places(drafted.bracketed, "")
@@ -300,9 +303,9 @@ test "however its stages are spelled, a label has the same brackets, in the heav
     nesting.change_stage(edit product, stage.id, it => it.name = name)
   }
 
-  listed = places(label.draft(product, shelf).bracketed, "")
+  listed = places(label.draft(product, small_pantry).bracketed, "")
   expect listed.map(it => (letters_of(it.0), it.1))
-    == places(label.draft(plain, shelf).bracketed, "").map(it => (letters_of(it.0), it.1))
+    == places(label.draft(plain, small_pantry).bracketed, "").map(it => (letters_of(it.0), it.1))
 
   var shares = Map<Text, F64>()
   for cell in one_gram(:stage(product)) {
@@ -333,13 +336,13 @@ test "the note has just what the model drains away, once each, whatever its labe
 
 test "a saved pantry may spell one name in two ways, and its label lists them as one" (seed: u32) {
   var rng = random.new(seed)
-  name = shelf[rng.below(shelf.size)].name
-  twin = pantry.Ingredient { name: respelled(name, edit rng), water: 0, salt: 0 }
+  name = small_pantry[rng.below(small_pantry.size)].name
+  twin = Ingredient { name: respelled(name, edit rng), water: 0, salt: 0 }
   if twin.name == name { return }
 
   product = Stage { id: 1, name: "mix", lines: [food(twin.name, 2), food(name, 3)] }
-  book = Book { product, shelf: shelf + [twin] }
-  expect label.draft(product, book.shelf).flattened.map(it => (it.name, it.weight))
+  book = Book { product, pantry: small_pantry + [twin] }
+  expect label.draft(product, book.pantry).flattened.map(it => (it.name, it.weight))
     == [(name, 5_000_000)]
 
   // A file has always been refused if its two names have the same words.
@@ -350,8 +353,8 @@ test "a saved pantry may spell one name in two ways, and its label lists them as
 test "label names change no batch, saltiness or declared allergen" (seed: u32) {
   product = product_from(seed)
   (:found(plain), :found(named)) = (
-    findings.work_out(Book { product, shelf }),
-    findings.work_out(Book { product, shelf: labeled_from(seed) }),
+    findings.work_out(Book { product, pantry: small_pantry }),
+    findings.work_out(Book { product, pantry: labeled_from(seed) }),
   ) else panic("every stage is a possible one")
   expect named.batch == plain.batch and named.salt == plain.salt
   expect named.label.allergens == plain.label.allergens
@@ -368,8 +371,8 @@ test "the same ingredients are in the same brackets, however far a recipe is dil
     diluted = Stage { id, name: "diluted", lines, water: -1, salt: -1, solids: -1, waste: 1 }
   }
 
-  with_filler = shelf + [pantry.Ingredient { name: "filler", water: 50, salt: 25 }]
-  (strong, weak) = (label.draft(product, shelf), label.draft(diluted, with_filler))
+  with_filler = small_pantry + [Ingredient { name: "filler", water: 50, salt: 25 }]
+  (strong, weak) = (label.draft(product, small_pantry), label.draft(diluted, with_filler))
   expect Set.of(weak.flattened[1..].map(it => it.name))
     == Set.of(strong.flattened.map(it => it.name))
   expect Set.of(places(weak.bracketed[1..], "").map(it => it.0))
@@ -379,7 +382,7 @@ test "the same ingredients are in the same brackets, however far a recipe is dil
 test "a ten tonne batch buys what the model does, to one part in a thousand" (seed: u32) {
   product = product_from(seed)
   made = batch.for_order(product, 10_000_000)
-  for ingredient in shelf {
+  for ingredient in small_pantry {
     exact = need(:stage(product), ingredient.name) * 10_000_000.0
     expect (F64(made.need(ingredient.name)) - exact).abs() <= 5.0 + exact / 1000.0
   }
@@ -387,13 +390,13 @@ test "a ten tonne batch buys what the model does, to one part in a thousand" (se
 
 test "the two lists and the trails agree with each other" (seed: u32) {
   product = product_from(seed)
-  drafted = label.draft(product, shelf)
+  drafted = label.draft(product, small_pantry)
   in_brackets =
     drafted.bracketed_wording().filter(piece => piece.is_ingredient).map(piece => piece.text)
   expect Set.of(in_brackets) == Set.of(drafted.flattened.map(entry => entry.name))
   expect drafted.bracketed.sum(item => item.weight) == drafted.flattened.sum(entry => entry.weight)
   expect drafted.allergens
-    == Allergen.all.filter(it => not tracing.trails(it, product, shelf).is_empty())
+    == Allergen.all.filter(it => not tracing.trails(it, product, small_pantry).is_empty())
 }
 
 fn with_weight(product: Stage, spot: Spot, tenths: Int) -> Stage {
@@ -408,7 +411,7 @@ fn with_weight(product: Stage, spot: Spot, tenths: Int) -> Stage {
 
 // The finished saltiness as the page shows it, if every stage is possible.
 fn shown_for(product: Stage) -> Hundredths? {
-  some(saltiness.of_source(:stage(product), shelf)) catch _ { none }
+  some(saltiness.of_source(:stage(product), small_pantry)) catch _ { none }
 }
 
 // How far the unrounded saltiness is from an aim.
@@ -432,7 +435,7 @@ test "no weight does better than a correction, and none is refused without cause
   reachable = shown_for(with_weight(product, spot, 1 + rng.below(10.pow(1 + rng.below(7)))))
   aim: Percent = reachable else Hundredths.units(rng.below(10_001))
   readings = stages.filter(it => it.reading() is not none and it.stages().has(stage))
-  match correct(product, spot, aim, shelf) {
+  match correct(product, spot, aim, small_pantry) {
     :impossible(_) => panic("every stage is a possible one")
     :is_measured(_) => expect stage.measured is not none
     :goes_to_reading(name) => expect stage.measured is none and name == readings[0].name
@@ -466,17 +469,17 @@ test "an allergen is declared at any depth and dilution, and nothing overflows" 
   for at, layer in layers {
     lines: List<Line> = [
       Line { source: :stage(product), grams: layer.used, role: layer.role },
-      food(shelf[Int(layer.ingredient) % shelf.size].name, layer.added),
+      food(small_pantry[Int(layer.ingredient) % small_pantry.size].name, layer.added),
     ]
     product = Stage { id: at + 1, name: "next", lines }
     if layer.is_mostly_waste { product.waste = layer.added - 0.1 }
   }
 
-  book = Book { product, shelf, plan: Plan { ..plan, ingredient: "soy sauce" } }
+  book = Book { product, pantry: small_pantry, plan: Plan { ..plan, ingredient: "soy sauce" } }
   expect book.flaw() is none
   :found(found) = findings.work_out(book) else panic("every stage is a possible one")
   expect found.label.allergens.has(:soy) and found.batch is not :snagged(:not_in_recipe)
-  expect correct(product, Spot { stage_id: 0, at: 0 }, 2, shelf) is not :impossible(_)
+  expect correct(product, Spot { stage_id: 0, at: 0 }, 2, small_pantry) is not :impossible(_)
   for wording in [found.label.bracketed_wording(), found.label.flattened_wording()] {
     expect bracketed.plain_text(wording).contains("soy sauce")
   }
@@ -497,10 +500,10 @@ test "any measurements are either met exactly, with every allergen, or refused" 
     ]
     next = Stage { id: at + 1, name: "next", lines, waste: layer.waste }
     tried = fixtures.measured(next, layer.kept, layer.reading)
-    match findings.work_out(Book { product: tried, shelf }) {
+    match findings.work_out(Book { product: tried, pantry: small_pantry }) {
       :stuck(problem) => expect problem.stage_id == next.id and problem.needed is not none
       :found(found) => {
-        expect follow(tried, shelf).kept.weight() == layer.kept.units * 100_000
+        expect follow(tried, small_pantry).kept.weight() == layer.kept.units * 100_000
         expect layer.reading is none or found.salt.percent == layer.reading
         expect found.label.allergens == [:soy, :wheat]
         product = tried

@@ -1,4 +1,4 @@
-import ./fixtures { kimchi, nested, paste, salted, shelf, soaked_in_brine }
+import ./fixtures { kimchi, nested, paste, salted, small_pantry, soaked_in_brine }
 import ./label
 import ./sample
 
@@ -7,7 +7,7 @@ fn outline(stage: Stage) -> Text { "{stage.id}({stage.children().map(outline).jo
 test "a stage added after another changes neither list, and can be skipped again" {
   var product = kimchi()
   add_stage_after(edit product, each(1, 2, 3), "drained")
-  expect label.draft(product, shelf) == label.draft(kimchi(), shelf)
+  expect label.draft(product, small_pantry) == label.draft(kimchi(), small_pantry)
   expect product.stages().size == 4
   skip(edit product, 4)
   expect outline(product) == outline(kimchi())

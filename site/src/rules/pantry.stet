@@ -46,25 +46,25 @@ pub data Ingredient {
 
 pub Ingredient is Json
 
-pub fn look_up(shelf: [Ingredient], name: Str) -> Ingredient? {
-  shelf.first_where(ingredient => ingredient.name == name)
+pub fn look_up(pantry: [Ingredient], name: Str) -> Ingredient? {
+  pantry.first_where(ingredient => ingredient.name == name)
 }
 
-// For a name that a recipe uses, which a Book always has on its shelf.
-pub fn stocked(shelf: [Ingredient], name: Str) -> Ingredient {
-  look_up(shelf, name) else panic("{name} isn't stocked")
+// For a name that a recipe uses, which a Book always has in its pantry.
+pub fn ingredient_named(pantry: [Ingredient], name: Str) -> Ingredient {
+  look_up(pantry, name) else panic("{name} isn't in the pantry")
 }
 
-pub spec fn carries(shelf: [Ingredient], name: Str, allergen: Allergen) -> Bool {
-  any ingredient in shelf {
+pub spec fn carries(pantry: [Ingredient], name: Str, allergen: Allergen) -> Bool {
+  any ingredient in pantry {
     ingredient.name == name and ingredient.allergens.has(allergen)
   }
 }
 
-pub fn allergens_of(shelf: [Ingredient], name: Str) -> List<Allergen> {
-  claim every allergen: Allergen { result.has(allergen) == carries(shelf, name, allergen) }
+pub fn allergens_of(pantry: [Ingredient], name: Str) -> List<Allergen> {
+  claim every allergen: Allergen { result.has(allergen) == carries(pantry, name, allergen) }
 
-  shelf.filter(ingredient => ingredient.name == name).flat_map(ingredient => ingredient.allergens)
+  pantry.filter(ingredient => ingredient.name == name).flat_map(ingredient => ingredient.allergens)
 }
 
 pub fn list_allergens(allergens: [Allergen]) -> Text {

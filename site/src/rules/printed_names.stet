@@ -2,14 +2,14 @@
 import ./flattened { Entry, add_up, is_ranked, lists }
 import ./food { Portion, mentions }
 import ./names { matching_key, tidy_or_none }
-import ./pantry { Ingredient, stocked }
+import ./pantry { Ingredient, ingredient_named }
 
 // The name to print for each pantry name in `listed`, which has the heaviest first.
-pub fn names_for_ingredients(listed: [Entry], shelf: [Ingredient]) -> Map<Text, Text> {
+pub fn names_for_ingredients(listed: [Entry], pantry: [Ingredient]) -> Map<Text, Text> {
   claim every name: Text { result.has(name) == lists(listed, name) }
-  claim are_for_shoppers(result, shelf)
+  claim are_for_shoppers(result, pantry)
 
-  wanted = listed.map(entry => (entry.name, shoppers_name(stocked(shelf, entry.name))))
+  wanted = listed.map(entry => (entry.name, shoppers_name(ingredient_named(pantry, entry.name))))
   spellings = first_spellings(wanted.map(((_, for_shoppers)) => for_shoppers))
   Map.of(wanted, ((name, for_shoppers)) => (name, spellings[for_shoppers]))
 }
@@ -90,10 +90,10 @@ pub fn printed_entries(entries: [Entry], names: Map<Text, Text>) -> List<Entry> 
 
 // Each is its ingredient's own name for a shopper, or else another's spelling of that. No name is
 // spelled in two ways.
-pub spec fn are_for_shoppers(names: Map<Text, Text>, shelf: [Ingredient]) -> Bool {
+pub spec fn are_for_shoppers(names: Map<Text, Text>, pantry: [Ingredient]) -> Bool {
   every name, printed in names {
-    matching_key(printed) == matching_key(shoppers_name(stocked(shelf, name)))
-      and any other, _ in names { printed == shoppers_name(stocked(shelf, other)) }
+    matching_key(printed) == matching_key(shoppers_name(ingredient_named(pantry, name)))
+      and any other, _ in names { printed == shoppers_name(ingredient_named(pantry, other)) }
       and every _, other in names {
         matching_key(other) != matching_key(printed) or other == printed
       }

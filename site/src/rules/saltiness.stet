@@ -2,7 +2,7 @@
 import ./balance { Problem, follow }
 import ./flattened { Entry, flatten, lists }
 import ./food { Food, holds, weigh }
-import ./pantry { Hundredths, Ingredient, Percent, stocked }
+import ./pantry { Hundredths, Ingredient, Percent, ingredient_named }
 import ./recipe { Source }
 import ./shares { Amount }
 
@@ -31,14 +31,14 @@ pub fn estimate(food: Food) -> Saltiness {
   }
 }
 
-pub fn of_source(source: Source, shelf: [Ingredient]) -> Hundredths fails Problem {
+pub fn of_source(source: Source, pantry: [Ingredient]) -> Hundredths fails Problem {
   claim if succeeds and source is :stage(stage) and stage.reading() is some(reading) {
     result == reading
   }
 
   match source {
-    :ingredient(name) => stocked(shelf, name).salt
-    :stage(stage) => estimate(follow(stage, shelf).kept).percent
+    :ingredient(name) => ingredient_named(pantry, name).salt
+    :stage(stage) => estimate(follow(stage, pantry).kept).percent
   }
 }
 

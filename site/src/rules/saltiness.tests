@@ -1,16 +1,16 @@
 import ./balance { follow }
-import ./fixtures { kimchi, shelf }
+import ./fixtures { kimchi, small_pantry }
 
 test "the salt from the brine, the paste and the fish sauce all counts" {
   // There are 21 g of salt and 414 g of water in 500 g.
-  found = estimate(follow(kimchi(), shelf).kept)
+  found = estimate(follow(kimchi(), small_pantry).kept)
   expect found.percent == 4.2 and found.percent_of_liquid == 4.83
   expect found.sodium_mg_per_100g == 1652
   expect found.sources.map(it => "{it.name} {it.weight / 1_000_000}") == ["salt 16", "fish sauce 5"]
 }
 
 test "both ends of the target are within it" {
-  found = estimate(follow(kimchi(), shelf).kept)
+  found = estimate(follow(kimchi(), small_pantry).kept)
   expect found.verdict(4.2, 4.2) == :within
   expect found.verdict(4.21, 5) == :under and found.verdict(1, 4.19) == :over
 }

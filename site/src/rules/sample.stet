@@ -2,7 +2,7 @@
 import ./pantry { Ingredient }
 import ./recipe { Grams, Line, Stage }
 
-pub const shelf: List<Ingredient> = [
+pub const starting_pantry: List<Ingredient> = [
   Ingredient { name: "Anchovy", water: 73, salt: 0.3, allergens: [:fish] },
   Ingredient { name: "Dried anchovy", water: 25, salt: 6, allergens: [:fish] },
   Ingredient { name: "Dried kelp", water: 12, salt: 7 },

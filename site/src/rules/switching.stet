@@ -12,18 +12,18 @@ pub type Refusal =
 
 // The product, with one of its stages switched. An impossible stage can be switched too, since that
 // may be the way to mend it.
-pub fn switched(product: Stage, id: Int, is_measured: Bool, shelf: [Ingredient]) -> Stage
+pub fn switched(product: Stage, id: Int, is_measured: Bool, pantry: [Ingredient]) -> Stage
     fails Refusal {
   stage = nesting.find(product, id) else return product
-  replacement = if is_measured { as_measured(stage) } else { as_entered(stage, shelf) }
+  replacement = if is_measured { as_measured(stage) } else { as_entered(stage, pantry) }
   var changed = copy product
   nesting.change_stage(edit changed, id, it => it = replacement)
 
   // Rounding the changes can spoil a later stage, as well as this one.
   earlier = product.stages()
   for at, later in changed.stages() {
-    if later != earlier[at] and problem_with(later, shelf) is some(problem) {
-      if problem_with(earlier[at], shelf) is none { fail Refusal.would_break(problem) }
+    if later != earlier[at] and problem_with(later, pantry) is some(problem) {
+      if problem_with(earlier[at], pantry) is none { fail Refusal.would_break(problem) }
     }
   }
 
@@ -38,8 +38,8 @@ fn as_measured(stage: Stage) -> Stage fails Refusal {
   Stage { ..stage, measured: Measurement { kept } }
 }
 
-fn as_entered(stage: Stage, shelf: [Ingredient]) -> Stage fails Refusal {
-  changes = changes_in(stage, shelf) catch problem { fail Refusal.unknown_changes(problem) }
+fn as_entered(stage: Stage, pantry: [Ingredient]) -> Stage fails Refusal {
+  changes = changes_in(stage, pantry) catch problem { fail Refusal.unknown_changes(problem) }
   water = fitted(:water, changes.shown(:water))
   salt = fitted(:salt, changes.shown(:salt))
   Stage { ..stage, water, salt, measured: none }
@@ -49,7 +49,7 @@ fn fitted(matter: Matter, change: Tenths) -> Change fails Refusal {
   Change.of(change) else fail Refusal.unfit_change(matter, change)
 }
 
-fn problem_with(stage: Stage, shelf: [Ingredient]) -> Problem? {
-  _ = follow(stage, shelf) catch problem { return problem }
+fn problem_with(stage: Stage, pantry: [Ingredient]) -> Problem? {
+  _ = follow(stage, pantry) catch problem { return problem }
   none
 }

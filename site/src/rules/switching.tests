@@ -1,22 +1,24 @@
-import ./fixtures { bath, food, measured, nested, paste, salted, shelf }
+import ./fixtures { bath, food, measured, nested, paste, salted, small_pantry }
 import ./sample
 
-fn flipped(stage: Stage) -> Stage { switched(stage, stage.id, stage.measured is none, shelf) }
+fn flipped(stage: Stage) -> Stage {
+  switched(stage, stage.id, stage.measured is none, small_pantry)
+}
 
 expect flipped(salted()) == measured(salted(), 800, none)
 expect flipped(measured(paste(), 185, 11)) == Stage { ..paste(), water: -13.3, salt: -1.7 }
 
 test "switching to measured changes no figure, and switching back restores the stage" {
   id = each(1..=9)
-  product = switched(sample.kimchi(), id, true, sample.shelf)
+  product = switched(sample.kimchi(), id, true, sample.starting_pantry)
   expect product.stages().filter(it => it.measured is not none).map(it => it.id) == [id]
-  expect follow(product, sample.shelf) == follow(sample.kimchi(), sample.shelf)
-  expect switched(product, id, false, sample.shelf) == sample.kimchi()
+  expect follow(product, sample.starting_pantry) == follow(sample.kimchi(), sample.starting_pantry)
+  expect switched(product, id, false, sample.starting_pantry) == sample.kimchi()
 }
 
 test "a stage that's switched to what it already is stays as it was" {
   stage = each(salted(), measured(salted(), 750, 4))
-  expect switched(stage, stage.id, stage.measured is not none, shelf) == stage
+  expect switched(stage, stage.id, stage.measured is not none, small_pantry) == stage
 }
 
 test "a weight has to fit its field" {
@@ -58,5 +60,5 @@ test "a switch is refused if rounding would spoil a later stage, whatever else i
   rinse = Stage { id: 4, name: "rinse", lines, salt: -40.7 }
   other = Stage { ..salted(), salt: each(20, 101) }
   product = Stage { id: 1, name: "kimchi", lines: [nested(other, 1), nested(rinse, 1)] }
-  expect switched(product, 3, false, shelf) fails :would_break(Problem { stage_id: 4, .. })
+  expect switched(product, 3, false, small_pantry) fails :would_break(Problem { stage_id: 4, .. })
 }

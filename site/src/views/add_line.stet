@@ -10,7 +10,7 @@ import ../rules/recipe { Line, Source, Stage }
 import ../store
 import ./ingredient_form { IngredientForm }
 
-type Choice = stocked(name: Text) | stage_copy(id: Int, name: Text) | unstocked(name: Text)
+type Choice = in_pantry(name: Text) | stage_copy(id: Int, name: Text) | new_ingredient(name: Text)
 
 // The likeliest match has to come first, since that's the one that Enter picks.
 fn rank(name: Str, typed: Str) -> Int {
@@ -21,29 +21,29 @@ fn rank(name: Str, typed: Str) -> Int {
 
 fn choices_for(book: Book, typed: Str) -> List<Choice> {
   key = matching_key(typed)
-  names = book.shelf
+  names = book.pantry
     .map(it => it.name)
     .filter(name => text_search.contains(name, typed) or matching_key(name) == key)
     .sorted_by(name => rank(name, typed))
-  var choices = names.map(name => Choice.stocked(name))
+  var choices = names.map(name => Choice.in_pantry(name))
   for stage in book.product.stages() {
     if stage.id != book.product.id and text_search.contains(stage.name, typed) {
       choices.push(:stage_copy(stage.id, stage.name))
     }
   }
 
-  is_stocked = names.any(name => matching_key(name) == key)
-  if not typed.is_empty() and not is_stocked { choices.push(:unstocked(typed)) }
+  is_in_pantry = names.any(name => matching_key(name) == key)
+  if not typed.is_empty() and not is_in_pantry { choices.push(:new_ingredient(typed)) }
 
   choices
 }
 
 pub view AddLine(stage_id: Int) {
   var typed = ""
-  var to_stock: Text? = none
+  var new_name: Text? = none
 
   fn add(take source: Source) -> ignorable Bool {
-    (@typed, @to_stock) = ("", none)
+    (@typed, @new_name) = ("", none)
     line = Line { source, grams: nesting.starting_grams }
     store.change_stage(stage_id, it => it.lines.push(line))
   }
@@ -55,8 +55,8 @@ pub view AddLine(stage_id: Int) {
   fn pick(choice: Choice) {
     product = copy store.current.product
     match choice {
-      :stocked(name) => add_and_weigh(:ingredient(name))
-      :unstocked(name) => @to_stock = name
+      :in_pantry(name) => add_and_weigh(:ingredient(name))
+      :new_ingredient(name) => @new_name = name
       :stage_copy(id, _) => {
         original = nesting.find(product, id) else return
         add_and_weigh(:stage(nesting.duplicate(product, original)))
@@ -81,20 +81,20 @@ pub view AddLine(stage_id: Int) {
     >
       view row(choice) {
         match choice {
-          :stocked(name) => "{name}"
+          :in_pantry(name) => "{name}"
           :stage_copy(_, name) => "A copy of the stage {name}"
-          :unstocked(name) => "Add “{name}” to the pantry…"
+          :new_ingredient(name) => "Add “{name}” to the pantry…"
         }
       }
     </combobox.Combobox>
     <button on.click={nest_new_stage()}><Icon name={icons.layers}/>"Nest a new stage"</button>
   </div>
-  if @to_stock is some(name) {
+  if @new_name is some(name) {
     <IngredientForm
       original={none}
       suggested_name={name}
       on.save={add_and_weigh(:ingredient(value))}
-      on.close={@to_stock = none}
+      on.close={@new_name = none}
     />
   }
 }

@@ -10,7 +10,7 @@ test "a picked ingredient is ready to be weighed" with test_tabs {
   expect sums(tab) == ["1,025 g", "945 g", "80 g"]
 }
 
-test "an ingredient that isn't stocked is asked about first" with test_tabs {
+test "an ingredient that isn't in the pantry is asked about first" with test_tabs {
   tab = editing("Rice porridge")
   enter(tab, "Add an ingredient or a stage", "Pine nuts")
   tab.click("Cancel")
@@ -47,22 +47,22 @@ test "a new stage says what it needs, and Undo takes it away" with test_tabs {
 
 test "an exact name is offered before those that only contain it" {
   var sample = Book.sample()
-  sample.shelf.reverse()
-  expect choices_for(sample, "onion") == [:stocked("Onion"), :stocked("Spring onion")]
+  sample.pantry.reverse()
+  expect choices_for(sample, "onion") == [:in_pantry("Onion"), :in_pantry("Spring onion")]
 }
 
 expect choices_for(Book.sample(), "se")[..3]
-  == [:stocked("Sea salt"), :stocked("Sesame seeds"), :stocked("Dried mussel")]
+  == [:in_pantry("Sea salt"), :in_pantry("Sesame seeds"), :in_pantry("Dried mussel")]
 
 // The pantry would refuse it as a new ingredient.
-expect choices_for(Book.sample(), "Seasalt") == [:stocked("Sea salt")]
+expect choices_for(Book.sample(), "Seasalt") == [:in_pantry("Sea salt")]
 
 test "of two spellings that a saved pantry has, the one that's typed comes first" {
   var saved = Book.sample()
   for name in ["Seasalt flakes", "Seasalt"] {
-    saved.shelf.push(Ingredient { name, water: 0, salt: 99 })
+    saved.pantry.push(Ingredient { name, water: 0, salt: 99 })
   }
 
   expect choices_for(saved, "seasalt")
-    == [:stocked("Seasalt"), :stocked("Sea salt"), :stocked("Seasalt flakes")]
+    == [:in_pantry("Seasalt"), :in_pantry("Sea salt"), :in_pantry("Seasalt flakes")]
 }

@@ -1,7 +1,7 @@
 import test_tabs { css }
 import ../rules/book { Book }
 import ../rules/book_file { to_text }
-import ../rules/fixtures { bath, food, nested, paste, shelf }
+import ../rules/fixtures { bath, food, nested, paste, small_pantry }
 import ../rules/nesting { change_stage }
 import ../rules/recipe { Line }
 import ./steps { editing, enter, expect_in_full, open_stage, showing, sums }
@@ -113,7 +113,7 @@ test "a weight goes to the line that it was typed in, though another tab removes
 }
 
 fn book_of(lines: [Line]) -> Text {
-  to_text(Book { product: Stage { id: 1, name: "mixture", lines }, shelf })
+  to_text(Book { product: Stage { id: 1, name: "mixture", lines }, pantry: small_pantry })
 }
 
 test "whichever line another tab removes, an entry changes its own line or none" {

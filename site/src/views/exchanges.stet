@@ -40,7 +40,7 @@ pub view Exchanges(stage: Stage) {
 
 view WorkedOut(stage: Stage, matter: Matter) {
   live figure = words.of_change(
-    changes_in(stage, store.current.shelf).shown(matter)
+    changes_in(stage, store.current.pantry).shown(matter)
   ) catch problem {
     "Not known until {problem.stage_name} adds up"
   }

@@ -1,6 +1,6 @@
 import test_tabs { BrowserTab, css, open_tab }
 import ../rules/book { Book, max_levels }
-import ../rules/fixtures { food, nested, salted, shelf }
+import ../rules/fixtures { food, nested, salted, small_pantry }
 import ../rules/nesting
 import ../rules/pantry { Ingredient }
 import ../rules/plan { Plan }
@@ -11,7 +11,12 @@ with test_tabs
 
 test "a ribbon is drawn as thick as its weight, in the color of its saltiness" {
   // 150 g go in, so a gram is a pixel.
-  tab = showing(Book { product: salted(), shelf, plan: Plan { packs: 1, pack_grams: 60 } })
+  tab = showing(Book {
+    product: salted(),
+    pantry: small_pantry,
+    plan: Plan { packs: 1, pack_grams: 60 },
+  })
+
   expect tab.attribute(css("path.tone-fresh"), "d")
     == "M200 9.5 C300 9.5 300 31 400 31 v75 C300 106 300 84.5 200 84.5 Z"
   expect tab.attribute(css("path.tone-salted"), "d")
@@ -22,7 +27,7 @@ test "a ribbon is drawn as thick as its weight, in the color of its saltiness" {
 
 test "an order that's too large has no map, and says why" {
   plan = Plan { packs: 1_000_000, pack_grams: 1_000_000 }
-  tab = showing(Book { product: salted(), shelf, plan })
+  tab = showing(Book { product: salted(), pantry: small_pantry, plan })
   expect tab.has_text(css(".alert"), "over a million tonnes") and tab.count(css(".map")) == 0
 }
 
@@ -67,7 +72,12 @@ test "a map of any depth is printed whole, and no name loses more than it does o
   // The longest weight that's shown is nearly a million tonnes, to the right of the last stage.
   product.waste = 999
   plan = Plan { packs: 999_999, pack_grams: 999 }
-  tab = showing(Book { product, shelf: shelf + [Ingredient { name, water: 90, salt: 0 }], plan })
+  tab = showing(Book {
+    product,
+    pantry: small_pantry + [Ingredient { name, water: 90, salt: 0 }],
+    plan,
+  })
+
   on_screen = tab.bounding_boxes(css(".map b"))
   expect not on_screen.is_empty()
   expect_whole_map_on_paper(tab)

@@ -19,7 +19,7 @@ pub view IngredientForm(original: Ingredient?, suggested_name: Str = "", on.save
   // Returns why it can't be saved, if it can't.
   fn save() -> Text? {
     // Saving over another tab's edit could drop an allergen that it had just added.
-    if original is some(opened) and not store.current.shelf.has(opened) {
+    if original is some(opened) and not store.current.pantry.has(opened) {
       return "{opened.name} was changed in another tab. Cancel, and open it again."
     }
 

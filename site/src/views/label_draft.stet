@@ -54,7 +54,7 @@ action copy_text(text: Text) {
 }
 
 fn allergens_under(printed: Str, drafted: Label) -> List<Allergen> {
-  drafted.allergens_under(printed, store.current.shelf)
+  drafted.allergens_under(printed, store.current.pantry)
 }
 
 view Sticker(title: Str, pieces: [Piece], drafted: Label, children: view()) {

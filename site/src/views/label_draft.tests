@@ -1,7 +1,7 @@
 import test_tabs { BrowserTab, css, open_tab }
 import ../rules/book { Book }
 import ../rules/book_file { to_text }
-import ../rules/fixtures { bath, food, labeled, nested, shelf }
+import ../rules/fixtures { bath, food, labeled, nested, small_pantry }
 import ../rules/nesting { change_stage }
 import ../rules/pantry { Ingredient }
 import ../rules/recipe { Line, Stage }
@@ -51,7 +51,7 @@ test "a lone allergen is declared, though it's drained off twice" with test_tabs
   // The stage is named like an ingredient that has allergens, but that one doesn't go in.
   broth = Stage { id: 2, name: "soy sauce", lines: [food("water", 9), bath("fish sauce", 1)] }
   lines: List<Line> = [food("cabbage", 10), Line { ..nested(broth, 5), role: :bath }]
-  tab = showing(Book { product: Stage { id: 1, name: "pickle", lines }, shelf })
+  tab = showing(Book { product: Stage { id: 1, name: "pickle", lines }, pantry: small_pantry })
   tab.click("Label")
   expect tab.texts(css(".contains")) == ["Contains: fish.", "Contains: fish."]
   expect tab.texts(css(".ingredients b")) == ["fish sauce", "fish sauce"]
@@ -305,7 +305,7 @@ test "the note goes by pantry names, and has every stage that each goes into" wi
 
   lines: List<Line> = [nested(wash, 9), food("chili", 1), bath("water", 5), bath("water", 5)]
   labels = labeled([("salt", "chili"), ("water", "aqua")])
-  tab = showing(Book { product: Stage { id: 1, name: "rinse", lines }, shelf: labels })
+  tab = showing(Book { product: Stage { id: 1, name: "rinse", lines }, pantry: labels })
   expect both_lists(tab)[1] == "Ingredients: cabbage, chili."
   expect tab.texts(css(".unlisted li")) == ["water goes into wash, rinse", "salt goes into wash"]
 }
@@ -313,7 +313,7 @@ test "the note goes by pantry names, and has every stage that each goes into" wi
 test "rinse water is in the note and drawn by itself, though its label name is listed"
     with test_tabs {
   var rinsed = Book.sample()
-  rinsed.shelf.push(Ingredient { name: "Rinse water", label_name: "Water", water: 100, salt: 0 })
+  rinsed.pantry.push(Ingredient { name: "Rinse water", label_name: "Water", water: 100, salt: 0 })
 
   // Water is the second line of both Salted cabbage and Brined cabbage.
   for id in [2, 3] {

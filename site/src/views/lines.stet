@@ -37,7 +37,7 @@ fn row_id(stage: Stage, at: Int) -> Text {
 
 fn row_for(stage: Stage, at: Int) -> Row {
   line = stage.lines[at]
-  allergens = list_allergens(tracing.allergens_in(line.source, store.current.shelf))
+  allergens = list_allergens(tracing.allergens_in(line.source, store.current.pantry))
   Row {
     id: row_id(stage, at),
     at,

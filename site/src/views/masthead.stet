@@ -43,9 +43,9 @@ action replace_book(next: Book) {
 
   // It asks again if another tab changes what would be lost while the question is open.
   loop {
-    losses = allergens_lost(store.current.shelf, next.shelf)
+    losses = allergens_lost(store.current.pantry, next.pantry)
     if not await may_replace(warning: words.of_new_pantry(losses)) { return }
-    if losses == allergens_lost(store.current.shelf, next.shelf) { break }
+    if losses == allergens_lost(store.current.pantry, next.pantry) { break }
   }
 
   if store.open(next) {

@@ -202,7 +202,7 @@ const few_allergens: List<Allergen> = [:peanut, :shellfish, :sesame]
 fn with_ticks(take book: Book, ticks: [Tick]) -> Book {
   for tick in ticks {
     allergen = few_allergens[Int(tick.allergen) % few_allergens.size]
-    for edit it in book.shelf {
+    for edit it in book.pantry {
       if it.name == unused[Int(tick.ingredient) % unused.size] {
         _ = it.allergens.push_unique(allergen)
       }
@@ -228,7 +228,7 @@ test "whatever the two pantries have, and whatever another tab adds, no allergen
   if theirs is none {
     ask_for_sample(tab, false)
   } else {
-    for edit it in next.shelf {
+    for edit it in next.pantry {
       if is_respelled and unused.has(it.name) { it.name = it.name.upper_ascii().replace(" ", "") }
     }
 
@@ -248,8 +248,8 @@ test "whatever the two pantries have, and whatever another tab adds, no allergen
   if not is_heard and saved_in(tab) == recorded { return }
 
   expect saved_in(tab) == next
-  for at, before in recorded.shelf {
-    lost = before.allergens.filter(it => not next.shelf[at].allergens.has(it))
+  for at, before in recorded.pantry {
+    lost = before.allergens.filter(it => not next.pantry[at].allergens.has(it))
     named = sentences.filter_map(it => it.strip_prefix("{before.name} would lose "))
     expect named.join(", ") == list_allergens(lost)
   }

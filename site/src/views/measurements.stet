@@ -8,7 +8,7 @@ import ./words
 
 fn set_measured(id: Int, is_measured: Bool) {
   store.change(it => {
-    it.product = switched(copy it.product, id, is_measured, it.shelf) catch refusal {
+    it.product = switched(copy it.product, id, is_measured, it.pantry) catch refusal {
       return toasts.show(words.of_refused_switch(refusal), kind: :error)
     }
   })

@@ -1,6 +1,6 @@
 import test_tabs { BrowserTab, css, open_tab }
 import ../rules/book { Book }
-import ../rules/fixtures { bath, food, measured, nested, salted, shelf }
+import ../rules/fixtures { bath, food, measured, nested, salted, small_pantry }
 import ./steps {
   editing, enter, expected_salt, finished_salt, measure, open_stage, showing, sums,
   with_todays_cabbage,
@@ -162,7 +162,7 @@ test "a switch that's refused says why, and changes nothing" {
     (measured(rinse, 1, 0), "impossible: vat loses more salt than the 0.2 g that its food holds."),
     (measured(stuck, 90, 1), "can't be worked out. salted cabbage gains more salt than"),
   )
-  tab = showing(Book { product, shelf })
+  tab = showing(Book { product, pantry: small_pantry })
   for control in ["Recipe", "Measured"] { tab.click(control) }
   expect tab.has_text(css(".toast"), reason) and tab.is_disabled("Undo")
   expect tab.is_checked("Measured") == (product.measured is not none)

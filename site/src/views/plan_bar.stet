@@ -69,7 +69,7 @@ view BasisButton(basis: Basis, label: Str) {
 }
 
 view DeliveryFields() {
-  live choices = store.current.shelf
+  live choices = store.current.pantry
     .map(ingredient => ingredient.name)
     .filter(name => name == @wanted.ingredient or store.current.product.uses(name))
 

@@ -1,6 +1,6 @@
 import test_tabs { css, open_tab, role }
 import ../rules/book { Book }
-import ../rules/fixtures { kimchi, shelf, soaked_in_brine }
+import ../rules/fixtures { kimchi, small_pantry, soaked_in_brine }
 import ../rules/plan { Plan }
 import ./steps { enter, showing }
 
@@ -87,8 +87,8 @@ test "the warning names just the lines that the CSV gives no weight, whatever ki
   set_time_limit(2m)
   book = each(
     Book.sample(),
-    Book { product: kimchi(), shelf },
-    Book { product: soaked_in_brine(), shelf },
+    Book { product: kimchi(), pantry: small_pantry },
+    Book { product: soaked_in_brine(), pantry: small_pantry },
   )
   tab = showing(Book { ..book, plan: Plan { packs: 1 } })
   tab.click("Batch sheet")

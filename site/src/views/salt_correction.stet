@@ -10,7 +10,7 @@ import ./words
 pub view SaltCorrection(spot: Spot, line: Line, stage_name: Str, on.close) {
   var aim: Percent? = starting_aim(store.current.least_salt, store.current.most_salt)
   live answer: Answer? =
-    @aim.map(it => correct(store.current.product, spot, it, store.current.shelf))
+    @aim.map(it => correct(store.current.product, spot, it, store.current.pantry))
 
   fn accept() {
     some(:offer(_, corrected)) = @answer else return

@@ -5,7 +5,7 @@ import ../store
 
 pub view Trails(allergen: Allergen) {
   <ul class="trails">
-    for i, trail in tracing.trails(allergen, store.current.product, store.current.shelf) key i {
+    for i, trail in tracing.trails(allergen, store.current.product, store.current.pantry) key i {
       <li>
         <span>
           <b>{trail.ingredient}</b> for j, hop in trail.route key j { " → {hop.stage_name}" }

@@ -15,7 +15,9 @@ fn makeup(mixture: Food) -> List<Int> {
 }
 
 pub view TrialBalance(stage: Stage) {
-  live trial = Trial.balanced(follow(stage, store.current.shelf)) catch found { :impossible(found) }
+  live trial = Trial.balanced(follow(stage, store.current.pantry)) catch found {
+    :impossible(found)
+  }
 
   match @trial {
     :impossible(found) => <ProblemNotice problem={found}/>

@@ -94,7 +94,7 @@ pub fn of_flaw(flaw: Flaw) -> Text {
   match flaw {
     :blank_name => "A name can't be blank."
     :repeated_ingredient(name) => "The pantry already has {name}."
-    :unstocked(name, stage) => "{stage} needs {name} in the pantry."
+    :not_in_pantry(name, stage) => "{stage} needs {name} in the pantry."
     :bad_stage_ids => "The stages' ids are damaged."
     :too_deep => "Stages can be nested up to {max_levels} deep."
     :backward_target => "The target can't start above where it ends."

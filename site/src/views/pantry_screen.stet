@@ -2,7 +2,7 @@
 import fields
 import icons { Icon }
 import extra/data_table { column }
-import ../rules/pantry { Ingredient, Percent, list_allergens, stocked }
+import ../rules/pantry { Ingredient, Percent, ingredient_named, list_allergens }
 import ../store
 import ./ingredient_form { IngredientForm }
 
@@ -32,7 +32,7 @@ fn row_for(ingredient: Ingredient) -> Row {
   }
 }
 
-pub view Shelf() {
+pub view PantryScreen() {
   live columns = [
     column("name", "Ingredient", cell_class: "wrap"),
     column("label_name", "Label name", cell_class: "wrap"),
@@ -43,7 +43,7 @@ pub view Shelf() {
     data_table.actions_column("Actions", width: 88),
   ]
   live table = data_table.table(
-    store.current.shelf.map(row_for),
+    store.current.pantry.map(row_for),
     row => row.name,
     @columns,
     default_sort: "name",
@@ -88,7 +88,7 @@ view Buttons(row: Row) {
   // The next row slides under the pointer, so a double click would otherwise delete that too.
   fn delete(click_count: Int) {
     if click_count <= 1 {
-      store.change(book => book.shelf.retain(it => it.name != row.name))
+      store.change(book => book.pantry.retain(it => it.name != row.name))
     }
   }
 
@@ -96,7 +96,7 @@ view Buttons(row: Row) {
     <button
       class="ghost icon small"
       aria-label="Edit {row.name}"
-      on.click={@form = :open(stocked(store.current.shelf, row.name))}
+      on.click={@form = :open(ingredient_named(store.current.pantry, row.name))}
     >
       <Icon name={icons.pencil}/>
     </button>

@@ -187,7 +187,7 @@ test "nothing in the table is cut off at any width or on paper, however full its
     ("Water", "W".repeat(60)),
     ("Sea salt", " from the pans of Sinan, grade 1"),
   ] {
-    ingredient = stocked(full.shelf, name)
+    ingredient = ingredient_named(full.pantry, name)
     label_name: Text = "{name}{tail}"
     full.save_ingredient(
       Ingredient { ..ingredient, name: name + tail, label_name, allergens: Allergen.all },
