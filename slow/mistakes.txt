@@ -247,7 +247,7 @@ stet test site/src/views/numbers.tests --only refuses
 
 A reading leaves out the salt in the trimmings
 site/src/rules/measuring.stet
-- untrimmed(stage) / 10_000 * reading.units
+- untrimmed(stage) / hundredths_in_whole * reading.units
 + stage.kept() * 10 * reading.units
 stet test site/src/rules/measuring.tests
 stet prove site/src/rules/measuring.stet

@@ -1,10 +1,11 @@
 // All that a developer has entered. It's what the browser saves, and what a downloaded file holds.
 import json { Json }
 import ./names { added_repeat, forbidden_repeat, is_blank, ordering_key }
-import ./pantry { Ingredient, Percent, look_up }
+import ./pantry { Ingredient, look_up }
 import ./plan { Plan }
 import ./recipe { Stage }
 import ./sample
+import ./shares { Percent }
 
 // This is deeper than any real recipe, and shallow enough for its JSON to be read back.
 pub const max_levels = 16

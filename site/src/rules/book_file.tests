@@ -2,9 +2,10 @@ import json { Tree }
 import ./findings
 import ./fixtures { measured, nested }
 import ./nesting
-import ./pantry { Ingredient, Percent }
+import ./pantry { Ingredient }
 import ./recipe { Stage }
 import ./sample
+import ./shares { Percent }
 
 fn with_levels(count: Int) -> Book {
   var product = Stage { id: 1, name: "Stage" }

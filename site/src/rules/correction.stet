@@ -5,9 +5,10 @@
 import ./balance { Problem, follow }
 import ./exact_salt { Fraction }
 import ./nesting
-import ./pantry { Hundredths, Ingredient, Percent }
+import ./pantry { Ingredient }
 import ./recipe { Grams, Line, Source, Stage, Tenths, goes_into }
 import ./saltiness
+import ./shares { Hundredths, Percent }
 
 const heaviest: Grams = 1_000_000
 

@@ -2,8 +2,9 @@
 // thousand weights of a line look alike, or put two of them in the wrong order.
 import big { Integer }
 import ./balance { Problem, changes_in }
-import ./pantry { Ingredient, Percent, ingredient_named }
+import ./pantry { Ingredient, ingredient_named }
 import ./recipe { Source, Stage }
+import ./shares { Percent, hundredths_in_whole }
 
 // In hundredths of a percent. The denominator is above zero.
 pub type Fraction { numerator: Integer, denominator: Integer }
@@ -19,7 +20,7 @@ fn of_stage(stage: Stage, pantry: [Ingredient]) -> Fraction fails Problem {
     return whole(reading.units)
   }
 
-  var salt = whole(if stage.reading() is none { stage.salt.units * 10_000 } else { 0 })
+  var salt = whole(if stage.reading() is none { stage.salt.units * hundredths_in_whole } else { 0 })
   for line in stage.lines {
     if line.role == :food {
       salt = salt.plus(of_source(line.source, pantry), times: line.grams.units)

@@ -1,6 +1,7 @@
 // A small recipe with round numbers, whose answers can be worked out by hand.
-import ./pantry { Ingredient, Percent }
+import ./pantry { Ingredient }
 import ./recipe { Grams, Line, Measurement, Stage }
+import ./shares { Percent }
 
 pub const small_pantry: List<Ingredient> = [
   Ingredient { name: "cabbage", water: 90, salt: 0 },

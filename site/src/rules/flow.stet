@@ -1,10 +1,10 @@
 // Lays a batch out as a flow diagram, in which each ribbon is as thick as its weight. Every input
 // has a band of the page to itself, so no labels collide. Lengths are in pixels.
 import ./batch { Batch, Input, Step }
-import ./pantry { Allergen, Hundredths, Ingredient }
+import ./pantry { Allergen, Ingredient }
 import ./recipe { Line, Role, Source, Stage }
 import ./saltiness
-import ./shares { Amount }
+import ./shares { Amount, Hundredths }
 import ./tracing
 
 const thickest = 150.0

@@ -1,9 +1,7 @@
 // Works out what a stage gains and loses, from what's entered or from what was measured.
 import ./food { Food, mass, micrograms_per_tenth, salt_share, weigh }
-import ./pantry { Percent }
 import ./recipe { Matter, Stage, Tenths }
-import ./saltiness { percent_of }
-import ./shares { is_fair_share }
+import ./shares { Percent, hundredths_in_whole, is_fair_share, percent_of }
 
 // In micrograms. A gain is above zero, and a loss is below.
 pub data Changes { water: Int, salt: Int, solids: Int }
@@ -27,7 +25,8 @@ fn untrimmed(stage: Stage) -> Int { (stage.kept() + stage.waste.units) * microgr
 fn salt_for(reading: Percent, mixture: Food, stage: Stage) -> Int {
   if already_shows(reading, mixture, stage) { return 0 }
 
-  untrimmed(stage) / 10_000 * reading.units - weigh(mixture.salt)
+  // This divides exactly, since the weight is in whole tenths of a gram.
+  untrimmed(stage) / hundredths_in_whole * reading.units - weigh(mixture.salt)
 }
 
 // Whether the stage would show the reading with no salt moved. This trims as `Food.resized` does,
@@ -47,9 +46,11 @@ pub spec fn meets_reading(kept: Food, stage: Stage) -> Bool {
   rounds_to(reading.units, mass(kept.salt), kept.mass())
 }
 
-// A part of a whole is this many hundredths of a percent, with a half rounded up.
+// A part of a whole is this many hundredths of a percent, with a half rounded up. It has its own
+// figure for 100%, so that a slip in the code's can't change both.
 spec fn rounds_to(hundredths: Int, part: Int, whole: Int) -> Bool {
-  -whole <= 2 * (part * 10_000 - hundredths * whole) < whole
+  hundredths_in_all = 100 * 100
+  -whole <= 2 * (part * hundredths_in_all - hundredths * whole) < whole
 }
 
 // Food that has had these changes, and has then been trimmed, shows its reading.
@@ -67,23 +68,21 @@ pub proof fn gives_the_reading(mixture: Food, stage: Stage, drained: Food, kept:
   claim meets_reading(kept, stage)
 
   if stage.reading() is some(reading) and not already_shows(reading, mixture, stage) {
-    prove mass(drained.salt) * 10_000 == reading.units * drained.mass()
+    prove mass(drained.salt) * hundredths_in_whole == reading.units * drained.mass()
     prove is_fair_share(mass(kept.salt), kept.mass(), mass(drained.salt), drained.mass())
-    exact_share(
-      mass(kept.salt),
-      stage.kept() * 10,
-      mass(drained.salt),
-      drained.mass(),
-      reading.units,
-    )
+
+    // 0.01% of what's kept is a whole number of micrograms, so trimming rounds none of the salt.
+    one_hundredth = stage.kept() * (micrograms_per_tenth / hundredths_in_whole)
+    exact_share(mass(kept.salt), one_hundredth, mass(drained.salt), drained.mass(), reading.units)
   }
 }
 
-// A fair share is exact when its exact value is a whole number.
-proof fn exact_share(share: Int, lots: Int, part: Int, whole: Int, hundredths: Int) {
-  require whole > 0 and part * 10_000 == hundredths * whole
-  require is_fair_share(share, lots * 10_000, part, whole)
-  claim share == lots * hundredths
+// A fair share is exact when its exact value is a whole number. `one_hundredth` is 0.01% of what's
+// shared out.
+proof fn exact_share(share: Int, one_hundredth: Int, part: Int, whole: Int, hundredths: Int) {
+  require whole > 0 and part * hundredths_in_whole == hundredths * whole
+  require is_fair_share(share, one_hundredth * hundredths_in_whole, part, whole)
+  claim share == one_hundredth * hundredths
 }
 
 // The salt is to the nearest tenth of a gram, and the water makes up the weight.

@@ -11,10 +11,11 @@ import ./findings
 import ./fixtures { food, small_pantry }
 import ./label
 import ./nesting
-import ./pantry { Allergen, Hundredths, Ingredient, Percent, ingredient_named, look_up }
+import ./pantry { Allergen, Ingredient, ingredient_named, look_up }
 import ./plan { Plan }
 import ./recipe { Grams, GramsOrZero, Line, Matter, Role, Source, Stage, Tenths }
 import ./saltiness
+import ./shares { Hundredths, Percent }
 import ./switching { switched }
 import ./tracing
 

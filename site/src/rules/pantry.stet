@@ -1,5 +1,6 @@
 // The ingredients that the plant buys in.
 import json { Json }
+import ./shares { Percent }
 
 // The first nineteen are those that a Korean label declares. The rest are asked for abroad.
 pub table Allergen | label: Str {
@@ -30,9 +31,6 @@ pub table Allergen | label: Str {
   mustard          | "mustard"
   lupin            | "lupin"
 }
-
-pub type Hundredths = Decimal(2)
-pub type Percent = Hundredths where 0 <= it <= 100
 
 // Whatever isn't water or salt counts as solids.
 pub data Ingredient {

@@ -1,7 +1,7 @@
 // A recipe is a tree of stages. Each stage records one trial of any size, and the stage above it
 // says how many grams of the result it uses.
 import json { Json }
-import ./pantry { Percent }
+import ./shares { Percent }
 
 pub type Tenths = Decimal(1)
 

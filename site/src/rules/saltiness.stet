@@ -2,9 +2,9 @@
 import ./balance { Problem, follow }
 import ./flattened { Entry, flatten, lists }
 import ./food { Food, holds, weigh }
-import ./pantry { Hundredths, Ingredient, Percent, ingredient_named }
+import ./pantry { Ingredient, ingredient_named }
 import ./recipe { Source }
-import ./shares { Amount }
+import ./shares { Hundredths, Percent, percent_of, share_of }
 
 pub data Saltiness {
   percent: Hundredths,
@@ -45,14 +45,4 @@ pub fn of_source(source: Source, pantry: [Ingredient]) -> Hundredths fails Probl
 // It judges the rounded figure, so that the verdict agrees with what's shown.
 pub fn Saltiness.verdict(self, least: Percent, most: Percent) -> Verdict {
   if @percent < least { :under } else if @percent > most { :over } else { :within }
-}
-
-pub fn percent_of(part: Amount, whole: Amount) -> Hundredths {
-  Hundredths.units(share_of(10_000, part, whole))
-}
-
-fn share_of(amount: Amount, part: Amount, whole: Amount) -> Int {
-  require part <= whole
-
-  if whole == 0 { 0 } else { amount.mul_div(part, whole, :half_up) else never }
 }

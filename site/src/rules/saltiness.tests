@@ -14,5 +14,3 @@ test "both ends of the target are within it" {
   expect found.verdict(4.2, 4.2) == :within
   expect found.verdict(4.21, 5) == :under and found.verdict(1, 4.19) == :over
 }
-
-expect percent_of(0, 0) == 0

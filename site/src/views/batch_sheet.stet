@@ -5,8 +5,8 @@ import icons { Icon }
 import extra/data_table { column }
 import ../rules/batch { Batch, Input, Step }
 import ../rules/findings { Scaled }
-import ../rules/pantry { Hundredths }
 import ../rules/recipe { Stage }
+import ../rules/shares { Hundredths }
 import ../rules/sheet
 import ../store
 import ./plan_bar { PlanBar }

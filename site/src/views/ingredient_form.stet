@@ -1,7 +1,8 @@
 // The dialog that adds an ingredient to the pantry, or edits one.
 import widgets/dialog
 import ../rules/names { tidy, tidy_or_none }
-import ../rules/pantry { Allergen, Ingredient, Percent }
+import ../rules/pantry { Allergen, Ingredient }
+import ../rules/shares { Percent }
 import ../store
 import ./numbers
 

@@ -7,7 +7,7 @@ import ../place
 import ../rules/bracketed { Piece, plain_text }
 import ../rules/label { Label }
 import ../rules/pantry { Allergen, list_allergens }
-import ../rules/saltiness { percent_of }
+import ../rules/shares { percent_of }
 import ../store
 import ./tables
 import ./trails { Trails }

@@ -2,7 +2,8 @@
 import fields
 import icons { Icon }
 import extra/data_table { column }
-import ../rules/pantry { Ingredient, Percent, ingredient_named, list_allergens }
+import ../rules/pantry { Ingredient, ingredient_named, list_allergens }
+import ../rules/shares { Percent }
 import ../store
 import ./ingredient_form { IngredientForm }
 

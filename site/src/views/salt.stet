@@ -1,7 +1,7 @@
 // The finished saltiness, against its target.
 import ../rules/flattened { Entry }
-import ../rules/pantry { Hundredths }
-import ../rules/saltiness { Saltiness, Verdict, percent_of }
+import ../rules/saltiness { Saltiness, Verdict }
+import ../rules/shares { Hundredths, percent_of }
 import ../store
 import ./numbers
 

@@ -1,8 +1,8 @@
 // The dialog that offers the grams of a line which bring the finished saltiness to an aim.
 import widgets/dialog
 import ../rules/correction { Answer, Spot, correct, starting_aim }
-import ../rules/pantry { Percent }
 import ../rules/recipe { Line }
+import ../rules/shares { Percent }
 import ../store
 import ./numbers
 import ./words

@@ -2,7 +2,7 @@
 import ../rules/balance { Balance, Problem, follow }
 import ../rules/food { Food, micrograms_per_tenth, weigh }
 import ../rules/recipe { Matter, Stage }
-import ../rules/saltiness { percent_of }
+import ../rules/shares { percent_of }
 import ../store
 import ./problem { ProblemNotice }
 import ./words { trial_grams }

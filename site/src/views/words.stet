@@ -5,9 +5,10 @@ import ../rules/book_file { BadFile }
 import ../rules/correction { Answer }
 import ../rules/food { micrograms_per_tenth }
 import ../rules/lost_allergens { Loss }
-import ../rules/pantry { Percent, list_allergens }
+import ../rules/pantry { list_allergens }
 import ../rules/plan { Snag }
 import ../rules/recipe { Line, Matter, Tenths }
+import ../rules/shares { Percent }
 import ../rules/switching
 
 type Thousandths = Decimal(3)
