@@ -46,7 +46,7 @@ pub fn correct(product: Stage, spot: Spot, aim: Percent, pantry: [Ingredient]) -
 
 fn try_to_correct(product: Stage, spot: Spot, aim: Percent, pantry: [Ingredient]) -> Answer
     fails Problem {
-  shown = shown_salt(product, pantry)
+  shown = saltiness.of_stage(product, pantry)
   stage = nesting.find(product, spot.stage_id) else panic("the line is in the product")
   if stage.measured is not none { return :is_measured(stage.name) }
   if reading_after(product, stage.id) is some(name) { return :goes_to_reading(name) }
@@ -54,12 +54,8 @@ fn try_to_correct(product: Stage, spot: Spot, aim: Percent, pantry: [Ingredient]
 
   grams = Search { product, spot, aim, pantry }.best_weight(stage)
   corrected = reweighed(product, spot, grams)
-  nearest = shown_salt(corrected, pantry)
+  nearest = saltiness.of_stage(corrected, pantry)
   if nearest == aim { :offer(grams, corrected) } else { :out_of_reach(nearest) }
-}
-
-fn shown_salt(product: Stage, pantry: [Ingredient]) -> Hundredths fails Problem {
-  saltiness.estimate(follow(product, pantry).kept).percent
 }
 
 // The first stage with a reading that this one goes on to.

@@ -7,8 +7,12 @@ import ./label { Label }
 import ./plan { Snag }
 import ./recipe { has_yields }
 import ./saltiness { Saltiness }
+import ./shares { Hundredths }
 
-pub type Scaled = scaled(Batch, Diagram) | snagged(Snag)
+// The batch sheet and the map both show each stage's saltiness, which is kept by the stage's id.
+pub data Production { batch: Batch, salt_by_stage: Map<Int, Hundredths>, diagram: Diagram }
+
+pub type Scaled = scaled(Production) | snagged(Snag)
 pub data Findings { salt: Saltiness, label: Label, batch: Scaled }
 pub type Outcome = found(Findings) | stuck(Problem)
 
@@ -18,8 +22,8 @@ pub fn work_out(book: Book) -> Outcome {
     has_yields(book.product) and identical(found.label, label.draft(book.product, book.pantry))
   }
 
-  claim if result is :found(found) and found.batch is :scaled(made, _) {
-    identical(made, book.plan.scale(book.product))
+  claim if result is :found(found) and found.batch is :scaled(production) {
+    identical(production.batch, book.plan.scale(book.product))
   }
 
   Outcome.found(Findings {
@@ -33,5 +37,7 @@ pub fn work_out(book: Book) -> Outcome {
 
 fn scale(book: Book) -> Scaled fails Problem {
   made = book.plan.scale(book.product) catch snag { return :snagged(snag) }
-  :scaled(made, flow.lay_out(book.product, made, book.pantry))
+  salt_by_stage = saltiness.by_stage(book.product, book.pantry)
+  diagram = flow.lay_out(book.product, made, salt_by_stage, book.pantry)
+  :scaled(Production { batch: made, salt_by_stage, diagram })
 }

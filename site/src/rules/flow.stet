@@ -1,9 +1,8 @@
 // Lays a batch out as a flow diagram, in which each ribbon is as thick as its weight. Every input
 // has a band of the page to itself, so no labels collide. Lengths are in pixels.
 import ./batch { Batch, Input, Step }
-import ./pantry { Allergen, Ingredient }
+import ./pantry { Allergen, Ingredient, ingredient_named }
 import ./recipe { Line, Role, Source, Stage }
-import ./saltiness
 import ./shares { Amount, Hundredths }
 import ./tracing
 
@@ -34,24 +33,24 @@ pub type Diagram {
   pixels_per_gram: F64,
 }
 
-type Facts { batch: read Batch, pantry: [Ingredient] }
+type Facts { batch: read Batch, salt_by_stage: read Map<Int, Hundredths>, pantry: [Ingredient] }
 
-pub fn lay_out(product: Stage, batch: Batch, pantry: [Ingredient]) -> Diagram {
+pub fn lay_out(
+  product: Stage,
+  batch: Batch,
+  salt_by_stage: Map<Int, Hundredths>,
+  pantry: [Ingredient],
+) -> Diagram {
   heaviest = batch.steps.map(step => step.going_in()).max() else 0
   var diagram = Diagram { pixels_per_gram: thickest / F64(max(heaviest, 1)) }
   packed = Input { name: product.name, role: :food, stage_id: product.id, grams: batch.finished }
-  diagram.place(:stage(product), packed, 0, Facts { batch, pantry })
+  diagram.place(:stage(product), packed, 0, Facts { batch, salt_by_stage, pantry })
   diagram
 }
 
 pub fn Diagram.thickness(self, grams: Amount) -> F64 { F64(grams) * @pixels_per_gram }
 
 pub fn Diagram.columns(self) -> Int { 1 + (@nodes.map(node => node.column).max() else 0) }
-
-// How salty a stage leaves what it keeps.
-pub fn Diagram.salt_in(self, stage_id: Int) -> Hundredths {
-  (@nodes.first_where(node => node.stage_id == stage_id) else panic("each stage has a node")).salt
-}
 
 // Adds a band at the bottom. Its own node goes last, after all those that feed it.
 fn Diagram.place(edit self, source: Source, input: Input, column: Int, facts: Facts) {
@@ -77,7 +76,10 @@ fn Diagram.place(edit self, source: Source, input: Input, column: Int, facts: Fa
     role: input.role,
     kept: input.grams,
     discarded,
-    salt: saltiness.of_source(source, facts.pantry),
+    salt: match source {
+      :ingredient(name) => ingredient_named(facts.pantry, name).salt
+      :stage(stage) => facts.salt_by_stage[stage.id]
+    },
     allergens: tracing.allergens_in(source, facts.pantry),
     column,
     top,

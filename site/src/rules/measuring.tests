@@ -7,7 +7,7 @@ fn shown_in(stage: Stage) -> List<Tenths> {
   Matter.all.map(matter => changes.shown(matter))
 }
 
-fn salt_in(stage: Stage) -> Percent { saltiness.of_source(:stage(stage), small_pantry) }
+fn salt_in(stage: Stage) -> Percent { saltiness.of_stage(stage, small_pantry) }
 
 test "the salt gives the reading, and the water then gives the weight" {
   stage = measured(salted(), 750, 4)

@@ -412,7 +412,7 @@ fn with_weight(product: Stage, spot: Spot, tenths: Int) -> Stage {
 
 // The finished saltiness as the page shows it, if every stage is possible.
 fn shown_for(product: Stage) -> Hundredths? {
-  some(saltiness.of_source(:stage(product), small_pantry)) catch _ { none }
+  some(saltiness.of_stage(product, small_pantry)) catch _ { none }
 }
 
 // How far the unrounded saltiness is from an aim.

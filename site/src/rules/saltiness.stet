@@ -2,8 +2,8 @@
 import ./balance { Problem, follow }
 import ./flattened { Entry, flatten, lists }
 import ./food { Food, holds, weigh }
-import ./pantry { Ingredient, ingredient_named }
-import ./recipe { Source }
+import ./pantry { Ingredient }
+import ./recipe { Stage }
 import ./shares { Hundredths, Percent, percent_of, share_of }
 
 pub data Saltiness {
@@ -24,23 +24,26 @@ pub fn estimate(food: Food) -> Saltiness {
 
   salt = weigh(food.salt)
   Saltiness {
-    percent: percent_of(salt, food.weight()),
+    percent: percent_in(food),
     percent_of_liquid: percent_of(salt, salt + weigh(food.water)),
     sodium_mg_per_100g: share_of(sodium_mg_per_100g_of_salt, salt, food.weight()),
     sources: flatten(food.salt, food.salt.filter(it => it.is_left())),
   }
 }
 
-pub fn of_source(source: Source, pantry: [Ingredient]) -> Hundredths fails Problem {
-  claim if succeeds and source is :stage(stage) and stage.reading() is some(reading) {
-    result == reading
-  }
+// How salty a stage leaves what it keeps.
+pub fn of_stage(stage: Stage, pantry: [Ingredient]) -> Hundredths fails Problem {
+  claim if succeeds and stage.reading() is some(reading) { result == reading }
 
-  match source {
-    :ingredient(name) => ingredient_named(pantry, name).salt
-    :stage(stage) => estimate(follow(stage, pantry).kept).percent
-  }
+  percent_in(follow(stage, pantry).kept)
 }
+
+// The same for each stage in the tree, by its id.
+pub fn by_stage(product: Stage, pantry: [Ingredient]) -> Map<Int, Hundredths> fails Problem {
+  Map.of(product.stages(), stage => (stage.id, of_stage(stage, pantry)))
+}
+
+fn percent_in(food: Food) -> Hundredths { percent_of(weigh(food.salt), food.weight()) }
 
 // It judges the rounded figure, so that the verdict agrees with what's shown.
 pub fn Saltiness.verdict(self, least: Percent, most: Percent) -> Verdict {

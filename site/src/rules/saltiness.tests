@@ -14,3 +14,9 @@ test "both ends of the target are within it" {
   expect found.verdict(4.2, 4.2) == :within
   expect found.verdict(4.21, 5) == :under and found.verdict(1, 4.19) == :over
 }
+
+test "each stage has the saltiness of what it keeps" {
+  // The paste has 22 g of salt in 200 g, and the cabbage 20 g in 800 g.
+  salts = by_stage(kimchi(), small_pantry)
+  expect salts.size == 3 and [salts[3], salts[2], salts[1]] == [11, 2.5, 4.2]
+}

@@ -17,7 +17,8 @@ live product = store.current.product
 
 pub view BatchSheet(scaled: Scaled) {
   <PlanBar scaled={scaled}/>
-  if scaled is :scaled(made, diagram) {
+  if scaled is :scaled(production) {
+    made = production.batch
     <header class="row">
       <h2>"Batch sheet for {store.current.name}"</h2>
       <div class="row end no-print">
@@ -37,7 +38,7 @@ pub view BatchSheet(scaled: Scaled) {
           number={at + 1}
           stage={stage}
           step={made.step(stage.id)}
-          salt={diagram.salt_in(stage.id)}
+          salt={production.salt_by_stage[stage.id]}
           made={made}
         />
       }

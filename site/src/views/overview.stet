@@ -19,8 +19,12 @@ pub view Overview(findings: Findings) {
           <span class="narrow-only">" Swipe sideways for the rest."</span>
         </p>
       </hgroup>
-      if findings.batch is :scaled(_, diagram) {
-        <FlowMap diagram={diagram} traced={place.traced} on.open={place.open_stage(value)}/>
+      if findings.batch is :scaled(production) {
+        <FlowMap
+          diagram={production.diagram}
+          traced={place.traced}
+          on.open={place.open_stage(value)}
+        />
       } else {
         <p class="empty">"The map is drawn once the batch has a size."</p>
       }

@@ -39,11 +39,11 @@ pub view PlanBar(scaled: Scaled) {
       </label>
     </div>
     match scaled {
-      :scaled(made, _) => <Totals made={made}/>
+      :scaled(production) => <Totals made={production.batch}/>
       :snagged(snag) => <p class="alert warning" role="alert">{words.of_snag(snag)}</p>
     }
   </section>
-  if scaled is :scaled(made, _) { <SmallBatchWarning made={made}/> }
+  if scaled is :scaled(production) { <SmallBatchWarning made={production.batch}/> }
 }
 
 view SmallBatchWarning(made: Batch) {
