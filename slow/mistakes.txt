@@ -291,8 +291,8 @@ stet test site/src/views/batch_sheet.tests
 
 Two spellings of one label name are listed apart
 site/src/rules/printed_names.stet
-- get_or_insert(matching_key(name), name)
-+ get_or_insert(name, name)
+- get_or_insert(matching_key(as_wanted), as_wanted)
++ get_or_insert(as_wanted, as_wanted)
 stet test site/src/rules/label.tests
 stet prove site/src/rules/printed_names.stet
 

@@ -39,8 +39,12 @@ pub fn flatten(portions: [Portion], listed: [Portion]) -> List<Entry> {
   claim result.sum(entry => entry.weight) == mass(portions)
 
   names = Set.of(listed.map(it => it.ingredient))
-  add_up(portions.map(it => Entry { name: it.ingredient, weight: it.weight }))
-    .filter(entry => names.has(entry.name))
+  totals = add_up(portions.map(it => Entry { name: it.ingredient, weight: it.weight }))
+  prove totals.sum(entry => entry.weight) == mass(portions)
+  prove every entry in totals { entry.weight == total_of(portions, entry.name) }
+  prove every entry in totals { names.has(entry.name) or entry.weight == 0 }
+
+  totals.filter(entry => names.has(entry.name))
 }
 
 // Combines repeated names, and then sorts them. Equal weights stay in the order that they came in.
@@ -57,8 +61,13 @@ pub fn add_up(entries: [Entry]) -> List<Entry> {
       (totals.get(name) else 0) == total_under(entries[..at], name)
     }
 
+    invariant totals.values().sum() == entries[..at].sum(it => it.weight)
+
     totals.get_or_insert(entry.name, 0) += entry.weight
   }
 
-  totals.map((name, weight) => Entry { name, weight }).sorted_by(entry => -entry.weight)
+  combined = totals.map((name, weight) => Entry { name, weight })
+  prove combined.sum(entry => entry.weight) == entries.sum(entry => entry.weight)
+
+  combined.sorted_by(entry => -entry.weight)
 }

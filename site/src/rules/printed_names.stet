@@ -9,33 +9,48 @@ pub fn names_for_ingredients(listed: [Entry], pantry: [Ingredient]) -> Map<Text,
   claim every name: Text { result.has(name) == lists(listed, name) }
   claim are_for_shoppers(result, pantry)
 
-  wanted = listed.map(entry => (entry.name, shoppers_name(ingredient_named(pantry, entry.name))))
-  spellings = first_spellings(wanted.map(((_, for_shoppers)) => for_shoppers))
-  Map.of(wanted, ((name, for_shoppers)) => (name, spellings[for_shoppers]))
+  var wanted = Map<Text, Text>()
+  for entry in listed {
+    invariant every name, it in wanted { it == shoppers_name(ingredient_named(pantry, name)) }
+
+    wanted[entry.name] = shoppers_name(ingredient_named(pantry, entry.name))
+  }
+
+  with_first_spellings(wanted)
 }
 
 // The name to print for each stage that `listed` has been through.
 pub fn names_for_stages(listed: [Portion]) -> Map<Text, Text> {
   claim are_for_stages(result, listed)
 
-  first_spellings(heaviest_stages(listed))
+  with_first_spellings(Map.of(heaviest_stages(listed), stage => (stage, stage)))
 }
 
-// Gives each name the spelling of the first that matches it, so that a list combines them.
-fn first_spellings(names: [Text]) -> Map<Text, Text> {
-  claim every name: Text { result.has(name) == names.has(name) }
-  claim has_one_spelling_each(result)
-
-  var spellings = Map<Text, Text>(), by_key = Map<Text, Text>()
-  for name in names {
-    // Each key has one spelling, which is one of the names so far.
-    invariant every key, first in by_key { matching_key(first) == key and spellings.has(first) }
-    invariant every given, spelling in spellings { by_key.get(matching_key(given)) == spelling }
-
-    spellings[name] = by_key.get_or_insert(matching_key(name), name)
+// `wanted` has what each name would be printed as. Where several of those match, they all take the
+// first one's spelling, so that a list combines them.
+fn with_first_spellings(wanted: Map<Text, Text>) -> Map<Text, Text> {
+  claim every name: Text { result.has(name) == wanted.has(name) }
+  claim every name, printed in result {
+    matching_key(printed) == matching_key(wanted[name]) and any _, it in wanted { it == printed }
   }
 
-  spellings
+  claim has_one_spelling_each(result)
+
+  var names = Map<Text, Text>(), spellings = Map<Text, Text>()
+  for name, as_wanted in wanted {
+    // Each key has one spelling, which is one that's wanted.
+    invariant every key, first in spellings {
+      matching_key(first) == key and any _, it in wanted { it == first }
+    }
+
+    invariant every done, printed in names {
+      wanted.get(done) is some(it) and spellings.get(matching_key(it)) == printed
+    }
+
+    names[name] = spellings.get_or_insert(matching_key(as_wanted), as_wanted)
+  }
+
+  names
 }
 
 // A label name is tidied again here, since one from a file hasn't been.
@@ -88,29 +103,30 @@ pub fn printed_entries(entries: [Entry], names: Map<Text, Text>) -> List<Entry> 
   add_up(entries.map(it => Entry { ..it, name: names[it.name] }))
 }
 
-// Each is its ingredient's own name for a shopper, or else another's spelling of that. No name is
-// spelled in two ways.
+// Each is its ingredient's own name for a shopper, or else another's spelling of that.
 pub spec fn are_for_shoppers(names: Map<Text, Text>, pantry: [Ingredient]) -> Bool {
-  every name, printed in names {
+  has_one_spelling_each(names) and every name, printed in names {
     matching_key(printed) == matching_key(shoppers_name(ingredient_named(pantry, name)))
       and any other, _ in names { printed == shoppers_name(ingredient_named(pantry, other)) }
-      and every _, other in names {
-        matching_key(other) != matching_key(printed) or other == printed
-      }
   }
 }
 
-// Every stage that the portions are in has a printed name.
+// Every stage that the portions are in has a printed name, which is its own or another's spelling
+// of that.
 pub spec fn are_for_stages(names: Map<Text, Text>, listed: [Portion]) -> Bool {
-  has_one_spelling_each(names) and every portion in listed {
-    every name in portion.within { names.has(name) }
-  }
+  has_one_spelling_each(names)
+    and every portion in listed {
+      every name in portion.within { names.has(name) }
+    }
+    and every name, printed in names {
+      matching_key(printed) == matching_key(name) and names.has(printed)
+    }
 }
 
-// Each is printed as itself, or else as another's spelling of that. No name is spelled in two ways.
+// No name is printed in two spellings.
 spec fn has_one_spelling_each(names: Map<Text, Text>) -> Bool {
-  every name, printed in names {
-    matching_key(printed) == matching_key(name) and names.has(printed) and every _, other in names {
+  every _, printed in names {
+    every _, other in names {
       matching_key(other) != matching_key(printed) or other == printed
     }
   }
