@@ -40,6 +40,8 @@ pub fn flatten(portions: [Portion], listed: [Portion]) -> List<Entry> {
 
   names = Set.of(listed.map(it => it.ingredient))
   totals = add_up(portions.map(it => Entry { name: it.ingredient, weight: it.weight }))
+
+  // What's left out weighs nothing, so the total is still the whole.
   prove totals.sum(entry => entry.weight) == mass(portions)
   prove every entry in totals { entry.weight == total_of(portions, entry.name) }
   prove every entry in totals { names.has(entry.name) or entry.weight == 0 }
@@ -61,13 +63,12 @@ pub fn add_up(entries: [Entry]) -> List<Entry> {
       (totals.get(name) else 0) == total_under(entries[..at], name)
     }
 
+    // There's a total for each name so far, and no weight is lost.
+    invariant every name: Text { totals.has(name) == lists(entries[..at], name) }
     invariant totals.values().sum() == entries[..at].sum(it => it.weight)
 
     totals.get_or_insert(entry.name, 0) += entry.weight
   }
 
-  combined = totals.map((name, weight) => Entry { name, weight })
-  prove combined.sum(entry => entry.weight) == entries.sum(entry => entry.weight)
-
-  combined.sorted_by(entry => -entry.weight)
+  totals.map((name, weight) => Entry { name, weight }).sorted_by(entry => -entry.weight)
 }

@@ -109,6 +109,11 @@ pub fn draft(product: Stage, pantry: [Ingredient]) -> Label fails Problem {
 
   prove every name: Text { total_of(portions, name) == weight_in(left, name) }
 
+  // Each entry comes from a listed portion, and each portion from a line of the recipe.
+  prove every it in entries { mentions(listed, it.name) }
+  prove every it in entries { left.has(it.name) }
+  prove every it in entries { left.holds(it.name) or is_carrier(it.name, pantry) }
+
   // A carrier that has been drained away still has a portion, and so still has an entry.
   prove every name in carriers {
     if goes_into(name, product) { lists(entries, name) }
