@@ -5,7 +5,7 @@ import ./rules/fixtures { soaked_in_brine }
 import ./rules/nesting { change_stage }
 import ./rules/pantry { Ingredient }
 import ./rules/plan { Plan }
-import ./views/steps { enter, showing, sums }
+import ./views/steps { click_each, enter, print_on_a4, put_save, saved_text, showing, sums }
 
 with test_tabs
 
@@ -67,7 +67,7 @@ test "leaving the page saves an entry just as leaving its field does" {
     ("Overview", "Packs"),
   ] {
     for typed in ["7", ""] {
-      earlier = leaving.stored(:local, "kimchi-book")
+      earlier = saved_text(leaving)
       for tab in [staying, leaving] {
         tab.click(screen)
         tab.type(field, typed)
@@ -81,8 +81,8 @@ test "leaving the page saves an entry just as leaving its field does" {
         leaving.reload()
       }
 
-      saved = leaving.stored(:local, "kimchi-book")
-      expect saved == staying.stored(:local, "kimchi-book")
+      saved = saved_text(leaving)
+      expect saved == saved_text(staying)
       if typed == "7" { expect saved != earlier }
     }
   }
@@ -102,9 +102,9 @@ test "Undo in a tab that was asleep doesn't erase the recipe that another has ma
   tab = open_tab("/")
   enter(tab, "Packs", "30")
   theirs = to_text(Book { product: soaked_in_brine(), pantry: fixtures.small_pantry })
-  tab.store(:local, "kimchi-book", theirs, is_heard: false)
+  put_save(tab, theirs, is_heard: false)
   tab.click("Undo")
-  expect tab.stored(:local, "kimchi-book") == theirs
+  expect saved_text(tab) == theirs
 }
 
 test "a tab that wakes declares the allergen that was added while it slept" {
@@ -112,31 +112,31 @@ test "a tab that wakes declares the allergen that was added while it slept" {
   tab.click("Label")
   tab.hide()
   theirs = to_text(Book.sample()).replace(`["shrimp"]`, `["shrimp","sulfites"]`)
-  tab.store(:local, "kimchi-book", theirs, is_heard: false)
+  put_save(tab, theirs, is_heard: false)
   tab.show()
   expect tab.texts(css(".contains"))[0]
     == "Contains: soy, wheat, shrimp, sulfites, shellfish, fish."
 }
 
 test "no control erases an allergen that another tab added, whether or not this one heard" {
-  (first_clicks, last_click) = each(
-    ("From a delivery", "Undo"),
-    ("From a delivery; Undo", "Redo"),
-    ("Overview", "From a delivery"),
-    ("Recipe", "Remove Salted cabbage"),
-    ("Pantry", "Delete Oyster"),
-    ("Pantry; Edit Salted shrimp", "Save"),
-    ("New", "The sample, with its own pantry"),
-    ("New", "An empty recipe, with this pantry"),
-    ("From a delivery; New; An empty recipe, with this pantry", "Replace"),
+  (first_clicks, last_click): (List<Text>, Text) = each(
+    (["From a delivery"], "Undo"),
+    (["From a delivery", "Undo"], "Redo"),
+    (["Overview"], "From a delivery"),
+    (["Recipe"], "Remove Salted cabbage"),
+    (["Pantry"], "Delete Oyster"),
+    (["Pantry", "Edit Salted shrimp"], "Save"),
+    (["New"], "The sample, with its own pantry"),
+    (["New"], "An empty recipe, with this pantry"),
+    (["From a delivery", "New", "An empty recipe, with this pantry"], "Replace"),
   )
   tab = open_tab("/")
-  for control in first_clicks.split_text("; ") { tab.click(control) }
+  click_each(tab, first_clicks)
 
   theirs = to_text(Book.sample()).replace(`["shrimp"]`, `["shrimp","sulfites"]`)
-  tab.store(:local, "kimchi-book", theirs, is_heard: each(true, false))
+  put_save(tab, theirs, is_heard: each(true, false))
   if tab.is_enabled(last_click) { tab.click(last_click) }
-  expect tab.stored(:local, "kimchi-book")?.contains("sulfites") == true
+  expect saved_text(tab)?.contains("sulfites") == true
 }
 
 test "changes that there's no room to save aren't taken for another tab's" {
@@ -155,24 +155,24 @@ test "changes that there's no room to save aren't taken for another tab's" {
 
 test "the page says so when what's saved can't be read" {
   tab = open_tab("/")
-  tab.store(:local, "kimchi-book", "\{")
+  put_save(tab, "\{")
   tab.reload()
   expect tab.has_text(css(".alert"), "couldn't be read, so this is the sample")
 }
 
 test "a save that can't be read is offered through edits and reloads, until it's discarded" {
   tab = open_tab("/")
-  tab.store(:local, "kimchi-book", "\{")
+  put_save(tab, "\{")
   tab.reload()
   tab.click("Download it")
   enter(tab, "Packs", "30")
   tab.reload()
   expect tab.has_text(css(".alert"), "couldn't be read")
   expect not tab.has_text(css(".alert"), "sample")
-  for control in ["Discard it", "Cancel", "Download it"] { tab.click(control) }
+  click_each(tab, ["Discard it", "Cancel", "Download it"])
   expect tab.downloads().map(it => it.text()) == ["\{", "\{"]
 
-  for control in ["Discard it", "Discard"] { tab.click(control) }
+  click_each(tab, ["Discard it", "Discard"])
   tab.reload()
   expect tab.count(css(".alert")) == 0 and tab.value("Packs") == "30"
 }
@@ -204,10 +204,9 @@ test "all that's printed stays in its own box, however long the names and the we
   }
 
   tab = showing(long)
-  tab.resize(718, 1000)
   for (screen, cards) in [("Batch sheet", 11), ("Label", 4)] {
     tab.click(screen)
-    tab.set_printing(true)
+    print_on_a4(tab)
     boxes = tab.bounding_boxes(css(".card"))
     expect boxes.size == cards and not tab.overflows_horizontally(css("html"))
     for part in tab.bounding_boxes(css(".card :is(td, dd, b, p, h3, li > *)")) {

@@ -1,5 +1,5 @@
 import test_tabs { BrowserTab, css, open_tab, wait }
-import ./views/steps { enter }
+import ./views/steps { click_each, enter, put_save, save_key, saved_text }
 
 with test_tabs
 
@@ -22,16 +22,16 @@ test "whatever happens next, every tab offers each unreadable save until it's di
   var waiting: List<Text> = ["\u{feff} 김치\r\n"]
   (tab, other) = (open_tab("/"), open_tab("/"))
   for either in [tab, other] { either.set_frame_rate(1) }  // This makes the waits cheap.
-  tab.store(:local, "kimchi-book", waiting[0])
+  put_save(tab, waiting[0])
   for turn, deed in [each(Deed.all), each(Deed.all), Deed.change, Deed.reload] {
     match deed {
       :change => enter(tab, "Packs", "{30 + turn}")
       :reload => tab.reload()
       :spoil | :spoil_unheard => {
         // Nothing can be done for a save that another writer replaces, so that one is left alone.
-        if waiting.has(tab.stored(:local, "kimchi-book") else "none") { continue }
+        if waiting.has(saved_text(tab) else "none") { continue }
         waiting.push("\{".repeat(turn))
-        tab.store(:local, "kimchi-book", "\{".repeat(turn), is_heard: deed == :spoil)
+        put_save(tab, "\{".repeat(turn), is_heard: deed == :spoil)
         if deed == :spoil_unheard {
           enter(tab, "Packs", "{30 + turn}")
           other.hide()
@@ -55,9 +55,10 @@ test "whatever happens next, every tab offers each unreadable save until it's di
 
 test "saves that an earlier version of the page set aside are offered too" {
   tab = open_tab("/")
-  for key in ["kimchi-book.unread", "kimchi-book.unread.2"] { tab.store(:local, key, "From {key}") }
+  keys: List<Text> = ["{save_key}.unread", "{save_key}.unread.2"]
+  for key in keys { tab.store(:local, key, "From {key}") }
   tab.reload()
-  expect offered(tab) == ["From kimchi-book.unread", "From kimchi-book.unread.2"]
+  expect offered(tab) == keys.map(key => "From {key}")
   expect not tab.has_text(css("main"), "sample")
 }
 
@@ -65,7 +66,7 @@ test "a dozen unreadable saves are all kept" {
   tab = open_tab("/")
   texts = List.filled_by(12, number => "\{{number}")
   for at, text in texts {
-    tab.store(:local, "kimchi-book", text)
+    put_save(tab, text)
     enter(tab, "Packs", "{30 + at}")
   }
 
@@ -74,15 +75,15 @@ test "a dozen unreadable saves are all kept" {
 
 test "a discard spares whatever another tab has saved while it was asking" {
   (tab, other) = (open_tab("/"), open_tab("/"))
-  tab.store(:local, "kimchi-book", "first")
+  put_save(tab, "first")
   tab.click("Discard it")
   enter(other, "Packs", "30")
-  tab.store(:local, "kimchi-book", "second")
+  put_save(tab, "second")
   tab.click("Discard")
   expect offered(tab) == ["second"] and tab.value("Packs") == "30"
   expect not tab.has_text(css("main"), "sample")
 
-  for control in ["Discard it", "Discard"] { tab.click(control) }
+  click_each(tab, ["Discard it", "Discard"])
   other.reload()
   expect offered(other) == [] and other.value("Packs") == "30"
 }

@@ -1,13 +1,14 @@
 import test_tabs { css, open_tab }
-import ./steps { expected_salt, measure, open_stage, with_todays_cabbage }
+import ./steps {
+  click_each, enter, expected_salt, measure, open_stage, print_on_a4, with_todays_cabbage,
+}
 
 test "the sheet has each stage's weights, and they add up as they're printed" with test_tabs {
   tab = open_tab("/")
   tab.click("Batch sheet")
 
   // At 985 kg, the last stage is a hundred times its trial.
-  tab.type("Packs", "1970")
-  tab.press("enter")
+  enter(tab, "Packs", "1970")
   expect tab.texts(css(".step:nth-child(3) :is(h3, td, .sum)")) == [
     "3 Salted cabbage",
     "Brined cabbage from step 2",
@@ -46,25 +47,19 @@ test "each step gives the salt to expect, on paper too, and says which is a read
 
 test "a measured stage's rows of the CSV are like any other's" with test_tabs {
   tab = with_todays_cabbage()
-  for control in [
+  click_each(tab, [
     "Batch sheet", "Download CSV", "Recipe", "Measured", "Batch sheet", "Download CSV",
-  ] {
-    tab.click(control)
-  }
-
+  ])
   [measured, entered] = tab.downloads() else panic("two files are downloaded")
   expect measured.body == entered.body
 }
 
 test "a long name doesn't push a printed step's weights out of its box" with test_tabs {
   tab = open_tab("/")
-  for control in ["Pantry", "Edit Red pepper powder"] { tab.click(control) }
+  click_each(tab, ["Pantry", "Edit Red pepper powder"])
   tab.type("Name", "Gochugaru/Yeongyang/coarse/grade1/lot20270108")
-  for control in ["Save", "Batch sheet"] { tab.click(control) }
-
-  // This is the width of A4, inside its margins.
-  tab.resize(718, 1000)
-  tab.set_printing(true)
+  click_each(tab, ["Save", "Batch sheet"])
+  print_on_a4(tab)
   card = tab.bounding_box(css(".step:nth-child(8)"))
   expect tab.bounding_box(css(".step:nth-child(8) table")).width <= card.width
 }

@@ -4,7 +4,7 @@ import ../rules/book_file { to_text }
 import ../rules/fixtures { bath, food, nested, paste, small_pantry }
 import ../rules/nesting { change_stage }
 import ../rules/recipe { Line }
-import ./steps { editing, enter, expect_in_full, open_stage, showing, sums }
+import ./steps { editing, enter, expect_in_full, open_stage, put_save, saved_text, showing, sums }
 
 with test_tabs
 
@@ -123,15 +123,15 @@ test "whichever line another tab removes, an entry changes its own line or none"
   tab.click("Recipe")
   for typed_at, typed_in in all {
     for removed in all {
-      tab.store(:local, "kimchi-book", book_of(all))
+      put_save(tab, book_of(all))
       tab.type(css("#grams-{typed_at}"), "999")
       left = all.filter(line => line != removed)
-      tab.store(:local, "kimchi-book", book_of(left))
+      put_save(tab, book_of(left))
       tab.focus("Method")
 
       // The entry may be dropped only if a line of the same thing has gone.
       entered = left.map(line => if line == typed_in { Line { ..line, grams: 999 } } else { line })
-      saved = tab.stored(:local, "kimchi-book")
+      saved = saved_text(tab)
       expect saved == book_of(entered)
         or (saved == book_of(left) and removed.source == typed_in.source)
     }

@@ -5,7 +5,7 @@ import ../rules/nesting
 import ../rules/pantry { Ingredient }
 import ../rules/plan { Plan }
 import ../rules/recipe { Stage }
-import ./steps { showing }
+import ./steps { print_on_a4, showing }
 
 with test_tabs
 
@@ -42,10 +42,8 @@ test "a recipe of a hundred stages is scaled to the largest delivery" {
   expect tab.is_visible("Napa cabbage: 1,000,000.000 kg")
 }
 
-// Prints at the width of A4, inside its margins.
 fn expect_whole_map_on_paper(tab: BrowserTab) {
-  tab.resize(718, 1000)
-  tab.set_printing(true)
+  print_on_a4(tab)
   card = tab.bounding_box(css(".card:has(.map)"))
   expect not tab.overflows_horizontally(css("html"))
   expect tab.bounding_box(css(".map svg")).width >= 0.9 * card.width

@@ -5,7 +5,9 @@ import ../rules/fixtures { bath, food, labeled, nested, small_pantry }
 import ../rules/nesting { change_stage }
 import ../rules/pantry { Ingredient }
 import ../rules/recipe { Line, Stage }
-import ./steps { editing, enter, finished_salt, give_label_name, open, open_stage, showing }
+import ./steps {
+  click_each, editing, enter, finished_salt, give_label_name, open, open_stage, showing,
+}
 
 const in_brackets =
   "Ingredients: Salted cabbage (Napa cabbage, Sea salt), Seasoning paste (Radish, "
@@ -98,8 +100,7 @@ test "label names are printed and copied, and outlast a reload and a download" w
       tab.click("Download")
       file = tab.downloads()[0].body
       tab = open_tab("/", browser: "colleague")
-      tab.add_file("recipe.json", "application/json", file)
-      tab.type(css("input[type=file]"), "recipe.json")
+      open(tab, file)
     }
 
     expect both_lists(tab) == [bracketed, flattened]
@@ -258,10 +259,10 @@ test "a file that has both Sea salt and Seasalt opens, lists them as one and tak
   stores = tab.texts(css(".stores td")).join("; ")
   expect stores.contains("Sea salt; 132.479 kg") and stores.contains("Seasalt; 5.076 kg")
 
-  for control in ["Pantry", "Edit Seasalt"] { tab.click(control) }
+  click_each(tab, ["Pantry", "Edit Seasalt"])
   enter(tab, "Water, %", "1")
   tab.reload()
-  for control in ["Pantry", "Edit Seasalt"] { tab.click(control) }
+  click_each(tab, ["Pantry", "Edit Seasalt"])
   expect tab.value("Water, %") == "1.00"
 }
 

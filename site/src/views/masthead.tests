@@ -1,7 +1,7 @@
 import test_tabs { BrowserTab, css, open_tab }
 import ../rules/book_file { from_text }
 import ../rules/pantry { Allergen, list_allergens }
-import ./steps { enter, expect_product, open, showing }
+import ./steps { click_each, enter, expect_product, open, put_save, saved_text, showing }
 
 with test_tabs
 
@@ -32,7 +32,7 @@ test "an older download or save keeps its figures, and takes its last stage's na
     open(tab, old_download)
     tab.click("Replace")
   } else {
-    tab.store(:local, "kimchi-book", old_download)
+    put_save(tab, old_download)
     tab.reload()
   }
 
@@ -104,15 +104,15 @@ test "a recipe can be built from nothing, and scaled to a delivery of something 
 test "a new recipe keeps an allergen that another tab added while it was asking" {
   (first, second) = (open_tab("/"), open_tab("/"))
   enter(first, "Packs", "30")
-  for control in ["New", "An empty recipe, with this pantry"] { first.click(control) }
-  for control in ["Pantry", "Edit Garlic", "sulfites", "Save"] { second.click(control) }
+  click_each(first, ["New", "An empty recipe, with this pantry"])
+  click_each(second, ["Pantry", "Edit Garlic", "sulfites", "Save"])
   first.click("Replace")
   expect first.value("Stage name") == "New kimchi"
   expect second.texts(css("td .badge")).has("sulfites")
 }
 
 fn toggle_allergen(tab: BrowserTab, ingredient: Str, allergen: Str) {
-  for control in ["Pantry", "Edit {ingredient}", allergen, "Save"] { tab.click(control) }
+  click_each(tab, ["Pantry", "Edit {ingredient}", allergen, "Save"])
 }
 
 fn declared(tab: BrowserTab) -> Text {
@@ -124,7 +124,7 @@ fn declared(tab: BrowserTab) -> Text {
 fn ask_for_sample(tab: BrowserTab, is_file: Bool) {
   if is_file { return open(tab, to_text(Book.sample())) }
 
-  for control in ["New", "The sample, with its own pantry"] { tab.click(control) }
+  click_each(tab, ["New", "The sample, with its own pantry"])
 }
 
 fn question(tab: BrowserTab) -> Text { tab.texts(css("dialog p")).join(" ") }
@@ -159,11 +159,11 @@ test "the question names no ingredient that gains an allergen, or that's in only
     tab.type(field, typed)
   }
 
-  for control in ["peanut", "Save"] { tab.click(control) }
+  click_each(tab, ["peanut", "Save"])
   ask_for_sample(tab, true)
   expect question(tab) == "{about_the_recipe} The pantry is replaced too."
 
-  for control in ["Cancel", "New", "An empty recipe, with this pantry"] { tab.click(control) }
+  click_each(tab, ["Cancel", "New", "An empty recipe, with this pantry"])
   expect question(tab) == about_the_recipe
 }
 
@@ -212,8 +212,8 @@ fn with_ticks(take book: Book, ticks: [Tick]) -> Book {
   book
 }
 
-fn saved_in(tab: BrowserTab) -> Book {
-  from_text(tab.stored(:local, "kimchi-book") else "") else panic("the test saved one")
+fn saved_book(tab: BrowserTab) -> Book {
+  from_text(saved_text(tab) else "") else panic("the test saved one")
 }
 
 test "whatever the two pantries have, and whatever another tab adds, no allergen goes unnamed" (
@@ -235,8 +235,8 @@ test "whatever the two pantries have, and whatever another tab adds, no allergen
     open(tab, to_text(next))
   }
 
-  recorded = with_ticks(saved_in(tab), [while_asking])
-  tab.store(:local, "kimchi-book", to_text(recorded), is_heard: is_heard)
+  recorded = with_ticks(saved_book(tab), [while_asking])
+  put_save(tab, to_text(recorded), is_heard: is_heard)
   var sentences = List<Text>()
   for _ in 0..2 {
     if not tab.is_visible("Replace") { break }
@@ -245,9 +245,9 @@ test "whatever the two pantries have, and whatever another tab adds, no allergen
   }
 
   // A tab that had missed a save refuses, and keeps that save.
-  if not is_heard and saved_in(tab) == recorded { return }
+  if not is_heard and saved_book(tab) == recorded { return }
 
-  expect saved_in(tab) == next
+  expect saved_book(tab) == next
   for at, before in recorded.pantry {
     lost = before.allergens.filter(it => not next.pantry[at].allergens.has(it))
     named = sentences.filter_map(it => it.strip_prefix("{before.name} would lose "))

@@ -2,8 +2,8 @@ import test_tabs { BrowserTab, css, open_tab }
 import ../rules/book { Book }
 import ../rules/fixtures { bath, food, measured, nested, salted, small_pantry }
 import ./steps {
-  editing, enter, expected_salt, finished_salt, measure, open_stage, showing, sums,
-  with_todays_cabbage,
+  click_each, editing, enter, expected_salt, finished_salt, measure, open, open_stage, showing,
+  sums, with_todays_cabbage,
 }
 
 with test_tabs
@@ -29,7 +29,7 @@ test "a stage starts from the weight that it keeps, and each step can be undone"
 test "switching to measured leaves what a delivery makes as it was" {
   tab = editing("Salted cabbage")
   if each(false, true) { tab.click("Measured") }
-  for control in ["Batch sheet", "From a delivery"] { tab.click(control) }
+  click_each(tab, ["Batch sheet", "From a delivery"])
   expect tab.texts(css(".finished")) == ["1,473.278 kg"]
 }
 
@@ -41,8 +41,7 @@ test "today's cabbage gives the same figures after a reload, and in a download" 
       tab.click("Download")
       file = tab.downloads()[0].body
       tab = open_tab("/", browser: "colleague")
-      tab.add_file("recipe.json", "application/json", file)
-      tab.type(css("input[type=file]"), "recipe.json")
+      open(tab, file)
     }
     else => {}
   }
@@ -51,7 +50,7 @@ test "today's cabbage gives the same figures after a reload, and in a download" 
   expect worked_out(tab) == ["Loses 458.4 g", "Loses 141.6 g"]
   expect sums(tab) == ["16,400 g", "6,800 g", "9,600 g"] and finished_salt(tab) == "1.97%"
   expect tab.texts(css(".makeup"))[1].ends_with(" 1.30% salt")
-  for control in ["Batch sheet", "From a delivery"] { tab.click(control) }
+  click_each(tab, ["Batch sheet", "From a delivery"])
   expect tab.texts(css(".finished")) == ["1,435.286 kg"]
   salt = expected_salt(tab)
   expect [salt[1], salt[2], salt[7]] == ["3.11%", "1.30% measured", "3.53%"]
@@ -78,7 +77,7 @@ test "measurements stand when a line or the pantry changes" {
   enter(tab, "Grams of Sea salt", "1100")
   expect worked_out(tab) == ["Loses 520 g", "Loses 280 g"]
 
-  for control in ["Pantry", "Edit Sea salt"] { tab.click(control) }
+  click_each(tab, ["Pantry", "Edit Sea salt"])
   enter(tab, "Salt, %", "80")
   tab.click("Recipe")
   expect worked_out(tab) == ["Loses 586 g", "Loses 214 g"] and sums(tab)[1] == "2,700 g"
@@ -163,7 +162,7 @@ test "a switch that's refused says why, and changes nothing" {
     (measured(stuck, 90, 1), "can't be worked out. salted cabbage gains more salt than"),
   )
   tab = showing(Book { product, pantry: small_pantry })
-  for control in ["Recipe", "Measured"] { tab.click(control) }
+  click_each(tab, ["Recipe", "Measured"])
   expect tab.has_text(css(".toast"), reason) and tab.is_disabled("Undo")
   expect tab.is_checked("Measured") == (product.measured is not none)
 }

@@ -1,5 +1,5 @@
 import test_tabs { BrowserTab, css, open_blank_tab, open_tab, wait }
-import ./steps { enter }
+import ./steps { click_each, enter, saved_text }
 
 with test_tabs
 
@@ -41,10 +41,10 @@ const percent = Limits {
 }
 
 // Every number field, after the clicks that show it.
-const screens: List<(Text, List<(Text, Limits)>)> = [
-  ("Batch sheet", [("Packs", whole), ("Grams a pack", whole)]),
+const screens: List<(List<Text>, List<(Text, Limits)>)> = [
+  (["Batch sheet"], [("Packs", whole), ("Grams a pack", whole)]),
   (
-    "From a delivery",
+    ["From a delivery"],
     [
       ("Least salt, percent", percent),
       ("Most salt, percent", percent),
@@ -53,7 +53,7 @@ const screens: List<(Text, List<(Text, Limits)>)> = [
     ],
   ),
   (
-    "Edit Trimmed cabbage",
+    ["Edit Trimmed cabbage"],
     [
       ("Least salt, percent", percent),
       ("Most salt, percent", percent),
@@ -65,7 +65,7 @@ const screens: List<(Text, List<(Text, Limits)>)> = [
     ],
   ),
   (
-    "Edit Trimmed cabbage; Measured",
+    ["Edit Trimmed cabbage", "Measured"],
     [
       ("Least salt, percent", percent),
       ("Most salt, percent", percent),
@@ -79,13 +79,11 @@ const screens: List<(Text, List<(Text, Limits)>)> = [
   ),
 ]
 
-fn saved(tab: BrowserTab) -> Text? { tab.stored(:local, "kimchi-book") }
-
 test "each number field says what it takes when it refuses an entry, and takes just that" {
   set_time_limit(3m)
   (way_in, fields) = each(screens)
   tab = open_tab("/")
-  for control in way_in.split_text("; ") { tab.click(control) }
+  click_each(tab, way_in)
   expect tab.count(css("input[inputmode]")) == fields.size
 
   for (field, limits) in fields {
@@ -94,15 +92,15 @@ test "each number field says what it takes when it refuses an entry, and takes j
       if typed == "" and limits.may_be_blank { continue }
 
       // The two ends are taken in turn, so each is a change. That also clears the last message.
-      earlier = saved(tab)
+      earlier = saved_text(tab)
       enter(tab, field, if at % 2 == 0 { limits.most } else { limits.least })
-      accepted = saved(tab)
+      accepted = saved_text(tab)
       expect accepted != earlier and not tab.screen().contains("Enter a")
 
       tab.type(field, typed)
       if at % 2 == 0 { tab.press("enter") }
       tab.focus("Download")
-      expect tab.screen().contains(limits.message) and saved(tab) == accepted
+      expect tab.screen().contains(limits.message) and saved_text(tab) == accepted
       expect not tab.screen().contains("isn't valid")
     }
 
@@ -113,11 +111,12 @@ test "each number field says what it takes when it refuses an entry, and takes j
 test "the pantry's dialog says what its fields take, and saves nothing until they have it" {
   field = each("Water, %", "Salt, %")
   tab = open_tab("/")
-  for control in ["Pantry", "Edit Sugar"] { tab.click(control) }
+  click_each(tab, ["Pantry", "Edit Sugar"])
   expect tab.count(css("input[inputmode]")) == 2
   tab.type(field, each(percent.outside + ["lots"]))
   tab.click("Save")
-  expect tab.texts(css("dialog .alert")) == ["{field}: {percent.message}"] and saved(tab) is none
+  expect tab.texts(css("dialog .alert")) == ["{field}: {percent.message}"]
+    and saved_text(tab) is none
 
   enter(tab, field, "99.99")
   expect tab.count(css("dialog")) == 0 and tab.is_visible("99.99%")

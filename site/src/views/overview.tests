@@ -1,5 +1,5 @@
 import test_tabs { css, open_tab }
-import ./steps { finished_salt }
+import ./steps { click_each, enter, finished_salt }
 
 with test_tabs
 
@@ -7,8 +7,7 @@ test "the map has what each stage keeps and discards" {
   tab = open_tab("/")
 
   // At 985 kg, the last stage is a hundred times its trial.
-  tab.type("Packs", "1970")
-  tab.press("enter")
+  enter(tab, "Packs", "1970")
   expect tab.texts(css(".map .stage")) == [
     "Trimmed cabbage 852.4 kg", "Brined cabbage 742.1 kg", "Salted cabbage 700 kg",
     "Soaked radish 80 kg", "Rice porridge 45 kg", "Kelp stock 35 kg", "Fish sauce 22 kg",
@@ -38,18 +37,15 @@ test "the saltiness is judged against the target" {
     == ["Sea salt", "83.89%", "Salted shrimp", "12.20%"]
   expect tab.attribute(css(".needle"), "style")?.contains("left: 54") == true
 
-  tab.type("Most salt, percent", "2.15")
-  tab.press("enter")
+  enter(tab, "Most salt, percent", "2.15")
   expect tab.texts(css(".verdict")) == ["Over target"]
 }
 
 test "one end of the target pushes the other along" {
   tab = open_tab("/")
-  tab.type("Least salt, percent", "3")
-  tab.press("enter")
+  enter(tab, "Least salt, percent", "3")
   expect tab.value("Most salt, percent") == "3.00" and tab.is_visible("Under target")
-  tab.type("Most salt, percent", "1")
-  tab.press("enter")
+  enter(tab, "Most salt, percent", "1")
   expect tab.value("Least salt, percent") == "1.00"
 }
 
@@ -67,10 +63,7 @@ test "tracing an allergen leaves only its route lit, until it's picked again" {
 
 test "an allergen isn't traced while the recipe has none of it, and is again after Undo" {
   tab = open_tab("/")
-  for control in ["shrimp", "Edit Seasoning paste", "Remove Salted shrimp", "Overview"] {
-    tab.click(control)
-  }
-
+  click_each(tab, ["shrimp", "Edit Seasoning paste", "Remove Salted shrimp", "Overview"])
   expect tab.count(css(".faded")) == 0 and finished_salt(tab) == "1.93%"
   expect tab.texts(css(".allergen-buttons button")) == ["soy", "wheat", "shellfish", "fish"]
   tab.click("Undo")

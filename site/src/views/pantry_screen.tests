@@ -3,7 +3,9 @@ import ../rules/book { Book }
 import ../rules/book_file { to_text }
 import ../rules/nesting { change_stage }
 import ../rules/pantry { Allergen }
-import ./steps { editing, enter, expect_in_full, give_label_name, showing }
+import ./steps {
+  click_each, editing, enter, expect_in_full, give_label_name, print_on_a4, saved_text, showing,
+}
 
 with test_tabs
 
@@ -126,7 +128,7 @@ test "a label name that's blanked is gone, and one Undo brings it back" {
   tab = open_tab("/")
   give_label_name(tab, "Sea salt", "Salt")
   give_label_name(tab, "Sea salt", each("", "   ", "\u{200b}\u{3000}"))
-  expect tab.stored(:local, "kimchi-book") == to_text(Book.sample())
+  expect saved_text(tab) == to_text(Book.sample())
   tab.click("Undo")
   tab.click("Edit Sea salt")
   expect tab.value("Label name") == "Salt"
@@ -167,7 +169,7 @@ test "on a phone, a label name can be entered and read" {
 test "an ingredient's allergens and its name can be read in full" {
   set_time_limit(2m)
   tab = in_pantry()
-  for control in ["Edit Soy sauce", "shrimp", "shellfish", "fish", "Save"] { tab.click(control) }
+  click_each(tab, ["Edit Soy sauce", "shrimp", "shellfish", "fish", "Save"])
   for width in [360, 820, 1024, 1300] {
     tab.resize(width, 2000)
     for (search, text) in [
@@ -203,8 +205,7 @@ test "nothing in the table is cut off at any width or on paper, however full its
     expect_nothing_cut_off(tab)
   }
 
-  tab.resize(718, 1000)
-  tab.set_printing(true)
+  print_on_a4(tab)
   expect_nothing_cut_off(tab)
 }
 

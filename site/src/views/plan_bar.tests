@@ -11,8 +11,7 @@ with test_tabs
 test "an order is scaled to its packs" {
   tab = open_tab("/")
   tab.type("Packs", "100")
-  tab.type("Grams a pack", "400")
-  tab.press("enter")
+  enter(tab, "Grams a pack", "400")
   expect tab.texts(css(".totals dd"))[..5]
     == ["132.741 kg", "Napa cabbage: 40.726 kg", "40.000 kg", "100 packs of 400 g", "92.741 kg"]
 }
@@ -20,23 +19,20 @@ test "an order is scaled to its packs" {
 test "a delivery is used up, and fills whole packs" {
   tab = open_tab("/")
   tab.click("From a delivery")
-  tab.type("Kilograms", "1000")
-  tab.press("enter")
+  enter(tab, "Kilograms", "1000")
   expect tab.texts(css(".totals dd"))[1..4]
     == ["Napa cabbage: 1,000.000 kg", "982.186 kg", "1,964 packs of 500 g, 186 g over"]
 
   // Ginger is 40 g in 9,850 g, so this batch takes 4,000.3 g, which is weighed as 4,000.
   tab.type("Ingredient delivered", "Ginger")
-  tab.type("Kilograms", "4")
-  tab.press("enter")
+  enter(tab, "Kilograms", "4")
   expect tab.texts(css(".totals dd"))[1..3] == ["Ginger: 4.000 kg", "985.084 kg"]
 }
 
 test "a delivery is entered to a tenth of a kilogram" {
   tab = open_tab("/")
   tab.click("From a delivery")
-  tab.type("Kilograms", "12.5")
-  tab.press("enter")
+  enter(tab, "Kilograms", "12.5")
   expect tab.is_visible("Napa cabbage: 12.500 kg")
 }
 
@@ -44,8 +40,7 @@ test "a delivery that's too large to use up gets no batch, and the page says why
   tab = open_tab("/")
   tab.click("From a delivery")
   tab.type("Ingredient delivered", "Dried mussel")
-  tab.type("Kilograms", "1000000")
-  tab.press("enter")
+  enter(tab, "Kilograms", "1000000")
   expect tab.texts(css(".totals .note")) == []
   expect tab.has_text(css(".alert"), "over a million tonnes")
 }

@@ -2,7 +2,8 @@ import test_tabs { BrowserTab, css }
 import ../rules/book { Book }
 import ../rules/book_file { from_text, to_text }
 import ./steps {
-  editing, enter, expected_salt, finished_salt, measure, open_stage, with_todays_cabbage,
+  click_each, editing, enter, expected_salt, finished_salt, measure, open_stage, put_save,
+  saved_text, with_todays_cabbage,
 }
 
 with test_tabs
@@ -10,10 +11,6 @@ with test_tabs
 const aim_field = "Aim for the finished saltiness, %"
 
 fn answer(tab: BrowserTab) -> Text { tab.texts(css("dialog .answer")).join(" ") }
-
-fn saved(tab: BrowserTab) -> Text {
-  tab.stored(:local, "kimchi-book") else to_text(Book.sample())
-}
 
 // Asks in the open stage, and leaves the dialog open.
 fn ask(tab: BrowserTab, ingredient: Str, aim: Str) -> Text {
@@ -24,26 +21,26 @@ fn ask(tab: BrowserTab, ingredient: Str, aim: Str) -> Text {
 
 // The same, where there should be nothing to accept.
 fn ask_in_vain(tab: BrowserTab, ingredient: Str, aim: Str) -> Text {
-  earlier = saved(tab)
+  earlier = saved_text(tab)
   said = ask(tab, ingredient, aim)
   expect tab.is_disabled("Accept")
   tab.click("Cancel")
-  expect saved(tab) == earlier
+  expect saved_text(tab) == earlier
   said
 }
 
 test "the paste's salt is corrected for today's cabbage, in one edit" {
   tab = with_todays_cabbage()
   open_stage(tab, "Seasoning paste")
-  earlier = saved(tab)
+  earlier = saved_text(tab)
   tab.click("Correct salt with Sea salt")
-  expect tab.value(aim_field) == "2.10" and saved(tab) == earlier
+  expect tab.value(aim_field) == "2.10" and saved_text(tab) == earlier
   expect answer(tab)
     == "Use 35.9 g of Sea salt in place of 20 g, and the finished saltiness will be 2.10%."
 
   tab.click("Accept")
   expect finished_salt(tab) == "2.10%" and expected_salt(tab)[7] == "3.97%"
-  expect saved(tab) == earlier.replace(`"grams":20.0`, `"grams":35.9`)
+  expect saved_text(tab) == earlier?.replace(`"grams":20.0`, `"grams":35.9`)
   tab.click("Recipe")
   expect ask_in_vain(tab, "Sea salt", "2.10")
     == "The finished saltiness is already 2.10%, so there's nothing to change."
@@ -51,13 +48,13 @@ test "the paste's salt is corrected for today's cabbage, in one edit" {
   tab.click("Undo")
   expect tab.value("Grams of Sea salt") == "20.0" and finished_salt(tab) == "1.97%"
   expect ask(tab, "Sea salt", "2.16").starts_with("Use 43.2 g of Sea salt in place of 20 g")
-  expect saved(tab) == earlier
+  expect saved_text(tab) == earlier
 }
 
 test "a correction isn't made again when the recipe changes" {
   tab = with_todays_cabbage()
   open_stage(tab, "Seasoning paste")
-  for control in ["Correct salt with Sea salt", "Accept"] { tab.click(control) }
+  click_each(tab, ["Correct salt with Sea salt", "Accept"])
   enter(tab, "Grams of Salted shrimp", "240")
   expect tab.value("Grams of Sea salt") == "35.9" and finished_salt(tab) == "2.31%"
 }
@@ -138,11 +135,8 @@ test "an offer ends if another tab removes its line or its stage" {
   (first, second) = (editing("Fish sauce"), editing("Fish sauce"))
   first.click("Correct salt with Sea salt")
   expect first.count(css("dialog")) == 1
-  for control in each("Remove Sea salt", "Goes into Seasoning paste; Remove Fish sauce")
-      .split_text("; ") {
-    second.click(control)
-  }
-
+  clicks: List<Text> = each(["Remove Sea salt"], ["Goes into Seasoning paste", "Remove Fish sauce"])
+  click_each(second, clicks)
   expect first.count(css("dialog, .toast")) == 0 and first.is_visible("Measured")
 }
 
@@ -150,9 +144,9 @@ test "an offer isn't accepted over a save that this tab had missed" {
   tab = editing("Seasoning paste")
   _ = ask(tab, "Sea salt", "2.30")
   theirs = to_text(Book.sample()).replace(`"salt":230.0`, `"salt":300.0`)
-  tab.store(:local, "kimchi-book", theirs, is_heard: false)
+  put_save(tab, theirs, is_heard: false)
   tab.click("Accept")
-  expect saved(tab) == theirs and tab.has_text(css(".toast"), "changed in another tab")
+  expect saved_text(tab) == theirs and tab.has_text(css(".toast"), "changed in another tab")
 }
 
 test "measuring and correcting fit a phone" {

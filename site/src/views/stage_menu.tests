@@ -2,7 +2,7 @@ import test_tabs { css, open_tab }
 import ../rules/book { Book }
 import ../rules/book_file { to_text }
 import ../rules/fixtures { food, nested }
-import ./steps { editing, enter, expect_product, open, open_stage, sums }
+import ./steps { click_each, editing, enter, expect_product, open, open_stage, sums }
 
 with test_tabs
 
@@ -54,11 +54,8 @@ test "no stage can be added to the innermost of sixteen" {
   tab = open_tab("/")
   open(tab, to_text(Book { ..Book.sample(), product }))
   open_stage(tab, "Innermost")
-  for control in each("Nest a new stage", "Stage actions; Add a stage after this one")
-      .split_text("; ") {
-    tab.click(control)
-  }
-
+  clicks: List<Text> = each(["Nest a new stage"], ["Stage actions", "Add a stage after this one"])
+  click_each(tab, clicks)
   expect tab.is_visible("Stages can be nested up to 16 deep.")
   expect tab.value("Stage name") == "Innermost" and tab.count(css("[role=treeitem]")) == 16
 }
@@ -87,15 +84,16 @@ test "a stage that's added after the last doesn't rename the product" {
 test "no edit to the stages changes the product's name, anywhere that it's shown" {
   set_time_limit(2m)
   tab = editing("Baechu kimchi")
-  for (new_name, clicks) in [
-    ("Packing", "Stage name"),
-    ("Packing", "Remove Seasoning paste"),
-    ("Fermenting", "Stage actions; Add a stage after this one"),
-    ("Filling", "Stage actions; Remove it, but keep Packing"),
-    ("Draining", "Stage actions; Remove it, but keep Salted cabbage"),
-    ("Rinsing", "Edit Brined cabbage; Stage actions; Add a stage after this one"),
-  ] {
-    for control in clicks.split_text("; ") { tab.click(control) }
+  edits: List<(Text, List<Text>)> = [
+    ("Packing", ["Stage name"]),
+    ("Packing", ["Remove Seasoning paste"]),
+    ("Fermenting", ["Stage actions", "Add a stage after this one"]),
+    ("Filling", ["Stage actions", "Remove it, but keep Packing"]),
+    ("Draining", ["Stage actions", "Remove it, but keep Salted cabbage"]),
+    ("Rinsing", ["Edit Brined cabbage", "Stage actions", "Add a stage after this one"]),
+  ]
+  for (new_name, clicks) in edits {
+    click_each(tab, clicks)
     enter(tab, "Stage name", new_name)
     expect_product(tab, "Baechu kimchi")
     tab.click("Recipe")

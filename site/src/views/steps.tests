@@ -3,9 +3,19 @@ import test_tabs { BrowserTab, css, open_blank_tab, open_tab }
 import ../rules/book { Book }
 import ../rules/book_file { to_text }
 
+// This is spelled out, and not taken from store.stet, so that a change to the page's key fails.
+pub const save_key = "kimchi-book"
+
+pub fn saved_text(tab: BrowserTab) -> Text? { tab.stored(:local, save_key) }
+
+// Saves as another tab would. If it isn't heard, it's as if this tab had been asleep.
+pub fn put_save(tab: BrowserTab, text: Str, is_heard: Bool = true) {
+  tab.store(:local, save_key, text, is_heard: is_heard)
+}
+
 pub fn showing(saved: Book) -> test_tabs.BrowserTab {
   tab = open_blank_tab()
-  tab.store(:local, "kimchi-book", to_text(saved))
+  put_save(tab, to_text(saved))
   tab.visit("/")
   tab
 }
@@ -26,6 +36,16 @@ pub fn enter(tab: BrowserTab, field: Str, text: Str) {
   tab.press("enter")
 }
 
+pub fn click_each(tab: BrowserTab, controls: [Str]) {
+  for control in controls { tab.click(control) }
+}
+
+pub fn print_on_a4(tab: BrowserTab) {
+  // A4 is 210 mm wide. With margins of 10 mm, that leaves 718 px at 96 to the inch.
+  tab.resize(718, 1000)
+  tab.set_printing(true)
+}
+
 // Checks each place that names the product. Its recipe mustn't be the untouched sample.
 pub fn expect_product(tab: BrowserTab, name: Str) {
   tab.click("Overview")
@@ -34,9 +54,9 @@ pub fn expect_product(tab: BrowserTab, name: Str) {
   expect tab.texts(css(".sticker h3")) == [name, name]
   tab.click("Batch sheet")
   expect tab.is_visible("Batch sheet for {name}")
-  for control in ["Download CSV", "Download"] { tab.click(control) }
+  click_each(tab, ["Download CSV", "Download"])
   expect tab.downloads().last_items(2).map(it => it.name) == ["{name} batch.csv", "{name}.json"]
-  for control in ["New", "An empty recipe, with this pantry"] { tab.click(control) }
+  click_each(tab, ["New", "An empty recipe, with this pantry"])
   expect tab.is_visible("Replace {name}?")
   tab.click("Cancel")
 }
@@ -72,7 +92,7 @@ pub fn expected_salt(tab: BrowserTab) -> List<Text> {
 
 // Leaves the tab in the Pantry.
 pub fn give_label_name(tab: BrowserTab, ingredient: Str, label_name: Str) {
-  for control in ["Pantry", "Edit {ingredient}"] { tab.click(control) }
+  click_each(tab, ["Pantry", "Edit {ingredient}"])
   tab.type("Label name", label_name)
   tab.click("Save")
 }
