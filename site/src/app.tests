@@ -153,30 +153,6 @@ test "changes that there's no room to save aren't taken for another tab's" {
   expect tab.texts(css(".finished")) == ["15.000 kg"]
 }
 
-test "the page says so when what's saved can't be read" {
-  tab = open_tab("/")
-  put_save(tab, "\{")
-  tab.reload()
-  expect tab.has_text(css(".alert"), "couldn't be read, so this is the sample")
-}
-
-test "a save that can't be read is offered through edits and reloads, until it's discarded" {
-  tab = open_tab("/")
-  put_save(tab, "\{")
-  tab.reload()
-  tab.click("Download it")
-  enter(tab, "Packs", "30")
-  tab.reload()
-  expect tab.has_text(css(".alert"), "couldn't be read")
-  expect not tab.has_text(css(".alert"), "sample")
-  click_each(tab, ["Discard it", "Cancel", "Download it"])
-  expect tab.downloads().map(it => it.text()) == ["\{", "\{"]
-
-  click_each(tab, ["Discard it", "Discard"])
-  tab.reload()
-  expect tab.count(css(".alert")) == 0 and tab.value("Packs") == "30"
-}
-
 test "every screen fits a phone" {
   tab = open_tab("/")
   tab.resize(360, 740)

@@ -1,3 +1,4 @@
+// Saves that can't be read. The tests of ordinary saving, and of two tabs, are in app.tests.
 import test_tabs { BrowserTab, css, open_tab, wait }
 import ./views/steps { click_each, enter, put_save, save_key, saved_text }
 
@@ -13,6 +14,30 @@ fn offered(tab: BrowserTab) -> List<Text> {
   for number in 1..=count { click_in_notice(tab, number, "Download it") }
   if count > 0 { wait(1.2s) }  // A browser only starts ten downloads in that time.
   tab.downloads().last_items(count).map(it => it.text())
+}
+
+test "the page says so when what's saved can't be read" {
+  tab = open_tab("/")
+  put_save(tab, "\{")
+  tab.reload()
+  expect tab.has_text(css(".alert"), "couldn't be read, so this is the sample")
+}
+
+test "a save that can't be read is offered through edits and reloads, until it's discarded" {
+  tab = open_tab("/")
+  put_save(tab, "\{")
+  tab.reload()
+  tab.click("Download it")
+  enter(tab, "Packs", "30")
+  tab.reload()
+  expect tab.has_text(css(".alert"), "couldn't be read")
+  expect not tab.has_text(css(".alert"), "sample")
+  click_each(tab, ["Discard it", "Cancel", "Download it"])
+  expect tab.downloads().map(it => it.text()) == ["\{", "\{"]
+
+  click_each(tab, ["Discard it", "Discard"])
+  tab.reload()
+  expect tab.count(css(".alert")) == 0 and tab.value("Packs") == "30"
 }
 
 type Deed = change | reload | spoil | spoil_unheard | fill_storage | decline | discard
