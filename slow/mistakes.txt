@@ -300,7 +300,7 @@ A drained allergen's label name is left off the flattened list
 site/src/rules/printed_names.stet
 - name: names[it.name] }))
 + name: names[it.name] })).filter(it => it.weight > 0 or names.has(it.name))
-stet test site/src/rules/model.tests --only label
+stet test site/src/rules/printed_names.tests --only both
 stet prove site/src/rules/printed_names.stet
 
 A file's blank label name is printed
@@ -339,17 +339,17 @@ A saved pantry with two spellings of a name no longer opens
 site/src/rules/names.stet
 - seen.add(saved_key(
 + seen.add(matching_key(
-stet test site/src/rules/model.tests --only saved
+stet test site/src/rules/names.tests --only saved
 
 The note leaves out what shares a listed ingredient's name
 site/src/rules/label.stet
 - filter(name => not listed.has(name))
 + filter(name => not listed.has(name) and not listed.values().has(name))
-stet test site/src/rules/model.tests --only note
+stet test site/src/rules/label.tests --only note
 stet prove site/src/rules/label.stet
 
 A shared bracket is spelled as the lightest stage has it
 site/src/rules/printed_names.stet
 - stage => -weights[stage]
 + stage => weights[stage]
-stet test site/src/rules/model.tests --only spelled
+stet test site/src/rules/printed_names.tests --only spelled

@@ -1,4 +1,6 @@
-import ./fixtures { food, kimchi, nested, soaked_in_brine }
+import ./fixtures { food, kimchi, nested, small_pantry, soaked_in_brine }
+import ./model
+import ./random_recipes { product_from }
 import ./recipe { Line }
 
 fn figures(step: Step) -> Text {
@@ -43,4 +45,13 @@ test "a batch that would overflow is refused" {
   }
 
   expect for_order(product, 1000) fails TooLarge {}
+}
+
+test "a ten tonne batch buys what the model does, to one part in a thousand" (seed: u32) {
+  product = product_from(seed)
+  made = for_order(product, 10_000_000)
+  for ingredient in small_pantry {
+    exact = model.need(:stage(product), ingredient.name) * 10_000_000.0
+    expect (F64(made.need(ingredient.name)) - exact).abs() <= 5.0 + exact / 1000.0
+  }
 }

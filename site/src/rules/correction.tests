@@ -1,4 +1,7 @@
+import random
 import ./fixtures { bath, food, kimchi, measured, nested, paste, salted, small_pantry }
+import ./model
+import ./random_recipes { grow }
 import ./recipe { Role }
 
 fn mixture(lines: [Line]) -> Stage { Stage { id: 1, name: "mixture", lines } }
@@ -84,4 +87,58 @@ test "a refusal names its stage, even if the aim is shown" {
 
   spoiled = mixture([food("salt", 1), nested(Stage { ..salted(), salt: 101 }, 1)])
   expect answer(spoiled, 2) is :impossible(Problem { stage_name: "salted cabbage", .. })
+}
+
+fn with_weight(product: Stage, spot: Spot, tenths: Int) -> Stage {
+  var changed = copy product
+  nesting.change_stage(
+    edit changed,
+    spot.stage_id,
+    it => it.lines[spot.at].grams = Tenths.units(tenths),
+  )
+  changed
+}
+
+// The finished saltiness as the page shows it, if every stage is possible.
+fn shown_for(product: Stage) -> Hundredths? {
+  some(saltiness.of_stage(product, small_pantry)) catch _ { none }
+}
+
+// Weights in tenths of a gram, from one end of a line's range to the other.
+const ladder: List<Int> = [1, 2, 30, 400, 1500, 4000, 9000, 30_000, 500_000, 9_999_999, 10_000_000]
+
+test "no weight does better than a correction, and none is refused without cause" (seed: u32) {
+  set_time_limit(2m)
+  var rng = random.new(seed)
+  product = grow(edit rng, 2)
+  stages = product.stages()
+  stage = stages[rng.below(stages.size)]
+  spot = Spot { stage_id: stage.id, at: rng.below(stage.lines.size) }
+  if not is_correctable(stage.lines[spot.at]) { return }
+
+  // Most aims are ones that some weight gives.
+  reachable = shown_for(with_weight(product, spot, 1 + rng.below(10.pow(1 + rng.below(7)))))
+  aim: Percent = reachable else Hundredths.units(rng.below(10_001))
+  readings = stages.filter(it => it.reading() is not none and it.stages().has(stage))
+  match correct(product, spot, aim, small_pantry) {
+    :impossible(_) => panic("every stage is a possible one")
+    :is_measured(_) => expect stage.measured is not none
+    :goes_to_reading(name) => expect stage.measured is none and name == readings[0].name
+    :already_shown => expect shown_for(product) == aim
+    :out_of_reach(nearest) => {
+      expect reachable is none and stage.measured is none and readings.is_empty()
+      for shown in ladder.filter_map(it => shown_for(with_weight(product, spot, it))) {
+        expect (shown - aim).abs() >= (nearest - aim).abs()
+      }
+    }
+    :offer(weight, corrected) => {
+      expect shown_for(product) != aim and stage.measured is none and readings.is_empty()
+      expect corrected == with_weight(product, spot, weight.units) and shown_for(corrected) == aim
+      for tenths in ladder + [max(weight.units - 1, 1), min(weight.units + 1, 10_000_000)] {
+        other = with_weight(product, spot, tenths)
+        expect shown_for(other) is none
+          or model.miss(other, aim) > model.miss(corrected, aim) - 1e-14
+      }
+    }
+  }
 }

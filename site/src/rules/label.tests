@@ -1,6 +1,10 @@
 import ./bracketed { plain_text }
 import ./fixtures { bath, food, kimchi, labeled, nested, paste, salted, small_pantry }
+import ./model
+import ./random_names { labeled_from }
+import ./random_recipes { product_from }
 import ./recipe { Line, Tenths }
+import ./tracing
 
 fn bracketed_text(product: Stage) -> Text {
   plain_text(draft(product, small_pantry).bracketed_wording())
@@ -175,4 +179,37 @@ test "a stage's name has one spelling throughout, which a stage that isn't liste
   ]
   expect bracketed_text(Stage { ..kimchi(), lines })
     == "Brine (water), paste (chili, Brine [salt]), salt"
+}
+
+test "the list's weights match the model" (seed: u32) {
+  product = product_from(seed)
+  cells = model.one_gram(:stage(product))
+  entries = draft(product, small_pantry).flattened
+  whole = F64(entries.sum(entry => entry.weight))
+  for ingredient in small_pantry {
+    listed = F64(entries.filter(entry => entry.name == ingredient.name).sum(entry => entry.weight))
+    expect (listed / whole - model.total(cells, it => it.name == ingredient.name)).abs() < 0.000_001
+  }
+}
+
+test "the note has just what the model drains away, once each, whatever its label name" (
+  seed: u32,
+) {
+  product = product_from(seed)
+  cells = model.one_gram(:stage(product)).filter(it => not model.is_carrier(it.name))
+  gone = Set.of(cells.map(it => it.name))
+    .keys()
+    .filter(name => model.total(cells, it => it.name == name) == 0.0)
+  expect draft(product, labeled_from(seed)).unlisted.sorted() == gone.sorted()
+}
+
+test "the two lists and the trails agree with each other" (seed: u32) {
+  product = product_from(seed)
+  drafted = draft(product, small_pantry)
+  in_brackets =
+    drafted.bracketed_wording().filter(piece => piece.is_ingredient).map(piece => piece.text)
+  expect Set.of(in_brackets) == Set.of(drafted.flattened.map(entry => entry.name))
+  expect drafted.bracketed.sum(item => item.weight) == drafted.flattened.sum(entry => entry.weight)
+  expect drafted.allergens
+    == Allergen.all.filter(it => not tracing.trails(it, product, small_pantry).is_empty())
 }

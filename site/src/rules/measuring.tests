@@ -1,5 +1,10 @@
 import ./balance { Problem, changes_in, follow }
+import ./book { Book, max_levels }
+import ./findings
 import ./fixtures { food, measured, nested, paste, salted, small_pantry }
+import ./model
+import ./random_recipes { product_from }
+import ./recipe { Grams, GramsOrZero, Line }
 import ./saltiness
 
 fn shown_in(stage: Stage) -> List<Tenths> {
@@ -72,4 +77,50 @@ test "only a reading needs the stages before it to be possible" {
   stage = Stage { id: 1, name: "rinse", lines: [nested(Stage { ..salted(), salt: 101 }, 100)] }
   expect shown_in(measured(stage, 90, none)) == [-10, 0, 0]
   expect changes_in(measured(stage, 90, 1), small_pantry) fails Problem { stage_id: 2, .. }
+}
+
+test "a measured stage keeps its weight, shows its reading and moves what the model does" (
+  seed: u32,
+) {
+  for stage in product_from(seed).stages() {
+    measured = stage.measured else continue
+    kept = follow(stage, small_pantry).kept
+    expect kept.weight() == measured.kept.units * 100_000
+    expect measured.reading is none or saltiness.estimate(kept).percent == measured.reading
+
+    shown = Matter.all.map(matter => changes_in(stage, small_pantry).shown(matter))
+    for at, gain in model.gains(stage, model.cells_of(stage, :food)) {
+      expect (model.grams(shown[at]) - gain).abs() < 0.0501
+    }
+
+    expect stage.weight_of(:food) + shown.sum(it => it.units) - stage.waste.units
+      == measured.kept.units
+  }
+}
+
+type Weighed { used: Grams, kept: Grams, reading: Percent?, waste: GramsOrZero }
+type Weighings = List<Weighed> where it.size < max_levels
+
+test "any measurements are either met exactly, with every allergen, or refused" (
+  layers: Weighings,
+) {
+  var product = Stage { id: 0, name: "first", lines: [food("soy sauce", 0.1)] }
+  for at, layer in layers {
+    lines: List<Line> = [
+      nested(product, layer.used),
+      fixtures.bath("water", 1_000_000),
+      fixtures.bath("salt", 1_000_000),
+    ]
+    next = Stage { id: at + 1, name: "next", lines, waste: layer.waste }
+    tried = measured(next, layer.kept, layer.reading)
+    match findings.work_out(Book { product: tried, pantry: small_pantry }) {
+      :stuck(problem) => expect problem.stage_id == next.id and problem.needed is not none
+      :found(found) => {
+        expect follow(tried, small_pantry).kept.weight() == layer.kept.units * 100_000
+        expect layer.reading is none or found.salt.percent == layer.reading
+        expect found.label.allergens == [:soy, :wheat]
+        product = tried
+      }
+    }
+  }
 }

@@ -1,3 +1,12 @@
+import random
+import ./book { Book }
+import ./book_file { from_text, to_text }
+import ./fixtures { food, small_pantry }
+import ./label
+import ./pantry { Ingredient }
+import ./random_names { respelled }
+import ./recipe { Stage }
+
 test "no character that can't be seen makes a new name, wherever it's entered" {
   unseen = (unicode.property_ranges("Default_Ignorable_Code_Point") else panic("it's a property"))
   for ends in unseen.chunks(2) {
@@ -26,3 +35,19 @@ test "an edit may respell a name, but can't add a spelling" {
 }
 
 expect is_blank("") and is_blank(" \u{3000}\u{feff}") and not is_blank("\u{200b}")
+
+test "a saved pantry may spell one name in two ways, and its label lists them as one" (seed: u32) {
+  var rng = random.new(seed)
+  name = small_pantry[rng.below(small_pantry.size)].name
+  twin = Ingredient { name: respelled(name, edit rng), water: 0, salt: 0 }
+  if twin.name == name { return }
+
+  product = Stage { id: 1, name: "mix", lines: [food(twin.name, 2), food(name, 3)] }
+  book = Book { product, pantry: small_pantry + [twin] }
+  expect label.draft(product, book.pantry).flattened.map(it => (it.name, it.weight))
+    == [(name, 5_000_000)]
+
+  // A file has always been refused if its two names have the same words.
+  words = [name, twin.name].map(it => unicode.words(it.lower_ascii()).join(" "))
+  expect (from_text(to_text(book)) == book) == (words[0] != words[1])
+}

@@ -1,4 +1,6 @@
 import ./fixtures { bath, food, measured, nested, paste, salted, small_pantry }
+import ./label
+import ./random_recipes { product_from }
 import ./sample
 
 fn flipped(stage: Stage) -> Stage {
@@ -61,4 +63,19 @@ test "a switch is refused if rounding would spoil a later stage, whatever else i
   other = Stage { ..salted(), salt: each(20, 101) }
   product = Stage { id: 1, name: "kimchi", lines: [nested(other, 1), nested(rinse, 1)] }
   expect switched(product, 3, false, small_pantry) fails :would_break(Problem { stage_id: 4, .. })
+}
+
+test "no switch changes a stage's weight or loses an allergen, and one to measured changes nothing" (
+  seed: u32,
+) {
+  product = product_from(seed)
+  stages = product.stages()
+  stage = stages[Int(seed) % stages.size]
+  changed = switched(product, stage.id, stage.measured is none, small_pantry)
+  expect changed != product and changed.stages().map(it => it.kept()) == stages.map(it => it.kept())
+  expect label.draft(changed, small_pantry).allergens
+    == label.draft(product, small_pantry).allergens
+  if stage.measured is none {
+    expect follow(changed, small_pantry) == follow(product, small_pantry)
+  }
 }
