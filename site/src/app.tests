@@ -5,7 +5,10 @@ import ./rules/fixtures { soaked_in_brine }
 import ./rules/nesting { change_stage }
 import ./rules/pantry { Ingredient }
 import ./rules/plan { Plan }
-import ./views/steps { click_each, enter, print_on_a4, put_save, saved_text, showing, sums }
+import ./views/steps {
+  click_each, enter, finished_salt, measure, open_stage, print_on_a4, put_save, saved_text, showing,
+  sums,
+}
 
 with test_tabs
 
@@ -200,4 +203,37 @@ test "random use of any screen doesn't panic" {
   tab = open_tab("/")
   tab.click(Screen.all[each(0..Screen.all.size)].title)
   tab.run_random_steps(40)
+}
+
+test "README.md's example runs as it's shown" {
+  set_time_limit(2m)
+  tab = open_tab("/")
+  enter(tab, "Packs", "400")
+  expect tab.texts(css(".totals dd"))[1..3] == ["Napa cabbage: 203.627 kg", "200.000 kg"]
+  expect tab.texts(css(".salt-figure, .verdict")) == ["2.16%", "On target"]
+
+  tab.click("Edit Salted cabbage")
+  measure(tab, "6800", "1.30")
+  expect finished_salt(tab) == "1.97%"
+
+  open_stage(tab, "Seasoning paste")
+  tab.click("Correct salt with Sea salt")
+  expect tab.has_text(css("dialog .answer"), "Use 35.9 g of Sea salt in place of 20 g")
+  tab.click("Accept")
+  expect finished_salt(tab) == "2.10%"
+
+  tab.click("Batch sheet")
+  expect tab.texts(css(".stores td"))[2..6]
+    == ["Napa cabbage", "209.018 kg", "Sea salt", "27.453 kg"]
+  expect tab.texts(css(".step:nth-child(3) :is(h3, .sum)"))
+    == ["3 Salted cabbage", "342.789 kg in = 142.132 kg kept + 200.657 kg discarded"]
+
+  tab.click("Label")
+  [bracketed, flattened] = tab.texts(css(".ingredients")) else panic("there are two lists")
+  expect bracketed.starts_with(
+    "Ingredients: Salted cabbage (Napa cabbage, Sea salt), Seasoning paste (Radish, "
+  )
+  expect flattened.starts_with("Ingredients: Napa cabbage, Radish, Water, Red pepper powder, ")
+  expect tab.texts(css(".weights td"))[..3] == ["Napa cabbage", "", "69.09%"]
+  expect tab.texts(css(".contains")) == ["Contains: soy, wheat, shrimp, shellfish, fish."; 2]
 }
