@@ -25,8 +25,12 @@ def copy_project(folder):
         shutil.copy(PROJECT / name, folder / name)
 
 
-def passes(command, folder):
-    return subprocess.run(command.split(), cwd=folder, capture_output=True).returncode == 0
+def failure_of(command, folder):
+    """Returns all that the command said if it failed, or None if it passed."""
+    ended = subprocess.run(command.split(), cwd=folder, capture_output=True, text=True)
+    if ended.returncode == 0:
+        return None
+    return f"`{command}` exited with {ended.returncode}:\n{ended.stdout}{ended.stderr}"
 
 
 def plant(folder, file, right, wrong, commands):
@@ -34,26 +38,33 @@ def plant(folder, file, right, wrong, commands):
     source = (folder / file).read_text()
     if source.count(right) != 1:
         return "its code has changed, so update its entry"
-    if not all(passes(command, folder) for command in commands):
-        return "its checks fail even without it"
+    for command in commands:
+        if failure := failure_of(command, folder):
+            return f"its checks fail even without it, since {failure}"
 
     (folder / file).write_text(source.replace(right, wrong))
-    try:
-        if not passes(f"stet check {file}", folder):
-            return "it doesn't compile"
-        missed = [command for command in commands if passes(command, folder)]
-        return f"it got past {' and '.join(missed)}" if missed else None
-    finally:
-        (folder / file).write_text(source)
+    if failure := failure_of(f"stet check {file}", folder):
+        return f"it doesn't compile, since {failure}"
+    missed = [command for command in commands if not failure_of(command, folder)]
+    return f"it got past {' and '.join(missed)}" if missed else None
 
 
 def main(word=""):
     problems = []
-    with tempfile.TemporaryDirectory() as folder:
-        copy_project(Path(folder))
+    with tempfile.TemporaryDirectory() as scratch:
+        clean, planted = Path(scratch, "clean"), Path(scratch, "planted")
+        copy_project(clean)
+
+        # Only --thorough is sure to find every proof. It saves the hard ones for a plain prove.
+        if failure := failure_of("stet prove --thorough", clean):
+            return failure
+
         for title, *mistake in read_mistakes():
             if word in title:
-                problems.append(plant(Path(folder), *mistake))
+                # Proving can rewrite proofs/found, so no mistake shares a copy with another.
+                shutil.copytree(clean, planted)
+                problems.append(plant(planted, *mistake))
+                shutil.rmtree(planted)
                 print(f"{title}: {problems[-1] or 'caught'}", flush=True)
 
     print(f"{problems.count(None)} of {len(problems)} were caught.")
